@@ -1,0 +1,83 @@
+// What the administrator has: systems, disks and a link. Nights are numbered from 0, which is the
+// night of the start date. Systems and disks are identified by their positions in the Site.
+import time
+import ./speed { Kbps }
+
+// How far ahead anything is worked out: ten years.
+pub const forecast_nights = 3650
+
+// These ranges are far beyond any real site, and keep ten years of totals inside an Int.
+pub type Megabytes = Int where 0 <= it <= 1_000_000_000
+pub type PositiveMegabytes = Int where 1 <= it <= 1_000_000_000
+pub type Minutes = Int where 0 <= it <= 1_000_000
+pub type PositiveMinutes = Int where 1 <= it <= 1_000_000
+pub type Days = Int where 1 <= it <= 1_000_000
+pub type WindowMinutes = Int where 0 <= it <= 1440
+
+pub data System {
+  name: Text,
+  size_mb: PositiveMegabytes,
+  growth_mb_per_year: Megabytes,
+  change_mb_per_day: Megabytes,
+  keep_days: Days,
+  restore_goal_minutes: PositiveMinutes,
+}
+
+// A disk is away from night `first` through night `last`, and again every `period` nights.
+pub data Trip { first: Int, last: Int, period: Days? }
+
+pub data Disk {
+  name: Text,
+  capacity_mb: PositiveMegabytes,
+  trips: List<Trip>,
+  fetch_minutes: Minutes,
+}
+
+pub data Site {
+  start: time.Date,
+  link_speed: Kbps,
+  windows: [WindowMinutes; 7],  // Monday's is first.
+  restore_speed: Kbps,
+  restore_minutes_per_backup: Minutes,
+  disks: List<Disk>,
+  systems: List<System>,
+}
+
+// Growth is spread evenly over the year, and a part of a megabyte counts as a whole one.
+pub fn System.full_mb(self, night: Int) -> Int {
+  @size_mb + (@growth_mb_per_year * night).ceil_div(365)
+}
+
+// Assumes the worst, that each day changes different data, until everything has changed.
+pub fn System.incremental_mb(self, since: Int, night: Int) -> Int {
+  full = @full_mb(night)
+  min(full, full - @full_mb(since) + @change_mb_per_day * (night - since))
+}
+
+fn Trip.covers(self, night: Int) -> Bool {
+  if night < @first { return false }
+  period = @period else return night <= @last
+  (night - @first) % period <= @last - @first
+}
+
+pub fn Disk.is_on_site(self, night: Int) -> Bool { not @trips.any(trip => trip.covers(night)) }
+
+pub fn Site.date(self, night: Int) -> time.Date {
+  @start.plus_days(night) else panic("the start leaves room for the whole forecast")
+}
+
+pub fn Site.window_minutes(self, night: Int) -> WindowMinutes {
+  @windows[(@start.weekday() - 1 + night).floor_mod(7)]
+}
+
+// How much the link carries in this night's window.
+pub fn Site.window_mb(self, night: Int) -> Int {
+  speed.megabytes_in(@window_minutes(night), @link_speed)
+}
+
+// The time to fetch a disk, and to restore from it a chain of this many backups and megabytes.
+pub fn Site.restore_minutes(self, disk: Size, backups: Int, megabytes: Int) -> Int {
+  @disks[disk].fetch_minutes
+    + backups * @restore_minutes_per_backup
+    + speed.minutes_for(megabytes, @restore_speed)
+}
