@@ -14,8 +14,14 @@ pub type PositiveMinutes = Int where 1 <= it <= 1_000_000
 pub type Days = Int where 1 <= it <= 1_000_000
 pub type WindowMinutes = Int where 0 <= it <= 1440
 
+pub type Name = Text where is_name(it), "can't be blank or have control characters"
+
+fn is_name(text: Str) -> Bool {
+  not text.is_blank() and not text.chars.any(char => char.is_unsafe_to_print())
+}
+
 pub data System {
-  name: Text,
+  name: Name,
   size_mb: PositiveMegabytes,
   growth_mb_per_year: Megabytes,
   change_mb_per_day: Megabytes,
@@ -27,7 +33,7 @@ pub data System {
 pub data Trip { first: Int, last: Int, period: Days? }
 
 pub data Disk {
-  name: Text,
+  name: Name,
   capacity_mb: PositiveMegabytes,
   trips: List<Trip>,
   fetch_minutes: Minutes,

@@ -1,0 +1,64 @@
+const sample = `
+  {
+    "start": "2027-01-08", "link_mbps": 2.5,
+    "window_minutes": {"mon": 1, "tue": 2, "wed": 3, "thu": 4, "fri": 5, "sat": 6, "sun": 7},
+    "disks": [
+      {"name": "A", "capacity_mb": 500, "off_site_weekdays": ["mon", "sun"], "fetch_minutes": 30},
+      {"name": "B", "capacity_mb": 600,
+       "off_site": [{"from": "2027-01-02", "to": "2027-01-03", "every_days": 5}]}
+    ],
+    "systems": [{"name": "mail", "size_mb": 100, "growth_mb_per_year": 20,
+      "change_mb_per_day": 3, "keep_days": 14, "restore_goal_minutes": 90}]
+  }
+  `
+
+fn nights_away(disk: Disk) -> List<Int> {
+  List.filled_by(11, night => Int(night)).filter(night => not disk.is_on_site(night))
+}
+
+fn complaint(original: Str, replacement: Str) -> Text {
+  _ = parse(sample.replace(original, replacement)) catch e { return e.message }
+  "accepted"
+}
+
+test "reads a site" {
+  site = parse(sample)
+  expect site.link_speed == 2500 and site.windows == [1, 2, 3, 4, 5, 6, 7]
+  expect site.disks.map(disk => "{disk.name} {disk.capacity_mb} {disk.fetch_minutes}")
+    == ["A 500 30", "B 600 0"]
+  expect site.systems.size == 1 and site.systems[0].keep_days == 14
+}
+
+test "restores go over the link unless they have a speed of their own" {
+  expect parse(sample).restore_speed == 2500
+  site = parse(sample.replace("2.5,", `2.5, "restore_mbps": 80, "restore_minutes_per_backup": 4,`))
+  expect site.restore_speed == 80_000 and site.restore_minutes_per_backup == 4
+}
+
+test "days off site are counted from the start, which is a Friday here" {
+  site = parse(sample)
+  expect nights_away(site.disks[0]) == [2, 3, 9, 10]
+  expect nights_away(site.disks[1]) == [0, 4, 5, 9, 10]
+}
+
+test "says what's wrong, and where" {
+  expect complaint("500", "0") == `"disks[0].capacity_mb": must be 1 to 1000000000`
+  expect complaint("2.5", "0") == `"link_mbps": must be 0.001 to 1000000`
+  expect complaint(`"sun": 7`, `"sun": 1441`) == `"window_minutes.sun": must be 0 to 1440`
+  expect complaint("2027-01-03", "2027-01-01") == `"disks[1].off_site[0]": ends before it begins`
+  expect complaint(`"mail"`, `"a\nb"`)
+    == `"systems[0].name": can't be blank or have control characters`
+  expect complaint(`"B"`, `"A"`) == `"disks": more than one is named "A"`
+  expect complaint("2027-01-08", "9995-01-01")
+    == `"start": must be ten years or more before the end of 9999`
+}
+
+test "a misspelled trip is refused, and doesn't leave the disk on site" {
+  expect complaint(`"off_site"`, `"offsite"`)
+    == `"disks[1]": line 7: offsite isn't allowed here. Did you mean off_site?`
+}
+
+test "a site needs a system" {
+  (before, _) = sample.cut_text(`"systems"`)
+  expect parse(before + `"systems": []}`) fails InvalidSite { message: `"systems": can't be empty` }
+}
