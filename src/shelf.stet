@@ -1,0 +1,123 @@
+// One system's backups on one disk. A *chain* is a full and the incrementals that follow it. This
+// is the only module that can delete a backup.
+
+pub type Kind = full | incremental
+
+pub data Backup { night: Int, kind: Kind, megabytes: Int }
+
+// Consecutive backups from one shelf.
+pub data Span { first_night: Int, last_night: Int, count: Int, megabytes: Int }
+
+pub type Shelf {
+  // Every backup ever made, oldest first. The first `deleted` of them are gone.
+  pub readonly history: List<Backup> = [],
+  pub readonly deleted: Size = 0,
+  pub readonly used_mb: Int = 0,
+  // Where the newest chain starts in the history, and its size.
+  chain_start: Size = 0,
+  chain_mb: Int = 0,
+}
+  claim @deleted <= @chain_start <= @history.size
+  claim @history.is_empty() or starts_chain(@history, @deleted)
+  claim @history.is_empty() or starts_newest_chain(@history, @chain_start)
+  claim @used_mb == total_mb(@history[@deleted..])
+  claim @chain_mb == total_mb(@history[@chain_start..])
+
+pub spec fn total_mb(backups: [Backup]) -> Int { backups.sum(backup => backup.megabytes) }
+
+pub spec fn starts_chain(history: [Backup], at: Int) -> Bool {
+  0 <= at < history.size and history[at].kind == :full
+}
+
+pub spec fn starts_newest_chain(history: [Backup], at: Int) -> Bool {
+  starts_chain(history, at) and every later in at + 1..history.size { history[later].kind != :full }
+}
+
+// An incremental depends on the backup before it, and on all that that one depends on.
+pub spec fn depends_on(history: [Backup], later: Int, earlier: Int) -> Bool {
+  0 <= earlier < later < history.size
+    and every between in earlier + 1..later + 1 { history[between].kind == :incremental }
+}
+
+pub proof fn nothing_kept_depends_on_a_deleted_backup(shelf: Shelf, kept: Int, gone: Int) {
+  require gone < shelf.deleted <= kept
+
+  claim not depends_on(shelf.history, kept, gone)
+}
+
+pub proof fn the_newest_backup_is_never_deleted(shelf: Shelf) {
+  claim shelf.history.is_empty() or shelf.deleted < shelf.history.size
+}
+
+pub fn Shelf.new() -> Shelf { Shelf {} }
+
+pub fn Shelf.add(edit self, backup: Backup) {
+  require backup.kind == :full or not @history.is_empty()
+  claim @history == old @history + [backup] and @deleted == old @deleted
+  claim @used_mb == old @used_mb + backup.megabytes
+
+  if backup.kind == :full {
+    @chain_start = @history.size
+    @chain_mb = 0
+  }
+
+  @history.push(backup)
+  @chain_mb += backup.megabytes
+  @used_mb += backup.megabytes
+}
+
+// All that has to be read to restore the newest backup.
+pub fn Shelf.newest_chain(self) -> Span {
+  require not @history.is_empty()
+  claim starts_newest_chain(@history, @history.size - result.count)
+  claim result.megabytes == total_mb(@history[@history.size - result.count..])
+
+  Span {
+    first_night: @history[@chain_start].night,
+    last_night: @history[@history.size - 1].night,
+    count: @history.size - @chain_start,
+    megabytes: @chain_mb,
+  }
+}
+
+// Deletes each chain whose backups are all at least `keep_days` old, apart from the newest chain.
+pub fn Shelf.prune(edit self, tonight: Int, keep_days: Int) -> Span? {
+  claim @history == old @history and @deleted >= old @deleted
+  claim every at in (old @deleted)..@deleted { tonight - @history[at].night >= keep_days }
+  claim @used_mb == old @used_mb - (result?.megabytes else 0)
+  claim (result is none) == (@deleted == old @deleted)
+  claim if result is some(span) {
+    span.count == @deleted - old @deleted
+      and span.first_night == @history[old @deleted].night
+      and span.last_night == @history[@deleted - 1].night
+  }
+
+  first_kept = @first_needed(tonight, keep_days)
+  if first_kept == @deleted { return none }
+
+  span = Span {
+    first_night: @history[@deleted].night,
+    last_night: @history[first_kept - 1].night,
+    count: first_kept - @deleted,
+    megabytes: @history[@deleted..first_kept].sum(backup => backup.megabytes),
+  }
+
+  @deleted = first_kept
+  @used_mb -= span.megabytes
+  span
+}
+
+// The position of the newest full that has only expired backups before it.
+fn Shelf.first_needed(self, tonight: Int, keep_days: Int) -> Size {
+  claim @deleted <= result <= @chain_start
+  claim @history.is_empty() or starts_chain(@history, result)
+  claim every at in @deleted..result { tonight - @history[at].night >= keep_days }
+
+  var first = @deleted
+  for at in @deleted..@chain_start {
+    if tonight - @history[at].night < keep_days { break }
+    if @history[at + 1].kind == :full { first = at + 1 }
+  }
+
+  first
+}
