@@ -81,6 +81,11 @@ pub fn Site.window_mb(self, night: Int) -> Int {
   speed.megabytes_in(@window_minutes(night), @link_speed)
 }
 
+// Whether anything may be written to this disk, or deleted from it, on this night.
+pub fn Site.can_use(self, disk: Size, night: Int) -> Bool {
+  @disks[disk].is_on_site(night) and @window_minutes(night) > 0
+}
+
 // The time to fetch a disk, and to restore from it a chain of this many backups and megabytes.
 pub fn Site.restore_minutes(self, disk: Size, backups: Int, megabytes: Int) -> Int {
   @disks[disk].fetch_minutes

@@ -1,0 +1,34 @@
+// A system's cycle says which disk it uses each night, and which of those nights get a full.
+import ./shelf { Backup, Shelf }
+import ./site { Days, Site, System }
+
+// The part of a cycle that's on one disk: a full every `period` nights from `first_full`.
+pub data Leg { disk: Size, first_full: Int, period: Days }
+
+// The legs are in order of preference.
+pub data Cycle { legs: List<Leg> }
+
+// The first leg whose disk can be used on this night.
+pub fn Cycle.leg_on(self, site: Site, night: Int) -> Leg? {
+  claim if result is some(leg) { site.disks[leg.disk].is_on_site(night) }
+
+  @legs.first_where(leg => site.can_use(leg.disk, night))
+}
+
+pub fn Leg.is_full_due(self, night: Int) -> Bool {
+  night >= @first_full and (night - @first_full) % @period == 0
+}
+
+// A disk that has nothing of a system yet can't take an incremental. Until the cycle's first full,
+// the system needs an early one, outside the cycle.
+pub fn Leg.needs_early_full(self, shelf: Shelf, night: Int) -> Bool {
+  shelf.history.is_empty() and not @is_full_due(night)
+}
+
+pub fn Leg.next_backup(self, system: System, shelf: Shelf, night: Int) -> Backup {
+  if shelf.history.last() is some(last) and not @is_full_due(night) {
+    Backup { night, kind: :incremental, megabytes: system.incremental_mb(last.night, night) }
+  } else {
+    Backup { night, kind: :full, megabytes: system.full_mb(night) }
+  }
+}

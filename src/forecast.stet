@@ -1,0 +1,146 @@
+// Follows every system's cycle night by night, from empty disks. It carries on past a night that
+// overflows the window or a disk, so that each limit can be given its own date.
+import ./cycle { Cycle }
+import ./drive { DiskNight, Drive, Job, freed_mb, held_mb, written_mb }
+import ./shelf { Span }
+import ./site { Site }
+
+// What it takes to restore the last backup of `chain`.
+pub data Restore { system: Size, disk: Size, chain: Span, minutes: Int }
+
+pub data Night {
+  disks: List<DiskNight>,   // one for each of the site's disks
+  waiting: List<Size>,      // the systems that needed an early full, and got no backup
+  restores: List<Restore>,  // one for each job
+}
+
+pub fn Night.sent_mb(self) -> Int {
+  claim result == @disks.sum(disk => written_mb(disk.jobs))
+
+  @disks.sum(disk => disk.jobs.sum(job => job.backup.megabytes))
+}
+
+pub spec fn is_untouched(disk: DiskNight) -> Bool {
+  disk.jobs.is_empty() and disk.deletions.is_empty()
+}
+
+pub spec fn evening_mb(disk: DiskNight) -> Int { disk.peak_mb - written_mb(disk.jobs) }
+pub spec fn morning_mb(disk: DiskNight) -> Int { disk.peak_mb - freed_mb(disk.deletions) }
+
+// Each disk starts empty, and starts each night with what the night before left on it.
+pub spec fn use_adds_up(nights: [Night], disk_count: Int) -> Bool {
+  (every night in nights { night.disks.size == disk_count }) and every at, night in nights {
+    every index, disk in night.disks {
+      evening_mb(disk) == if at == 0 { 0 } else { morning_mb(nights[at - 1].disks[index]) }
+    }
+  }
+}
+
+pub fn follow(site: Site, cycles: [Cycle], night_count: Size) -> List<Night> {
+  require cycles.size == site.systems.size
+  claim result.size == night_count
+  claim use_adds_up(result, site.disks.size)
+  claim every number, night in result {
+    every index, disk in night.disks { site.disks[index].is_on_site(number) or is_untouched(disk) }
+  }
+
+  var drives = List.filled(site.disks.size, Drive(site.systems.size))
+  var nights = List<Night>()
+  for number in 0..night_count {
+    invariant nights.size == number and drives.size == site.disks.size
+    invariant use_adds_up(nights, site.disks.size)
+    invariant every index, drive in drives {
+      held_mb(drive.shelves)
+        == if number == 0 { 0 } else { morning_mb(nights[number - 1].disks[index]) }
+    }
+
+    nights.push(run_night(site, cycles, edit drives, number))
+  }
+
+  nights
+}
+
+fn run_night(site: Site, cycles: [Cycle], edit drives: List<Drive>, night: Int) -> Night {
+  claim result.disks.size == drives.size == (old drives).size
+  claim every index, disk in result.disks {
+    evening_mb(disk) == held_mb((old drives)[index].shelves)
+      and morning_mb(disk) == held_mb(drives[index].shelves)
+  }
+
+  claim every index, disk in result.disks {
+    site.disks[index].is_on_site(night) or is_untouched(disk)
+  }
+
+  (jobs, waiting) = choose_jobs(site, cycles, drives, night)
+  var disks = List<DiskNight>()
+  for index in 0..drives.size {
+    invariant disks.size == index and drives.size == (old drives).size
+    invariant every later in index..drives.size { drives[later] == (old drives)[later] }
+    invariant every done, disk in disks {
+      evening_mb(disk) == held_mb((old drives)[done].shelves)
+        and morning_mb(disk) == held_mb(drives[done].shelves)
+    }
+
+    disks.push(
+      if site.can_use(index, night) {
+        drives[index].run_night(site.systems, night, jobs.filter(job => job.disk == index))
+      } else {
+        drives[index].idle_night()
+      }
+    )
+  }
+
+  Night { disks, waiting, restores: jobs.map(job => restore_of(site, drives, job)) }
+}
+
+// Returns the night's jobs, and the systems that have to wait. Early fulls get only the room that
+// the cycles leave in the window. The system that has gone longest without a backup is first, and
+// then the largest, since it has the fewest chances.
+fn choose_jobs(
+  site: Site,
+  cycles: [Cycle],
+  drives: [Drive],
+  night: Int,
+) -> (List<Job>, List<Size>) {
+  var jobs = List<Job>(), early_fulls = List<Job>()
+  for system, cycle in cycles {
+    leg = cycle.leg_on(site, night) else continue
+    shelf = drives[leg.disk].shelves[system]
+    job = Job {
+      system,
+      disk: leg.disk,
+      backup: leg.next_backup(site.systems[system], shelf, night),
+    }
+
+    if leg.needs_early_full(shelf, night) { early_fulls.push(job) } else { jobs.push(job) }
+  }
+
+  early_fulls.sort_by(
+    job => (-nights_unprotected(drives, job.system, night), -job.backup.megabytes)
+  )
+
+  var room = site.window_mb(night) - jobs.sum(job => job.backup.megabytes)
+  var waiting = List<Size>()
+  for job in early_fulls {
+    if job.backup.megabytes <= room {
+      room -= job.backup.megabytes
+      jobs.push(job)
+    } else {
+      waiting.push(job.system)
+    }
+  }
+
+  (jobs.sorted_by(job => job.system), waiting.sorted())
+}
+
+// How many nights, counting this one, have passed since the system's last backup on any disk.
+fn nights_unprotected(drives: [Drive], system: Size, night: Int) -> Int {
+  latest = drives.filter_map(drive => drive.shelves[system].history.last()?.night).max()
+  if latest is some(made) { night - made } else { night + 1 }
+}
+
+fn restore_of(site: Site, drives: [Drive], job: Job) -> Restore {
+  chain = drives[job.disk].shelves[job.system].newest_chain()
+  minutes = site.restore_minutes(job.disk, chain.count, chain.megabytes)
+  Restore { system: job.system, disk: job.disk, chain, minutes }
+}

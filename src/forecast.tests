@@ -1,0 +1,54 @@
+import ./cycle { Leg }
+import ./samples { disk, mail, office, weekly_pair }
+import ./site { System, Trip }
+
+fn weekly_from(first_full: Int) -> Cycle {
+  Cycle { legs: [Leg { disk: 0, first_full, period: 7 }] }
+}
+
+// One system's job on each night, such as "A:F1000" or "B:i10", or "-" if it has none.
+fn diary(site: Site, nights: [Night], system: Size) -> Text {
+  nights
+    .map(night => {
+      jobs = night.disks.flat_map(each => each.jobs)
+      job = jobs.first_where(each => each.system == system) else return "-"
+      letter = if job.backup.kind == :full { "F" } else { "i" }
+      "{site.disks[job.disk].name}:{letter}{job.backup.megabytes}"
+    })
+    .join(" ")
+}
+
+test "a disk that comes back catches up with one larger incremental" {
+  site = office([mail()], weekly_pair())
+  cycle = Cycle {
+    legs: [Leg { disk: 0, first_full: 1, period: 14 }, Leg { disk: 1, first_full: 7, period: 14 }],
+  }
+
+  nights = follow(site, [cycle], 16)
+  expect diary(site, nights[..3], 0) == "A:F1000 A:F1000 A:i10"
+  expect diary(site, nights[6..9], 0) == "A:i10 B:F1000 B:i10"
+  expect diary(site, nights[13..], 0) == "B:i10 A:i80 A:F1000"
+  expect nights[14].restores[0].chain
+    == Span { first_night: 1, last_night: 14, count: 7, megabytes: 1130 }
+  expect nights[14].restores[0].minutes == 19
+}
+
+test "early fulls take turns in the room that's left, largest first" {
+  site = office([mail(), System { ..mail(), name: "files", size_mb: 1100 }], [disk("A")])
+  nights = follow(site, [weekly_from(5), weekly_from(6)], 3)
+  expect diary(site, nights, 0) == "- A:F1000 A:i10"
+  expect diary(site, nights, 1) == "A:F1100 A:i10 A:i10"
+  expect nights[0].waiting == [0] and nights[1].waiting.is_empty()
+}
+
+test "nothing runs on a night with no window" {
+  site = Site { ..office([mail()], [disk("A")]), windows: [20, 0, 20, 20, 20, 20, 20] }
+  expect diary(site, follow(site, [weekly_from(0)], 3), 0) == "A:F1000 - A:i20"
+}
+
+test "an expired chain waits for its disk to come back" {
+  site = office([mail()], [disk("A", [Trip { first: 12, last: 15, period: none }])])
+  nights = follow(site, [weekly_from(0)], 17)
+  expect nights.find_where(night => not night.disks[0].deletions.is_empty()) == 16
+  expect nights[15].disks[0].peak_mb == 2100
+}
