@@ -20,6 +20,11 @@ pub fn Night.sent_mb(self) -> Int {
   @disks.sum(disk => disk.jobs.sum(job => job.backup.megabytes))
 }
 
+// This is none if the system got no backup on this night.
+pub fn Night.restore_of(self, system: Size) -> Restore? {
+  @restores.first_where(restore => restore.system == system)
+}
+
 pub spec fn is_untouched(disk: DiskNight) -> Bool {
   disk.jobs.is_empty() and disk.deletions.is_empty()
 }
@@ -90,7 +95,7 @@ fn run_night(site: Site, cycles: [Cycle], edit drives: List<Drive>, night: Int) 
     )
   }
 
-  Night { disks, waiting, restores: jobs.map(job => restore_of(site, drives, job)) }
+  Night { disks, waiting, restores: jobs.map(job => restore_after(site, drives, job)) }
 }
 
 // Returns the night's jobs, and the systems that have to wait. Early fulls get only the room that
@@ -139,7 +144,7 @@ fn nights_unprotected(drives: [Drive], system: Size, night: Int) -> Int {
   if latest is some(made) { night - made } else { night + 1 }
 }
 
-fn restore_of(site: Site, drives: [Drive], job: Job) -> Restore {
+fn restore_after(site: Site, drives: [Drive], job: Job) -> Restore {
   chain = drives[job.disk].shelves[job.system].newest_chain()
   minutes = site.restore_minutes(job.disk, chain.count, chain.megabytes)
   Restore { system: job.system, disk: job.disk, chain, minutes }

@@ -60,6 +60,10 @@ pub fn System.incremental_mb(self, since: Int, night: Int) -> Int {
   min(full, full - @full_mb(since) + @change_mb_per_day * (night - since))
 }
 
+pub fn System.meets_goal(self, restore_minutes: Int) -> Bool {
+  restore_minutes <= @restore_goal_minutes
+}
+
 fn Trip.covers(self, night: Int) -> Bool {
   if night < @first { return false }
   period = @period else return night <= @last

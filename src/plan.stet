@@ -1,0 +1,172 @@
+// Judges a choice of cycles: which nights can be scheduled, how long restores take, and when each
+// limit is reached. Its claims hold for any cycles, so the search that picks them needs no proof.
+import ./cycle { Cycle }
+import ./drive { written_mb }
+import ./forecast { Night, Restore, is_untouched, use_adds_up }
+import ./site { Site, forecast_nights }
+import ./speed
+
+// How many nights the cycles have to hold for.
+pub type Horizon = Int where 1 <= it <= forecast_nights
+
+pub data Overflow { night: Size, needed_mb: Int }
+
+pub data DiskOutlook {
+  peak_mb: Int?,        // within the schedule
+  runs_out: Overflow?,  // within the forecast
+}
+
+pub data SystemOutlook {
+  worst_restore: Restore?,  // within the schedule, or none if it has no backup there
+  longest_gap: Int,  // the most nights in a row that the schedule leaves it without a backup
+  first_missed_goal: Size?,  // a night within the forecast
+}
+
+pub data Plan {
+  cycles: List<Cycle>,
+  horizon: Horizon,
+  schedule: List<Night>,  // up to the horizon, or to the first night that overflows
+  window_outgrown: Overflow?,
+  disks: List<DiskOutlook>,
+  systems: List<SystemOutlook>,
+}
+
+spec fn fits_window(site: Site, number: Int, night: Night) -> Bool {
+  sent = night.disks.sum(disk => written_mb(disk.jobs))
+  speed.can_copy(site.link_speed, sent, site.window_minutes(number))
+}
+
+pub fn assess(site: Site, cycles: [Cycle], horizon: Horizon) -> Plan {
+  claim every number, night in result.schedule { fits_window(site, number, night) }
+  claim use_adds_up(result.schedule, site.disks.size)
+  claim every night in result.schedule {
+    every index, disk in night.disks { disk.peak_mb <= site.disks[index].capacity_mb }
+  }
+
+  claim every number, night in result.schedule {
+    every index, disk in night.disks { site.disks[index].is_on_site(number) or is_untouched(disk) }
+  }
+
+  claim result.systems.size == site.systems.size
+  claim every system, outlook in result.systems {
+    is_worst(outlook.worst_restore, result.schedule, system)
+  }
+
+  nights = forecast.follow(site, cycles, forecast_nights)
+  schedule = nights[..nights_that_fit(site, nights[..horizon])]
+  Plan {
+    cycles,
+    horizon,
+    schedule,
+    window_outgrown: window_overflow(site, nights),
+    disks: List.filled_by(site.disks.size, disk => DiskOutlook {
+      peak_mb: schedule.map(night => night.disks[disk].peak_mb).max(),
+      runs_out: disk_overflow(site, nights, disk),
+    }),
+    systems: List.filled_by(site.systems.size, system => SystemOutlook {
+      worst_restore: worst_restore(schedule, system),
+      longest_gap: longest_gap(schedule, system),
+      first_missed_goal: first_missed_goal(site, nights, system),
+    }),
+  }
+}
+
+// Whether the schedule reaches the horizon, with every system backed up and within its goal.
+pub fn Plan.holds(self, site: Site) -> Bool {
+  claim if result { @schedule.size >= @horizon }
+  claim if result {
+    every index, system in site.systems {
+      @systems[index].worst_restore is some(worst) and worst.minutes <= system.restore_goal_minutes
+    }
+  }
+
+  if @schedule.size < @horizon { return false }
+  for index, system in site.systems {
+    worst = @systems[index].worst_restore else return false
+    if not system.meets_goal(worst.minutes) { return false }
+  }
+
+  true
+}
+
+fn nights_that_fit(site: Site, nights: [Night]) -> Size {
+  proved require every night in nights { night.disks.size == site.disks.size }
+  claim result <= nights.size
+  claim every number in 0..result { fits_window(site, number, nights[number]) }
+  claim every number in 0..result {
+    every index, disk in site.disks { nights[number].disks[index].peak_mb <= disk.capacity_mb }
+  }
+
+  var count: Size = window_overflow(site, nights)?.night else nights.size
+  for disk in 0..site.disks.size {
+    if disk_overflow(site, nights, disk) is some(overflow) { count = min(count, overflow.night) }
+  }
+
+  count
+}
+
+fn window_overflow(site: Site, nights: [Night]) -> Overflow? {
+  claim every number in 0..(result?.night else nights.size) {
+    fits_window(site, number, nights[number])
+  }
+
+  claim if result is some(first) { not fits_window(site, first.night, nights[first.night]) }
+
+  for number, night in nights {
+    needed_mb = night.sent_mb()
+    if needed_mb > site.window_mb(number) { return Overflow { night: number, needed_mb } }
+  }
+
+  none
+}
+
+fn disk_overflow(site: Site, nights: [Night], disk: Size) -> Overflow? {
+  claim every number in 0..(result?.night else nights.size) {
+    nights[number].disks[disk].peak_mb <= site.disks[disk].capacity_mb
+  }
+
+  claim if result is some(first) {
+    nights[first.night].disks[disk].peak_mb == first.needed_mb
+      and first.needed_mb > site.disks[disk].capacity_mb
+  }
+
+  for number, night in nights {
+    needed_mb = night.disks[disk].peak_mb
+    if needed_mb > site.disks[disk].capacity_mb { return Overflow { night: number, needed_mb } }
+  }
+
+  none
+}
+
+spec fn is_worst(worst: Restore?, nights: [Night], system: Int) -> Bool {
+  every night in nights {
+    every restore in night.restores {
+      if restore.system == system { worst is some(found) and restore.minutes <= found.minutes }
+    }
+  }
+}
+
+fn worst_restore(nights: [Night], system: Size) -> Restore? {
+  claim is_worst(result, nights, system)
+
+  nights
+    .flat_map(night => night.restores.filter(restore => restore.system == system))
+    .max_by(restore => (restore.minutes, restore.chain.megabytes))
+}
+
+fn first_missed_goal(site: Site, nights: [Night], system: Size) -> Size? {
+  nights.find_where(night => {
+    night.restore_of(system) is some(restore)
+      and not site.systems[system].meets_goal(restore.minutes)
+  })
+}
+
+fn longest_gap(nights: [Night], system: Size) -> Int {
+  var longest = 0, gap = 0
+  for night in nights {
+    gap = if night.restore_of(system) is none { gap + 1 } else { 0 }
+    longest = max(longest, gap)
+  }
+
+  longest
+}

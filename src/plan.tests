@@ -1,0 +1,53 @@
+import ./cycle { Leg }
+import ./samples { disk, mail, office }
+import ./site { Disk, System, Trip }
+
+fn weekly_plan(site: Site) -> Plan {
+  assess(site, [Cycle { legs: [Leg { disk: 0, first_full: 0, period: 7 }] }], 365)
+}
+
+test "a site that doesn't grow holds for good" {
+  site = office([mail()], [disk("A")])
+  plan = weekly_plan(site)
+  expect plan.holds(site) and plan.window_outgrown is none
+  expect plan.disks == [DiskOutlook { peak_mb: 2120, runs_out: none }]
+  expect plan.systems[0].worst_restore?.minutes == 18
+}
+
+test "a disk may be exactly full, and runs out with one megabyte less" {
+  expect weekly_plan(office([mail()], [Disk { ..disk("A"), capacity_mb: 2120 }])).schedule.size
+    == 365
+
+  site = office([mail()], [Disk { ..disk("A"), capacity_mb: 2119 }])
+  plan = weekly_plan(site)
+  expect plan.disks[0].runs_out == Overflow { night: 13, needed_mb: 2120 }
+  expect plan.schedule.size == 13 and not plan.holds(site)
+}
+
+test "the schedule stops before the first full that's too large for the window" {
+  plan =
+    weekly_plan(office([System { ..mail(), size_mb: 1193, growth_mb_per_year: 365 }], [disk("A")]))
+  expect plan.window_outgrown == Overflow { night: 14, needed_mb: 1207 }
+  expect plan.schedule.size == 14
+}
+
+test "a goal can be met to the minute, and missing it doesn't stop the schedule" {
+  met = office([System { ..mail(), restore_goal_minutes: 18 }], [disk("A")])
+  expect weekly_plan(met).holds(met)
+
+  missed = office([System { ..mail(), restore_goal_minutes: 17 }], [disk("A")])
+  plan = weekly_plan(missed)
+  expect plan.systems[0].first_missed_goal == 3
+  expect plan.schedule.size == 365 and not plan.holds(missed)
+}
+
+test "a full that falls in a trip is skipped, and the longer chain counts" {
+  plan = weekly_plan(office([mail()], [disk("A", [Trip { first: 13, last: 15, period: none }])]))
+  expect plan.systems[0].longest_gap == 3
+  expect plan.systems[0].worst_restore?.chain.megabytes == 1000 + 13 * 10
+}
+
+test "a plan that backs nothing up doesn't hold" {
+  site = office([mail()], [disk("A", [Trip { first: 0, last: 0, period: 1 }])])
+  expect not weekly_plan(site).holds(site)
+}
