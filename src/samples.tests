@@ -1,6 +1,8 @@
 // Small sites for the other tests to start from.
+import random
 import time
-import ./site { Disk, Site, System, Trip }
+import ./cycle { Cycle, Leg }
+import ./site { Days, Disk, Site, System, Trip }
 
 pub fn mail() -> System {
   System {
@@ -36,4 +38,51 @@ pub fn office(take systems: List<System>, take disks: List<Disk>) -> Site {
     disks,
     systems,
   }
+}
+
+// An awkward site: closed nights, trips of every kind, and limits that are often too tight.
+pub fn random_site(edit rng: random.Rng) -> Site {
+  systems = List.filled_by(rng.between(1, 4), index => System {
+    name: "system{index}",
+    size_mb: rng.between(1, 900),
+    growth_mb_per_year: rng.below(500),
+    change_mb_per_day: rng.below(60),
+    keep_days: rng.between(1, 20),
+    restore_goal_minutes: rng.between(20, 200),
+  })
+
+  disks = List.filled_by(rng.between(1, 3), index => Disk {
+    name: "disk{index}",
+    capacity_mb: rng.between(1000, 20_000),
+    trips: List.filled_by(rng.below(3), _ => random_trip(edit rng)),
+    fetch_minutes: rng.below(10),
+  })
+
+  var site = office(systems, disks)
+  site.start.day = rng.between(1, 28)
+  site.link_speed = rng.between(5000, 12_000)
+  site.restore_minutes_per_backup = rng.below(3)
+  for edit window in site.windows {
+    window = if rng.chance(0.15) { 0 } else { rng.between(5, 40) }
+  }
+
+  site
+}
+
+fn random_trip(edit rng: random.Rng) -> Trip {
+  first = rng.between(-10, 30)
+  period: Days? = if rng.chance(0.3) { none } else { rng.between(2, 21) }
+  Trip { first, last: first + rng.below(7), period }
+}
+
+// Cycles that take no account of the site's limits.
+pub fn random_cycles(edit rng: random.Rng, site: Site) -> List<Cycle> {
+  site.systems.map(_ => {
+    var legs = List.filled_by(site.disks.size, index => {
+      Leg { disk: index, first_full: rng.below(20), period: rng.between(1, 20) }
+    })
+
+    rng.shuffle(edit legs)
+    Cycle { legs }
+  })
 }

@@ -1,0 +1,50 @@
+// What one system's cycle costs, worked out without the other systems, so that the search can
+// change one cycle and keep the rest.
+//
+// Only early fulls depend on the others. Here each is made at its first chance and takes none of
+// the window, since a real one only gets spare room. So a footprint is never less than the truth.
+import ./cycle { Cycle }
+import ./shelf { Shelf }
+import ./site { Site, System }
+
+pub data Footprint {
+  sent_mb: List<Int>,        // by night
+  peak_mb: List<List<Int>>,  // by disk, and then by night
+  worst_restore_minutes: Int = 0,
+  first_missed_goal: Int? = none,
+  nights_at_risk: Int = 0,  // those that have a backup only if an early full finds room
+}
+
+pub fn Footprint.new(site: Site, system: System, cycle: Cycle, horizon: Size) -> Footprint {
+  zeros = List.filled(horizon, 0)
+  var footprint = Footprint { sent_mb: zeros, peak_mb: List.filled(site.disks.size, zeros) }
+  var shelves = List.filled(site.disks.size, Shelf())
+  for night in 0..horizon {
+    if cycle.leg_on(site, night) is some(leg) {
+      edit shelf = shelves[leg.disk]
+      backup = leg.next_backup(system, shelf, night)
+      if not leg.needs_early_full(shelf, night) { footprint.sent_mb[night] = backup.megabytes }
+      if night < leg.first_full { footprint.nights_at_risk += 1 }
+      shelf.add(backup)
+
+      chain = shelf.newest_chain()
+      footprint.count_restore(
+        system,
+        night,
+        site.restore_minutes(leg.disk, chain.count, chain.megabytes),
+      )
+    }
+
+    for disk in 0..shelves.size {
+      footprint.peak_mb[disk][night] = shelves[disk].used_mb
+      if site.can_use(disk, night) { _ = shelves[disk].prune(night, system.keep_days) }
+    }
+  }
+
+  footprint
+}
+
+fn Footprint.count_restore(edit self, system: System, night: Int, minutes: Int) {
+  @worst_restore_minutes = max(@worst_restore_minutes, minutes)
+  if @first_missed_goal is none and not system.meets_goal(minutes) { @first_missed_goal = night }
+}

@@ -1,0 +1,29 @@
+import random
+import ./cycle { Leg }
+import ./forecast
+import ./samples { disk, mail, office, random_cycles, random_site }
+
+test "an early full takes disk space, and none of the window" {
+  cycle = Cycle { legs: [Leg { disk: 0, first_full: 2, period: 7 }] }
+  footprint = Footprint(office([mail()], [disk("A")]), mail(), cycle, 4)
+  expect footprint.sent_mb == [0, 10, 1000, 10]
+  expect footprint.peak_mb[0] == [1000, 1010, 2010, 2020]
+  expect footprint.nights_at_risk == 2 and footprint.worst_restore_minutes == 17
+}
+
+test "footprints never understate what the cycles do together" (seed: u64) {
+  var rng = random.new(seed)
+  site = random_site(edit rng)
+  cycles = random_cycles(edit rng, site)
+  footprints = List.filled_by(cycles.size, at => Footprint(site, site.systems[at], cycles[at], 90))
+
+  for number, night in forecast.follow(site, cycles, 90) {
+    sent_mb = footprints.sum(each => each.sent_mb[number])
+    expect night.sent_mb() <= max(sent_mb, site.window_mb(number))
+    for index, used in night.disks {
+      expect used.peak_mb <= footprints.sum(each => each.peak_mb[index][number])
+    }
+
+    expect night.restores.all(each => each.minutes <= footprints[each.system].worst_restore_minutes)
+  }
+}
