@@ -1,0 +1,113 @@
+// Adds up the systems' footprints, and scores the total against the site's limits.
+import ./footprint { Footprint }
+import ./site { Site }
+
+// Lower is better in every field. The floats only guide the search, and decide no rule.
+pub data Score {
+  nights_unmet: Int,        // from the first overflow or missed goal to the horizon
+  nights_unscheduled: Int,  // from the first overflow to the horizon
+  goals_missed: Int,
+  excess: F64,  // how far limits are exceeded, as shares of those limits
+  strain: F64,  // how little room is left below them
+}
+
+pub type Load {
+  pub readonly footprints: List<Footprint>,
+  window_mb: List<Int>,
+  sent_mb: List<Int>,
+  peak_mb: List<List<Int>>,
+}
+
+pub fn Load.new(site: Site, footprints: [Footprint], horizon: Size) -> Load {
+  zeros = List.filled(horizon, 0)
+  var load = Load {
+    footprints,
+    window_mb: List.filled_by(horizon, night => site.window_mb(night)),
+    sent_mb: zeros,
+    peak_mb: List.filled(site.disks.size, zeros),
+  }
+
+  for system in 0..footprints.size { load.count(system, 1) }
+
+  load
+}
+
+// Returns the footprint that the system had before.
+pub fn Load.exchange(edit self, system: Size, take footprint: Footprint) -> Footprint {
+  @count(system, -1)
+  previous = replace(edit @footprints[system], footprint)
+  @count(system, 1)
+  previous
+}
+
+fn Load.count(edit self, system: Size, sign: Int) {
+  for night, sent in @footprints[system].sent_mb { @sent_mb[night] += sign * sent }
+
+  for disk, peaks in @footprints[system].peak_mb {
+    for night, peak in peaks { @peak_mb[disk][night] += sign * peak }
+  }
+}
+
+pub fn Load.score(self, site: Site) -> Score {
+  var score = Score {
+    nights_unmet: 0,
+    nights_unscheduled: 0,
+    goals_missed: 0,
+    excess: 0,
+    strain: 0,
+  }
+
+  @score_windows(edit score)
+  @score_disks(site, edit score)
+  @score_systems(site, edit score)
+  score.nights_unmet = max(score.nights_unmet, score.nights_unscheduled)
+  score
+}
+
+fn Load.horizon(self) -> Int { @sent_mb.size }
+
+// A week of nights weighs as much as one disk.
+fn Load.score_windows(self, edit score: Score) {
+  weight = 7.0 / F64(@horizon())
+  for night, sent in @sent_mb {
+    score.weigh(sent, @window_mb[night], weight)
+    if sent > @window_mb[night] { score.stop_short(@horizon() - night) }
+  }
+}
+
+fn Load.score_disks(self, site: Site, edit score: Score) {
+  for index, disk in site.disks {
+    peaks = @peak_mb[index]
+    score.weigh(peaks.max() else panic("the horizon has a night"), disk.capacity_mb, 1)
+    if peaks.find_where(peak => peak > disk.capacity_mb) is some(night) {
+      score.stop_short(@horizon() - night)
+    }
+  }
+}
+
+// All the systems together weigh as much as one disk.
+fn Load.score_systems(self, site: Site, edit score: Score) {
+  weight = 1.0 / F64(@footprints.size)
+  for index, footprint in @footprints {
+    score.weigh(footprint.worst_restore_minutes, site.systems[index].restore_goal_minutes, weight)
+    score.strain += weight * F64(footprint.nights_at_risk) / worrying_nights_at_risk
+    if footprint.first_missed_goal is some(night) {
+      score.goals_missed += 1
+      score.nights_unmet = max(score.nights_unmet, @horizon() - night)
+    }
+  }
+}
+
+// Being at risk for this many nights is as bad as a restore that only just meets its goal.
+const worrying_nights_at_risk = 28.0
+
+// The strain rises steeply, so an even spread scores better than a peak.
+fn Score.weigh(edit self, used: Int, limit: Int, weight: F64) {
+  share = F64(used) / F64(max(limit, 1))
+  @strain += weight * share.powi(4)
+  if used > limit { @excess += weight * F64(used - limit) / F64(max(limit, 1)) }
+}
+
+fn Score.stop_short(edit self, nights: Int) {
+  @nights_unscheduled = max(@nights_unscheduled, nights)
+}
