@@ -8,6 +8,8 @@ pub data Leg { disk: Size, first_full: Int, period: Days }
 // The legs are in order of preference.
 pub data Cycle { legs: List<Leg> }
 
+pub fn Cycle.disks(self) -> List<Size> { @legs.map(leg => leg.disk) }
+
 // The first leg whose disk can be used on this night.
 pub fn Cycle.leg_on(self, site: Site, night: Int) -> Leg? {
   claim if result is some(leg) { site.disks[leg.disk].is_on_site(night) }

@@ -1,0 +1,128 @@
+// Makes up cycles for the search to try, and small changes to them.
+import random
+import ./cycle { Cycle, Leg }
+import ./site { Days, Site, forecast_nights }
+
+// Every cycle comes round at least twice in a year's plan, so that the plan shows what it costs.
+const longest_period = 182
+
+pub type Proposer { rng: random.Rng, periods: List<Days>, horizon: Size }
+
+pub data Change { system: Size, cycle: Cycle }
+
+// The seed is fixed, so that a site always gets the same plan.
+pub fn Proposer.new(site: Site, horizon: Size) -> Proposer {
+  Proposer { rng: random.new(1), periods: periods_for(site), horizon }
+}
+
+pub fn Proposer.new_cycle(edit self, site: Site) -> Cycle {
+  var order: List<Size> = List.filled_by(site.disks.size, disk => disk)
+  @rng.shuffle(edit order)
+  period = @any_period()
+  Cycle { legs: order.filter_map(disk => @any_leg(Turns { site, order, disk }, period)) }
+}
+
+// A change to one system's cycle, or a trade between two, which helps when no night is free.
+pub fn Proposer.changes(edit self, site: Site, cycles: [Cycle]) -> List<Change> {
+  system = @rng.below(cycles.size)
+  other = @rng.below(cycles.size)
+  if system != other and @rng.chance(0.2) { return @trade(cycles, system, other) }
+  [Change { system, cycle: @vary(site, cycles[system]) }]
+}
+
+fn Proposer.vary(edit self, site: Site, take cycle: Cycle) -> Cycle {
+  if cycle.legs.is_empty() or @rng.chance(0.2) { return @new_cycle(site) }
+
+  order = cycle.disks()
+  period = @any_period()
+  if @rng.chance(0.2) {
+    legs = cycle.legs.map(
+      leg => Turns { site, order, disk: leg.disk }.leg_through(leg.first_full, period)
+    )
+    return Cycle { legs }
+  }
+
+  edit leg = cycle.legs[@rng.below(order.size)]
+  leg = @any_leg(
+    Turns { site, order, disk: leg.disk },
+    if @rng.chance(0.3) { period } else { leg.period },
+  ) else panic("a disk only has a leg if it has a turn")
+  cycle
+}
+
+// Trades one leg if the two use the same disks in the same order, and otherwise whole cycles.
+fn Proposer.trade(edit self, cycles: [Cycle], one: Size, other: Size) -> List<Change> {
+  var first = cycles[one], second = cycles[other]
+  if first.disks() == second.disks() and not first.legs.is_empty() {
+    at = @rng.below(first.legs.size)
+    swap(edit first.legs[at], edit second.legs[at])
+  } else {
+    swap(edit first, edit second)
+  }
+
+  [Change { system: one, cycle: first }, Change { system: other, cycle: second }]
+}
+
+fn Proposer.any_period(edit self) -> Days { @periods[@rng.below(@periods.size)] }
+
+// Puts a full within the horizon if the disk has a turn there. Otherwise the search could spare the
+// window by never making one. Returns none for a disk that never has a turn.
+fn Proposer.any_leg(edit self, turns: Turns, period: Days) -> Leg? {
+  night = try (@rng.choice(turns.between(0, @horizon))
+    else @rng.choice(turns.between(@horizon, forecast_nights)))
+  turns.leg_through(night, period)
+}
+
+// The nights on which a system uses `disk`, if it prefers the disks in this order.
+type Turns { site: read Site, order: [Size], disk: Size }
+
+fn Turns.has(self, night: Int) -> Bool {
+  @order.first_where(disk => @site.can_use(disk, night)) == @disk
+}
+
+fn Turns.between(self, from: Int, to: Int, step: Days = 1) -> List<Int> {
+  var nights = List<Int>()
+  for night in from..to by step {
+    if @has(night) { nights.push(night) }
+  }
+
+  nights
+}
+
+// The leg that has a full on this turn. It's given the period that the fulls really have: on a disk
+// that's here every other week, a full every 7 nights is one every 14.
+fn Turns.leg_through(self, turn: Int, period: Days) -> Leg {
+  fulls = @between(turn % period, forecast_nights, period)
+  var spacing = 0
+  for night in fulls {
+    spacing = spacing.gcd(night - fulls[0])
+    if spacing == period { break }
+  }
+
+  Leg { disk: @disk, first_full: fulls[0], period: if fulls.size == 1 { period } else { spacing } }
+}
+
+// The periods all divide one span of at most a year, in which the week and the disks' rotations
+// also repeat. So fulls that miss each other in the first year don't collide in a later one.
+fn periods_for(site: Site) -> List<Days> {
+  rotations = site.disks.flat_map(disk => disk.trips.filter_map(trip => trip.period))
+  var span = 7
+  for rotation in rotations {
+    common = span * rotation / span.gcd(rotation)
+    if common <= 2 * longest_period { span = common }
+  }
+
+  for factor in [2, 2, 3, 2] {
+    if span * factor <= 2 * longest_period { span *= factor }
+  }
+
+  var periods = List<Days>()
+  for period in 1..=longest_period {
+    is_natural = period < 7 or period % 7 == 0 or rotations.any(rotation => period % rotation == 0)
+
+    // A rotation that didn't fit in the span is offered too.
+    if (span % period == 0 and is_natural) or rotations.has(period) { periods.push(period) }
+  }
+
+  periods
+}

@@ -1,0 +1,33 @@
+import ./samples { disk, mail, office, random_site, weekly_pair }
+
+test "periods keep step with the week and the rotation" {
+  expect periods_for(office([], [disk("A")])) == [1, 2, 3, 4, 6, 7, 14, 21, 28, 42, 56, 84, 168]
+  expect periods_for(office([], weekly_pair())).has(112)
+}
+
+test "a leg has the period that its fulls really have, from the earliest of them" {
+  site = office([mail()], weekly_pair())
+  order: List<Size> = [0, 1]
+  turns = Turns { site, order, disk: 1 }
+  expect turns.leg_through(40, 7) == Leg { disk: 1, first_full: 12, period: 14 }
+  expect turns.leg_through(40, 21) == Leg { disk: 1, first_full: 40, period: 42 }
+}
+
+test "a disk that would never be used gets no leg" {
+  site = office([mail()], [disk("A"), disk("B")])
+  var proposer = Proposer(site, 60)
+  expect proposer.new_cycle(site).legs.size == 1
+}
+
+test "every leg's first full really happens, after any changes" (seed: u64) {
+  var rng = random.new(seed)
+  site = random_site(edit rng)
+  var proposer = Proposer(site, 60)
+  var cycles = site.systems.map(_ => proposer.new_cycle(site))
+  for _ in 0..10 {
+    for change in proposer.changes(site, cycles) {
+      expect change.cycle.legs.all(leg => change.cycle.leg_on(site, leg.first_full) == leg)
+      cycles[change.system] = change.cycle
+    }
+  }
+}
