@@ -70,7 +70,8 @@ fn Load.horizon(self) -> Int { @sent_mb.size }
 fn Load.score_windows(self, edit score: Score) {
   weight = 7.0 / F64(@horizon())
   for night, sent in @sent_mb {
-    score.weigh(sent, @window_mb[night], weight)
+    score.add_excess(sent, @window_mb[night], weight)
+    score.add_strain(sent, @window_mb[night], weight)
     if sent > @window_mb[night] { score.stop_short(@horizon() - night) }
   }
 }
@@ -78,18 +79,22 @@ fn Load.score_windows(self, edit score: Score) {
 fn Load.score_disks(self, site: Site, edit score: Score) {
   for index, disk in site.disks {
     peaks = @peak_mb[index]
-    score.weigh(peaks.max() else panic("the horizon has a night"), disk.capacity_mb, 1)
+    highest = peaks.max() else panic("the horizon has a night")
+    score.add_excess(highest, disk.capacity_mb, 1)
+    score.add_strain(highest, disk.capacity_mb, 1)
     if peaks.find_where(peak => peak > disk.capacity_mb) is some(night) {
       score.stop_short(@horizon() - night)
     }
   }
 }
 
-// All the systems together weigh as much as one disk.
+// Each missed goal weighs as much as a disk. In strain, all the systems together do.
 fn Load.score_systems(self, site: Site, edit score: Score) {
   weight = 1.0 / F64(@footprints.size)
   for index, footprint in @footprints {
-    score.weigh(footprint.worst_restore_minutes, site.systems[index].restore_goal_minutes, weight)
+    goal = site.systems[index].restore_goal_minutes
+    score.add_excess(footprint.worst_restore_minutes, goal, 1)
+    score.add_strain(footprint.worst_restore_minutes, goal, weight)
     score.strain += weight * F64(footprint.nights_at_risk) / worrying_nights_at_risk
     if footprint.first_missed_goal is some(night) {
       score.goals_missed += 1
@@ -101,11 +106,16 @@ fn Load.score_systems(self, site: Site, edit score: Score) {
 // Being at risk for this many nights is as bad as a restore that only just meets its goal.
 const worrying_nights_at_risk = 28.0
 
+// A window can be 0 MB, and is then taken as 1 MB, so that the share is still a number.
+fn share(amount: Int, limit: Int) -> F64 { F64(amount) / F64(max(limit, 1)) }
+
+fn Score.add_excess(edit self, used: Int, limit: Int, weight: F64) {
+  if used > limit { @excess += weight * share(used - limit, limit) }
+}
+
 // The strain rises steeply, so an even spread scores better than a peak.
-fn Score.weigh(edit self, used: Int, limit: Int, weight: F64) {
-  share = F64(used) / F64(max(limit, 1))
-  @strain += weight * share.powi(4)
-  if used > limit { @excess += weight * F64(used - limit) / F64(max(limit, 1)) }
+fn Score.add_strain(edit self, used: Int, limit: Int, weight: F64) {
+  @strain += weight * share(used, limit).powi(4)
 }
 
 fn Score.stop_short(edit self, nights: Int) {

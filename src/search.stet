@@ -1,0 +1,87 @@
+// Picks a cycle for every system. Packing fulls into nights is too hard to solve exactly, so this
+// is a local search, which can miss a plan that exists. The plan module judges whatever it picks.
+import ./cycle { Cycle }
+import ./footprint { Footprint }
+import ./load { Load, Score }
+import ./proposer { Proposer }
+import ./site { Site }
+
+type Choice { cycles: List<Cycle>, score: Score }
+type Search { site: read Site, horizon: Size, tries: Size, proposer: Proposer }
+
+type Aim = fit_everything | last_longest
+
+// Lower is better, and earlier parts matter more.
+fn Aim.cost(self, score: Score) -> (Int, Int, Int, F64, F64) {
+  match self {
+    :fit_everything => (0, 0, 0, score.excess, score.strain)
+    :last_longest =>
+      (score.nights_unmet, score.nights_unscheduled, score.goals_missed, score.excess, score.strain)
+  }
+}
+
+fn is_better(score: Score, other: Score) -> Bool {
+  Aim.last_longest.cost(score) < Aim.last_longest.cost(other)
+}
+
+// On very tight sites, about one walk in six ends without a plan, so the search may start afresh.
+const restarts = 3
+
+// Looks for cycles that keep every limit up to the horizon, with the most room to spare. Failing
+// that, it looks for those that keep every limit the longest.
+pub fn pick_cycles(site: Site, horizon: Size, tries_per_system: Size = 4000) -> List<Cycle> {
+  tries = tries_per_system * site.systems.size
+  var search = Search { site, horizon, tries, proposer: Proposer(site, horizon) }
+  var best = search.walk_afresh()
+  for _ in 0..restarts {
+    if best.score.nights_unmet == 0 { break }
+    another = search.walk_afresh()
+    if is_better(another.score, best.score) { best = another }
+  }
+
+  if best.score.nights_unmet == 0 {
+    best.cycles
+  } else {
+    search.walk(best.cycles, :last_longest).cycles
+  }
+}
+
+fn Search.walk_afresh(edit self) -> Choice {
+  cycles = List.filled_by(@site.systems.size, _ => @proposer.new_cycle(@site))
+  @walk(cycles, :fit_everything)
+}
+
+// Late acceptance hill climbing: a change is kept if it's no worse than the present cycles, or than
+// those of a while ago. That lets the walk back out of a dead end. Returns the best that it passed.
+fn Search.walk(edit self, take cycles: List<Cycle>, aim: Aim) -> Choice {
+  var load = Load(@site, List.filled_by(cycles.size, at => @footprint(at, cycles[at])), @horizon)
+  var best = Choice { cycles, score: load.score(@site) }
+  var cost = aim.cost(best.score)
+
+  // With a much longer memory than this, the walk runs out of tries before it settles.
+  var earlier_costs = List.filled(1 + @tries / 400, cost)
+  for attempt in 0..@tries {
+    changes = @proposer.changes(@site, cycles)
+    replaced = changes.map(change => {
+      (change.system, load.exchange(change.system, @footprint(change.system, change.cycle)))
+    })
+
+    score = load.score(@site)
+    edit earlier_cost = earlier_costs[attempt % earlier_costs.size]
+    if aim.cost(score) <= cost or aim.cost(score) <= earlier_cost {
+      cost = aim.cost(score)
+      for change in changes { cycles[change.system] = change.cycle }
+      if is_better(score, best.score) { best = Choice { cycles, score } }
+    } else {
+      for (system, footprint) in take replaced { _ = load.exchange(system, footprint) }
+    }
+
+    earlier_cost = cost
+  }
+
+  best
+}
+
+fn Search.footprint(self, system: Size, cycle: Cycle) -> Footprint {
+  Footprint(@site, @site.systems[system], cycle, @horizon)
+}

@@ -1,0 +1,81 @@
+import random
+import ./cycle { Leg }
+import ./forecast
+import ./plan { Plan }
+import ./samples { disk, mail, office, weekly_pair }
+import ./site { Disk, System }
+
+fn plan_for(site: Site) -> Plan { plan.assess(site, pick_cycles(site, 365, 500), 365) }
+
+test "a goal with no time for an incremental gets a full every night" {
+  site = office([System { ..mail(), size_mb: 1020, restore_goal_minutes: 17 }], [disk("A")])
+  expect plan_for(site).cycles[0].legs == [Leg { disk: 0, first_full: 0, period: 1 }]
+}
+
+test "systems that don't fit one disk together get one each" {
+  small = ["A", "B"].map(name => Disk { ..disk(name), capacity_mb: 2200 })
+  site = office([mail(), mail()], small)
+  found = plan_for(site)
+  expect found.holds(site) and found.cycles[0].disks() != found.cycles[1].disks()
+}
+
+test "an impossible goal costs neither the schedule nor another system's goal" {
+  site = office([1, 18].map(goal => System { ..mail(), restore_goal_minutes: goal }), [disk("A")])
+  found = plan_for(site)
+  expect found.schedule.size == 365
+  expect found.systems[0].first_missed_goal is not none
+    and found.systems[1].first_missed_goal is none
+}
+
+// A dozen systems, with limits that are within 5% of what some hidden cycles need. Every full of
+// those cycles has a night to itself.
+fn tight_site(seed: u64) -> Site {
+  var rng = random.new(seed)
+  var site = office([], weekly_pair()), cycles = List<Cycle>()
+  for index in 0..12 {
+    size_mb = rng.between(1000, 30_000)
+    site.systems.push(System {
+      ..mail(),
+      size_mb,
+      growth_mb_per_year: rng.below(size_mb / 5),
+      change_mb_per_day: rng.below(size_mb / 30),
+      keep_days: rng.between(7, 60),
+    })
+
+    night = index / 6 * 14 + index % 6
+    cycles.push(Cycle {
+      legs: [0, 1].map(at => Leg { disk: at, first_full: night + 7 * at, period: 28 }),
+    })
+  }
+
+  tighten(edit site, cycles)
+  site
+}
+
+fn tighten(edit site: Site, cycles: [Cycle]) {
+  site.windows = [1; 7]  // This leaves no room for early fulls, which would loosen the windows.
+  nights = forecast.follow(site, cycles, 365)
+  for edit each in site.disks { each.capacity_mb = 1 }
+  for edit each in site.systems { each.restore_goal_minutes = 1 }
+
+  for number, night in nights {
+    edit window = site.windows[number % 7]
+    window = max(window, with_slack(night.sent_mb().ceil_div(60)))
+    for index, used in night.disks {
+      site.disks[index].capacity_mb = max(site.disks[index].capacity_mb, with_slack(used.peak_mb))
+    }
+
+    for restore in night.restores {
+      edit goal = site.systems[restore.system].restore_goal_minutes
+      goal = max(goal, with_slack(restore.minutes))
+    }
+  }
+}
+
+fn with_slack(amount: Int) -> Int { amount * 105 / 100 }
+
+test "finds a plan for a dozen systems where one only just exists" {
+  set_time_limit(120s)
+  site = tight_site(each(1, 2, 3))
+  expect plan.assess(site, pick_cycles(site, 365), 365).holds(site)
+}
