@@ -89,6 +89,11 @@ pub fn Plan.holds(self, site: Site) -> Bool {
   true
 }
 
+// The first night on which any disk is too small.
+pub fn Plan.storage_runs_out(self) -> Size? {
+  @disks.filter_map(disk => disk.runs_out?.night).min()
+}
+
 fn nights_that_fit(site: Site, nights: [Night]) -> Size {
   proved require every night in nights { night.disks.size == site.disks.size }
   claim result <= nights.size

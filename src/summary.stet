@@ -1,0 +1,125 @@
+// The top of the report: whether the plan holds, its cycles, its restore times and its storage.
+import unicode { Align }
+import ./cycle { Leg }
+import ./plan { Plan }
+import ./site { Site, forecast_nights }
+import ./speed
+import ./wording { day, duration, megabytes }
+
+pub fn text(site: Site, plan: Plan) -> Text {
+  [verdict(site, plan), cycles(site, plan), restores(site, plan), storage(site, plan)].join("\n")
+}
+
+fn verdict(site: Site, plan: Plan) -> Text {
+  outcome = if plan.holds(site) { "holds" } else { "DOES NOT HOLD" }
+  var lines: List<Text> = [
+    "The plan {outcome} from {day(site.start)} to {day(site.date(plan.horizon - 1))}.",
+    storage_verdict(site, plan),
+    window_verdict(site, plan),
+  ]
+
+  for index, system in site.systems {
+    if plan.systems[index].worst_restore is some(worst) {
+      if not system.meets_goal(worst.minutes) {
+        lines.push("The restore goal of {system.name} is MISSED.")
+      }
+    } else {
+      lines.push("There is NO BACKUP of {system.name}.")
+    }
+  }
+
+  if plan.schedule.find_last_where(night => not night.waiting.is_empty()) is some(last) {
+    skipped = plan.schedule.sum(night => night.waiting.size).with_noun("backup")
+    lines.push(
+      "Waiting for each disk's first fulls skips {skipped}, the last on {day(site.date(last))}."
+    )
+  }
+
+  lines.join("\n") + "\n"
+}
+
+fn storage_verdict(site: Site, plan: Plan) -> Text {
+  night = plan.storage_runs_out()
+    else return "Storage lasts beyond {day(site.date(forecast_nights - 1))}."
+  "Storage runs out on {day(site.date(night))}."
+}
+
+fn window_verdict(site: Site, plan: Plan) -> Text {
+  overflow = plan.window_outgrown
+    else return "The window lasts beyond {day(site.date(forecast_nights - 1))}."
+  needed = duration(speed.minutes_for(overflow.needed_mb, site.link_speed))
+  window = duration(site.window_minutes(overflow.night))
+  "The window is outgrown on {day(site.date(overflow.night))}, which needs {needed} and has {window}."
+}
+
+fn cycles(site: Site, plan: Plan) -> Text {
+  var rows: List<List<Text>> = [["System", "Disk", "Fulls"]]
+  for index, system in site.systems {
+    legs = plan.cycles[index].legs
+    if legs.is_empty() {
+      rows.push([system.name, "-", "no disk is ever here during a window"])
+    }
+
+    for leg in legs {
+      rows.push([system.name, site.disks[leg.disk].name, rhythm(site, leg)])
+    }
+  }
+
+  section("CYCLES", rows, [])
+    + "A system uses the first of its disks that's on site. It gets a full on that disk's nights\n"
+    + "above, and an incremental on the others.\n"
+}
+
+fn rhythm(site: Site, leg: Leg) -> Text {
+  period = if leg.period == 1 { "night" } else { "{leg.period} nights" }
+  "every {period} from {day(site.date(leg.first_full))}"
+}
+
+fn restores(site: Site, plan: Plan) -> Text {
+  var rows: List<List<Text>> = [
+    ["System", "Goal", "Worst", "Backups", "Restoring to", "Goal first missed", "Longest gap"],
+  ]
+  for index, system in site.systems {
+    outlook = plan.systems[index]
+    var row: List<Text> = [system.name, duration(system.restore_goal_minutes)]
+    if outlook.worst_restore is some(worst) {
+      row += [
+        duration(worst.minutes),
+        "{worst.chain.count}",
+        day(site.date(worst.chain.last_night)),
+      ]
+    } else {
+      row += ["-", "-", "-"]
+    }
+
+    row.push(day_or_dash(site, outlook.first_missed_goal))
+    row.push(outlook.longest_gap.with_noun("night"))
+    rows.push(row)
+  }
+
+  section("WORST RESTORE TIMES", rows, [:left, :right, :right, :right])
+}
+
+fn storage(site: Site, plan: Plan) -> Text {
+  var rows: List<List<Text>> = [["Disk", "Capacity", "Peak use", "Runs out"]]
+  for index, disk in site.disks {
+    outlook = plan.disks[index]
+    peak = outlook.peak_mb.map(amount => megabytes(amount)) else "-"
+    rows.push([
+      disk.name,
+      megabytes(disk.capacity_mb),
+      peak,
+      day_or_dash(site, outlook.runs_out?.night),
+    ])
+  }
+
+  section("STORAGE", rows, [:left, :right, :right])
+}
+
+fn day_or_dash(site: Site, night: Size?) -> Text {
+  night.map(number => day(site.date(number))) else "-"
+}
+
+fn section(title: Str, rows: [List<Text>], alignments: [Align]) -> Text {
+  "{title}\n{unicode.format_table(rows, alignments)}"
+}
