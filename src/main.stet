@@ -1,4 +1,4 @@
-// backup-nights FILE [--years N]
+// backup-nights FILE [--nights N] [--years N]
 import cli
 import io
 import system
@@ -6,13 +6,15 @@ import ./plan
 import ./search
 import ./site_file
 import ./summary
+import ./timetable
 
 type Years = Int where 1 <= it <= 10
 
 // Plans full and incremental backups for the site that a JSON file describes.
 data Options {
   file: cli.File,
-  years: Years = 1,  // how many years the cycles have to hold for
+  nights: plan.Horizon = 28,  // how many nights of the schedule to print
+  years: Years = 1,           // how many years the cycles have to hold for
 }
 
 Options is cli.Cli { file as "FILE" }
@@ -33,9 +35,12 @@ fn main() -> u8 {
   text = io.read_text(options.file.path()) catch e { return complain(:bad_input, "{e}") }
   site = site_file.parse(text) catch e { return complain(:bad_input, e.message) }
 
-  horizon = options.years * 365
+  horizon = max(options.years * 365, options.nights)
   chosen = plan.assess(site, search.pick_cycles(site, horizon), horizon)
-  io.with_stdout(print => { print(summary.text(site, chosen)) }) catch e {
+  io.with_stdout(print => {
+    print(summary.text(site, chosen) + "\n")
+    print(timetable.text(site, chosen, options.nights))
+  }) catch e {
     return complain(:output_lost, "the output is incomplete: {e}")
   }
 

@@ -17,7 +17,7 @@ fn with_site(scene: fn()) {
 
 test "a plan that holds" with scenarios {
   with_site(() => {
-    run = run_command("site")
+    run = run_command("site --nights 1")
     expect run.exit_code == 0
     expect run.stdout == """
       The plan holds from Mon 2027-01-11 to Mon 2028-01-10.
@@ -37,6 +37,11 @@ test "a plan that holds" with scenarios {
       STORAGE
       Disk  Capacity  Peak use  Runs out
       red   3,000 MB  2,771 MB  Mon 2028-05-08
+
+      SCHEDULE
+      Mon 2027-01-11: 0h 17m of 0h 30m
+        on red, using 1,000 MB of 3,000 MB
+          full        mail, 1,000 MB
 
       """
   })

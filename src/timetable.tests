@@ -1,0 +1,40 @@
+import ./cycle { Cycle, Leg }
+import ./samples { disk, mail, office }
+import ./site { System, Trip }
+
+fn cycle_from(first_full: Int) -> Cycle { Cycle { legs: [Leg { disk: 0, first_full, period: 4 }] } }
+
+test "every kind of night, up to one that doesn't fit" {
+  systems = [System { ..mail(), keep_days: 1 }, System { ..mail(), name: "wiki", size_mb: 300 }]
+  red = Disk { ..disk("red", [Trip { first: 2, last: 2, period: none }]), capacity_mb: 2400 }
+  site = Site { ..office(systems, [red]), windows: [20, 20, 20, 0, 20, 20, 0] }
+  expect text(site, plan.assess(site, [cycle_from(0), cycle_from(5)], 365), 28) == """
+    SCHEDULE
+    Mon 2027-01-11: 0h 17m of 0h 20m
+      on red, using 1,000 MB of 2,400 MB
+        full        mail, 1,000 MB
+      no backup of wiki, which is waiting for room for a full
+    Tue 2027-01-12: 0h 06m of 0h 20m
+      on red, using 1,310 MB of 2,400 MB
+        incremental mail, 10 MB
+        full        wiki, 300 MB
+    Wed 2027-01-13: no backups, as every disk is off site
+    Thu 2027-01-14: no backups, as there's no window
+    Fri 2027-01-15: 0h 18m of 0h 20m
+      on red, using 2,340 MB of 2,400 MB
+        full        mail, 1,000 MB
+        incremental wiki, 30 MB
+        then delete mail, 1,010 MB, 2 backups of 2027-01-11 to 2027-01-12
+    Sat 2027-01-16: 0h 06m of 0h 20m
+      on red, using 1,640 MB of 2,400 MB
+        incremental mail, 10 MB
+        full        wiki, 300 MB
+    Sun 2027-01-17: no backups, as there's no window
+    Mon 2027-01-18: 0h 01m of 0h 20m
+      on red, using 1,680 MB of 2,400 MB
+        incremental mail, 20 MB
+        incremental wiki, 20 MB
+    Tue 2027-01-19: the jobs don't fit, so the schedule stops here
+
+    """
+}
