@@ -63,6 +63,15 @@ test "a missed goal and a missing backup are both named" with scenarios {
   })
 }
 
+test "a system that grows too large for every window is named" with scenarios {
+  with_site(() => {
+    write_file("large", one_system.replace("1000", "1798"))
+    run = run_command("large")
+    expect run.exit_code == 1
+    expect run.stdout.contains("From Thu 2027-01-14, a full of mail is too large for any window.")
+  })
+}
+
 test "bad input exits with 2" with scenarios {
   with_site(() => {
     expect run_command("x")

@@ -85,6 +85,16 @@ pub fn Site.window_mb(self, night: Int) -> Int {
   speed.megabytes_in(@window_minutes(night), @link_speed)
 }
 
+// The first of these nights from which no window is long enough for a full of this system.
+pub fn Site.first_night_too_large(self, system: System, night_count: Size) -> Size? {
+  longest = @windows.max() else panic("there are seven windows")
+  for night in 0..night_count {
+    if system.full_mb(night) > speed.megabytes_in(longest, @link_speed) { return night }
+  }
+
+  none
+}
+
 // Whether anything may be written to this disk, or deleted from it, on this night.
 pub fn Site.can_use(self, disk: Size, night: Int) -> Bool {
   @disks[disk].is_on_site(night) and @window_minutes(night) > 0

@@ -26,6 +26,13 @@ fn verdict(site: Site, plan: Plan) -> Text {
     } else {
       lines.push("There is NO BACKUP of {system.name}.")
     }
+
+    // The search puts such a full off for as long as it can, so the window's date hides the cause.
+    if site.first_night_too_large(system, plan.horizon) is some(night) {
+      lines.push(
+        "From {day(site.date(night))}, a full of {system.name} is too large for any window."
+      )
+    }
   }
 
   if plan.schedule.find_last_where(night => not night.waiting.is_empty()) is some(last) {
