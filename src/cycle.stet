@@ -1,6 +1,6 @@
 // A system's cycle says which disk it uses each night, and which of those nights get a full.
 import ./shelf { Backup, Shelf }
-import ./site { Days, Site, System }
+import ./site { Days, Site, System, forecast_nights }
 
 // The part of a cycle that's on one disk: a full every `period` nights from `first_full`.
 pub data Leg { disk: Size, first_full: Int, period: Days }
@@ -15,6 +15,16 @@ pub fn Cycle.leg_on(self, site: Site, night: Int) -> Leg? {
   claim if result is some(leg) { site.disks[leg.disk].is_on_site(night) }
 
   @legs.first_where(leg => site.can_use(leg.disk, night))
+}
+
+// Puts the legs in the order of the site's disks, unless that would change some night's disk.
+pub fn Cycle.tidied(self, site: Site) -> Cycle {
+  tidy = Cycle { legs: @legs.sorted_by(leg => leg.disk) }
+  for night in 0..forecast_nights {
+    if tidy.leg_on(site, night) != @leg_on(site, night) { return self }
+  }
+
+  tidy
 }
 
 pub fn Leg.is_full_due(self, night: Int) -> Bool {

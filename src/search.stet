@@ -39,11 +39,8 @@ pub fn pick_cycles(site: Site, horizon: Size, tries_per_system: Size = 4000) -> 
     if is_better(another.score, best.score) { best = another }
   }
 
-  if best.score.nights_unmet == 0 {
-    best.cycles
-  } else {
-    search.walk(best.cycles, :last_longest).cycles
-  }
+  if best.score.nights_unmet > 0 { best = search.walk(best.cycles, :last_longest) }
+  best.cycles.map(cycle => cycle.tidied(site))
 }
 
 fn Search.walk_afresh(edit self) -> Choice {

@@ -1,0 +1,7 @@
+import ./samples { disk, office, weekly_pair }
+
+test "disks are listed in the site's order, unless the order matters" {
+  cycle = Cycle { legs: [1, 0].map(at => Leg { disk: at, first_full: 0, period: 7 }) }
+  expect cycle.tidied(office([], weekly_pair())).disks() == [0, 1]
+  expect cycle.tidied(office([], [disk("A"), disk("B")])).disks() == [1, 0]
+}
