@@ -33,9 +33,16 @@ pub fn Drive.run_night(edit self, systems: [System], night: Int, jobs: [Job]) ->
   claim result.jobs == jobs
   claim result.peak_mb == held_mb(old @shelves) + written_mb(jobs)
   claim held_mb(@shelves) == result.peak_mb - freed_mb(result.deletions)
+  claim @shelves.size == (old @shelves).size
+  claim every index, shelf in @shelves {
+    every at in (old @shelves)[index].deleted..shelf.deleted {
+      night - shelf.history[at].night >= systems[index].keep_days
+    }
+  }
 
   for at, job in jobs {
     invariant held_mb(@shelves) == held_mb(old @shelves) + written_mb(jobs[..at])
+    invariant every index, shelf in @shelves { shelf.deleted == (old @shelves)[index].deleted }
 
     @shelves[job.system].add(job.backup)
   }
@@ -44,6 +51,11 @@ pub fn Drive.run_night(edit self, systems: [System], night: Int, jobs: [Job]) ->
   var deletions = List<Deletion>()
   for index, system in systems {
     invariant held_mb(@shelves) == peak_mb - freed_mb(deletions)
+    invariant every other, shelf in @shelves {
+      every at in (old @shelves)[other].deleted..shelf.deleted {
+        night - shelf.history[at].night >= systems[other].keep_days
+      }
+    }
 
     if @shelves[index].prune(night, system.keep_days) is some(span) {
       deletions.push(Deletion { system: index, span })

@@ -97,6 +97,9 @@ pub fn Plan.storage_runs_out(self) -> Size? {
 fn nights_that_fit(site: Site, nights: [Night]) -> Size {
   proved require every night in nights { night.disks.size == site.disks.size }
   claim result <= nights.size
+  claim result == nights.size
+    or not fits_window(site, result, nights[result])
+    or any index, disk in site.disks { nights[result].disks[index].peak_mb > disk.capacity_mb }
   claim every number in 0..result { fits_window(site, number, nights[number]) }
   claim every number in 0..result {
     every index, disk in site.disks { nights[number].disks[index].peak_mb <= disk.capacity_mb }
