@@ -1,0 +1,30 @@
+#!/bin/sh
+# Runs the longest plan, with every number at the end of its range.
+set -e
+
+site() {
+  cat <<END
+{"start": "9989-12-31", "link_mbps": 1000000, "restore_mbps": 0.001,
+ "restore_minutes_per_backup": 1000000,
+ "window_minutes":
+   {"mon": 1440, "tue": 1440, "wed": 1440, "thu": 1440, "fri": 1440, "sat": 1440, "sun": 1440},
+ "disks": [{"name": "vault", "capacity_mb": 1000000000, "fetch_minutes": 1000000,
+   "off_site": [{"from": "0000-01-01", "to": "0000-01-02", "every_days": 1000000}]}],
+ "systems": [{"name": "all", "size_mb": $1, "growth_mb_per_year": $1, "change_mb_per_day": $1,
+   "keep_days": 1000000, "restore_goal_minutes": 1000000}]}
+END
+}
+
+# The goal is always missed, so the exit code is 1.
+plan() {
+  site "$1" > site.json
+  code=0
+  "$PROGRAM" site.json --years 10 --nights 3650 > out || code=$?
+  test "$code" = 1
+}
+
+plan 1000000000
+grep -q 'Storage runs out on Mon 9990-01-01' out
+
+plan 1000
+test "$(grep -c ' of 24h 00m$' out)" = 3650
