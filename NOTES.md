@@ -18,3 +18,25 @@
 5. Nothing is written to, or deleted from, a disk that's off site.
 6. No restore takes longer than the worst time that I was told, and I'm told of any missed goal.
 7. No system goes without a night's backup unless the schedule says so.
+
+## Other rules
+- A system gets one backup a night, on one disk. It moves to another disk only while one that it
+  prefers is off site.
+- Jobs run one after another over the link, and a job can't be split across nights.
+- An incremental holds the growth and each day's changes since the system's last backup on the same
+  disk, and is never larger than a full. Growth is even, over years of 365 days.
+- Sizes and times round up, and what a window can carry rounds down.
+- A full and its incrementals are deleted together, after a night's jobs, once all of them have
+  expired and the same disk has a newer full. Nothing is deleted on a night with no window.
+- A cycle's full is skipped if the system isn't using that disk that night, and the chain grows
+  until the next one.
+- Before its cycle's first full on a disk, a system gets an early full as soon as the window has
+  room. The one that has gone longest without a backup goes first, and then the largest. A plan can
+  hold despite such waits, and the report gives their number and each system's longest gap.
+- A repeating trip starts on its `from` date, and doesn't repeat backward.
+- Storage runs out when any one disk does. That date supposes that the same cycles carry on, even
+  past a night that overruns the window.
+- A missed restore goal fails the plan, but doesn't stop the schedule.
+- Among plans that hold, the search prefers an even load, room to spare and early first fulls. The
+  same file and plan length always give the same cycles.
+- An unknown field in the site file is an error, so a misspelled `off_site` can't go unnoticed.
