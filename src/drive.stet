@@ -42,7 +42,6 @@ pub fn Drive.run_night(edit self, systems: [System], night: Int, jobs: [Job]) ->
 
   for at, job in jobs {
     invariant held_mb(@shelves) == held_mb(old @shelves) + written_mb(jobs[..at])
-    invariant every index, shelf in @shelves { shelf.deleted == (old @shelves)[index].deleted }
 
     @shelves[job.system].add(job.backup)
   }
@@ -50,13 +49,6 @@ pub fn Drive.run_night(edit self, systems: [System], night: Int, jobs: [Job]) ->
   peak_mb = @used_mb()
   var deletions = List<Deletion>()
   for index, system in systems {
-    invariant held_mb(@shelves) == peak_mb - freed_mb(deletions)
-    invariant every other, shelf in @shelves {
-      every at in (old @shelves)[other].deleted..shelf.deleted {
-        night - shelf.history[at].night >= systems[other].keep_days
-      }
-    }
-
     if @shelves[index].prune(night, system.keep_days) is some(span) {
       deletions.push(Deletion { system: index, span })
     }

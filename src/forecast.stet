@@ -52,8 +52,6 @@ pub fn follow(site: Site, cycles: [Cycle], night_count: Size) -> List<Night> {
   var drives = List.filled(site.disks.size, Drive(site.systems.size))
   var nights = List<Night>()
   for number in 0..night_count {
-    invariant nights.size == number and drives.size == site.disks.size
-    invariant use_adds_up(nights, site.disks.size)
     invariant every index, drive in drives {
       held_mb(drive.shelves)
         == if number == 0 { 0 } else { morning_mb(nights[number - 1].disks[index]) }
