@@ -1,6 +1,6 @@
 // A system's cycle says which disk it uses each night, and which of those nights get a full.
 import ./shelf { Backup, Shelf }
-import ./site { Days, Site, System, forecast_nights }
+import ./site { Days, Site, System, forecast_nights, is_usable }
 
 // The part of a cycle that's on one disk: a full every `period` nights from `first_full`.
 pub data Leg { disk: Size, first_full: Int, period: Days }
@@ -12,7 +12,7 @@ pub fn Cycle.disks(self) -> List<Size> { @legs.map(leg => leg.disk) }
 
 // The first leg whose disk can be used on this night.
 pub fn Cycle.leg_on(self, site: Site, night: Int) -> Leg? {
-  claim if result is some(leg) { site.disks[leg.disk].is_on_site(night) }
+  claim if result is some(leg) { is_usable(site, leg.disk, night) }
 
   @legs.first_where(leg => site.can_use(leg.disk, night))
 }

@@ -3,7 +3,7 @@
 import ./cycle { Cycle }
 import ./drive { DiskNight, Drive, Job, freed_mb, held_mb, written_mb }
 import ./shelf { Span }
-import ./site { Site }
+import ./site { Site, is_usable }
 
 // What it takes to restore the last backup of `chain`.
 pub data Restore { system: Size, disk: Size, chain: Span, minutes: Int }
@@ -46,7 +46,7 @@ pub fn follow(site: Site, cycles: [Cycle], night_count: Size) -> List<Night> {
   claim result.size == night_count
   claim use_adds_up(result, site.disks.size)
   claim every number, night in result {
-    every index, disk in night.disks { site.disks[index].is_on_site(number) or is_untouched(disk) }
+    every index, disk in night.disks { is_usable(site, index, number) or is_untouched(disk) }
   }
 
   var drives = List.filled(site.disks.size, Drive(site.systems.size))
@@ -70,9 +70,7 @@ fn run_night(site: Site, cycles: [Cycle], edit drives: List<Drive>, night: Int) 
       and morning_mb(disk) == held_mb(drives[index].shelves)
   }
 
-  claim every index, disk in result.disks {
-    site.disks[index].is_on_site(night) or is_untouched(disk)
-  }
+  claim every index, disk in result.disks { is_usable(site, index, night) or is_untouched(disk) }
 
   (jobs, waiting) = choose_jobs(site, cycles, drives, night)
   var disks = List<DiskNight>()

@@ -3,7 +3,7 @@
 import ./cycle { Cycle }
 import ./drive { written_mb }
 import ./forecast { Night, Restore, is_untouched, use_adds_up }
-import ./site { Site, forecast_nights }
+import ./site { Site, forecast_nights, is_usable, window_on }
 import ./speed
 
 // How many nights the cycles have to hold for.
@@ -33,7 +33,7 @@ pub data Plan {
 
 spec fn fits_window(site: Site, number: Int, night: Night) -> Bool {
   sent = night.disks.sum(disk => written_mb(disk.jobs))
-  speed.can_copy(site.link_speed, sent, site.window_minutes(number))
+  speed.can_copy(site.link_speed, sent, window_on(site, number))
 }
 
 pub fn assess(site: Site, cycles: [Cycle], horizon: Horizon) -> Plan {
@@ -44,7 +44,7 @@ pub fn assess(site: Site, cycles: [Cycle], horizon: Horizon) -> Plan {
   }
 
   claim every number, night in result.schedule {
-    every index, disk in night.disks { site.disks[index].is_on_site(number) or is_untouched(disk) }
+    every index, disk in night.disks { is_usable(site, index, number) or is_untouched(disk) }
   }
 
   claim result.systems.size == site.systems.size

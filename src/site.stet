@@ -64,19 +64,56 @@ pub fn System.meets_goal(self, restore_minutes: Int) -> Bool {
   restore_minutes <= @restore_goal_minutes
 }
 
+// How many times a trip has been made before.
+spec data Round { number: Int }
+
+spec fn is_in_round(trip: Trip, round: Round, night: Int) -> Bool {
+  delay = round.number * (trip.period else 0)
+  round.number >= 0 and trip.first + delay <= night <= trip.last + delay
+}
+
+pub spec fn is_on_trip(trip: Trip, night: Int) -> Bool {
+  any round: Round { is_in_round(trip, round, night) }
+}
+
+// What the claims mean by off site. It shares nothing with `is_on_site`, so that it can judge it.
+pub spec fn is_away(disk: Disk, night: Int) -> Bool {
+  any trip in disk.trips { is_on_trip(trip, night) }
+}
+
 fn Trip.covers(self, night: Int) -> Bool {
+  claim result == is_on_trip(self, night)
+
+  proof only_the_latest_round_matters(self, night)
   if night < @first { return false }
   period = @period else return night <= @last
   (night - @first) % period <= @last - @first
 }
 
-pub fn Disk.is_on_site(self, night: Int) -> Bool { not @trips.any(trip => trip.covers(night)) }
+proof fn only_the_latest_round_matters(trip: Trip, night: Int) {
+  spec latest = Round { number: (night - trip.first) / (trip.period else 1) }
+  claim is_on_trip(trip, night) == is_in_round(trip, latest, night)
+}
+
+pub fn Disk.is_on_site(self, night: Int) -> Bool {
+  claim result == not is_away(self, night)
+
+  not @trips.any(trip => trip.covers(night))
+}
 
 pub fn Site.date(self, night: Int) -> time.Date {
   @start.plus_days(night) else panic("the start leaves room for the whole forecast")
 }
 
+// A night's window by the calendar, whose day 0 was a Thursday.
+pub spec fn window_on(site: Site, night: Int) -> Int {
+  site.windows[(time.epoch_day(site.start) + night + 3).floor_mod(7)]
+}
+
 pub fn Site.window_minutes(self, night: Int) -> WindowMinutes {
+  claim result == window_on(self, night)
+  claim if @start.plus_days(night) is some(date) { result == @windows[date.weekday() - 1] }
+
   @windows[(@start.weekday() - 1 + night).floor_mod(7)]
 }
 
@@ -95,8 +132,14 @@ pub fn Site.first_night_too_large(self, system: System, night_count: Size) -> Si
   none
 }
 
+pub spec fn is_usable(site: Site, disk: Int, night: Int) -> Bool {
+  site.disks.get(disk) is some(found) and not is_away(found, night) and window_on(site, night) > 0
+}
+
 // Whether anything may be written to this disk, or deleted from it, on this night.
 pub fn Site.can_use(self, disk: Size, night: Int) -> Bool {
+  claim result == is_usable(self, disk, night)
+
   @disks[disk].is_on_site(night) and @window_minutes(night) > 0
 }
 
