@@ -65,9 +65,9 @@ pub fn System.meets_goal(self, restore_minutes: Int) -> Bool {
 }
 
 // How many times a trip has been made before.
-spec data Round { number: Int }
+pub spec data Round { number: Int }
 
-spec fn is_in_round(trip: Trip, round: Round, night: Int) -> Bool {
+pub spec fn is_in_round(trip: Trip, round: Round, night: Int) -> Bool {
   delay = round.number * (trip.period else 0)
   round.number >= 0 and trip.first + delay <= night <= trip.last + delay
 }
@@ -90,7 +90,7 @@ fn Trip.covers(self, night: Int) -> Bool {
   (night - @first) % period <= @last - @first
 }
 
-proof fn only_the_latest_round_matters(trip: Trip, night: Int) {
+pub proof fn only_the_latest_round_matters(trip: Trip, night: Int) {
   spec latest = Round { number: (night - trip.first) / (trip.period else 1) }
   claim is_on_trip(trip, night) == is_in_round(trip, latest, night)
 }
@@ -102,6 +102,8 @@ pub fn Disk.is_on_site(self, night: Int) -> Bool {
 }
 
 pub fn Site.date(self, night: Int) -> time.Date {
+  claim time.epoch_day(result) == time.epoch_day(@start) + night
+
   @start.plus_days(night) else panic("the start leaves room for the whole forecast")
 }
 

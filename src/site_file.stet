@@ -2,7 +2,8 @@
 import json { Json }
 import time
 import ./site {
-  Days, Disk, Minutes, Name, PositiveMegabytes, Site, System, Trip, WindowMinutes, forecast_nights,
+  Days, Disk, Minutes, Name, PositiveMegabytes, Round, Site, System, Trip, WindowMinutes,
+  forecast_nights, is_away, is_on_trip, window_on,
 }
 
 pub data InvalidSite { message: Text }
@@ -44,6 +45,11 @@ data TripEntry { from: time.Date, to: time.Date, every_days: Days? }
 SiteEntry is Json
 
 pub fn parse(text: Str) -> Site {
+  // Each date has the window that the file gives it, and the disks that the file sends off site.
+  claim if succeeds {
+    has_listed_calendar(result, json.decode_strict<SiteEntry>(text))
+  }
+
   entry = json.decode_strict<SiteEntry>(text) catch e { fail InvalidSite { message: "{e}" } }
 
   if entry.start.plus_days(forecast_nights) is none {
@@ -53,11 +59,10 @@ pub fn parse(text: Str) -> Site {
   check_names("disks", entry.disks.map(disk => disk.name))
   check_names("systems", entry.systems.map(system => system.name))
 
-  WindowsEntry { mon, tue, wed, thu, fri, sat, sun } = entry.window_minutes
   Site {
     start: entry.start,
     link_speed: entry.link_mbps.units,
-    windows: [mon, tue, wed, thu, fri, sat, sun],
+    windows: entry.window_minutes.to_week(),
     restore_speed: (entry.restore_mbps else entry.link_mbps).units,
     restore_minutes_per_backup: entry.restore_minutes_per_backup,
     disks: entry.disks.map(disk => disk.to_disk(entry.start)),
@@ -72,22 +77,114 @@ fn check_names(field: Str, names: [Name]) {
   }
 }
 
+fn WindowsEntry.to_week(self) -> [WindowMinutes; 7] {
+  claim every date: time.Date {
+    result[(time.epoch_day(date) + 3).floor_mod(7)] == window_listed(self, date)
+  }
+
+  [@mon, @tue, @wed, @thu, @fri, @sat, @sun]
+}
+
 fn DiskEntry.to_disk(self, start: time.Date) -> Disk {
-  dated = @off_site.map(trip => Trip {
-    first: time.days_between(start, trip.from),
-    last: time.days_between(start, trip.to),
-    period: trip.every_days,
-  })
+  claim has_listed_trips(result, self, start)
 
-  monday = 1 - start.weekday()
-  weekly = @off_site_weekdays.map(day => {
-    Trip { first: monday + Int(day), last: monday + Int(day), period: 7 }
-  })
-
+  dated = @off_site.map(trip => trip.to_trip(start))
+  weekly = @off_site_weekdays.map(day => day.to_trip(start))
   Disk {
     name: @name,
     capacity_mb: @capacity_mb,
     trips: dated + weekly,
     fetch_minutes: @fetch_minutes,
   }
+}
+
+fn TripEntry.to_trip(self, start: time.Date) -> Trip {
+  claim every date: time.Date {
+    is_on_trip(result, night_of(start, date)) == includes(self, date)
+  }
+
+  Trip {
+    first: time.days_between(start, @from),
+    last: time.days_between(start, @to),
+    period: @every_days,
+  }
+}
+
+fn Weekday.to_trip(self, start: time.Date) -> Trip {
+  claim every date: time.Date {
+    night_of(start, date) < 0
+      or is_on_trip(result, night_of(start, date)) == (day_number(self) == time.weekday_of(date))
+  }
+
+  monday = 1 - start.weekday()
+  trip = Trip { first: monday + Int(self), last: monday + Int(self), period: 7 }
+  prove every night: Size {
+    is_on_trip(trip, night) == ((night - trip.first).floor_mod(7) == 0)
+  } by {
+    site.only_the_latest_round_matters(trip, night)
+  }
+
+  trip
+}
+
+// The rest says what the file means by its dates, for the claims above.
+
+// The day's number, as `time.weekday_of` gives it.
+spec fn day_number(day: Weekday) -> Int {
+  match day {
+    :mon => 1
+    :tue => 2
+    :wed => 3
+    :thu => 4
+    :fri => 5
+    :sat => 6
+    :sun => 7
+  }
+}
+
+spec fn window_listed(windows: WindowsEntry, date: time.Date) -> Int {
+  match time.weekday_of(date) {
+    1 => windows.mon
+    2 => windows.tue
+    3 => windows.wed
+    4 => windows.thu
+    5 => windows.fri
+    6 => windows.sat
+    else => windows.sun
+  }
+}
+
+spec fn round_includes(trip: TripEntry, round: Round, date: time.Date) -> Bool {
+  first_time = time.epoch_day(date) - round.number * (trip.every_days else 0)
+  round.number >= 0 and time.epoch_day(trip.from) <= first_time <= time.epoch_day(trip.to)
+}
+
+spec fn includes(trip: TripEntry, date: time.Date) -> Bool {
+  any round: Round { round_includes(trip, round, date) }
+}
+
+spec fn is_listed_off_site(disk: DiskEntry, date: time.Date) -> Bool {
+  (any trip in disk.off_site { includes(trip, date) })
+    or any day in disk.off_site_weekdays { day_number(day) == time.weekday_of(date) }
+}
+
+spec fn night_of(start: time.Date, date: time.Date) -> Int {
+  time.epoch_day(date) - time.epoch_day(start)
+}
+
+// From the start on, a disk is away on just the dates that its entry gives.
+spec fn has_listed_trips(disk: Disk, entry: DiskEntry, start: time.Date) -> Bool {
+  every date: time.Date {
+    night_of(start, date) < 0
+      or is_away(disk, night_of(start, date)) == is_listed_off_site(entry, date)
+  }
+}
+
+spec fn has_listed_calendar(site: Site, entry: SiteEntry) -> Bool {
+  site.start == entry.start
+    and site.disks.size == entry.disks.size
+    and (every at, disk in site.disks { has_listed_trips(disk, entry.disks[at], entry.start) })
+    and every date: time.Date {
+      window_on(site, night_of(entry.start, date)) == window_listed(entry.window_minutes, date)
+    }
 }
