@@ -1,5 +1,5 @@
 // What's on one disk, and how a night changes it.
-import ./shelf { Backup, Shelf, Span }
+import ./shelf { Backup, Shelf, Span, can_add }
 import ./site { System }
 
 pub data Job { system: Size, disk: Size, backup: Backup }
@@ -14,6 +14,10 @@ pub type Drive { pub readonly shelves: List<Shelf> }
 pub spec fn held_mb(shelves: [Shelf]) -> Int { shelves.sum(shelf => shelf.used_mb) }
 pub spec fn written_mb(jobs: [Job]) -> Int { jobs.sum(job => job.backup.megabytes) }
 pub spec fn freed_mb(deletions: [Deletion]) -> Int { deletions.sum(each => each.span.megabytes) }
+
+pub spec fn can_run(drive: Drive, job: Job) -> Bool {
+  drive.shelves.get(job.system) is some(shelf) and can_add(shelf, job.backup)
+}
 
 pub fn Drive.new(system_count: Size) -> Drive {
   claim held_mb(result.shelves) == 0
@@ -30,6 +34,7 @@ pub fn Drive.idle_night(self) -> DiskNight {
 
 // Writes the night's backups, and only then deletes what has expired.
 pub fn Drive.run_night(edit self, systems: [System], night: Int, jobs: [Job]) -> DiskNight {
+  proved require every job in jobs { can_run(self, job) }
   claim result.jobs == jobs
   claim result.peak_mb == held_mb(old @shelves) + written_mb(jobs)
   claim held_mb(@shelves) == result.peak_mb - freed_mb(result.deletions)

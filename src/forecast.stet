@@ -1,7 +1,7 @@
 // Follows every system's cycle night by night, from empty disks. It carries on past a night that
 // overflows the window or a disk, so that each limit can be given its own date.
 import ./cycle { Cycle }
-import ./drive { DiskNight, Drive, Job, freed_mb, held_mb, written_mb }
+import ./drive { DiskNight, Drive, Job, can_run, freed_mb, held_mb, written_mb }
 import ./shelf { Span }
 import ./site { Site, is_usable }
 
@@ -94,6 +94,10 @@ fn run_night(site: Site, cycles: [Cycle], edit drives: List<Drive>, night: Int) 
   Night { disks, waiting, restores: jobs.map(job => restore_after(site, drives, job)) }
 }
 
+spec fn has_base(drives: [Drive], job: Job) -> Bool {
+  drives.get(job.disk) is some(drive) and can_run(drive, job)
+}
+
 // Returns the night's jobs, and the systems that have to wait. Early fulls get only the room that
 // the cycles leave in the window. The system that has gone longest without a backup is first, and
 // then the largest, since it has the fewest chances.
@@ -103,8 +107,13 @@ fn choose_jobs(
   drives: [Drive],
   night: Int,
 ) -> (List<Job>, List<Size>) {
+  claim every job in result.0 { has_base(drives, job) }
+
   var jobs = List<Job>(), early_fulls = List<Job>()
   for system, cycle in cycles {
+    invariant every job in jobs { has_base(drives, job) }
+    invariant every job in early_fulls { has_base(drives, job) }
+
     leg = cycle.leg_on(site, night) else continue
     shelf = drives[leg.disk].shelves[system]
     job = Job {
@@ -123,6 +132,8 @@ fn choose_jobs(
   var room = site.window_mb(night) - jobs.sum(job => job.backup.megabytes)
   var waiting = List<Size>()
   for job in early_fulls {
+    invariant every each in jobs { has_base(drives, each) }
+
     if job.backup.megabytes <= room {
       room -= job.backup.megabytes
       jobs.push(job)

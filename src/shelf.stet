@@ -51,8 +51,13 @@ pub proof fn the_newest_backup_is_never_deleted(shelf: Shelf) {
 
 pub fn Shelf.new() -> Shelf { Shelf {} }
 
+// An incremental needs a backup to build on.
+pub spec fn can_add(shelf: Shelf, backup: Backup) -> Bool {
+  backup.kind == :full or not shelf.history.is_empty()
+}
+
 pub fn Shelf.add(edit self, backup: Backup) {
-  require backup.kind == :full or not @history.is_empty()
+  proved require can_add(self, backup)
   claim @history == old @history + [backup] and @deleted == old @deleted
   claim @used_mb == old @used_mb + backup.megabytes
 
