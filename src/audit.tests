@@ -171,6 +171,13 @@ fn audit_plan(site: Site, made: plan.Plan) -> Bool {
   audit(site, summary.text(site, made), timetable.text(site, made, made.horizon), made.horizon)
 }
 
+// The search's cycles have no excuse for leaving out a disk that a system needs.
+fn audit_search(site: Site, horizon: plan.Horizon, tries_per_system: Size) -> Bool {
+  made = plan.assess(site, search.pick_cycles(site, horizon, tries_per_system), horizon)
+  expect not timetable.text(site, made, horizon).contains("none of its disks")
+  audit_plan(site, made)
+}
+
 test "the report keeps every rule, whatever the cycles" (seed: u64) {
   var rng = random.new(seed)
   site = random_site(edit rng)
@@ -180,14 +187,11 @@ test "the report keeps every rule, whatever the cycles" (seed: u64) {
 test "the report keeps every rule with the cycles that the search picks" (seed: u64) {
   var rng = random.new(seed)
   site = random_site(edit rng)
-  _ = audit_plan(site, plan.assess(site, search.pick_cycles(site, 90, tries_per_system: 30), 90))
+  _ = audit_search(site, 90, tries_per_system: 30)
 }
 
 test "a year of the charity's dozen systems" {
   set_time_limit(120s)
   site = site_file.parse(charity.utf8_lossy())
-  expect audit_plan(
-    site,
-    plan.assess(site, search.pick_cycles(site, 365, tries_per_system: 1000), 365),
-  )
+  expect audit_search(site, 365, tries_per_system: 1000)
 }

@@ -10,8 +10,13 @@ pub data Cycle { legs: List<Leg> }
 
 pub fn Cycle.disks(self) -> List<Size> { @legs.map(leg => leg.disk) }
 
+pub spec fn leg_for(site: Site, cycle: Cycle, night: Int) -> Leg? {
+  cycle.legs.first_where(leg => is_usable(site, leg.disk, night))
+}
+
 // The first leg whose disk can be used on this night.
 pub fn Cycle.leg_on(self, site: Site, night: Int) -> Leg? {
+  claim result == leg_for(site, self, night)
   claim if result is some(leg) { is_usable(site, leg.disk, night) }
 
   @legs.first_where(leg => site.can_use(leg.disk, night))

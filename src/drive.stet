@@ -15,6 +15,8 @@ pub spec fn held_mb(shelves: [Shelf]) -> Int { shelves.sum(shelf => shelf.used_m
 pub spec fn written_mb(jobs: [Job]) -> Int { jobs.sum(job => job.backup.megabytes) }
 pub spec fn freed_mb(deletions: [Deletion]) -> Int { deletions.sum(each => each.span.megabytes) }
 
+pub spec fn job_count(jobs: [Job], system: Int) -> Int { jobs.count(job => job.system == system) }
+
 pub spec fn can_run(drive: Drive, job: Job) -> Bool {
   drive.shelves.get(job.system) is some(shelf) and can_add(shelf, job.backup)
 }

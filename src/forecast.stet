@@ -1,7 +1,8 @@
 // Follows every system's cycle night by night, from empty disks. It carries on past a night that
 // overflows the window or a disk, so that each limit can be given its own date.
-import ./cycle { Cycle }
-import ./drive { DiskNight, Drive, Job, can_run, freed_mb, held_mb, written_mb }
+import ./cycle { Cycle, leg_for }
+import ./drive { DiskNight, Drive, Job, can_run, freed_mb, held_mb, job_count, written_mb }
+import ./rules
 import ./shelf { Span }
 import ./site { Site, is_usable }
 
@@ -11,6 +12,7 @@ pub data Restore { system: Size, disk: Size, chain: Span, minutes: Int }
 pub data Night {
   disks: List<DiskNight>,   // one for each of the site's disks
   waiting: List<Size>,      // the systems that needed an early full, and got no backup
+  diskless: List<Size>,     // the systems that got no backup, as none of their disks could be used
   restores: List<Restore>,  // one for each job
 }
 
@@ -49,6 +51,8 @@ pub fn follow(site: Site, cycles: [Cycle], night_count: Size) -> List<Night> {
     every index, disk in night.disks { is_usable(site, index, number) or is_untouched(disk) }
   }
 
+  claim every number, night in result { rules.accounts_for_all(site, cycles, number, night) }
+
   var drives = List.filled(site.disks.size, Drive(site.systems.size))
   var nights = List<Night>()
   for number in 0..night_count {
@@ -64,6 +68,8 @@ pub fn follow(site: Site, cycles: [Cycle], night_count: Size) -> List<Night> {
 }
 
 fn run_night(site: Site, cycles: [Cycle], edit drives: List<Drive>, night: Int) -> Night {
+  proved require drives.size == site.disks.size
+  claim rules.accounts_for_all(site, cycles, night, result)
   claim result.disks.size == drives.size == (old drives).size
   claim every index, disk in result.disks {
     evening_mb(disk) == held_mb((old drives)[index].shelves)
@@ -76,6 +82,7 @@ fn run_night(site: Site, cycles: [Cycle], edit drives: List<Drive>, night: Int) 
   var disks = List<DiskNight>()
   for index in 0..drives.size {
     invariant disks.size == index and drives.size == (old drives).size
+    invariant every done, disk in disks { disk.jobs == jobs.filter(job => job.disk == done) }
     invariant every later in index..drives.size { drives[later] == (old drives)[later] }
     invariant every done, disk in disks {
       evening_mb(disk) == held_mb((old drives)[done].shelves)
@@ -91,11 +98,33 @@ fn run_night(site: Site, cycles: [Cycle], edit drives: List<Drive>, night: Int) 
     )
   }
 
-  Night { disks, waiting, restores: jobs.map(job => restore_after(site, drives, job)) }
+  Night {
+    disks,
+    waiting,
+    diskless: diskless_systems(site, cycles, night),
+    restores: jobs.map(job => restore_after(site, drives, job)),
+  }
+}
+
+fn diskless_systems(site: Site, cycles: [Cycle], night: Int) -> List<Size> {
+  claim every system, cycle in cycles {
+    result.has(system) == (leg_for(site, cycle, night) is none)
+  }
+
+  var systems = List<Size>()
+  for system, cycle in cycles {
+    if cycle.leg_on(site, night) is none { systems.push(system) }
+  }
+
+  systems
 }
 
 spec fn has_base(drives: [Drive], job: Job) -> Bool {
   drives.get(job.disk) is some(drive) and can_run(drive, job)
+}
+
+spec fn is_on_its_disk(site: Site, cycles: [Cycle], night: Int, job: Job) -> Bool {
+  cycles.get(job.system) is some(cycle) and leg_for(site, cycle, night)?.disk == job.disk
 }
 
 // Returns the night's jobs, and the systems that have to wait. Early fulls get only the room that
@@ -108,11 +137,22 @@ fn choose_jobs(
   night: Int,
 ) -> (List<Job>, List<Size>) {
   claim every job in result.0 { has_base(drives, job) }
+  claim every job in result.0 { is_on_its_disk(site, cycles, night, job) }
+  claim every system, cycle in cycles {
+    job_count(result.0, system) + result.1.count_of(system)
+      == if leg_for(site, cycle, night) is none { 0 } else { 1 }
+  }
 
   var jobs = List<Job>(), early_fulls = List<Job>()
   for system, cycle in cycles {
     invariant every job in jobs { has_base(drives, job) }
     invariant every job in early_fulls { has_base(drives, job) }
+    invariant every job in jobs { is_on_its_disk(site, cycles, night, job) }
+    invariant every job in early_fulls { is_on_its_disk(site, cycles, night, job) }
+    invariant every each in 0..cycles.size {
+      job_count(jobs, each) + job_count(early_fulls, each)
+        == if each >= system or leg_for(site, cycles[each], night) is none { 0 } else { 1 }
+    }
 
     leg = cycle.leg_on(site, night) else continue
     shelf = drives[leg.disk].shelves[system]
@@ -131,7 +171,13 @@ fn choose_jobs(
 
   var room = site.window_mb(night) - jobs.sum(job => job.backup.megabytes)
   var waiting = List<Size>()
-  for job in early_fulls {
+  for at, job in early_fulls {
+    invariant every each in jobs { is_on_its_disk(site, cycles, night, each) }
+    invariant every system, cycle in cycles {
+      job_count(jobs, system) + waiting.count_of(system) + job_count(early_fulls[at..], system)
+        == if leg_for(site, cycle, night) is none { 0 } else { 1 }
+    }
+
     invariant every each in jobs { has_base(drives, each) }
 
     if job.backup.megabytes <= room {

@@ -3,6 +3,7 @@
 import ./cycle { Cycle }
 import ./drive { written_mb }
 import ./forecast { Night, Restore, is_untouched, use_adds_up }
+import ./rules
 import ./site { Site, forecast_nights, is_usable, window_on }
 import ./speed
 
@@ -45,6 +46,11 @@ pub fn assess(site: Site, cycles: [Cycle], horizon: Horizon) -> Plan {
 
   claim every number, night in result.schedule {
     every index, disk in night.disks { is_usable(site, index, number) or is_untouched(disk) }
+  }
+
+  claim result.cycles == cycles and cycles.size == site.systems.size
+  claim every number, night in result.schedule {
+    rules.accounts_for_all(site, cycles, number, night)
   }
 
   claim result.systems.size == site.systems.size

@@ -75,7 +75,7 @@ fn random_trip(edit rng: random.Rng) -> Trip {
   Trip { first, last: first + rng.below(7), period }
 }
 
-// Cycles that take no account of the site's limits.
+// Cycles that take no account of the site's limits, and may leave a disk out.
 pub fn random_cycles(edit rng: random.Rng, site: Site) -> List<Cycle> {
   site.systems.map(_ => {
     var legs = List.filled_by(site.disks.size, index => {
@@ -83,6 +83,7 @@ pub fn random_cycles(edit rng: random.Rng, site: Site) -> List<Cycle> {
     })
 
     rng.shuffle(edit legs)
+    if rng.chance(0.15) { _ = legs.pop() }
     Cycle { legs }
   })
 }

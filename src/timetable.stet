@@ -39,6 +39,10 @@ fn night_text(site: Site, number: Int, night: Night) -> Text {
     output += "  no backup of {site.systems[system].name}, which is waiting for room for a full\n"
   }
 
+  for system in night.diskless {
+    output += "  no backup of {site.systems[system].name}, as none of its disks is on site\n"
+  }
+
   output
 }
 

@@ -38,3 +38,14 @@ test "every kind of night, up to one that doesn't fit" {
 
     """
 }
+
+test "a system whose cycle leaves out the disk that's here is named" {
+  site = office([mail()], [disk("red", [Trip { first: 0, last: 0, period: none }]), disk("blue")])
+  expect text(site, plan.assess(site, [cycle_from(1)], 365), 1) == """
+    SCHEDULE
+    Mon 2027-01-11: 0h 00m of 0h 20m
+      on blue, using 0 MB of 100,000 MB
+      no backup of mail, as none of its disks is on site
+
+    """
+}
