@@ -1,5 +1,5 @@
 // What's on one disk, and how a night changes it.
-import ./shelf { Backup, Shelf, Span, can_add }
+import ./shelf { Backup, Shelf, Span, can_add, is_span_of }
 import ./site { System }
 
 pub data Job { system: Size, disk: Size, backup: Backup }
@@ -17,12 +17,27 @@ pub spec fn freed_mb(deletions: [Deletion]) -> Int { deletions.sum(each => each.
 
 pub spec fn job_count(jobs: [Job], system: Int) -> Int { jobs.count(job => job.system == system) }
 
+pub spec fn backups_of(jobs: [Job], system: Int) -> [Backup] {
+  jobs.filter(job => job.system == system).map(job => job.backup)
+}
+
+// The night lists all that happened to one system's shelf, and nothing else about that system.
+pub spec fn lists_change(night: DiskNight, system: Int, before: Shelf, after: Shelf) -> Bool {
+  after.history == before.history + backups_of(night.jobs, system)
+    and (after.deleted == before.deleted or any each in night.deletions { each.system == system })
+    and every each in night.deletions {
+      each.system != system or is_span_of(each.span, after.history, before.deleted, after.deleted)
+    }
+}
+
 pub spec fn can_run(drive: Drive, job: Job) -> Bool {
   drive.shelves.get(job.system) is some(shelf) and can_add(shelf, job.backup)
 }
 
 pub fn Drive.new(system_count: Size) -> Drive {
   claim held_mb(result.shelves) == 0
+  claim result.shelves.size == system_count
+  claim every shelf in result.shelves { shelf.history.is_empty() }
 
   Drive { shelves: List.filled(system_count, Shelf()) }
 }
@@ -41,6 +56,7 @@ pub fn Drive.run_night(edit self, systems: [System], night: Int, jobs: [Job]) ->
   claim result.peak_mb == held_mb(old @shelves) + written_mb(jobs)
   claim held_mb(@shelves) == result.peak_mb - freed_mb(result.deletions)
   claim @shelves.size == (old @shelves).size
+  claim every index, shelf in @shelves { lists_change(result, index, (old @shelves)[index], shelf) }
   claim every index, shelf in @shelves {
     every at in (old @shelves)[index].deleted..shelf.deleted {
       night - shelf.history[at].night >= systems[index].keep_days
@@ -49,13 +65,35 @@ pub fn Drive.run_night(edit self, systems: [System], night: Int, jobs: [Job]) ->
 
   for at, job in jobs {
     invariant held_mb(@shelves) == held_mb(old @shelves) + written_mb(jobs[..at])
+    invariant every index, shelf in @shelves {
+      shelf.history == (old @shelves)[index].history + backups_of(jobs[..at], index)
+        and shelf.deleted == (old @shelves)[index].deleted
+    }
 
     @shelves[job.system].add(job.backup)
   }
 
   peak_mb = @used_mb()
   var deletions = List<Deletion>()
+  spec filled = @shelves
   for index, system in systems {
+    invariant every at, shelf in @shelves { shelf.history == filled[at].history }
+    invariant every at in index..@shelves.size { @shelves[at] == filled[at] }
+    invariant every at, shelf in @shelves {
+      shelf.deleted == filled[at].deleted or any each in deletions { each.system == at }
+    }
+
+    invariant every each in deletions {
+      each.system < index
+        and each.system < @shelves.size
+        and is_span_of(
+          each.span,
+          filled[each.system].history,
+          filled[each.system].deleted,
+          @shelves[each.system].deleted,
+        )
+    }
+
     if @shelves[index].prune(night, system.keep_days) is some(span) {
       deletions.push(Deletion { system: index, span })
     }

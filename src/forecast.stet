@@ -1,10 +1,15 @@
 // Follows every system's cycle night by night, from empty disks. It carries on past a night that
 // overflows the window or a disk, so that each limit can be given its own date.
 import ./cycle { Cycle, leg_for }
-import ./drive { DiskNight, Drive, Job, can_run, freed_mb, held_mb, job_count, written_mb }
+import ./drive {
+  DiskNight, Drive, Job, backups_of, can_run, freed_mb, held_mb, job_count, lists_change,
+  written_mb,
+}
 import ./rules
-import ./shelf { Span }
+import ./shelf { Backup, Shelf, Span }
 import ./site { Site, is_usable }
+
+part proofs/forecast
 
 // What it takes to restore the last backup of `chain`.
 pub data Restore { system: Size, disk: Size, chain: Span, minutes: Int }
@@ -52,6 +57,8 @@ pub fn follow(site: Site, cycles: [Cycle], night_count: Size) -> List<Night> {
   }
 
   claim every number, night in result { rules.accounts_for_all(site, cycles, number, night) }
+  claim every number, night in result { rules.jobs_are_dated(number, night) }
+  claim every number in 0..result.size { rules.backups_are_safe(site, result[..number + 1]) }
 
   var drives = List.filled(site.disks.size, Drive(site.systems.size))
   var nights = List<Night>()
@@ -61,14 +68,23 @@ pub fn follow(site: Site, cycles: [Cycle], night_count: Size) -> List<Night> {
         == if number == 0 { 0 } else { morning_mb(nights[number - 1].disks[index]) }
     }
 
-    nights.push(run_night(site, cycles, edit drives, number))
+    invariant all_mirror(site, drives, nights)
+    invariant every done in 0..nights.size { rules.backups_are_safe(site, nights[..done + 1]) }
+
+    spec before = drives
+    night = run_night(site, cycles, edit drives, number)
+    proof night_keeps_mirrors(site, before, drives, nights, night)
+    nights.push(night)
+    proof mirrors_are_safe(site, drives, nights)
   }
 
   nights
 }
 
 fn run_night(site: Site, cycles: [Cycle], edit drives: List<Drive>, night: Int) -> Night {
-  proved require drives.size == site.disks.size
+  proved require has_all_shelves(site, drives) and cycles.size == site.systems.size
+  claim all_step(site, old drives, drives, night, result)
+  claim rules.jobs_are_dated(night, result)
   claim rules.accounts_for_all(site, cycles, night, result)
   claim result.disks.size == drives.size == (old drives).size
   claim every index, disk in result.disks {
@@ -83,6 +99,20 @@ fn run_night(site: Site, cycles: [Cycle], edit drives: List<Drive>, night: Int) 
   for index in 0..drives.size {
     invariant disks.size == index and drives.size == (old drives).size
     invariant every done, disk in disks { disk.jobs == jobs.filter(job => job.disk == done) }
+    invariant has_all_shelves(site, drives)
+    invariant every done in 0..index {
+      every system in 0..site.systems.size {
+        steps(
+          (old drives)[done].shelves[system],
+          drives[done].shelves[system],
+          disks[done],
+          night,
+          system,
+          site.systems[system].keep_days,
+        )
+      }
+    }
+
     invariant every later in index..drives.size { drives[later] == (old drives)[later] }
     invariant every done, disk in disks {
       evening_mb(disk) == held_mb((old drives)[done].shelves)
@@ -124,7 +154,9 @@ spec fn has_base(drives: [Drive], job: Job) -> Bool {
 }
 
 spec fn is_on_its_disk(site: Site, cycles: [Cycle], night: Int, job: Job) -> Bool {
-  cycles.get(job.system) is some(cycle) and leg_for(site, cycle, night)?.disk == job.disk
+  cycles.get(job.system) is some(cycle)
+    and leg_for(site, cycle, night)?.disk == job.disk
+    and job.backup.night == night
 }
 
 // Returns the night's jobs, and the systems that have to wait. Early fulls get only the room that

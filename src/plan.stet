@@ -53,6 +53,11 @@ pub fn assess(site: Site, cycles: [Cycle], horizon: Horizon) -> Plan {
     rules.accounts_for_all(site, cycles, number, night)
   }
 
+  claim every number, night in result.schedule { rules.jobs_are_dated(number, night) }
+  claim every number in 0..result.schedule.size {
+    rules.backups_are_safe(site, result.schedule[..number + 1])
+  }
+
   claim result.systems.size == site.systems.size
   claim every system, outlook in result.systems {
     is_worst(outlook.worst_restore, result.schedule, system)

@@ -1,8 +1,9 @@
 // The rules of NOTES.md, as they apply to a finished schedule. They read only what the schedule
 // lists, and call none of the code that made it. Nothing here is built into the program.
 import ./cycle { Cycle, leg_for }
-import ./drive { job_count }
+import ./drive { DiskNight, backups_of, job_count }
 import ./forecast { Night }
+import ./shelf { Backup, depends_on }
 import ./site { Site }
 
 // The system gets one job, on the first of its disks that can be used, or the night says why not.
@@ -28,4 +29,63 @@ pub spec fn accounts_for(
 
 pub spec fn accounts_for_all(site: Site, cycles: [Cycle], number: Int, night: Night) -> Bool {
   every system, cycle in cycles { accounts_for(site, cycle, system, number, night) }
+}
+
+// A *log* is what these nights list for one disk.
+pub spec fn log_of(nights: [Night], disk: Int) -> [DiskNight] {
+  nights.map(night => night.disks.get(disk) else DiskNight { jobs: [], peak_mb: 0, deletions: [] })
+}
+
+// Every backup of the system that the log has a job for, oldest first.
+pub spec fn written(log: [DiskNight], system: Int) -> [Backup] {
+  log.flat_map(night => backups_of(night.jobs, system))
+}
+
+// The administrator deletes by the dates that are listed.
+pub spec fn deletes(night: DiskNight, system: Int, backup: Backup) -> Bool {
+  any each in night.deletions {
+    each.system == system and each.span.first_night <= backup.night <= each.span.last_night
+  }
+}
+
+pub spec fn is_deleted(log: [DiskNight], system: Int, backup: Backup) -> Bool {
+  any night in log { deletes(night, system, backup) }
+}
+
+// The first backup is a full, and none that's left depends on one that's gone.
+pub spec fn chains_are_whole(log: [DiskNight], system: Int) -> Bool {
+  history = written(log, system)
+  (history.is_empty() or history[0].kind == :full) and every later, kept in history {
+    every earlier, gone in history {
+      if is_deleted(log, system, gone) and not is_deleted(log, system, kept) {
+        not depends_on(history, later, earlier)
+      }
+    }
+  }
+}
+
+// All that's gone has expired by the log's last night, and the newest backup is left.
+pub spec fn retention_is_kept(log: [DiskNight], system: Int, keep_days: Int) -> Bool {
+  history = written(log, system)
+  every at, backup in history {
+    if is_deleted(log, system, backup) {
+      backup.night + keep_days <= log.size - 1 and at < history.size - 1
+    }
+  }
+}
+
+// What has to be true of every disk once these nights have been carried out.
+pub spec fn backups_are_safe(site: Site, nights: [Night]) -> Bool {
+  every disk in 0..site.disks.size {
+    every index, system in site.systems {
+      chains_are_whole(log_of(nights, disk), index)
+        and retention_is_kept(log_of(nights, disk), index, system.keep_days)
+    }
+  }
+}
+
+pub spec fn jobs_are_dated(number: Int, night: Night) -> Bool {
+  every disk in night.disks {
+    every job in disk.jobs { job.backup.night == number }
+  }
 }

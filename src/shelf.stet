@@ -18,6 +18,7 @@ pub type Shelf {
   chain_mb: Int = 0,
 }
   claim @deleted <= @chain_start <= @history.size
+  claim @history.is_empty() or starts_chain(@history, 0)
   claim @history.is_empty() or starts_chain(@history, @deleted)
   claim @history.is_empty() or starts_newest_chain(@history, @chain_start)
   claim @used_mb == total_mb(@history[@deleted..])
@@ -37,6 +38,15 @@ pub spec fn starts_newest_chain(history: [Backup], at: Int) -> Bool {
 pub spec fn depends_on(history: [Backup], later: Int, earlier: Int) -> Bool {
   0 <= earlier < later < history.size
     and every between in earlier + 1..later + 1 { history[between].kind == :incremental }
+}
+
+// The span describes the backups from position `from` up to `to`.
+pub spec fn is_span_of(span: Span, history: [Backup], from: Int, to: Int) -> Bool {
+  0 <= from < to <= history.size
+    and span.count == to - from
+    and span.first_night == history[from].night
+    and span.last_night == history[to - 1].night
+    and span.megabytes == total_mb(history[from..to])
 }
 
 pub proof fn nothing_kept_depends_on_a_deleted_backup(shelf: Shelf, kept: Int, gone: Int) {
@@ -91,11 +101,7 @@ pub fn Shelf.prune(edit self, tonight: Int, keep_days: Int) -> Span? {
   claim every at in (old @deleted)..@deleted { tonight - @history[at].night >= keep_days }
   claim @used_mb == old @used_mb - (result?.megabytes else 0)
   claim (result is none) == (@deleted == old @deleted)
-  claim if result is some(span) {
-    span.count == @deleted - old @deleted
-      and span.first_night == @history[old @deleted].night
-      and span.last_night == @history[@deleted - 1].night
-  }
+  claim if result is some(span) { is_span_of(span, @history, old @deleted, @deleted) }
 
   first_kept = @first_needed(tonight, keep_days)
   if first_kept == @deleted { return none }

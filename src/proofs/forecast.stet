@@ -1,0 +1,160 @@
+// Why the nights that `follow` lists keep the rules: each shelf is always just what carrying out
+// those nights would leave, and a Shelf keeps the rules by its type.
+part of forecast
+
+spec fn mirrors(shelf: Shelf, log: [DiskNight], system: Int, keep_days: Int) -> Bool {
+  opaque
+  history = shelf.history
+  history == rules.written(log, system)
+    and is_in_order(history, log.size)
+    and (every at, backup in history {
+      rules.is_deleted(log, system, backup) == (at < shelf.deleted)
+    })
+    and (every backup: Backup {
+      backup.night < log.size or not rules.is_deleted(log, system, backup)
+    })
+    and every at in 0..shelf.deleted { history[at].night + keep_days < log.size }
+}
+
+// Dates then pick out the same backups as positions do.
+spec fn is_in_order(history: [Backup], night_count: Int) -> Bool {
+  every later, backup in history {
+    backup.night < night_count
+      and every earlier in 0..later { history[earlier].night < backup.night }
+  }
+}
+
+// What one night does to one shelf.
+spec fn steps(
+  before: Shelf,
+  after: Shelf,
+  tonight: DiskNight,
+  number: Int,
+  system: Int,
+  keep_days: Int,
+) -> Bool {
+  lists_change(tonight, system, before, after)
+    and job_count(tonight.jobs, system) <= 1
+    and (every job in tonight.jobs { job.backup.night == number })
+    and every at in before.deleted..after.deleted { number - after.history[at].night >= keep_days }
+}
+
+proof fn step_keeps_mirror(
+  before: Shelf,
+  after: Shelf,
+  log: [DiskNight],
+  tonight: DiskNight,
+  system: Int,
+  keep_days: Int,
+) {
+  require mirrors(before, log, system, keep_days)
+  require steps(before, after, tonight, log.size, system, keep_days)
+  claim mirrors(after, log + [tonight], system, keep_days)
+
+  added = backups_of(tonight.jobs, system)
+  prove added.size <= 1
+  prove every backup in added { backup.night == log.size }
+  prove is_in_order(after.history, log.size + 1)
+  prove before.deleted <= after.deleted
+  prove every at, backup in after.history {
+    rules.deletes(tonight, system, backup) == (before.deleted <= at < after.deleted)
+  }
+
+  prove every at, backup in after.history {
+    rules.is_deleted(log, system, backup) == (at < before.deleted)
+  }
+
+  prove every backup: Backup {
+    rules.is_deleted(log + [tonight], system, backup)
+      == (rules.is_deleted(log, system, backup) or rules.deletes(tonight, system, backup))
+  }
+
+  prove after.history == rules.written(log + [tonight], system)
+}
+
+proof fn mirror_is_safe(shelf: Shelf, log: [DiskNight], system: Int, keep_days: Int) {
+  require mirrors(shelf, log, system, keep_days)
+  claim rules.chains_are_whole(log, system) and rules.retention_is_kept(log, system, keep_days)
+}
+
+spec fn has_all_shelves(site: Site, drives: [Drive]) -> Bool {
+  drives.size == site.disks.size
+    and every drive in drives { drive.shelves.size == site.systems.size }
+}
+
+spec fn all_mirror(site: Site, drives: [Drive], nights: [Night]) -> Bool {
+  has_all_shelves(site, drives) and every disk in 0..site.disks.size {
+    every system in 0..site.systems.size {
+      mirrors(
+        drives[disk].shelves[system],
+        rules.log_of(nights, disk),
+        system,
+        site.systems[system].keep_days,
+      )
+    }
+  }
+}
+
+spec fn all_step(site: Site, before: [Drive], after: [Drive], number: Int, night: Night) -> Bool {
+  has_all_shelves(site, before)
+    and has_all_shelves(site, after)
+    and night.disks.size == site.disks.size
+    and every disk in 0..site.disks.size {
+      every system in 0..site.systems.size {
+        steps(
+          before[disk].shelves[system],
+          after[disk].shelves[system],
+          night.disks[disk],
+          number,
+          system,
+          site.systems[system].keep_days,
+        )
+      }
+    }
+}
+
+proof fn night_keeps_mirrors(
+  site: Site,
+  before: [Drive],
+  after: [Drive],
+  nights: [Night],
+  night: Night,
+) {
+  require all_mirror(site, before, nights), all_step(site, before, after, nights.size, night)
+  claim all_mirror(site, after, nights + [night])
+
+  prove every disk in 0..site.disks.size {
+    every system in 0..site.systems.size {
+      mirrors(
+        after[disk].shelves[system],
+        rules.log_of(nights + [night], disk),
+        system,
+        site.systems[system].keep_days,
+      )
+    }
+  } by {
+    prove rules.log_of(nights + [night], disk) == rules.log_of(nights, disk) + [night.disks[disk]]
+    step_keeps_mirror(
+      before[disk].shelves[system],
+      after[disk].shelves[system],
+      rules.log_of(nights, disk),
+      night.disks[disk],
+      system,
+      site.systems[system].keep_days,
+    )
+  }
+}
+
+proof fn mirrors_are_safe(site: Site, drives: [Drive], nights: [Night]) {
+  require all_mirror(site, drives, nights)
+  claim rules.backups_are_safe(site, nights)
+
+  prove every disk in 0..site.disks.size {
+    every index, system in site.systems {
+      rules.chains_are_whole(rules.log_of(nights, disk), index)
+        and rules.retention_is_kept(rules.log_of(nights, disk), index, system.keep_days)
+    }
+  } by {
+    mirror_is_safe(drives[disk].shelves[index], rules.log_of(nights, disk), index, system.keep_days)
+  }
+}
