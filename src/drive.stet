@@ -1,5 +1,5 @@
 // What's on one disk, and how a night changes it.
-import ./shelf { Backup, Shelf, Span, can_add, is_span_of }
+import ./shelf { Backup, Shelf, Span, can_add, is_pruned, is_span_of }
 import ./site { System }
 
 pub data Job { system: Size, disk: Size, backup: Backup }
@@ -63,6 +63,10 @@ pub fn Drive.run_night(edit self, systems: [System], night: Int, jobs: [Job]) ->
     }
   }
 
+  claim every index, system in systems {
+    is_pruned(@shelves[index].history, @shelves[index].deleted, night, system.keep_days)
+  }
+
   for at, job in jobs {
     invariant held_mb(@shelves) == held_mb(old @shelves) + written_mb(jobs[..at])
     invariant every index, shelf in @shelves {
@@ -78,6 +82,11 @@ pub fn Drive.run_night(edit self, systems: [System], night: Int, jobs: [Job]) ->
   spec filled = @shelves
   for index, system in systems {
     invariant every at, shelf in @shelves { shelf.history == filled[at].history }
+    invariant index <= @shelves.size
+    invariant every at in 0..index {
+      is_pruned(@shelves[at].history, @shelves[at].deleted, night, systems[at].keep_days)
+    }
+
     invariant every at in index..@shelves.size { @shelves[at] == filled[at] }
     invariant every at, shelf in @shelves {
       shelf.deleted == filled[at].deleted or any each in deletions { each.system == at }

@@ -6,7 +6,7 @@ import ./drive {
   written_mb,
 }
 import ./rules
-import ./shelf { Backup, Shelf, Span }
+import ./shelf { Backup, Shelf, Span, is_pruned }
 import ./site { Site, is_usable }
 
 part proofs/forecast
@@ -59,6 +59,8 @@ pub fn follow(site: Site, cycles: [Cycle], night_count: Size) -> List<Night> {
   claim every number, night in result { rules.accounts_for_all(site, cycles, number, night) }
   claim every number, night in result { rules.jobs_are_dated(number, night) }
   claim every number in 0..result.size { rules.backups_are_safe(site, result[..number + 1]) }
+  claim every number in 0..result.size { rules.use_is_what_is_kept(site, result[..number + 1]) }
+  claim every number in 0..result.size { rules.space_is_freed(site, result[..number + 1]) }
 
   var drives = List.filled(site.disks.size, Drive(site.systems.size))
   var nights = List<Night>()
@@ -70,12 +72,16 @@ pub fn follow(site: Site, cycles: [Cycle], night_count: Size) -> List<Night> {
 
     invariant all_mirror(site, drives, nights)
     invariant every done in 0..nights.size { rules.backups_are_safe(site, nights[..done + 1]) }
+    invariant every done in 0..nights.size { rules.use_is_what_is_kept(site, nights[..done + 1]) }
+    invariant every done in 0..nights.size { rules.space_is_freed(site, nights[..done + 1]) }
 
     spec before = drives
     night = run_night(site, cycles, edit drives, number)
     proof night_keeps_mirrors(site, before, drives, nights, night)
     nights.push(night)
     proof mirrors_are_safe(site, drives, nights)
+    proof mirrors_count_what_is_kept(site, drives, nights, nights[number])
+    proof mirrors_free_space(site, drives, nights)
   }
 
   nights
@@ -84,6 +90,7 @@ pub fn follow(site: Site, cycles: [Cycle], night_count: Size) -> List<Night> {
 fn run_night(site: Site, cycles: [Cycle], edit drives: List<Drive>, night: Int) -> Night {
   proved require has_all_shelves(site, drives) and cycles.size == site.systems.size
   claim all_step(site, old drives, drives, night, result)
+  claim every disk, drive in drives { is_drive_pruned(site, drive, disk, night) }
   claim rules.jobs_are_dated(night, result)
   claim rules.accounts_for_all(site, cycles, night, result)
   claim result.disks.size == drives.size == (old drives).size
@@ -100,6 +107,7 @@ fn run_night(site: Site, cycles: [Cycle], edit drives: List<Drive>, night: Int) 
     invariant disks.size == index and drives.size == (old drives).size
     invariant every done, disk in disks { disk.jobs == jobs.filter(job => job.disk == done) }
     invariant has_all_shelves(site, drives)
+    invariant every done in 0..index { is_drive_pruned(site, drives[done], done, night) }
     invariant every done in 0..index {
       every system in 0..site.systems.size {
         steps(

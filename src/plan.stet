@@ -58,6 +58,14 @@ pub fn assess(site: Site, cycles: [Cycle], horizon: Horizon) -> Plan {
     rules.backups_are_safe(site, result.schedule[..number + 1])
   }
 
+  claim every number in 0..result.schedule.size {
+    rules.space_is_freed(site, result.schedule[..number + 1])
+  }
+
+  claim every number in 0..result.schedule.size {
+    rules.use_is_what_is_kept(site, result.schedule[..number + 1])
+  }
+
   claim result.systems.size == site.systems.size
   claim every system, outlook in result.systems {
     is_worst(outlook.worst_restore, result.schedule, system)

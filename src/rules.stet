@@ -2,9 +2,9 @@
 // lists, and call none of the code that made it. Nothing here is built into the program.
 import ./cycle { Cycle, leg_for }
 import ./drive { DiskNight, backups_of, job_count }
-import ./forecast { Night }
-import ./shelf { Backup, depends_on }
-import ./site { Site }
+import ./forecast { Night, morning_mb }
+import ./shelf { Backup, depends_on, total_mb }
+import ./site { Site, is_usable }
 
 // The system gets one job, on the first of its disks that can be used, or the night says why not.
 pub spec fn accounts_for(
@@ -80,6 +80,40 @@ pub spec fn backups_are_safe(site: Site, nights: [Night]) -> Bool {
     every index, system in site.systems {
       chains_are_whole(log_of(nights, disk), index)
         and retention_is_kept(log_of(nights, disk), index, system.keep_days)
+    }
+  }
+}
+
+pub spec fn kept_mb(log: [DiskNight], system: Int) -> Int {
+  total_mb(written(log, system).filter(backup => not is_deleted(log, system, backup)))
+}
+
+// A chain is gone if its last backup has expired and a newer full follows it.
+pub spec fn nothing_lingers(log: [DiskNight], system: Int, keep_days: Int) -> Bool {
+  history = written(log, system)
+  every at in 1..history.size {
+    if history[at].kind == :full and history[at - 1].night + keep_days <= log.size - 1 {
+      every earlier in 0..at { is_deleted(log, system, history[earlier]) }
+    }
+  }
+}
+
+// What the last of these nights leaves in use is just the backups that haven't been deleted.
+pub spec fn use_is_what_is_kept(site: Site, nights: [Night]) -> Bool {
+  tonight = nights.last() else return true
+  every index, disk in tonight.disks {
+    morning_mb(disk)
+      == range_list(0, site.systems.size).sum(system => kept_mb(log_of(nights, index), system))
+  }
+}
+
+// The last of these nights frees all that it may, so storage doesn't run out sooner than it must.
+pub spec fn space_is_freed(site: Site, nights: [Night]) -> Bool {
+  every disk in 0..site.disks.size {
+    every index, system in site.systems {
+      if is_usable(site, disk, nights.size - 1) {
+        nothing_lingers(log_of(nights, disk), index, system.keep_days)
+      }
     }
   }
 }

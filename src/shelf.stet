@@ -95,11 +95,21 @@ pub fn Shelf.newest_chain(self) -> Span {
   }
 }
 
+// Nothing more can go: each later chain has a backup before it that's still within its retention.
+pub spec fn is_pruned(history: [Backup], deleted: Int, tonight: Int, keep_days: Int) -> Bool {
+  every at in deleted + 1..history.size {
+    if starts_chain(history, at) {
+      any earlier in 0..at { tonight - history[earlier].night < keep_days }
+    }
+  }
+}
+
 // Deletes each chain whose backups are all at least `keep_days` old, apart from the newest chain.
 pub fn Shelf.prune(edit self, tonight: Int, keep_days: Int) -> Span? {
   claim @history == old @history and @deleted >= old @deleted
   claim every at in (old @deleted)..@deleted { tonight - @history[at].night >= keep_days }
   claim @used_mb == old @used_mb - (result?.megabytes else 0)
+  claim is_pruned(@history, @deleted, tonight, keep_days)
   claim (result is none) == (@deleted == old @deleted)
   claim if result is some(span) { is_span_of(span, @history, old @deleted, @deleted) }
 
@@ -123,9 +133,12 @@ fn Shelf.first_needed(self, tonight: Int, keep_days: Int) -> Size {
   claim @deleted <= result <= @chain_start
   claim @history.is_empty() or starts_chain(@history, result)
   claim every at in @deleted..result { tonight - @history[at].night >= keep_days }
+  claim is_pruned(@history, result, tonight, keep_days)
 
   var first = @deleted
   for at in @deleted..@chain_start {
+    invariant every passed in first + 1..at + 1 { @history[passed].kind != :full }
+
     if tonight - @history[at].night < keep_days { break }
     if @history[at + 1].kind == :full { first = at + 1 }
   }

@@ -158,3 +158,65 @@ proof fn mirrors_are_safe(site: Site, drives: [Drive], nights: [Night]) {
     mirror_is_safe(drives[disk].shelves[index], rules.log_of(nights, disk), index, system.keep_days)
   }
 }
+
+proof fn mirror_counts_what_is_kept(shelf: Shelf, log: [DiskNight], system: Int, keep_days: Int) {
+  require mirrors(shelf, log, system, keep_days)
+  claim shelf.used_mb == rules.kept_mb(log, system)
+
+  gone = shelf.history[..shelf.deleted]
+  kept = shelf.history[shelf.deleted..]
+  prove rules.written(log, system) == gone + kept
+  prove gone.filter(backup => not rules.is_deleted(log, system, backup)).is_empty()
+  prove kept.filter(backup => not rules.is_deleted(log, system, backup)) == kept
+}
+
+proof fn mirrors_count_what_is_kept(site: Site, drives: [Drive], nights: [Night], tonight: Night) {
+  require all_mirror(site, drives, nights), nights.last() == tonight
+  require tonight.disks.size == drives.size
+  require every index, disk in tonight.disks { morning_mb(disk) == held_mb(drives[index].shelves) }
+  claim rules.use_is_what_is_kept(site, nights)
+
+  prove every disk, drive in drives {
+    held_mb(drive.shelves) == range_list(0, site.systems.size)
+      .sum(system => rules.kept_mb(rules.log_of(nights, disk), system))
+  } by {
+    log = rules.log_of(nights, disk)
+    prove every system, shelf in drive.shelves { shelf.used_mb == rules.kept_mb(log, system) } by {
+      mirror_counts_what_is_kept(shelf, log, system, site.systems[system].keep_days)
+    }
+  }
+}
+
+spec fn is_drive_pruned(site: Site, drive: Drive, disk: Int, night: Int) -> Bool {
+  not is_usable(site, disk, night) or every index, system in site.systems {
+    drive.shelves.get(index) is some(shelf)
+      and is_pruned(shelf.history, shelf.deleted, night, system.keep_days)
+  }
+}
+
+proof fn mirror_frees_space(shelf: Shelf, log: [DiskNight], system: Int, keep_days: Int) {
+  require mirrors(shelf, log, system, keep_days)
+  require is_pruned(shelf.history, shelf.deleted, log.size - 1, keep_days)
+  claim rules.nothing_lingers(log, system, keep_days)
+}
+
+proof fn mirrors_free_space(site: Site, drives: [Drive], nights: [Night]) {
+  require all_mirror(site, drives, nights)
+  require every disk, drive in drives { is_drive_pruned(site, drive, disk, nights.size - 1) }
+  claim rules.space_is_freed(site, nights)
+
+  prove every disk in 0..site.disks.size {
+    every index, system in site.systems {
+      if is_usable(site, disk, nights.size - 1) {
+        rules.nothing_lingers(rules.log_of(nights, disk), index, system.keep_days)
+      }
+    }
+  } by {
+    mirror_frees_space(
+      drives[disk].shelves[index],
+      rules.log_of(nights, disk),
+      index,
+      system.keep_days,
+    )
+  }
+}
