@@ -61,6 +61,10 @@ pub fn follow(site: Site, cycles: [Cycle], night_count: Size) -> List<Night> {
   claim every number in 0..result.size { rules.backups_are_safe(site, result[..number + 1]) }
   claim every number in 0..result.size { rules.use_is_what_is_kept(site, result[..number + 1]) }
   claim every number in 0..result.size { rules.space_is_freed(site, result[..number + 1]) }
+  claim every night in result { rules.restores_match_jobs(night) }
+  claim every number in 0..result.size {
+    rules.restores_count_whole_chains(site, result[..number + 1])
+  }
 
   var drives = List.filled(site.disks.size, Drive(site.systems.size))
   var nights = List<Night>()
@@ -74,6 +78,9 @@ pub fn follow(site: Site, cycles: [Cycle], night_count: Size) -> List<Night> {
     invariant every done in 0..nights.size { rules.backups_are_safe(site, nights[..done + 1]) }
     invariant every done in 0..nights.size { rules.use_is_what_is_kept(site, nights[..done + 1]) }
     invariant every done in 0..nights.size { rules.space_is_freed(site, nights[..done + 1]) }
+    invariant every done in 0..nights.size {
+      rules.restores_count_whole_chains(site, nights[..done + 1])
+    }
 
     spec before = drives
     night = run_night(site, cycles, edit drives, number)
@@ -82,6 +89,7 @@ pub fn follow(site: Site, cycles: [Cycle], night_count: Size) -> List<Night> {
     proof mirrors_are_safe(site, drives, nights)
     proof mirrors_count_what_is_kept(site, drives, nights, nights[number])
     proof mirrors_free_space(site, drives, nights)
+    proof mirrors_give_whole_chains(site, drives, nights, nights[number])
   }
 
   nights
@@ -91,6 +99,8 @@ fn run_night(site: Site, cycles: [Cycle], edit drives: List<Drive>, night: Int) 
   proved require has_all_shelves(site, drives) and cycles.size == site.systems.size
   claim all_step(site, old drives, drives, night, result)
   claim every disk, drive in drives { is_drive_pruned(site, drive, disk, night) }
+  claim every restore in result.restores { reads_newest_chain(site, drives, restore) }
+  claim rules.restores_match_jobs(result)
   claim rules.jobs_are_dated(night, result)
   claim rules.accounts_for_all(site, cycles, night, result)
   claim result.disks.size == drives.size == (old drives).size
@@ -237,7 +247,16 @@ fn nights_unprotected(drives: [Drive], system: Size, night: Int) -> Int {
   if latest is some(made) { night - made } else { night + 1 }
 }
 
+spec fn reads_newest_chain(site: Site, drives: [Drive], restore: Restore) -> Bool {
+  drives.get(restore.disk) is some(drive)
+    and drive.shelves.get(restore.system) is some(shelf)
+    and rules.counts_whole_chain(site, shelf.history, restore)
+}
+
 fn restore_after(site: Site, drives: [Drive], job: Job) -> Restore {
+  claim result.system == job.system and result.disk == job.disk
+  claim reads_newest_chain(site, drives, result)
+
   chain = drives[job.disk].shelves[job.system].newest_chain()
   minutes = site.restore_minutes(job.disk, chain.count, chain.megabytes)
   Restore { system: job.system, disk: job.disk, chain, minutes }

@@ -66,6 +66,11 @@ pub fn assess(site: Site, cycles: [Cycle], horizon: Horizon) -> Plan {
     rules.use_is_what_is_kept(site, result.schedule[..number + 1])
   }
 
+  claim every night in result.schedule { rules.restores_match_jobs(night) }
+  claim every number in 0..result.schedule.size {
+    rules.restores_count_whole_chains(site, result.schedule[..number + 1])
+  }
+
   claim result.systems.size == site.systems.size
   claim every system, outlook in result.systems {
     is_worst(outlook.worst_restore, result.schedule, system)
@@ -165,7 +170,16 @@ fn disk_overflow(site: Site, nights: [Night], disk: Size) -> Overflow? {
   none
 }
 
+spec fn is_listed(restore: Restore, nights: [Night]) -> Bool {
+  any night in nights { night.restores.has(restore) }
+}
+
+// It's one of the system's restores, and none of them takes longer.
 spec fn is_worst(worst: Restore?, nights: [Night], system: Int) -> Bool {
+  if worst is some(found) and not (found.system == system and is_listed(found, nights)) {
+    return false
+  }
+
   every night in nights {
     every restore in night.restores {
       if restore.system == system { worst is some(found) and restore.minutes <= found.minutes }

@@ -2,9 +2,9 @@
 // lists, and call none of the code that made it. Nothing here is built into the program.
 import ./cycle { Cycle, leg_for }
 import ./drive { DiskNight, backups_of, job_count }
-import ./forecast { Night, morning_mb }
-import ./shelf { Backup, depends_on, total_mb }
-import ./site { Site, is_usable }
+import ./forecast { Night, Restore, morning_mb }
+import ./shelf { Backup, depends_on, is_span_of, starts_newest_chain, total_mb }
+import ./site { Site, is_restore_time, is_usable }
 
 // The system gets one job, on the first of its disks that can be used, or the night says why not.
 pub spec fn accounts_for(
@@ -115,6 +115,35 @@ pub spec fn space_is_freed(site: Site, nights: [Night]) -> Bool {
         nothing_lingers(log_of(nights, disk), index, system.keep_days)
       }
     }
+  }
+}
+
+// The restore reads the system's newest full on its disk, and every backup made there since.
+pub spec fn counts_whole_chain(site: Site, history: [Backup], restore: Restore) -> Bool {
+  chain = restore.chain
+  starts_newest_chain(history, history.size - chain.count)
+    and is_span_of(chain, history, history.size - chain.count, history.size)
+    and is_restore_time(site, restore.disk, chain.count, chain.megabytes, restore.minutes)
+}
+
+// Each job has a restore, and each restore has a job.
+pub spec fn restores_match_jobs(night: Night) -> Bool {
+  (every index, disk in night.disks {
+    every job in disk.jobs {
+      any restore in night.restores { restore.system == job.system and restore.disk == index }
+    }
+  })
+    and every restore in night.restores {
+      night.disks.get(restore.disk) is some(disk)
+        and any job in disk.jobs { job.system == restore.system }
+    }
+}
+
+// The restores of the last of these nights are right, given the jobs up to then.
+pub spec fn restores_count_whole_chains(site: Site, nights: [Night]) -> Bool {
+  tonight = nights.last() else return true
+  every restore in tonight.restores {
+    counts_whole_chain(site, written(log_of(nights, restore.disk), restore.system), restore)
   }
 }
 

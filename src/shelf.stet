@@ -85,7 +85,7 @@ pub fn Shelf.add(edit self, backup: Backup) {
 pub fn Shelf.newest_chain(self) -> Span {
   require not @history.is_empty()
   claim starts_newest_chain(@history, @history.size - result.count)
-  claim result.megabytes == total_mb(@history[@history.size - result.count..])
+  claim is_span_of(result, @history, @history.size - result.count, @history.size)
 
   Span {
     first_night: @history[@chain_start].night,

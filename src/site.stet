@@ -145,8 +145,18 @@ pub fn Site.can_use(self, disk: Size, night: Int) -> Bool {
   @disks[disk].is_on_site(night) and @window_minutes(night) > 0
 }
 
+// After the fetching and the handling, just enough whole minutes are left for the copying.
+pub spec fn is_restore_time(site: Site, disk: Int, backups: Int, mb: Int, minutes: Int) -> Bool {
+  source = site.disks.get(disk) else return false
+  copying = minutes - source.fetch_minutes - backups * site.restore_minutes_per_backup
+  speed.can_copy(site.restore_speed, mb, copying)
+    and not speed.can_copy(site.restore_speed, mb, copying - 1)
+}
+
 // The time to fetch a disk, and to restore from it a chain of this many backups and megabytes.
 pub fn Site.restore_minutes(self, disk: Size, backups: Int, megabytes: Int) -> Int {
+  claim is_restore_time(self, disk, backups, megabytes, result)
+
   @disks[disk].fetch_minutes
     + backups * @restore_minutes_per_backup
     + speed.minutes_for(megabytes, @restore_speed)

@@ -220,3 +220,9 @@ proof fn mirrors_free_space(site: Site, drives: [Drive], nights: [Night]) {
     )
   }
 }
+
+proof fn mirrors_give_whole_chains(site: Site, drives: [Drive], nights: [Night], tonight: Night) {
+  require all_mirror(site, drives, nights), nights.last() == tonight
+  require every restore in tonight.restores { reads_newest_chain(site, drives, restore) }
+  claim rules.restores_count_whole_chains(site, nights)
+}
