@@ -56,15 +56,7 @@ pub fn follow(site: Site, cycles: [Cycle], night_count: Size) -> List<Night> {
     every index, disk in night.disks { is_usable(site, index, number) or is_untouched(disk) }
   }
 
-  claim every number, night in result { rules.accounts_for_all(site, cycles, number, night) }
-  claim every number, night in result { rules.jobs_are_dated(number, night) }
-  claim every number in 0..result.size { rules.backups_are_safe(site, result[..number + 1]) }
-  claim every number in 0..result.size { rules.use_is_what_is_kept(site, result[..number + 1]) }
-  claim every number in 0..result.size { rules.space_is_freed(site, result[..number + 1]) }
-  claim every night in result { rules.restores_match_jobs(night) }
-  claim every number in 0..result.size {
-    rules.restores_count_whole_chains(site, result[..number + 1])
-  }
+  claim rules.hold_every_night(site, cycles, result)
 
   var drives = List.filled(site.disks.size, Drive(site.systems.size))
   var nights = List<Night>()
@@ -75,12 +67,7 @@ pub fn follow(site: Site, cycles: [Cycle], night_count: Size) -> List<Night> {
     }
 
     invariant all_mirror(site, drives, nights)
-    invariant every done in 0..nights.size { rules.backups_are_safe(site, nights[..done + 1]) }
-    invariant every done in 0..nights.size { rules.use_is_what_is_kept(site, nights[..done + 1]) }
-    invariant every done in 0..nights.size { rules.space_is_freed(site, nights[..done + 1]) }
-    invariant every done in 0..nights.size {
-      rules.restores_count_whole_chains(site, nights[..done + 1])
-    }
+    invariant rules.hold_every_night(site, cycles, nights)
 
     spec before = drives
     night = run_night(site, cycles, edit drives, number)
@@ -90,6 +77,7 @@ pub fn follow(site: Site, cycles: [Cycle], night_count: Size) -> List<Night> {
     proof mirrors_count_what_is_kept(site, drives, nights, nights[number])
     proof mirrors_free_space(site, drives, nights)
     proof mirrors_give_whole_chains(site, drives, nights, nights[number])
+    prove rules.hold_tonight(site, cycles, nights)
   }
 
   nights

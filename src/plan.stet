@@ -49,28 +49,7 @@ pub fn assess(site: Site, cycles: [Cycle], horizon: Horizon) -> Plan {
   }
 
   claim result.cycles == cycles and cycles.size == site.systems.size
-  claim every number, night in result.schedule {
-    rules.accounts_for_all(site, cycles, number, night)
-  }
-
-  claim every number, night in result.schedule { rules.jobs_are_dated(number, night) }
-  claim every number in 0..result.schedule.size {
-    rules.backups_are_safe(site, result.schedule[..number + 1])
-  }
-
-  claim every number in 0..result.schedule.size {
-    rules.space_is_freed(site, result.schedule[..number + 1])
-  }
-
-  claim every number in 0..result.schedule.size {
-    rules.use_is_what_is_kept(site, result.schedule[..number + 1])
-  }
-
-  claim every night in result.schedule { rules.restores_match_jobs(night) }
-  claim every number in 0..result.schedule.size {
-    rules.restores_count_whole_chains(site, result.schedule[..number + 1])
-  }
-
+  claim rules.hold_every_night(site, cycles, result.schedule)
   claim result.systems.size == site.systems.size
   claim every system, outlook in result.systems {
     is_worst(outlook.worst_restore, result.schedule, system)

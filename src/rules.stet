@@ -6,6 +6,22 @@ import ./forecast { Night, Restore, morning_mb }
 import ./shelf { Backup, depends_on, is_span_of, starts_newest_chain, total_mb }
 import ./site { Site, is_restore_time, is_usable }
 
+pub spec fn hold_every_night(site: Site, cycles: [Cycle], nights: [Night]) -> Bool {
+  every number in 0..nights.size { hold_tonight(site, cycles, nights[..number + 1]) }
+}
+
+// The rules for the last of these nights, given those before it.
+pub spec fn hold_tonight(site: Site, cycles: [Cycle], nights: [Night]) -> Bool {
+  tonight = nights.last() else return true
+  accounts_for_all(site, cycles, nights.size - 1, tonight)
+    and jobs_are_dated(nights.size - 1, tonight)
+    and backups_are_safe(site, nights)
+    and use_is_what_is_kept(site, nights)
+    and space_is_freed(site, nights)
+    and restores_match_jobs(tonight)
+    and restores_count_whole_chains(site, nights)
+}
+
 // The system gets one job, on the first of its disks that can be used, or the night says why not.
 pub spec fn accounts_for(
   site: Site,
