@@ -1,6 +1,6 @@
 // A system's cycle says which disk it uses each night, and which of those nights get a full.
 import ./shelf { Backup, Shelf }
-import ./site { Days, Site, System, forecast_nights, is_usable }
+import ./site { Days, Round, Site, System, forecast_nights, is_usable, size_on }
 
 // The part of a cycle that's on one disk: a full every `period` nights from `first_full`.
 pub data Leg { disk: Size, first_full: Int, period: Days }
@@ -32,7 +32,17 @@ pub fn Cycle.tidied(self, site: Site) -> Cycle {
   tidy
 }
 
+spec fn night_of_full(leg: Leg, round: Round) -> Int { leg.first_full + round.number * leg.period }
+
+pub spec fn has_full_on(leg: Leg, night: Int) -> Bool {
+  any round: Round { round.number >= 0 and night_of_full(leg, round) == night }
+}
+
 pub fn Leg.is_full_due(self, night: Int) -> Bool {
+  claim result == has_full_on(self, night)
+
+  spec latest = Round { number: (night - @first_full) / @period }
+  prove night_of_full(self, latest) == night - (night - @first_full) % @period
   night >= @first_full and (night - @first_full) % @period == 0
 }
 
@@ -42,7 +52,20 @@ pub fn Leg.needs_early_full(self, shelf: Shelf, night: Int) -> Bool {
   shelf.history.is_empty() and not @is_full_due(night)
 }
 
+pub spec fn is_next_backup(backup: Backup, leg: Leg, system: System, history: [Backup]) -> Bool {
+  size = size_on(system, backup.night)
+  if history.is_empty() or has_full_on(leg, backup.night) {
+    return backup.kind == :full and backup.megabytes == size
+  }
+
+  since = history[history.size - 1].night
+  changed = size - size_on(system, since) + system.change_mb_per_day * (backup.night - since)
+  backup.kind == :incremental and backup.megabytes == min(changed, size)
+}
+
 pub fn Leg.next_backup(self, system: System, shelf: Shelf, night: Int) -> Backup {
+  claim result.night == night and is_next_backup(result, self, system, shelf.history)
+
   if shelf.history.last() is some(last) and not @is_full_due(night) {
     Backup { night, kind: :incremental, megabytes: system.incremental_mb(last.night, night) }
   } else {

@@ -1,6 +1,6 @@
 // Follows every system's cycle night by night, from empty disks. It carries on past a night that
 // overflows the window or a disk, so that each limit can be given its own date.
-import ./cycle { Cycle, leg_for }
+import ./cycle { Cycle, has_full_on, leg_for }
 import ./drive {
   DiskNight, Drive, Job, backups_of, can_run, freed_mb, held_mb, job_count, lists_change,
   written_mb,
@@ -72,6 +72,7 @@ pub fn follow(site: Site, cycles: [Cycle], night_count: Size) -> List<Night> {
     spec before = drives
     night = run_night(site, cycles, edit drives, number)
     proof night_keeps_mirrors(site, before, drives, nights, night)
+    proof mirrors_follow_cycles(site, cycles, before, nights, night)
     nights.push(night)
     proof mirrors_are_safe(site, drives, nights)
     proof mirrors_count_what_is_kept(site, drives, nights, nights[number])
@@ -85,44 +86,46 @@ pub fn follow(site: Site, cycles: [Cycle], night_count: Size) -> List<Night> {
 
 fn run_night(site: Site, cycles: [Cycle], edit drives: List<Drive>, night: Int) -> Night {
   proved require has_all_shelves(site, drives) and cycles.size == site.systems.size
-  claim all_step(site, old drives, drives, night, result)
-  claim every disk, drive in drives { is_drive_pruned(site, drive, disk, night) }
-  claim every restore in result.restores { reads_newest_chain(site, drives, restore) }
-  claim rules.restores_match_jobs(result)
-  claim rules.jobs_are_dated(night, result)
+  claim all_step(site, old drives, drives, night, result.disks)
+  claim is_as_chosen(site, cycles, old drives, night, result)
   claim rules.accounts_for_all(site, cycles, night, result)
-  claim result.disks.size == drives.size == (old drives).size
-  claim every index, disk in result.disks {
-    evening_mb(disk) == held_mb((old drives)[index].shelves)
-      and morning_mb(disk) == held_mb(drives[index].shelves)
+  claim rules.restores_match_jobs(result)
+  claim every restore in result.restores { reads_newest_chain(site, drives, restore) }
+
+  spec before = drives
+  (jobs, waiting) = choose_jobs(site, cycles, drives, night)
+  disks = run_drives(site, edit drives, night, jobs)
+  tonight = Night {
+    disks,
+    waiting,
+    diskless: diskless_systems(site, cycles, night),
+    restores: jobs.map(job => restore_after(site, drives, job)),
   }
 
-  claim every index, disk in result.disks { is_usable(site, index, night) or is_untouched(disk) }
+  proof no_system_is_dropped(site, cycles, before, night, jobs, tonight)
+  proof no_restore_is_dropped(jobs, tonight)
+  tonight
+}
 
-  (jobs, waiting) = choose_jobs(site, cycles, drives, night)
+// Gives each disk its own jobs.
+fn run_drives(site: Site, edit drives: List<Drive>, night: Int, jobs: [Job]) -> List<DiskNight> {
+  proved require has_all_shelves(site, drives)
+  proved require every system in 0..site.systems.size { job_count(jobs, system) <= 1 }
+  proved require every job in jobs {
+    job.backup.night == night
+      and is_usable(site, job.disk, night)
+      and can_run(drives[job.disk], job)
+  }
+
+  claim all_step(site, old drives, drives, night, result)
+  claim is_shared_out(jobs, result)
+
   var disks = List<DiskNight>()
   for index in 0..drives.size {
-    invariant disks.size == index and drives.size == (old drives).size
-    invariant every done, disk in disks { disk.jobs == jobs.filter(job => job.disk == done) }
-    invariant has_all_shelves(site, drives)
-    invariant every done in 0..index { is_drive_pruned(site, drives[done], done, night) }
-    invariant every done in 0..index {
-      every system in 0..site.systems.size {
-        steps(
-          (old drives)[done].shelves[system],
-          drives[done].shelves[system],
-          disks[done],
-          night,
-          system,
-          site.systems[system].keep_days,
-        )
-      }
-    }
-
+    invariant disks.size == index and has_all_shelves(site, drives) and is_shared_out(jobs, disks)
     invariant every later in index..drives.size { drives[later] == (old drives)[later] }
     invariant every done, disk in disks {
-      evening_mb(disk) == held_mb((old drives)[done].shelves)
-        and morning_mb(disk) == held_mb(drives[done].shelves)
+      drive_steps(site, done, (old drives)[done], drives[done], night, disk)
     }
 
     disks.push(
@@ -132,14 +135,11 @@ fn run_night(site: Site, cycles: [Cycle], edit drives: List<Drive>, night: Int) 
         drives[index].idle_night()
       }
     )
+
+    prove drive_steps(site, index, (old drives)[index], drives[index], night, disks[index])
   }
 
-  Night {
-    disks,
-    waiting,
-    diskless: diskless_systems(site, cycles, night),
-    restores: jobs.map(job => restore_after(site, drives, job)),
-  }
+  disks
 }
 
 fn diskless_systems(site: Site, cycles: [Cycle], night: Int) -> List<Size> {
@@ -155,16 +155,6 @@ fn diskless_systems(site: Site, cycles: [Cycle], night: Int) -> List<Size> {
   systems
 }
 
-spec fn has_base(drives: [Drive], job: Job) -> Bool {
-  drives.get(job.disk) is some(drive) and can_run(drive, job)
-}
-
-spec fn is_on_its_disk(site: Site, cycles: [Cycle], night: Int, job: Job) -> Bool {
-  cycles.get(job.system) is some(cycle)
-    and leg_for(site, cycle, night)?.disk == job.disk
-    and job.backup.night == night
-}
-
 // Returns the night's jobs, and the systems that have to wait. Early fulls get only the room that
 // the cycles leave in the window. The system that has gone longest without a backup is first, and
 // then the largest, since it has the fewest chances.
@@ -174,22 +164,20 @@ fn choose_jobs(
   drives: [Drive],
   night: Int,
 ) -> (List<Job>, List<Size>) {
-  claim every job in result.0 { has_base(drives, job) }
-  claim every job in result.0 { is_on_its_disk(site, cycles, night, job) }
+  claim every system in result.1 { may_wait(site, cycles, drives, night, system) }
+  claim every job in result.0 { is_wanted(site, cycles, drives, night, job) }
   claim every system, cycle in cycles {
-    job_count(result.0, system) + result.1.count_of(system)
-      == if leg_for(site, cycle, night) is none { 0 } else { 1 }
+    job_count(result.0, system) + result.1.count_of(system) == backups_due(site, cycle, night)
   }
 
   var jobs = List<Job>(), early_fulls = List<Job>()
   for system, cycle in cycles {
-    invariant every job in jobs { has_base(drives, job) }
-    invariant every job in early_fulls { has_base(drives, job) }
-    invariant every job in jobs { is_on_its_disk(site, cycles, night, job) }
-    invariant every job in early_fulls { is_on_its_disk(site, cycles, night, job) }
+    invariant every job in early_fulls { may_wait(site, cycles, drives, night, job.system) }
+    invariant every job in jobs { is_wanted(site, cycles, drives, night, job) }
+    invariant every job in early_fulls { is_wanted(site, cycles, drives, night, job) }
     invariant every each in 0..cycles.size {
       job_count(jobs, each) + job_count(early_fulls, each)
-        == if each >= system or leg_for(site, cycles[each], night) is none { 0 } else { 1 }
+        == if each < system { backups_due(site, cycles[each], night) } else { 0 }
     }
 
     leg = cycle.leg_on(site, night) else continue
@@ -210,13 +198,13 @@ fn choose_jobs(
   var room = site.window_mb(night) - jobs.sum(job => job.backup.megabytes)
   var waiting = List<Size>()
   for at, job in early_fulls {
-    invariant every each in jobs { is_on_its_disk(site, cycles, night, each) }
+    invariant every each in jobs { is_wanted(site, cycles, drives, night, each) }
     invariant every system, cycle in cycles {
       job_count(jobs, system) + waiting.count_of(system) + job_count(early_fulls[at..], system)
-        == if leg_for(site, cycle, night) is none { 0 } else { 1 }
+        == backups_due(site, cycle, night)
     }
 
-    invariant every each in jobs { has_base(drives, each) }
+    invariant every system in waiting { may_wait(site, cycles, drives, night, system) }
 
     if job.backup.megabytes <= room {
       room -= job.backup.megabytes

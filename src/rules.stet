@@ -1,7 +1,7 @@
 // The rules of NOTES.md, as they apply to a finished schedule. They read only what the schedule
 // lists, and call none of the code that made it. Nothing here is built into the program.
-import ./cycle { Cycle, leg_for }
-import ./drive { DiskNight, backups_of, job_count }
+import ./cycle { Cycle, has_full_on, is_next_backup, leg_for }
+import ./drive { DiskNight, Job, backups_of, job_count }
 import ./forecast { Night, Restore, morning_mb }
 import ./shelf { Backup, depends_on, is_span_of, starts_newest_chain, total_mb }
 import ./site { Site, is_restore_time, is_usable }
@@ -15,6 +15,7 @@ pub spec fn hold_tonight(site: Site, cycles: [Cycle], nights: [Night]) -> Bool {
   tonight = nights.last() else return true
   accounts_for_all(site, cycles, nights.size - 1, tonight)
     and jobs_are_dated(nights.size - 1, tonight)
+    and follows_cycles(site, cycles, nights[..nights.size - 1], tonight)
     and backups_are_safe(site, nights)
     and use_is_what_is_kept(site, nights)
     and space_is_freed(site, nights)
@@ -55,6 +56,31 @@ pub spec fn log_of(nights: [Night], disk: Int) -> [DiskNight] {
 // Every backup of the system that the log has a job for, oldest first.
 pub spec fn written(log: [DiskNight], system: Int) -> [Backup] {
   log.flat_map(night => backups_of(night.jobs, system))
+}
+
+// The job is the one that its system's cycle asks for, after these backups on its disk.
+pub spec fn is_next_job(site: Site, cycles: [Cycle], history: [Backup], job: Job) -> Bool {
+  cycles.get(job.system) is some(cycle)
+    and site.systems.get(job.system) is some(system)
+    and leg_for(site, cycle, job.backup.night) is some(leg)
+    and leg.disk == job.disk
+    and is_next_backup(job.backup, leg, system, history)
+}
+
+// A system only ever waits for its first backup on a disk, and not on a night when a full is due.
+pub spec fn follows_cycles(site: Site, cycles: [Cycle], earlier: [Night], tonight: Night) -> Bool {
+  (every index, disk in tonight.disks {
+    every job in disk.jobs {
+      job.disk == index
+        and is_next_job(site, cycles, written(log_of(earlier, index), job.system), job)
+    }
+  })
+    and every system in tonight.waiting {
+      cycles.get(system) is some(cycle)
+        and leg_for(site, cycle, earlier.size) is some(leg)
+        and not has_full_on(leg, earlier.size)
+        and written(log_of(earlier, leg.disk), system).is_empty()
+    }
 }
 
 // The administrator deletes by the dates that are listed.

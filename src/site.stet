@@ -49,8 +49,14 @@ pub data Site {
   systems: List<System>,
 }
 
+pub spec fn size_on(system: System, night: Int) -> Int {
+  (system.size_mb * 365 + system.growth_mb_per_year * night + 364).floor_div(365)
+}
+
 // Growth is spread evenly over the year, and a part of a megabyte counts as a whole one.
 pub fn System.full_mb(self, night: Int) -> Int {
+  claim result == size_on(self, night)
+
   @size_mb + (@growth_mb_per_year * night).ceil_div(365)
 }
 
@@ -64,7 +70,7 @@ pub fn System.meets_goal(self, restore_minutes: Int) -> Bool {
   restore_minutes <= @restore_goal_minutes
 }
 
-// How many times a trip has been made before.
+// How many times something that repeats has come round before.
 pub spec data Round { number: Int }
 
 pub spec fn is_in_round(trip: Trip, round: Round, night: Int) -> Bool {

@@ -95,22 +95,36 @@ spec fn all_mirror(site: Site, drives: [Drive], nights: [Night]) -> Bool {
   }
 }
 
-spec fn all_step(site: Site, before: [Drive], after: [Drive], number: Int, night: Night) -> Bool {
+// What one night does to one drive.
+spec fn drive_steps(
+  site: Site,
+  disk: Int,
+  before: Drive,
+  after: Drive,
+  number: Int,
+  tonight: DiskNight,
+) -> Bool {
+  before.shelves.size == after.shelves.size == site.systems.size
+    and evening_mb(tonight) == held_mb(before.shelves)
+    and morning_mb(tonight) == held_mb(after.shelves)
+    and (is_usable(site, disk, number) or is_untouched(tonight))
+    and is_drive_pruned(site, after, disk, number)
+    and every at, system in site.systems {
+      steps(before.shelves[at], after.shelves[at], tonight, number, at, system.keep_days)
+    }
+}
+
+spec fn all_step(
+  site: Site,
+  before: [Drive],
+  after: [Drive],
+  number: Int,
+  disks: [DiskNight],
+) -> Bool {
   has_all_shelves(site, before)
     and has_all_shelves(site, after)
-    and night.disks.size == site.disks.size
-    and every disk in 0..site.disks.size {
-      every system in 0..site.systems.size {
-        steps(
-          before[disk].shelves[system],
-          after[disk].shelves[system],
-          night.disks[disk],
-          number,
-          system,
-          site.systems[system].keep_days,
-        )
-      }
-    }
+    and disks.size == site.disks.size
+    and every at, disk in disks { drive_steps(site, at, before[at], after[at], number, disk) }
 }
 
 proof fn night_keeps_mirrors(
@@ -120,7 +134,7 @@ proof fn night_keeps_mirrors(
   nights: [Night],
   night: Night,
 ) {
-  require all_mirror(site, before, nights), all_step(site, before, after, nights.size, night)
+  require all_mirror(site, before, nights), all_step(site, before, after, nights.size, night.disks)
   claim all_mirror(site, after, nights + [night])
 
   prove every disk in 0..site.disks.size {
@@ -225,4 +239,86 @@ proof fn mirrors_give_whole_chains(site: Site, drives: [Drive], nights: [Night],
   require all_mirror(site, drives, nights), nights.last() == tonight
   require every restore in tonight.restores { reads_newest_chain(site, drives, restore) }
   claim rules.restores_count_whole_chains(site, nights)
+}
+
+spec fn backups_due(site: Site, cycle: Cycle, night: Int) -> Int {
+  if leg_for(site, cycle, night) is none { 0 } else { 1 }
+}
+
+spec fn history_on(drives: [Drive], disk: Int, system: Int) -> [Backup] {
+  drive = drives.get(disk) else return []
+  shelf = drive.shelves.get(system) else return []
+  shelf.history
+}
+
+spec fn is_wanted(site: Site, cycles: [Cycle], drives: [Drive], night: Int, job: Job) -> Bool {
+  job.backup.night == night
+    and rules.is_next_job(site, cycles, history_on(drives, job.disk, job.system), job)
+}
+
+spec fn may_wait(site: Site, cycles: [Cycle], drives: [Drive], night: Int, system: Int) -> Bool {
+  cycles.get(system) is some(cycle)
+    and leg_for(site, cycle, night) is some(leg)
+    and not has_full_on(leg, night)
+    and history_on(drives, leg.disk, system).is_empty()
+}
+
+spec fn is_as_chosen(
+  site: Site,
+  cycles: [Cycle],
+  before: [Drive],
+  number: Int,
+  night: Night,
+) -> Bool {
+  (every index, disk in night.disks {
+    every job in disk.jobs {
+      job.disk == index and is_wanted(site, cycles, before, number, job)
+    }
+  }) and every system in night.waiting { may_wait(site, cycles, before, number, system) }
+}
+
+proof fn mirrors_follow_cycles(
+  site: Site,
+  cycles: [Cycle],
+  before: [Drive],
+  nights: [Night],
+  night: Night,
+) {
+  require all_mirror(site, before, nights), is_as_chosen(site, cycles, before, nights.size, night)
+  require cycles.size == site.systems.size
+  claim rules.follows_cycles(site, cycles, nights, night)
+  claim rules.jobs_are_dated(nights.size, night)
+}
+
+spec fn is_shared_out(jobs: [Job], disks: [DiskNight]) -> Bool {
+  every index, disk in disks { disk.jobs == jobs.filter(job => job.disk == index) }
+}
+
+proof fn no_system_is_dropped(
+  site: Site,
+  cycles: [Cycle],
+  before: [Drive],
+  number: Int,
+  jobs: [Job],
+  night: Night,
+) {
+  require is_shared_out(jobs, night.disks), night.disks.size == site.disks.size
+  require every job in jobs { is_wanted(site, cycles, before, number, job) }
+  require every system, cycle in cycles {
+    job_count(jobs, system) + night.waiting.count_of(system) == backups_due(site, cycle, number)
+      and night.diskless.has(system) == (leg_for(site, cycle, number) is none)
+  }
+
+  claim rules.accounts_for_all(site, cycles, number, night)
+}
+
+proof fn no_restore_is_dropped(jobs: [Job], night: Night) {
+  require is_shared_out(jobs, night.disks), night.restores.size == jobs.size
+  require every at, job in jobs {
+    job.disk < night.disks.size
+      and night.restores[at].system == job.system
+      and night.restores[at].disk == job.disk
+  }
+
+  claim rules.restores_match_jobs(night)
 }
