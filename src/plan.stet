@@ -7,6 +7,8 @@ import ./rules
 import ./site { Site, forecast_nights, is_usable, window_on }
 import ./speed
 
+part proofs/plan
+
 // How many nights the cycles have to hold for.
 pub type Horizon = Int where 1 <= it <= forecast_nights
 
@@ -37,7 +39,38 @@ spec fn fits_window(site: Site, number: Int, night: Night) -> Bool {
   speed.can_copy(site.link_speed, sent, window_on(site, number))
 }
 
+spec fn overflows(site: Site, night: Night, disk: Int) -> Bool {
+  night.disks.get(disk) is some(used)
+    and site.disks.get(disk) is some(limit)
+    and used.peak_mb > limit.capacity_mb
+}
+
+spec fn overflows_any_disk(site: Site, night: Night) -> Bool {
+  any disk in 0..site.disks.size { overflows(site, night, disk) }
+}
+
+spec fn fits(site: Site, number: Int, night: Night) -> Bool {
+  fits_window(site, number, night) and not overflows_any_disk(site, night)
+}
+
+spec fn misses_goal(night: Night, system: Int, goal_minutes: Int) -> Bool {
+  any restore in night.restores { restore.system == system and restore.minutes > goal_minutes }
+}
+
+// The system is backed up on some night, and each of its backups can be restored within the goal.
+spec fn is_protected(nights: [Night], system: Int, goal_minutes: Int) -> Bool {
+  (any night in nights {
+    any restore in night.restores { restore.system == system }
+  }) and every night in nights { not misses_goal(night, system, goal_minutes) }
+}
+
+spec fn should_hold(site: Site, nights: [Night]) -> Bool {
+  (every number, night in nights { fits(site, number, night) })
+    and every at, system in site.systems { is_protected(nights, at, system.restore_goal_minutes) }
+}
+
 pub fn assess(site: Site, cycles: [Cycle], horizon: Horizon) -> Plan {
+  // The schedule keeps every limit and every rule.
   claim every number, night in result.schedule { fits_window(site, number, night) }
   claim use_adds_up(result.schedule, site.disks.size)
   claim every night in result.schedule {
@@ -53,6 +86,32 @@ pub fn assess(site: Site, cycles: [Cycle], horizon: Horizon) -> Plan {
   claim result.systems.size == site.systems.size
   claim every system, outlook in result.systems {
     is_worst(outlook.worst_restore, result.schedule, system)
+  }
+
+  // It only ends before the horizon if the next night doesn't fit.
+  spec ahead = forecast.follow(site, cycles, forecast_nights)
+  claim result.horizon == horizon and result.schedule.is_prefix_of(ahead[..horizon])
+  claim result.schedule.size == horizon
+    or not fits(site, result.schedule.size, ahead[result.schedule.size])
+
+  claim result.holds(site) == should_hold(site, ahead[..horizon]) by {
+    verdict_is_right(site, result, ahead[..horizon])
+  }
+
+  // Each date is the first night of the forecast that's over its limit.
+  claim result.disks.size == site.disks.size
+  claim every disk, outlook in result.disks {
+    outlook.runs_out?.night == ahead.find_where(night => overflows(site, night, disk))
+  }
+
+  claim result.storage_runs_out() == ahead.find_where(night => overflows_any_disk(site, night)) by {
+    earliest_overflow_is_first(site, result.disks, ahead, result.storage_runs_out())
+  }
+
+  claim is_first_overrun(site, ahead, result.window_outgrown)
+  claim every at, system in site.systems {
+    result.systems[at].first_missed_goal
+      == ahead.find_where(night => misses_goal(night, at, system.restore_goal_minutes))
   }
 
   nights = forecast.follow(site, cycles, forecast_nights)
@@ -74,14 +133,18 @@ pub fn assess(site: Site, cycles: [Cycle], horizon: Horizon) -> Plan {
   }
 }
 
+spec fn meets_all_goals(site: Site, plan: Plan) -> Bool {
+  plan.schedule.size >= plan.horizon and every index, system in site.systems {
+    plan.systems.get(index)?.worst_restore is some(worst)
+      and worst.minutes <= system.restore_goal_minutes
+  }
+}
+
 // Whether the schedule reaches the horizon, with every system backed up and within its goal.
 pub fn Plan.holds(self, site: Site) -> Bool {
-  claim if result { @schedule.size >= @horizon }
-  claim if result {
-    every index, system in site.systems {
-      @systems[index].worst_restore is some(worst) and worst.minutes <= system.restore_goal_minutes
-    }
-  }
+  require @systems.size == site.systems.size
+  claim never panics
+  claim result == meets_all_goals(site, self)
 
   if @schedule.size < @horizon { return false }
   for index, system in site.systems {
@@ -92,8 +155,16 @@ pub fn Plan.holds(self, site: Site) -> Bool {
   true
 }
 
+spec fn is_earliest(night: Size?, disks: [DiskOutlook]) -> Bool {
+  (night is none or any disk in disks { disk.runs_out?.night == night }) and every disk in disks {
+    if disk.runs_out is some(overflow) { night is some(first) and first <= overflow.night }
+  }
+}
+
 // The first night on which any disk is too small.
 pub fn Plan.storage_runs_out(self) -> Size? {
+  claim is_earliest(result, @disks)
+
   @disks.filter_map(disk => disk.runs_out?.night).min()
 }
 
@@ -116,12 +187,14 @@ fn nights_that_fit(site: Site, nights: [Night]) -> Size {
   count
 }
 
-fn window_overflow(site: Site, nights: [Night]) -> Overflow? {
-  claim every number in 0..(result?.night else nights.size) {
-    fits_window(site, number, nights[number])
-  }
+spec fn is_first_overrun(site: Site, nights: [Night], found: Overflow?) -> Bool {
+  end = found?.night else nights.size
+  (found is none or (end < nights.size and not fits_window(site, end, nights[end])))
+    and every number in 0..end { fits_window(site, number, nights[number]) }
+}
 
-  claim if result is some(first) { not fits_window(site, first.night, nights[first.night]) }
+fn window_overflow(site: Site, nights: [Night]) -> Overflow? {
+  claim is_first_overrun(site, nights, result)
 
   for number, night in nights {
     needed_mb = night.sent_mb()
@@ -175,10 +248,13 @@ fn worst_restore(nights: [Night], system: Size) -> Restore? {
 }
 
 fn first_missed_goal(site: Site, nights: [Night], system: Size) -> Size? {
-  nights.find_where(night => {
-    night.restore_of(system) is some(restore)
-      and not site.systems[system].meets_goal(restore.minutes)
-  })
+  proved require system < site.systems.size
+  spec goal = site.systems[system].restore_goal_minutes
+  claim result == nights.find_where(night => misses_goal(night, system, goal))
+
+  nights.find_where(night => night.restores.any(restore => {
+    restore.system == system and not site.systems[system].meets_goal(restore.minutes)
+  }))
 }
 
 fn longest_gap(nights: [Night], system: Size) -> Int {
