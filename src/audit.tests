@@ -1,6 +1,7 @@
 // Carries out the printed schedule on pretend disks, and checks the rules in NOTES.md. The audit
 // reads only the site's fields and the report's text, and calls none of the planner's code.
 import random
+import time
 import ./plan
 import ./samples { random_cycles, random_site }
 import ./search
@@ -14,16 +15,49 @@ const charity: [u8] = embed "../examples/charity.json"
 // `base` is the night of the backup that this one builds on.
 data Stored { system: Text, disk: Text, night: Int, mb: Int, base: Int? }
 
+// What it would take to restore the backup that was made on `night`.
+data Recovery { system: Text, night: Int, count: Int, minutes: Int }
+
+// A row of the CYCLES table.
+data Rhythm { system: Text, disk: Text, period: Int, first_full: Int }
+
 type Audit {
   site: Site,
+  rhythms: List<Rhythm>,
   stored: List<Stored> = [],
-  worst_minutes: Map<Text, Int> = Map(),
+  recoveries: List<Recovery> = [],
+  peak_mb: Map<Text, Int> = Map(),
+  waits: List<Int> = [],  // the night of each backup that was skipped for want of room
   night: Int = 0,
 }
 
 fn number(word: Str) -> Int { word.to_int() else panic("{word} isn't a number") }
 fn words_of(line: Str) -> List<Text> { line.replace(",", "").words().map(word => "{word}") }
 fn hours(minutes: Int) -> Text { "{minutes / 60}h {minutes % 60 / 10}{minutes % 10}m" }
+
+// The words of each line under this title.
+fn table_rows(top: Str, title: Str) -> List<List<Text>> {
+  section =
+    top.split_text("\n\n").first_where(each => each.starts_with(title)) else panic("no {title}")
+  section.lines().map(line => words_of(line))
+}
+
+fn table_row(top: Str, title: Str, name: Str) -> List<Text> {
+  table_rows(top, title).first_where(words => words[0] == name) else panic("no row for {name}")
+}
+
+// A row is like "mail red every 7 nights from Mon 2027-01-11".
+fn rhythms_of(site: Site, top: Str) -> List<Rhythm> {
+  table_rows(top, "CYCLES").filter(words => words.get(2) == "every").map(words => {
+    first = time.Date.parse(words[words.size - 1]) else panic("a cycle has no date")
+    Rhythm {
+      system: words[0],
+      disk: words[1],
+      period: if words[3] == "night" { 1 } else { number(words[3]) },
+      first_full: time.days_between(site.start, first),
+    }
+  })
+}
 
 fn Audit.date(self, night: Int) -> Text { "{@site.start.plus_days(night) else panic("too late")}" }
 
@@ -39,6 +73,18 @@ fn Audit.is_away(self, disk: Disk) -> Bool {
   })
 }
 
+fn Audit.disk(self, name: Str) -> Disk {
+  @site.disks.first_where(disk => disk.name == name) else panic("no disk is named {name}")
+}
+
+fn Audit.rhythm_tonight(self, system: System) -> Rhythm? {
+  @rhythms.first_where(each => each.system == system.name and not @is_away(@disk(each.disk)))
+}
+
+fn size_of(system: System, night: Int) -> Int {
+  system.size_mb + (system.growth_mb_per_year * night + 364) / 365
+}
+
 fn Audit.base_of(self, backup: Stored) -> Stored? {
   @stored.first_where(other => {
     other.night == backup.base and other.system == backup.system and other.disk == backup.disk
@@ -46,14 +92,19 @@ fn Audit.base_of(self, backup: Stored) -> Stored? {
 }
 
 fn Audit.write(edit self, disk: Disk, system: System, kind: Str, mb: Int) {
-  size = system.size_mb + (system.growth_mb_per_year * @night + 364) / 365
+  rhythm = @rhythm_tonight(system) else panic("the printed cycle has no disk for tonight")
+  is_due = @night >= rhythm.first_full and (@night - rhythm.first_full) % rhythm.period == 0
+  is_first = not @stored.any(other => other.system == system.name and other.disk == disk.name)
+  expect rhythm.disk == disk.name and (kind == "full") == (is_due or is_first)
+
+  size = size_of(system, @night)
   var backup = Stored { system: system.name, disk: disk.name, night: @night, mb, base: none }
   if kind == "full" {
     expect mb == size
   } else {
     base = @stored.last_where(other => other.system == system.name and other.disk == disk.name)
       else panic("an incremental has nothing to build on")
-    grown = size - system.size_mb - (system.growth_mb_per_year * base.night + 364) / 365
+    grown = size - size_of(system, base.night)
     expect mb == min(size, grown + system.change_mb_per_day * (@night - base.night))
     backup.base = base.night
   }
@@ -69,8 +120,7 @@ fn Audit.write(edit self, disk: Disk, system: System, kind: Str, mb: Int) {
 
   copying = (total * 8_000_000).ceil_div(@site.restore_speed * 1000 * 60)
   minutes = disk.fetch_minutes + count * @site.restore_minutes_per_backup + copying
-  edit worst = @worst_minutes.get_or_insert(system.name, 0)
-  worst = max(worst, minutes)
+  @recoveries.push(Recovery { system: system.name, night: @night, count, minutes })
 }
 
 // The words are those of "then delete mail 1010 MB 2 backups of 2027-01-11 to 2027-01-12".
@@ -97,7 +147,7 @@ fn Audit.system(self, name: Str) -> System {
 // The first line is like "red, using 1,000 MB of 2,400 MB".
 fn Audit.visit_disk(edit self, part: Str) {
   lines = part.lines().map(line => words_of(line))
-  disk = @site.disks.first_where(each => each.name == lines[0][0]) else panic("no such disk")
+  disk = @disk(lines[0][0])
   expect not @is_away(disk)
 
   for words in lines {
@@ -108,6 +158,9 @@ fn Audit.visit_disk(edit self, part: Str) {
 
   used = @stored.sum(each => if each.disk == disk.name { each.mb } else { 0 })
   expect used == number(lines[0][2]) and used <= disk.capacity_mb
+  expect number(lines[0][5]) == disk.capacity_mb
+  edit peak = @peak_mb.get_or_insert(disk.name, 0)
+  peak = max(peak, used)
 
   for words in lines {
     if words[0] == "then" { @delete(disk, @system(words[2]), words) }
@@ -119,16 +172,87 @@ fn Audit.visit_night(edit self, entry: Str) {
   for part in entry.split_text("\n  on ").list()[1..] { @visit_disk(part) }
 
   tonight = @stored.filter(each => each.night == @night)
-  expect tonight.sum(each => each.mb) * 8_000_000 <= @site.link_speed * 1000 * 60 * @window()
+  sent_mb = tonight.sum(each => each.mb)
+  bits_a_minute = @site.link_speed * 1000 * 60
+  expect sent_mb * 8_000_000 <= bits_a_minute * @window()
 
   is_closed = @window() == 0 or @site.disks.all(disk => @is_away(disk))
   expect entry.contains("no backups, as") == is_closed
+  busy = (sent_mb * 8_000_000).ceil_div(bits_a_minute)
+  expect is_closed or entry.lines()[0].ends_with(": {hours(busy)} of {hours(@window())}")
+
   for system in @site.systems {
     is_excused = is_closed or entry.contains("no backup of {system.name},")
     expect tonight.count(each => each.system == system.name) == if is_excused { 0 } else { 1 }
+    expect entry.contains("{system.name}, as none of its disks")
+      == (not is_closed and @rhythm_tonight(system) is none)
+    if entry.contains("{system.name}, which is waiting for room") {
+      expect (sent_mb + size_of(system, @night)) * 8_000_000 > bits_a_minute * @window()
+      @waits.push(@night)
+    }
   }
 
   @night += 1
+}
+
+// Returns whether the system is backed up within its goal. Its row is like
+// "mail 1h 15m 1h 14m 5 Sat 2028-01-08 Sat 2028-04-15 1 night".
+fn Audit.check_restores(self, top: Str, system: System) -> Bool {
+  row = table_row(top, "WORST RESTORE TIMES", system.name)
+  own = @recoveries.filter(each => each.system == system.name)
+  missed = own.first_where(each => each.minutes > system.restore_goal_minutes)
+  expect row[1..3].join(" ") == hours(system.restore_goal_minutes)
+  expect top.contains("{system.name} is MISSED") == (missed is not none)
+  expect top.contains("NO BACKUP of {system.name}") == own.is_empty()
+
+  ends = [-1] + own.map(each => each.night) + [@night]
+  gaps = List.filled_by(ends.size - 1, at => ends[at + 1] - ends[at] - 1)
+  expect number(row[row.size - 2]) == gaps.max()
+
+  worst = own.map(each => each.minutes).max() else {
+    expect row[3..6] == ["-", "-", "-"]
+    return false
+  }
+
+  expect row[3..5].join(" ") == hours(worst)
+  expect own.any(
+    each => each.minutes == worst and each.count == number(row[5]) and @date(each.night) == row[7]
+  )
+
+  first_missed = row[row.size - 3]
+  if missed is some(first) {
+    expect first_missed == @date(first.night)
+  } else {
+    expect first_missed == "-" or first_missed >= @date(@night)
+  }
+
+  missed is none
+}
+
+// A row is like "red 3000 MB 2771 MB Mon 2028-05-08".
+fn Audit.check_storage(self, top: Str) {
+  var dates = List<Text>()
+  for disk in @site.disks {
+    row = table_row(top, "STORAGE", disk.name)
+    expect number(row[1]) == disk.capacity_mb
+    expect row[3] == if @night == 0 { "-" } else { "{@peak_mb.get(disk.name) else 0}" }
+    if row.last() is some(date) and date != "-" { dates.push(date) }
+  }
+
+  verdict = top.lines()[1]
+  if dates.min() is some(first) {
+    expect verdict.starts_with("Storage runs out on") and verdict.ends_with("{first}.")
+    expect first >= @date(@night)
+  } else {
+    expect verdict.starts_with("Storage lasts beyond") and verdict.ends_with("{@date(3649)}.")
+  }
+}
+
+fn Audit.check_waits(self, top: Str) {
+  expect top.contains("Waiting for") == not @waits.is_empty()
+  last = @waits.last() else return
+  expect top.lines()
+    .any(line => line.contains("skips {@waits.size} backup") and line.ends_with("{@date(last)}."))
 }
 
 // Returns whether the plan holds.
@@ -138,7 +262,7 @@ fn audit(site: Site, top: Str, schedule: Str, horizon: Int) -> Bool {
     if line.starts_with(" ") { entries[entries.size - 1] += "\n{line}" } else { entries.push(line) }
   }
 
-  var state = Audit { site }
+  var state = Audit { site, rhythms: rhythms_of(site, top) }
   for entry in entries {
     if entry.ends_with("the schedule stops here") {
       expect top.contains("runs out on {entry[..14]}") or top.contains("outgrown on {entry[..14]}")
@@ -149,20 +273,12 @@ fn audit(site: Site, top: Str, schedule: Str, horizon: Int) -> Bool {
 
   var holds = state.night == horizon
   expect holds != schedule.contains("the schedule stops here")
-  rows = top.lines().map(line => words_of(line).join(" "))
   for system in site.systems {
-    worst = state.worst_minutes.get(system.name)
-    shown = worst.map(minutes => hours(minutes)) else "-"
-    expect rows.any(
-      row => row.starts_with("{system.name} {hours(system.restore_goal_minutes)} {shown}")
-    )
-
-    is_missed = worst is some(minutes) and minutes > system.restore_goal_minutes
-    expect top.contains("{system.name} is MISSED") == is_missed
-    expect top.contains("NO BACKUP of {system.name}") == (worst is none)
-    if is_missed or worst is none { holds = false }
+    if not state.check_restores(top, system) { holds = false }
   }
 
+  state.check_storage(top)
+  state.check_waits(top)
   expect top.starts_with("The plan holds") == holds
   holds
 }
