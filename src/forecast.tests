@@ -41,6 +41,22 @@ test "early fulls take turns in the room that's left, largest first" {
   expect nights[0].waiting == [0] and nights[1].waiting.is_empty()
 }
 
+test "an early full may fill the window exactly" {
+  size_mb = each(1200, 1201)
+  site = office([System { ..mail(), size_mb }], [disk("A")])
+  expect follow(site, [weekly_from(5)], 1)[0].waiting.is_empty() == (size_mb == 1200)
+}
+
+test "the system that has gone longest without a backup gets its early full before a larger one" {
+  // Each night has a new disk, and room for just one full.
+  leaving = [1, 2, 3].map(first => disk("D{first}", [Trip { first, last: 9, period: none }]))
+  site = office([mail(), System { ..mail(), name: "files", size_mb: 1100 }], leaving)
+  cycle = Cycle { legs: [0, 1, 2].map(at => Leg { disk: at, first_full: 10, period: 7 }) }
+  nights = follow(site, [cycle, cycle], 3)
+  expect diary(site, nights, 0) == "- D2:F1000 -"
+  expect diary(site, nights, 1) == "D1:F1100 - D3:F1100"
+}
+
 test "nothing runs on a night with no window" {
   site = Site { ..office([mail()], [disk("A")]), windows: [20, 0, 20, 20, 20, 20, 20] }
   expect diary(site, follow(site, [weekly_from(0)], 3), 0) == "A:F1000 - A:i20"

@@ -54,6 +54,14 @@ test "a plan that can't last as long as was asked exits with 1" with scenarios {
   })
 }
 
+test "asking for more nights than the years have makes the plan longer" with scenarios {
+  with_site(() => {
+    run = run_command("site --nights 370")
+    expect run.stdout.starts_with("The plan holds from Mon 2027-01-11 to Sat 2028-01-15.")
+    expect run.stdout.contains("\nSat 2028-01-15: ") and not run.stdout.contains("2028-01-16")
+  })
+}
+
 test "a missed goal and a missing backup are both named" with scenarios {
   with_site(() => {
     write_file("hasty", one_system.replace("75", "5"))

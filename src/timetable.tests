@@ -49,3 +49,10 @@ test "a system whose cycle leaves out the disk that's here is named" {
 
     """
 }
+
+test "the schedule only says that it stops if that's within the printed nights" {
+  site = office([mail()], [Disk { ..disk("red"), capacity_mb: 1010 }])
+  made = plan.assess(site, [cycle_from(0)], 365)
+  expect text(site, made, 3)
+    == text(site, made, 2) + "Wed 2027-01-13: the jobs don't fit, so the schedule stops here\n"
+}
