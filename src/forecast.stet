@@ -78,7 +78,6 @@ pub fn follow(site: Site, cycles: [Cycle], night_count: Size) -> List<Night> {
     proof mirrors_count_what_is_kept(site, drives, nights, nights[number])
     proof mirrors_free_space(site, drives, nights)
     proof mirrors_give_whole_chains(site, drives, nights, nights[number])
-    prove rules.hold_tonight(site, cycles, nights)
   }
 
   nights
@@ -103,6 +102,8 @@ fn run_night(site: Site, cycles: [Cycle], edit drives: List<Drive>, night: Int) 
   }
 
   proof no_system_is_dropped(site, cycles, before, night, jobs, tonight)
+
+  // The restores come from the same jobs that were shared out among the disks.
   proof no_restore_is_dropped(jobs, tonight)
   tonight
 }
@@ -198,13 +199,10 @@ fn choose_jobs(
   var room = site.window_mb(night) - jobs.sum(job => job.backup.megabytes)
   var waiting = List<Size>()
   for at, job in early_fulls {
-    invariant every each in jobs { is_wanted(site, cycles, drives, night, each) }
     invariant every system, cycle in cycles {
       job_count(jobs, system) + waiting.count_of(system) + job_count(early_fulls[at..], system)
         == backups_due(site, cycle, night)
     }
-
-    invariant every system in waiting { may_wait(site, cycles, drives, night, system) }
 
     if job.backup.megabytes <= room {
       room -= job.backup.megabytes

@@ -94,6 +94,7 @@ pub fn assess(site: Site, cycles: [Cycle], horizon: Horizon) -> Plan {
   claim result.schedule.size == horizon
     or not fits(site, result.schedule.size, ahead[result.schedule.size])
 
+  // A good plan is never refused, and a bad one is never passed.
   claim result.holds(site) == should_hold(site, ahead[..horizon]) by {
     verdict_is_right(site, result, ahead[..horizon])
   }

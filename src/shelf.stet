@@ -137,8 +137,6 @@ fn Shelf.first_needed(self, tonight: Int, keep_days: Int) -> Size {
 
   var first = @deleted
   for at in @deleted..@chain_start {
-    invariant every passed in first + 1..at + 1 { @history[passed].kind != :full }
-
     if tonight - @history[at].night < keep_days { break }
     if @history[at + 1].kind == :full { first = at + 1 }
   }

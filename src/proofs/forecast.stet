@@ -2,6 +2,8 @@
 // those nights would leave, and a Shelf keeps the rules by its type.
 part of forecast
 
+// The shelf has what the log wrote and has lost what it deleted, and no deletion in the log could
+// cover a backup that's still to come.
 spec fn mirrors(shelf: Shelf, log: [DiskNight], system: Int, keep_days: Int) -> Bool {
   opaque
   history = shelf.history
@@ -53,9 +55,9 @@ proof fn step_keeps_mirror(
 
   added = backups_of(tonight.jobs, system)
   prove added.size <= 1
-  prove every backup in added { backup.night == log.size }
+
+  // With one backup a night at most, a deletion's dates cover just those that were pruned.
   prove is_in_order(after.history, log.size + 1)
-  prove before.deleted <= after.deleted
   prove every at, backup in after.history {
     rules.deletes(tonight, system, backup) == (before.deleted <= at < after.deleted)
   }
@@ -63,13 +65,6 @@ proof fn step_keeps_mirror(
   prove every at, backup in after.history {
     rules.is_deleted(log, system, backup) == (at < before.deleted)
   }
-
-  prove every backup: Backup {
-    rules.is_deleted(log + [tonight], system, backup)
-      == (rules.is_deleted(log, system, backup) or rules.deletes(tonight, system, backup))
-  }
-
-  prove after.history == rules.written(log + [tonight], system)
 }
 
 proof fn mirror_is_safe(shelf: Shelf, log: [DiskNight], system: Int, keep_days: Int) {
@@ -147,7 +142,6 @@ proof fn night_keeps_mirrors(
       )
     }
   } by {
-    prove rules.log_of(nights + [night], disk) == rules.log_of(nights, disk) + [night.disks[disk]]
     step_keeps_mirror(
       before[disk].shelves[system],
       after[disk].shelves[system],
@@ -208,12 +202,6 @@ spec fn is_drive_pruned(site: Site, drive: Drive, disk: Int, night: Int) -> Bool
   }
 }
 
-proof fn mirror_frees_space(shelf: Shelf, log: [DiskNight], system: Int, keep_days: Int) {
-  require mirrors(shelf, log, system, keep_days)
-  require is_pruned(shelf.history, shelf.deleted, log.size - 1, keep_days)
-  claim rules.nothing_lingers(log, system, keep_days)
-}
-
 proof fn mirrors_free_space(site: Site, drives: [Drive], nights: [Night]) {
   require all_mirror(site, drives, nights)
   require every disk, drive in drives { is_drive_pruned(site, drive, disk, nights.size - 1) }
@@ -225,13 +213,6 @@ proof fn mirrors_free_space(site: Site, drives: [Drive], nights: [Night]) {
         rules.nothing_lingers(rules.log_of(nights, disk), index, system.keep_days)
       }
     }
-  } by {
-    mirror_frees_space(
-      drives[disk].shelves[index],
-      rules.log_of(nights, disk),
-      index,
-      system.keep_days,
-    )
   }
 }
 

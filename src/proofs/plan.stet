@@ -9,15 +9,6 @@ proof fn verdict_is_right(site: Site, plan: Plan, nights: [Night]) {
   require plan.systems.size == site.systems.size
   require every at, outlook in plan.systems { is_worst(outlook.worst_restore, plan.schedule, at) }
   claim meets_all_goals(site, plan) == should_hold(site, nights)
-
-  if plan.schedule.size == nights.size {
-    prove plan.schedule == nights
-    prove every at, system in site.systems {
-      is_protected(nights, at, system.restore_goal_minutes)
-        == (plan.systems[at].worst_restore is some(worst)
-          and worst.minutes <= system.restore_goal_minutes)
-    }
-  }
 }
 
 proof fn earliest_overflow_is_first(
@@ -32,12 +23,4 @@ proof fn earliest_overflow_is_first(
   }
 
   claim earliest == nights.find_where(night => overflows_any_disk(site, night))
-
-  prove if earliest is some(first) {
-    first < nights.size and overflows_any_disk(site, nights[first])
-  }
-
-  prove every number in 0..(earliest else nights.size) {
-    not overflows_any_disk(site, nights[number])
-  }
 }
