@@ -21,7 +21,7 @@
 
 ## Other rules
 - A system gets one backup a night, on one disk. It moves to another disk only while one that it
-  prefers is off site.
+  prefers is off site. If none of its cycle's disks is on site, the schedule says so.
 - Jobs run one after another over the link, and a job can't be split across nights.
 - An incremental holds the growth and each day's changes since the system's last backup on the same
   disk, and is never larger than a full. Growth is even, over years of 365 days.

@@ -77,22 +77,40 @@ Sizes are whole megabytes of a million bytes. Fields marked * may be left out.
 | `restore_goal_minutes` | The longest that restoring any kept backup may take |
 
 ## What's proved
-These hold for any site, and whatever cycles the search picks:
-- No kept backup depends on a deleted one, and a system's newest backup on a disk is never deleted.
-- No backup is deleted until it's as old as its system's `keep_days`.
-- The link can carry each scheduled night's jobs within that night's window.
-- A disk's use on a night is what the night before left, plus all of this night's jobs, before any
-  deletion. On every scheduled night, that's within the disk's capacity.
-- No job or deletion is scheduled on a disk on a night when it's taken to be off site.
-- None of the restore times worked out for the schedule is above its system's worst, and a plan is
-  only said to hold if each worst time meets its goal.
+These hold of the finished plan, for any site and whatever cycles the search picks. The claims are on
+`assess` in [src/plan.stet](src/plan.stet), and [src/rules.stet](src/rules.stet) states the rules by
+reading just what the schedule lists.
+
+- **Deletions.** If you carry out the jobs, and delete by the dates listed, no backup that's left ever
+  depends on one that's gone, and every incremental has a backup to build on. Nothing goes before
+  it's `keep_days` old, and a system's newest backup on a disk never does. An expired chain that has
+  a newer full after it does go, on the first night that its disk is here and there's a window.
+- **The window.** The link can carry each scheduled night's jobs within that night's window.
+- **Disk use.** It's the size of all the backups that weren't deleted on an earlier night, including
+  tonight's. On every scheduled night, that's within the disk's capacity.
+- **Off site.** No job or deletion is scheduled on a disk that's off site, or on a night with no
+  window. The days off site and each night's window are those that the file's dates and weekdays give.
+- **No silent gaps.** Each night, each system gets exactly one backup, with the disk, kind and size
+  that its cycle calls for, or else is listed as getting none. That only happens if none of its disks
+  can be used, or if it has no backup on tonight's disk yet and no full is due.
+- **Restores.** Every job has a restore time, which counts the fetch and the job's whole chain. A
+  system's worst time is one of those, and none of them is longer.
+- **The verdict.** The schedule runs to the plan's end, or else up to the first night that doesn't fit.
+  A plan holds exactly when all its nights fit, every system is backed up at least once, and every
+  restore meets its goal.
+- **The dates.** Storage runs out on the first night, within ten years, that overflows any disk. The
+  dates for each disk, the window and each restore goal are likewise the first that exceed them.
+
+The proofs begin once the JSON has been decoded, and end before the plan is turned into text. They
+cover runs that finish, and don't rule out a crash.
 
 ## What's only tested
-- Reading the file, and working out from it the nights off site and each night's window.
-- The size of each backup, the time of each restore, and the dates on which limits are reached.
-- That every system is backed up every night, unless the schedule says why not.
-- The printed report. An independent audit carries it out on generated sites, and checks the rules
-  in [NOTES.md](NOTES.md).
-- That the search finds a plan, on sites with only 5% to spare.
-
-That an incremental has a backup to build on is checked at run time.
+- Decoding the file, refusing a bad one, and passing on its sizes, speeds, times and systems.
+- The printed report and the exit code. An independent audit carries the report out on generated
+  sites, checks the rules in [NOTES.md](NOTES.md), and compares its tables with its schedule.
+- That a first full only waits if the window has no room for it, and which one goes first.
+- Peak use, longest gaps, the count of skipped backups, how long a night's jobs take, and the warning
+  that a full is too large for any window.
+- That the search finds a plan, on sites with only 5% to spare, and that its cycles never leave a
+  system without a disk while one is on site.
+- That the largest numbers and the longest plan don't crash it.
