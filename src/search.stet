@@ -4,7 +4,7 @@ import ./cycle { Cycle }
 import ./footprint { Footprint }
 import ./load { Load, Score }
 import ./proposer { Proposer }
-import ./site { Site }
+import ./site { Disk, Site }
 
 type Choice { cycles: List<Cycle>, score: Score }
 type Search { site: read Site, horizon: Size, tries: Size, proposer: Proposer }
@@ -51,6 +51,9 @@ fn Search.walk_afresh(edit self) -> Choice {
 // Late acceptance hill climbing: a change is kept if it's no worse than the present cycles, or than
 // those of a while ago. That lets the walk back out of a dead end. Returns the best that it passed.
 fn Search.walk(edit self, take cycles: List<Cycle>, aim: Aim) -> Choice {
+  // A walk looks at each night many thousands of times, so it can't afford to read the trips.
+  claim Disk.is_on_site never called
+
   var load = Load(@site, List.filled_by(cycles.size, at => @footprint(at, cycles[at])), @horizon)
   var best = Choice { cycles, score: load.score(@site) }
   var cost = aim.cost(best.score)
