@@ -3,6 +3,7 @@
 //
 // Only early fulls depend on the others. Here each is made at its first chance and takes none of
 // the window, since a real one only gets spare room. So a footprint is never less than the truth.
+import ./calendar { Calendar }
 import ./cycle { Cycle }
 import ./shelf { Shelf }
 import ./site { Site, System }
@@ -15,12 +16,18 @@ pub data Footprint {
   nights_at_risk: Int = 0,  // those that have a backup only if an early full finds room
 }
 
-pub fn Footprint.new(site: Site, system: System, cycle: Cycle, horizon: Size) -> Footprint {
+pub fn Footprint.new(
+  site: Site,
+  calendar: Calendar,
+  system: System,
+  cycle: Cycle,
+  horizon: Size,
+) -> Footprint {
   zeros = List.filled(horizon, 0)
   var footprint = Footprint { sent_mb: zeros, peak_mb: List.filled(site.disks.size, zeros) }
   var shelves = List.filled(site.disks.size, Shelf())
   for night in 0..horizon {
-    if cycle.leg_on(site, night) is some(leg) {
+    if cycle.legs.first_where(leg => calendar.can_use(leg.disk, night)) is some(leg) {
       edit shelf = shelves[leg.disk]
       backup = leg.next_backup(system, shelf, night)
       if not leg.needs_early_full(shelf, night) { footprint.sent_mb[night] = backup.megabytes }
@@ -37,7 +44,7 @@ pub fn Footprint.new(site: Site, system: System, cycle: Cycle, horizon: Size) ->
 
     for disk in 0..shelves.size {
       footprint.peak_mb[disk][night] = shelves[disk].used_mb
-      if site.can_use(disk, night) { _ = shelves[disk].prune(night, system.keep_days) }
+      if calendar.can_use(disk, night) { _ = shelves[disk].prune(night, system.keep_days) }
     }
   }
 

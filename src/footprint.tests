@@ -5,7 +5,8 @@ import ./samples { disk, mail, office, random_cycles, random_site }
 
 test "an early full takes disk space, and none of the window" {
   cycle = Cycle { legs: [Leg { disk: 0, first_full: 2, period: 7 }] }
-  footprint = Footprint(office([mail()], [disk("A")]), mail(), cycle, 4)
+  site = office([mail()], [disk("A")])
+  footprint = Footprint(site, Calendar(site), mail(), cycle, 4)
   expect footprint.sent_mb == [0, 10, 1000, 10]
   expect footprint.peak_mb[0] == [1000, 1010, 2010, 2020]
   expect footprint.nights_at_risk == 2 and footprint.worst_restore_minutes == 17
@@ -15,7 +16,9 @@ test "footprints never understate what the cycles do together" (seed: u64) {
   var rng = random.new(seed)
   site = random_site(edit rng)
   cycles = random_cycles(edit rng, site)
-  footprints = List.filled_by(cycles.size, at => Footprint(site, site.systems[at], cycles[at], 90))
+  calendar = Calendar(site)
+  footprints =
+    List.filled_by(cycles.size, at => Footprint(site, calendar, site.systems[at], cycles[at], 90))
 
   for number, night in forecast.follow(site, cycles, 90) {
     sent_mb = footprints.sum(each => each.sent_mb[number])

@@ -1,9 +1,11 @@
+import ./calendar { Calendar }
 import ./cycle { Cycle, Leg }
 import ./samples { disk, mail, office }
 import ./site { Disk, System }
 
 fn weekly(site: Site, first_full: Int) -> Footprint {
-  Footprint(site, site.systems[0], Cycle { legs: [Leg { disk: 0, first_full, period: 7 }] }, 28)
+  cycle = Cycle { legs: [Leg { disk: 0, first_full, period: 7 }] }
+  Footprint(site, Calendar(site), site.systems[0], cycle, 28)
 }
 
 test "two fulls on one night overflow, until one is moved" {

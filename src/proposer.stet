@@ -1,5 +1,6 @@
 // Makes up cycles for the search to try, and small changes to them.
 import random
+import ./calendar { Calendar }
 import ./cycle { Cycle, Leg }
 import ./site { Days, Site, forecast_nights }
 
@@ -15,36 +16,36 @@ pub fn Proposer.new(site: Site, horizon: Size) -> Proposer {
   Proposer { rng: random.new(1), periods: periods_for(site), horizon }
 }
 
-pub fn Proposer.new_cycle(edit self, site: Site) -> Cycle {
-  var order: List<Size> = List.filled_by(site.disks.size, disk => disk)
+pub fn Proposer.new_cycle(edit self, calendar: Calendar) -> Cycle {
+  var order: List<Size> = List.filled_by(calendar.disk_count(), disk => disk)
   @rng.shuffle(edit order)
   period = @any_period()
-  Cycle { legs: order.filter_map(disk => @any_leg(Turns { site, order, disk }, period)) }
+  Cycle { legs: order.filter_map(disk => @any_leg(Turns { calendar, order, disk }, period)) }
 }
 
 // A change to one system's cycle, or a trade between two, which helps when no night is free.
-pub fn Proposer.changes(edit self, site: Site, cycles: [Cycle]) -> List<Change> {
+pub fn Proposer.changes(edit self, calendar: Calendar, cycles: [Cycle]) -> List<Change> {
   system = @rng.below(cycles.size)
   other = @rng.below(cycles.size)
   if system != other and @rng.chance(0.2) { return @trade(cycles, system, other) }
-  [Change { system, cycle: @vary(site, cycles[system]) }]
+  [Change { system, cycle: @vary(calendar, cycles[system]) }]
 }
 
-fn Proposer.vary(edit self, site: Site, take cycle: Cycle) -> Cycle {
-  if cycle.legs.is_empty() or @rng.chance(0.2) { return @new_cycle(site) }
+fn Proposer.vary(edit self, calendar: Calendar, take cycle: Cycle) -> Cycle {
+  if cycle.legs.is_empty() or @rng.chance(0.2) { return @new_cycle(calendar) }
 
   order = cycle.disks()
   period = @any_period()
   if @rng.chance(0.2) {
     legs = cycle.legs.map(
-      leg => Turns { site, order, disk: leg.disk }.leg_through(leg.first_full, period)
+      leg => Turns { calendar, order, disk: leg.disk }.leg_through(leg.first_full, period)
     )
     return Cycle { legs }
   }
 
   edit leg = cycle.legs[@rng.below(order.size)]
   leg = @any_leg(
-    Turns { site, order, disk: leg.disk },
+    Turns { calendar, order, disk: leg.disk },
     if @rng.chance(0.3) { period } else { leg.period },
   ) else panic("a disk only has a leg if it has a turn")
   cycle
@@ -74,10 +75,10 @@ fn Proposer.any_leg(edit self, turns: Turns, period: Days) -> Leg? {
 }
 
 // The nights on which a system uses `disk`, if it prefers the disks in this order.
-type Turns { site: read Site, order: [Size], disk: Size }
+type Turns { calendar: read Calendar, order: [Size], disk: Size }
 
 fn Turns.has(self, night: Int) -> Bool {
-  @order.first_where(disk => @site.can_use(disk, night)) == @disk
+  @order.first_where(disk => @calendar.can_use(disk, night)) == @disk
 }
 
 fn Turns.between(self, from: Int, to: Int, step: Days = 1) -> List<Int> {

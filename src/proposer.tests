@@ -8,7 +8,8 @@ test "periods keep step with the week and the rotation" {
 test "a leg has the period that its fulls really have, from the earliest of them" {
   site = office([mail()], weekly_pair())
   order: List<Size> = [0, 1]
-  turns = Turns { site, order, disk: 1 }
+  calendar = Calendar(site)
+  turns = Turns { calendar, order, disk: 1 }
   expect turns.leg_through(40, 7) == Leg { disk: 1, first_full: 12, period: 14 }
   expect turns.leg_through(40, 21) == Leg { disk: 1, first_full: 40, period: 42 }
 }
@@ -16,16 +17,17 @@ test "a leg has the period that its fulls really have, from the earliest of them
 test "a disk that would never be used gets no leg" {
   site = office([mail()], [disk("A"), disk("B")])
   var proposer = Proposer(site, 60)
-  expect proposer.new_cycle(site).legs.size == 1
+  expect proposer.new_cycle(Calendar(site)).legs.size == 1
 }
 
 test "every leg's first full really happens, after any changes" (seed: u64) {
   var rng = random.new(seed)
   site = random_site(edit rng)
   var proposer = Proposer(site, 60)
-  var cycles = site.systems.map(_ => proposer.new_cycle(site))
+  calendar = Calendar(site)
+  var cycles = site.systems.map(_ => proposer.new_cycle(calendar))
   for _ in 0..10 {
-    for change in proposer.changes(site, cycles) {
+    for change in proposer.changes(calendar, cycles) {
       expect change.cycle.legs.all(leg => change.cycle.leg_on(site, leg.first_full) == leg)
       cycles[change.system] = change.cycle
     }

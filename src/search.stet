@@ -1,5 +1,6 @@
 // Picks a cycle for every system. Packing fulls into nights is too hard to solve exactly, so this
 // is a local search, which can miss a plan that exists. The plan module judges whatever it picks.
+import ./calendar { Calendar }
 import ./cycle { Cycle }
 import ./footprint { Footprint }
 import ./load { Load, Score }
@@ -7,7 +8,7 @@ import ./proposer { Proposer }
 import ./site { Disk, Site }
 
 type Choice { cycles: List<Cycle>, score: Score }
-type Search { site: read Site, horizon: Size, tries: Size, proposer: Proposer }
+type Search { site: read Site, calendar: Calendar, horizon: Size, tries: Size, proposer: Proposer }
 
 type Aim = fit_everything | last_longest
 
@@ -31,7 +32,14 @@ const restarts = 3
 // that, it looks for those that keep every limit the longest.
 pub fn pick_cycles(site: Site, horizon: Size, tries_per_system: Size = 4000) -> List<Cycle> {
   tries = tries_per_system * site.systems.size
-  var search = Search { site, horizon, tries, proposer: Proposer(site, horizon) }
+  var search = Search {
+    site,
+    calendar: Calendar(site),
+    horizon,
+    tries,
+    proposer: Proposer(site, horizon),
+  }
+
   var best = search.walk_afresh()
   for _ in 0..restarts {
     if best.score.nights_unmet == 0 { break }
@@ -44,7 +52,7 @@ pub fn pick_cycles(site: Site, horizon: Size, tries_per_system: Size = 4000) -> 
 }
 
 fn Search.walk_afresh(edit self) -> Choice {
-  cycles = List.filled_by(@site.systems.size, _ => @proposer.new_cycle(@site))
+  cycles = List.filled_by(@site.systems.size, _ => @proposer.new_cycle(@calendar))
   @walk(cycles, :fit_everything)
 }
 
@@ -61,7 +69,7 @@ fn Search.walk(edit self, take cycles: List<Cycle>, aim: Aim) -> Choice {
   // With a much longer memory than this, the walk runs out of tries before it settles.
   var earlier_costs = List.filled(1 + @tries / 400, cost)
   for attempt in 0..@tries {
-    changes = @proposer.changes(@site, cycles)
+    changes = @proposer.changes(@calendar, cycles)
     replaced = changes.map(change => {
       (change.system, load.exchange(change.system, @footprint(change.system, change.cycle)))
     })
@@ -83,5 +91,5 @@ fn Search.walk(edit self, take cycles: List<Cycle>, aim: Aim) -> Choice {
 }
 
 fn Search.footprint(self, system: Size, cycle: Cycle) -> Footprint {
-  Footprint(@site, @site.systems[system], cycle, @horizon)
+  Footprint(@site, @calendar, @site.systems[system], cycle, @horizon)
 }
