@@ -3,7 +3,7 @@ import ./cycle { Leg }
 import ./forecast
 import ./plan { Plan }
 import ./samples { disk, mail, office, weekly_pair }
-import ./site { Disk, System }
+import ./site { Disk, System, Trip }
 
 fn plan_for(site: Site) -> Plan { plan.assess(site, pick_cycles(site, 365, 500), 365) }
 
@@ -25,6 +25,23 @@ test "an impossible goal costs neither the schedule nor another system's goal" {
   expect found.schedule.size == 365
   expect found.systems[0].first_missed_goal is not none
     and found.systems[1].first_missed_goal is none
+}
+
+// B is here from night `first` through night `last`, and A on every other night.
+fn relay(first: Int, last: Int) -> List<Disk> {
+  before = Trip { first: -1, last: first - 1, period: none }
+  after = Trip { first: last + 1, last: 9999, period: none }
+  [disk("A", [Trip { first, last, period: none }]), disk("B", [before, after])]
+}
+
+test "a disk that arrives on the plan's last night needn't take every first full that night" {
+  site = office([mail(), mail()], relay(364, 9000))
+  expect plan_for(site).holds(site)
+}
+
+test "nor need a spare that stands in for one night" {
+  site = office([mail(), mail()], relay(100, 100))
+  expect plan_for(site).holds(site)
 }
 
 // A dozen systems, with limits that are within 5% of what some hidden cycles need. Every full of
