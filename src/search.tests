@@ -44,6 +44,16 @@ test "nor need a spare that stands in for one night" {
   expect plan_for(site).holds(site)
 }
 
+test "a roomy site has a plan whenever a second disk takes over, and for however long" {
+  set_time_limit(120s)
+  first = each(0, 30, 57, 59, 60)
+  last = first + each(0, 2, 7, 9000)
+
+  // A night has room for only one of the four fulls.
+  site = office(List.filled(4, mail()), relay(first, last))
+  expect plan.assess(site, pick_cycles(site, 60, 100), 60).holds(site)
+}
+
 // A dozen systems, with limits that are within 5% of what some hidden cycles need. Every full of
 // those cycles has a night to itself.
 fn tight_site(seed: u64) -> Site {
