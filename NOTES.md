@@ -33,6 +33,8 @@
 - Before its cycle's first full on a disk, a system gets an early full as soon as the window has
   room. The one that has gone longest without a backup goes first, and then the largest. A plan can
   hold despite such waits, and the report gives their number and each system's longest gap.
+- A cycle's first full on each disk falls within the plan. If that gives no plan that holds, it may
+  come later, or never, on disks that the system uses for 28 nights of the plan or fewer in all.
 - A repeating trip starts on its `from` date, and doesn't repeat backward.
 - Storage runs out when any one disk does. That date supposes that the same cycles carry on, even
   past a night that overruns the window.

@@ -19,7 +19,7 @@ data Stored { system: Text, disk: Text, night: Int, mb: Int, base: Int? }
 data Recovery { system: Text, night: Int, count: Int, minutes: Int }
 
 // A row of the CYCLES table.
-data Rhythm { system: Text, disk: Text, period: Int, first_full: Int }
+data Rhythm { system: Text, disk: Text, period: Int, first_full: Int? }
 
 type Audit {
   site: Site,
@@ -46,9 +46,13 @@ fn table_row(top: Str, title: Str, name: Str) -> List<Text> {
   table_rows(top, title).first_where(words => words[0] == name) else panic("no row for {name}")
 }
 
-// A row is like "mail red every 7 nights from Mon 2027-01-11".
+// A row is like "mail red every 7 nights from Mon 2027-01-11", or "mail red just one …".
 fn rhythms_of(site: Site, top: Str) -> List<Rhythm> {
-  table_rows(top, "CYCLES").filter(words => words.get(2) == "every").map(words => {
+  table_rows(top, "CYCLES").filter(words => words.get(2) is some("every" | "just")).map(words => {
+    if words[2] == "just" {
+      return Rhythm { system: words[0], disk: words[1], period: 1, first_full: none }
+    }
+
     first = time.Date.parse(words[words.size - 1]) else panic("a cycle has no date")
     Rhythm {
       system: words[0],
@@ -93,7 +97,8 @@ fn Audit.base_of(self, backup: Stored) -> Stored? {
 
 fn Audit.write(edit self, disk: Disk, system: System, kind: Str, mb: Int) {
   rhythm = @rhythm_tonight(system) else panic("the printed cycle has no disk for tonight")
-  is_due = @night >= rhythm.first_full and (@night - rhythm.first_full) % rhythm.period == 0
+  is_due =
+    rhythm.first_full is some(first) and @night >= first and (@night - first) % rhythm.period == 0
   is_first = not @stored.any(other => other.system == system.name and other.disk == disk.name)
   expect rhythm.disk == disk.name and (kind == "full") == (is_due or is_first)
 

@@ -2,8 +2,9 @@
 import ./shelf { Backup, Shelf }
 import ./site { Days, Round, Site, System, forecast_nights, is_usable, size_on }
 
-// The part of a cycle that's on one disk: a full every `period` nights from `first_full`.
-pub data Leg { disk: Size, first_full: Int, period: Days }
+// The part of a cycle that's on one disk: a full every `period` nights from `first_full`. If
+// that's none, no full is ever due, and the system gets just its early one.
+pub data Leg { disk: Size, first_full: Int?, period: Days }
 
 // The legs are in order of preference.
 pub data Cycle { legs: List<Leg> }
@@ -32,19 +33,28 @@ pub fn Cycle.tidied(self, site: Site) -> Cycle {
   tidy
 }
 
-spec fn night_of_full(leg: Leg, round: Round) -> Int { leg.first_full + round.number * leg.period }
+spec fn night_of_full(first: Int, period: Int, round: Round) -> Int {
+  first + round.number * period
+}
 
 pub spec fn has_full_on(leg: Leg, night: Int) -> Bool {
-  any round: Round { round.number >= 0 and night_of_full(leg, round) == night }
+  first = leg.first_full else return false
+  any round: Round {
+    round.number >= 0 and night_of_full(first, leg.period, round) == night
+  }
 }
 
 pub fn Leg.is_full_due(self, night: Int) -> Bool {
   claim result == has_full_on(self, night)
 
-  spec latest = Round { number: (night - @first_full) / @period }
-  prove night_of_full(self, latest) == night - (night - @first_full) % @period
-  night >= @first_full and (night - @first_full) % @period == 0
+  first = @first_full else return false
+  spec latest = Round { number: (night - first) / @period }
+  prove night_of_full(first, @period, latest) == night - (night - first) % @period
+  night >= first and (night - first) % @period == 0
 }
+
+// Whether the cycle's first full on this disk is due on this night or an earlier one.
+pub fn Leg.has_begun(self, night: Int) -> Bool { @first_full is some(first) and first <= night }
 
 // A disk that has nothing of a system yet can't take an incremental. Until the cycle's first full,
 // the system needs an early one, outside the cycle.

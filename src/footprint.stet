@@ -31,7 +31,7 @@ pub fn Footprint.new(
       edit shelf = shelves[leg.disk]
       backup = leg.next_backup(system, shelf, night)
       if not leg.needs_early_full(shelf, night) { footprint.sent_mb[night] = backup.megabytes }
-      if night < leg.first_full { footprint.nights_at_risk += 1 }
+      if not leg.has_begun(night) { footprint.nights_at_risk += 1 }
       shelf.add(backup)
 
       chain = shelf.newest_chain()

@@ -7,7 +7,18 @@ import ./site { Days, Site, forecast_nights }
 // Every cycle comes round at least twice in a year's plan, so that the plan shows what it costs.
 const longest_period = 182
 
-pub type Proposer { rng: random.Rng, periods: List<Days>, horizon: Size }
+// The most nights of a plan that a system may spend on disks where none of its fulls is due. With
+// no limit, the search could spare the window by leaving a system to wait for good.
+const most_nights_put_off = 28
+
+pub type Proposer {
+  rng: random.Rng,
+  periods: List<Days>,
+  horizon: Size,
+  // A disk that's here for only a few nights of the plan may not have room for every first full.
+  // This lets some be put off until after the plan.
+  pub may_put_off: Bool = false,
+}
 
 pub data Change { system: Size, cycle: Cycle }
 
@@ -27,8 +38,20 @@ pub fn Proposer.new_cycle(edit self, calendar: Calendar) -> Cycle {
 pub fn Proposer.changes(edit self, calendar: Calendar, cycles: [Cycle]) -> List<Change> {
   system = @rng.below(cycles.size)
   other = @rng.below(cycles.size)
-  if system != other and @rng.chance(0.2) { return @trade(cycles, system, other) }
-  [Change { system, cycle: @vary(calendar, cycles[system]) }]
+  changes = if system != other and @rng.chance(0.2) {
+    @trade(cycles, system, other)
+  } else {
+    [Change { system, cycle: @vary(calendar, cycles[system]) }]
+  }
+
+  changes.filter(change => @nights_put_off(calendar, change.cycle) <= most_nights_put_off)
+}
+
+fn Proposer.nights_put_off(self, calendar: Calendar, cycle: Cycle) -> Int {
+  order = cycle.disks()
+  cycle.legs
+    .filter(leg => not leg.has_begun(@horizon - 1))
+    .sum(leg => Turns { calendar, order, disk: leg.disk }.between(0, @horizon).size)
 }
 
 fn Proposer.vary(edit self, calendar: Calendar, take cycle: Cycle) -> Cycle {
@@ -37,17 +60,23 @@ fn Proposer.vary(edit self, calendar: Calendar, take cycle: Cycle) -> Cycle {
   order = cycle.disks()
   period = @any_period()
   if @rng.chance(0.2) {
-    legs = cycle.legs.map(
-      leg => Turns { calendar, order, disk: leg.disk }.leg_through(leg.first_full, period)
-    )
+    legs = cycle.legs.map(leg => {
+      first = leg.first_full else return leg
+      Turns { calendar, order, disk: leg.disk }.leg_through(first, period)
+    })
+
     return Cycle { legs }
   }
 
   edit leg = cycle.legs[@rng.below(order.size)]
-  leg = @any_leg(
-    Turns { calendar, order, disk: leg.disk },
-    if @rng.chance(0.3) { period } else { leg.period },
-  ) else panic("a disk only has a leg if it has a turn")
+  turns = Turns { calendar, order, disk: leg.disk }
+  leg_period = if @rng.chance(0.3) { period } else { leg.period }
+  leg = if @may_put_off and @rng.chance(0.2) {
+    @later_leg(turns, leg_period)
+  } else {
+    @any_leg(turns, leg_period) else panic("a disk only has a leg if it has a turn")
+  }
+
   cycle
 }
 
@@ -66,11 +95,18 @@ fn Proposer.trade(edit self, cycles: [Cycle], one: Size, other: Size) -> List<Ch
 
 fn Proposer.any_period(edit self) -> Days { @periods[@rng.below(@periods.size)] }
 
-// Puts a full within the horizon if the disk has a turn there. Otherwise the search could spare the
-// window by never making one. Returns none for a disk that never has a turn.
+// Puts a full within the horizon if the disk has a turn there. Returns none for a disk that never
+// has a turn.
 fn Proposer.any_leg(edit self, turns: Turns, period: Days) -> Leg? {
   night = try (@rng.choice(turns.between(0, @horizon))
     else @rng.choice(turns.between(@horizon, forecast_nights)))
+  turns.leg_through(night, period)
+}
+
+// Puts a full after the horizon, or has none if the disk's turns are over by then.
+fn Proposer.later_leg(edit self, turns: Turns, period: Days) -> Leg {
+  night = @rng.choice(turns.between(@horizon, forecast_nights))
+    else return Leg { disk: turns.disk, first_full: none, period }
   turns.leg_through(night, period)
 }
 

@@ -24,11 +24,19 @@ test "every leg's first full really happens, after any changes" (seed: u64) {
   var rng = random.new(seed)
   site = random_site(edit rng)
   var proposer = Proposer(site, 60)
+  proposer.may_put_off = rng.chance(0.5)
   calendar = Calendar(site)
   var cycles = site.systems.map(_ => proposer.new_cycle(calendar))
   for _ in 0..10 {
     for change in proposer.changes(calendar, cycles) {
-      expect change.cycle.legs.all(leg => change.cycle.leg_on(site, leg.first_full) == leg)
+      for leg in change.cycle.legs {
+        if leg.first_full is some(first) {
+          expect change.cycle.leg_on(site, first) == leg
+        } else {
+          expect proposer.may_put_off
+        }
+      }
+
       cycles[change.system] = change.cycle
     }
   }

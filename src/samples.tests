@@ -79,7 +79,8 @@ fn random_trip(edit rng: random.Rng) -> Trip {
 pub fn random_cycles(edit rng: random.Rng, site: Site) -> List<Cycle> {
   site.systems.map(_ => {
     var legs = List.filled_by(site.disks.size, index => {
-      Leg { disk: index, first_full: rng.below(20), period: rng.between(1, 20) }
+      first_full: Int? = if rng.chance(0.1) { none } else { rng.below(20) }
+      Leg { disk: index, first_full, period: rng.between(1, 20) }
     })
 
     rng.shuffle(edit legs)

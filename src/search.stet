@@ -26,6 +26,7 @@ fn is_better(score: Score, other: Score) -> Bool {
 }
 
 // On very tight sites, about one walk in six ends without a plan, so the search may start afresh.
+// Only then does it consider putting first fulls off, since that can cost backups.
 const restarts = 3
 
 // Looks for cycles that keep every limit up to the horizon, with the most room to spare. Failing
@@ -41,6 +42,7 @@ pub fn pick_cycles(site: Site, horizon: Size, tries_per_system: Size = 4000) -> 
   }
 
   var best = search.walk_afresh()
+  search.proposer.may_put_off = true
   for _ in 0..restarts {
     if best.score.nights_unmet == 0 { break }
     another = search.walk_afresh()

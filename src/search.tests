@@ -54,6 +54,15 @@ test "a roomy site has a plan whenever a second disk takes over, and for however
   expect plan.assess(site, pick_cycles(site, 60, 100), 60).holds(site)
 }
 
+test "a system may wait for a full on four weeks of nights, but no more" {
+  // It's too large for any window by night 10, so it can only wait on the last two disks.
+  nights = each(28, 29)
+  growing = System { ..mail(), size_mb: 1191, growth_mb_per_year: 365 }
+  visits = [(0, 59 - nights), (60 - nights, 49), (50, 59)]
+  site = office([growing], visits.map(((first, last)) => relay(first, last)[1]))
+  expect plan.assess(site, pick_cycles(site, 60), 60).holds(site) == (nights == 28)
+}
+
 // A dozen systems, with limits that are within 5% of what some hidden cycles need. Every full of
 // those cycles has a night to itself.
 fn tight_site(seed: u64) -> Site {

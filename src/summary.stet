@@ -78,8 +78,9 @@ fn cycles(site: Site, plan: Plan) -> Text {
 }
 
 fn rhythm(site: Site, leg: Leg) -> Text {
+  first = leg.first_full else return "just one, on the first night that has room"
   period = if leg.period == 1 { "night" } else { "{leg.period} nights" }
-  "every {period} from {day(site.date(leg.first_full))}"
+  "every {period} from {day(site.date(first))}"
 }
 
 fn restores(site: Site, plan: Plan) -> Text {
