@@ -63,6 +63,18 @@ test "a system may wait for a full on four weeks of nights, but no more" {
   expect plan.assess(site, pick_cycles(site, 60), 60).holds(site) == (nights == 28)
 }
 
+// A night has room for one full, and the goal allows a chain of `longest` backups. So every period
+// from `count` to `longest` gives a plan.
+fn one_full_a_night(count: Size, longest: Int) -> Site {
+  system = System { ..mail(), size_mb: 700, restore_goal_minutes: 100 * longest + 50 }
+  Site { ..office(List.filled(count, system), [disk("A")]), restore_minutes_per_backup: 100 }
+}
+
+test "nine systems get a plan if it takes a full every 9 to 13 nights" {
+  site = one_full_a_night(9, 13)
+  expect plan.assess(site, pick_cycles(site, 90, 300), 90).holds(site)
+}
+
 // A dozen systems, with limits that are within 5% of what some hidden cycles need. Every full of
 // those cycles has a night to itself.
 fn tight_site(seed: u64) -> Site {
