@@ -75,6 +75,18 @@ test "nine systems get a plan if it takes a full every 9 to 13 nights" {
   expect plan.assess(site, pick_cycles(site, 90, 300), 90).holds(site)
 }
 
+test "finds a plan whatever period it takes, with fulls on any night or just on Mondays" {
+  set_time_limit(120s)
+  count = each(3, 5, 8, 10, 11)
+  only_mondays = each(false, true)
+  period = if only_mondays { 7 * count } else { count }
+  var site = one_full_a_night(count, period + 1)
+  if only_mondays { site.windows = [20, 3, 3, 3, 3, 3, 3] }
+
+  horizon = 30 + 2 * period
+  expect plan.assess(site, pick_cycles(site, horizon, 300), horizon).holds(site)
+}
+
 // A dozen systems, with limits that are within 5% of what some hidden cycles need. Every full of
 // those cycles has a night to itself.
 fn tight_site(seed: u64) -> Site {
