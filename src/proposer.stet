@@ -27,6 +27,12 @@ pub fn Proposer.new(site: Site, horizon: Size) -> Proposer {
   Proposer { rng: random.new(1), periods: periods_for(site), horizon }
 }
 
+// A copy that offers this period most of the time, and otherwise one that keeps step with it.
+pub fn Proposer.around(self, base: Days) -> Proposer {
+  in_step = every_period().filter(period => base % period == 0 or period % base == 0)
+  Proposer { ..self, periods: in_step + List.filled(2 * in_step.size, base) }
+}
+
 pub fn Proposer.new_cycle(edit self, calendar: Calendar) -> Cycle {
   var order: List<Size> = List.filled_by(calendar.disk_count(), disk => disk)
   @rng.shuffle(edit order)
@@ -142,7 +148,7 @@ fn Turns.leg_through(self, turn: Int, period: Days) -> Leg {
 // The periods all divide one span of at most a year, in which the week and the disks' rotations
 // also repeat. So fulls that miss each other in the first year don't collide in a later one.
 fn periods_for(site: Site) -> List<Days> {
-  rotations = site.disks.flat_map(disk => disk.trips.filter_map(trip => trip.period))
+  rotations = rotations_of(site)
   var span = 7
   for rotation in rotations {
     common = span * rotation / span.gcd(rotation)
@@ -153,13 +159,24 @@ fn periods_for(site: Site) -> List<Days> {
     if span * factor <= 2 * longest_period { span *= factor }
   }
 
-  var periods = List<Days>()
-  for period in 1..=longest_period {
-    is_natural = period < 7 or period % 7 == 0 or rotations.any(rotation => period % rotation == 0)
+  // A rotation that didn't fit in the span is offered too.
+  every_period().filter(period => {
+    (span % period == 0 and is_natural(period, rotations)) or rotations.has(period)
+  })
+}
 
-    // A rotation that didn't fit in the span is offered too.
-    if (span % period == 0 and is_natural) or rotations.has(period) { periods.push(period) }
-  }
+// The periods to build a plan `around`. Past a month, the next whole week is near enough.
+pub fn base_periods(site: Site) -> List<Days> {
+  rotations = rotations_of(site)
+  every_period().filter(period => period <= 31 or is_natural(period, rotations))
+}
 
-  periods
+fn every_period() -> List<Days> { List.filled_by(longest_period, at => at + 1) }
+
+fn rotations_of(site: Site) -> List<Days> {
+  site.disks.flat_map(disk => disk.trips.filter_map(trip => trip.period))
+}
+
+fn is_natural(period: Days, rotations: [Days]) -> Bool {
+  period < 7 or period % 7 == 0 or rotations.any(rotation => period % rotation == 0)
 }

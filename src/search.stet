@@ -1,21 +1,24 @@
 // Picks a cycle for every system. Packing fulls into nights is too hard to solve exactly, so this
 // is a local search, which can miss a plan that exists. The plan module judges whatever it picks.
+import parallel
 import ./calendar { Calendar }
 import ./cycle { Cycle }
 import ./footprint { Footprint }
 import ./load { Load, Score }
 import ./proposer { Proposer }
-import ./site { Disk, Site }
+import ./site { Days, Disk, Site }
 
 type Choice { cycles: List<Cycle>, score: Score }
 type Search { site: read Site, calendar: Calendar, horizon: Size, tries: Size, proposer: Proposer }
 
-type Aim = fit_everything | last_longest
+type Aim = fit_everything | squeeze_in | last_longest
 
 // Lower is better, and earlier parts matter more.
 fn Aim.cost(self, score: Score) -> (Int, Int, Int, F64, F64) {
   match self {
     :fit_everything => (0, 0, 0, score.excess, score.strain)
+    // Until all fits, room to spare is ignored, since one system's may be just what another needs.
+    :squeeze_in => (0, 0, 0, score.excess, if score.excess > 0 { 0 } else { score.strain })
     :last_longest =>
       (score.nights_unmet, score.nights_unscheduled, score.goals_missed, score.excess, score.strain)
   }
@@ -41,21 +44,43 @@ pub fn pick_cycles(site: Site, horizon: Size, tries_per_system: Size = 4000) -> 
     proposer: Proposer(site, horizon),
   }
 
-  var best = search.walk_afresh()
+  var best = search.walk_afresh(:fit_everything)
   search.proposer.may_put_off = true
   for _ in 0..restarts {
     if best.score.nights_unmet == 0 { break }
-    another = search.walk_afresh()
+    another = search.walk_afresh(:fit_everything)
     if is_better(another.score, best.score) { best = another }
+  }
+
+  if best.score.nights_unmet > 0 {
+    for another in search.walks_around_each_period() {
+      if is_better(another.score, best.score) { best = another }
+    }
   }
 
   if best.score.nights_unmet > 0 { best = search.walk(best.cycles, :last_longest) }
   best.cycles.map(cycle => cycle.tidied(site))
 }
 
-fn Search.walk_afresh(edit self) -> Choice {
+// Fulls with unrelated periods are bound to collide, so one walk can't mix them all. Each period
+// gets a short walk of its own, and the few that come closest to fitting get a whole one.
+fn Search.walks_around_each_period(self) -> List<Choice> {
+  trials = parallel.map(proposer.base_periods(@site), period => {
+    (period, @walk_around(period, @tries / 16).score)
+  })
+
+  ranked = trials.sorted_by(((_, score)) => score.excess)
+  parallel.map(ranked.first_items(4), ((period, _)) => @walk_around(period, @tries))
+}
+
+fn Search.walk_around(self, period: Days, tries: Size) -> Choice {
+  var search = Search { ..self, tries, proposer: @proposer.around(period) }
+  search.walk_afresh(:squeeze_in)
+}
+
+fn Search.walk_afresh(edit self, aim: Aim) -> Choice {
   cycles = List.filled_by(@site.systems.size, _ => @proposer.new_cycle(@calendar))
-  @walk(cycles, :fit_everything)
+  @walk(cycles, aim)
 }
 
 // Late acceptance hill climbing: a change is kept if it's no worse than the present cycles, or than
