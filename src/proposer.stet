@@ -27,6 +27,10 @@ pub fn Proposer.new(site: Site, horizon: Size) -> Proposer {
   Proposer { rng: random.new(1), periods: periods_for(site), horizon }
 }
 
+pub fn Proposer.with_seed(self, seed: u64) -> Proposer {
+  Proposer { ..self, rng: random.new(seed) }
+}
+
 // A copy that offers this period most of the time, and otherwise one that keeps step with it.
 pub fn Proposer.around(self, base: Days) -> Proposer {
   in_step = every_period().filter(period => base % period == 0 or period % base == 0)

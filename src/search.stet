@@ -28,9 +28,9 @@ fn is_better(score: Score, other: Score) -> Bool {
   Aim.last_longest.cost(score) < Aim.last_longest.cost(other)
 }
 
-// On very tight sites, about one walk in six ends without a plan, so the search may start afresh.
-// Only then does it consider putting first fulls off, since that can cost backups.
-const restarts = 3
+fn best_of(choices: [Choice]) -> Choice {
+  choices.min_by(choice => Aim.last_longest.cost(choice.score)) else panic("there's always a walk")
+}
 
 // Looks for cycles that keep every limit up to the horizon, with the most room to spare. Failing
 // that, it looks for those that keep every limit the longest.
@@ -45,21 +45,21 @@ pub fn pick_cycles(site: Site, horizon: Size, tries_per_system: Size = 4000) -> 
   }
 
   var best = search.walk_afresh(:fit_everything)
+
+  // Putting first fulls off can cost backups, so the first walk doesn't.
   search.proposer.may_put_off = true
-  for _ in 0..restarts {
-    if best.score.nights_unmet == 0 { break }
-    another = search.walk_afresh(:fit_everything)
-    if is_better(another.score, best.score) { best = another }
-  }
-
-  if best.score.nights_unmet > 0 {
-    for another in search.walks_around_each_period() {
-      if is_better(another.score, best.score) { best = another }
-    }
-  }
-
+  if best.score.nights_unmet > 0 { best = best_of([best] + search.restarts()) }
+  if best.score.nights_unmet > 0 { best = best_of([best] + search.walks_around_each_period()) }
   if best.score.nights_unmet > 0 { best = search.walk(best.cycles, :last_longest) }
   best.cycles.map(cycle => cycle.tidied(site))
+}
+
+// On very tight sites, about one walk in six ends without a plan, so the search starts afresh.
+fn Search.restarts(self) -> List<Choice> {
+  parallel.filled_by(3, at => {
+    var search = Search { ..self, proposer: @proposer.with_seed(u64(2 + at)) }
+    search.walk_afresh(:fit_everything)
+  })
 }
 
 // Fulls with unrelated periods are bound to collide, so one walk can't mix them all. Each period
