@@ -80,6 +80,16 @@ test "a system that grows too large for every window is named" with scenarios {
   })
 }
 
+test "the top of the report says so if the only disk never comes back" with scenarios {
+  with_site(() => {
+    // A week away every 7 days is a slip for every 14.
+    trip = `"off_site": [{"from": "2027-01-18", "to": "2027-01-24", "every_days": 7}]`
+    write_file("gone", one_system.replace(`"off_site_weekdays": ["wed"]`, trip))
+    expect run_command("gone").stdout
+      .contains("Disks that are off site skip 307 backups, the first on Mon 2027-01-18.")
+  })
+}
+
 test "bad input exits with 2" with scenarios {
   with_site(() => {
     expect run_command("x")
