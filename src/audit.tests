@@ -28,6 +28,7 @@ type Audit {
   recoveries: List<Recovery> = [],
   peak_mb: Map<Text, Int> = Map(),
   waits: List<Int> = [],  // the night of each backup that was skipped for want of room
+  skips: List<Int> = [],  // the same for any reason, on nights that have a window
   night: Int = 0,
 }
 
@@ -197,6 +198,7 @@ fn Audit.visit_night(edit self, entry: Str) {
     }
   }
 
+  if @window() > 0 { @skips.grow_by(@site.systems.size - tonight.size, @night) }
   @night += 1
 }
 
@@ -260,6 +262,19 @@ fn Audit.check_waits(self, top: Str) {
     .any(line => line.contains("skips {@waits.size} backup") and line.ends_with("{@date(last)}."))
 }
 
+// Every backup that a night with a window goes without is counted at the top, whatever the reason.
+fn Audit.check_skips(self, top: Str) {
+  var others = @skips
+  for night in @waits {
+    _ = others.remove(others.find(night) else panic("a wait is a skip"))
+  }
+
+  expect top.contains("off site skip") == not others.is_empty()
+  first = others.first() else return
+  expect top.lines()
+    .any(line => line.contains("skip {others.size} backup") and line.ends_with("{@date(first)}."))
+}
+
 // Returns whether the plan holds.
 fn audit(site: Site, top: Str, schedule: Str, horizon: Int) -> Bool {
   var entries = List<Text>()
@@ -284,6 +299,7 @@ fn audit(site: Site, top: Str, schedule: Str, horizon: Int) -> Bool {
 
   state.check_storage(top)
   state.check_waits(top)
+  state.check_skips(top)
   expect top.starts_with("The plan holds") == holds
   holds
 }
