@@ -35,6 +35,8 @@
   hold despite such waits, and the report gives their number and each system's longest gap.
 - A cycle's first full on each disk falls within the plan. If that gives no plan that holds, it may
   come later, or never, on disks that the system uses for 28 nights of the plan or fewer in all.
+- The report's first lines count the backups that are skipped because no disk is on site, leaving
+  out nights with no window. They don't fail the plan.
 - A repeating trip starts on its `from` date, and doesn't repeat backward.
 - Storage runs out when any one disk does. That date supposes that the same cycles carry on, even
   past a night that overruns the window.

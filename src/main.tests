@@ -23,6 +23,7 @@ test "a plan that holds" with scenarios {
       The plan holds from Mon 2027-01-11 to Mon 2028-01-10.
       Storage runs out on Mon 2028-05-08.
       The window is outgrown on Mon 2029-03-26, which needs 0h 31m and has 0h 30m.
+      Disks that are off site skip 52 backups, the first on Wed 2027-01-13.
 
       CYCLES
       System  Disk  Fulls

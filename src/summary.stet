@@ -42,7 +42,20 @@ fn verdict(site: Site, plan: Plan) -> Text {
     )
   }
 
+  if off_site_verdict(site, plan) is some(line) { lines.push(line) }
+
   lines.join("\n") + "\n"
+}
+
+// A night with no window isn't counted, since no backup was meant to be made.
+fn off_site_verdict(site: Site, plan: Plan) -> Text? {
+  skips = List.filled_by(plan.schedule.size, number => {
+    if site.window_minutes(number) > 0 { plan.schedule[number].diskless.size } else { 0 }
+  })
+
+  first = try skips.find_where(count => count > 0)
+  skipped = skips.sum().with_noun("backup")
+  "Disks that are off site skip {skipped}, the first on {day(site.date(first))}."
 }
 
 fn storage_verdict(site: Site, plan: Plan) -> Text {
