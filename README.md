@@ -44,13 +44,16 @@ Tue 2027-01-12: 6h 43m of 8h 00m
 ```
 
 [examples/charity.json](examples/charity.json) has a dozen systems, and takes about a second.
+A ten-year plan that doesn't hold takes about a minute.
 
 - `--nights N` prints N nights of the schedule. The default is 28, and the most is 3,650.
 - `--years N` asks for cycles that hold for N years, from 1 (the default) to 10. If `--nights` is
   longer, it sets the plan's length. A plan of another length may get other cycles.
 
 Worst restores, longest gaps (nights in a row with no backup) and peak use cover the whole plan, and
-not just the printed nights. The dates on which limits are reached look ten years ahead.
+not just the printed nights. The dates on which limits are reached look ten years ahead, and
+suppose that the same cycles carry on. Other cycles may last longer, above all on a disk that's
+hardly used within the plan. To look for them, raise `--years`.
 
 If the search finds no plan that holds, you get the one that lasted longest, and its schedule stops
 before the first night that doesn't fit. The search isn't exhaustive, so it can miss a very tight plan.
@@ -92,7 +95,8 @@ reading just what the schedule lists.
   window. The days off site and each night's window are those that the file's dates and weekdays give.
 - **No silent gaps.** Each night, each system gets exactly one backup, with the disk, kind and size
   that its cycle calls for, or else is listed as getting none. That only happens if none of its disks
-  can be used, or if it has no backup on tonight's disk yet and no full is due.
+  can be used, or if it has no backup on tonight's disk yet and no full is due. Nothing limits
+  how long such a gap lasts.
 - **Restores.** Every job has a restore time, which counts the fetch and the job's whole chain. A
   system's worst time is one of those, and none of them is longer.
 - **The verdict.** The schedule runs to the plan's end, or else up to the first night that doesn't fit.
@@ -109,8 +113,10 @@ cover runs that finish, and don't rule out a crash.
 - The printed report and the exit code. An independent audit carries the report out on generated
   sites, checks the rules in [NOTES.md](NOTES.md), and compares its tables with its schedule.
 - That a first full only waits if the window has no room for it, and which one goes first.
-- Peak use, longest gaps, the count of skipped backups, how long a night's jobs take, and the warning
+- Peak use, longest gaps, the counts of skipped backups, how long a night's jobs take, and the warning
   that a full is too large for any window.
-- That the search finds a plan, on sites with only 5% to spare, and that its cycles never leave a
-  system without a disk while one is on site.
+- That the search finds a plan on sample sites that have only 5% to spare, need an unusual period or
+  have a disk that's here for just a few nights.
+- That its cycles never leave a system without a disk while one is on site, and that they put first
+  fulls off no further than NOTES.md allows.
 - That the largest numbers and the longest plan don't crash it.
