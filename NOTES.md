@@ -4,22 +4,6 @@
 - **Should a long gap fail the plan?** We say no: one backup of each system is enough, so a plan can
   hold, with exit code 0, though every disk leaves for good after a week. The report counts what's
   skipped. The alternative is a longest allowed gap for each system.
-- **May an incremental depend on a backup on another disk?** We say no, so that the disk that was
-  off site during a fire restores by itself. The price is that each disk needs its own fulls.
-- **What's on the disks at the start?** We say nothing. A slow link can't carry every first full in
-  one night, so some systems wait for theirs, and the schedule names them on each such night.
-- **Does retention include weekly or monthly archives?** We say no. It's a number of days for which
-  every backup of a system is kept.
-- **Must every system have a copy off site?** The spec doesn't ask for it. If one disk never leaves,
-  a system may be given that disk alone. Add a large one to examples/charity.json, and all twelve
-  are, so the rotating disks stay empty. The alternative is to insist on a disk that leaves.
-- **May a system pass over the only disk on site?** We say no. So adding a small disk for the nights
-  when a large one is away can fail a plan that held. The alternative is to skip those backups.
-- **Does a window that runs past midnight need its disk on both dates?** We say only on the first,
-  since the file has no times of day. A disk that's off site from Monday is written to on Sunday night.
-- **Should the search put off the dates that come after the plan?** It looks only at the plan's
-  nights. A disk that's first used after them, or just before they end, gets arbitrary cycles, so its
-  dates can be years earlier than they need be. The alternative is a slower search over ten years.
 
 ## Rules that must always hold
 1. No backup is deleted while one that I still have depends on it.
@@ -31,6 +15,18 @@
 7. No system goes without a night's backup unless the schedule says so.
 
 ## Other rules
+- Disks start empty. A slow link can't carry every first full in one night, so some systems wait for
+  theirs, and the schedule names them on each such night.
+- An incremental never depends on a backup on another disk, so each disk restores by itself, and
+  needs its own fulls.
+- Retention is a number of days for which every backup of a system is kept. There are no weekly or
+  monthly archives.
+- A plan can hold with no copy off site.
+- A system never passes over the only disk on site. So adding a small disk for the nights when a
+  large one is away can fail a plan that held.
+- A night belongs to the date on which its window starts, even if it runs past midnight.
+- The search looks only at the plan's nights. A disk that's first used after them, or just before
+  they end, gets arbitrary cycles, so its dates can be years earlier than they need be.
 - A system gets one backup a night, on one disk. It moves to another disk only while one that it
   prefers is off site. If none of its cycle's disks is on site, the schedule says so.
 - Jobs run one after another over the link, and a job can't be split across nights.

@@ -55,6 +55,9 @@ not just the printed nights. The dates on which limits are reached look ten year
 suppose that the same cycles carry on. Other cycles may last longer, above all on a disk that's
 hardly used within the plan. To look for them, raise `--years`.
 
+**A plan can hold with no copy off site.** Nothing makes a system use a disk that leaves, so a disk
+that never leaves may get every backup. The CYCLES table shows which disks each system uses.
+
 If the search finds no plan that holds, you get the one that lasted longest, and its schedule stops
 before the first night that doesn't fit. The search isn't exhaustive, so it can miss a very tight plan.
 The exit code is 0 if the plan holds, 1 if it doesn't, 2 for bad input and 3 if output was lost.
@@ -78,6 +81,10 @@ Sizes are whole megabytes of a million bytes. Fields marked * may be left out.
 | `change_mb_per_day` | Existing data that changes |
 | `keep_days` | How long each backup has to be kept, at the least |
 | `restore_goal_minutes` | The longest that restoring any kept backup may take |
+
+A night belongs to the date on which its window starts, even if it runs past midnight. So **list a
+disk as off site on each date whose window it would miss any part of.** If it leaves at 6 on Monday
+morning, and Sunday's window runs until 7, list Sunday too.
 
 ## What's proved
 These hold of the finished plan, for any site and whatever cycles the search picks. The claims are on
