@@ -11,6 +11,8 @@ const one_system = `
      "change_mb_per_day": 9, "keep_days": 1, "restore_goal_minutes": 75}]}
   `
 
+const small: [u8] = embed "../examples/small.json"
+
 fn with_site(scene: fn()) {
   scenarios.run(main, autostart: false, files: [("site", one_system)], scene)
 }
@@ -88,6 +90,19 @@ test "the top of the report says so if the only disk never comes back" with scen
     write_file("gone", one_system.replace(`"off_site_weekdays": ["wed"]`, trip))
     expect run_command("gone").stdout
       .contains("Disks that are off site skip 307 backups, the first on Mon 2027-01-18.")
+  })
+}
+
+test "a plan whose backups stop for good doesn't hold" with scenarios {
+  with_site(() => {
+    write_file("slip", small.utf8_lossy().replace(`"every_days": 14`, `"every_days": 7`))
+    run = run_command("slip")
+    expect run.exit_code == 1 and run.stdout.starts_with("The plan DOES NOT HOLD")
+    for name in ["files", "mail"] {
+      expect run.stdout.contains(
+        "There is a GAP in the backups of {name}: 359 nights from Sun 2027-01-17, and the limit is 14 nights."
+      )
+    }
   })
 }
 
