@@ -13,6 +13,7 @@ pub type Minutes = Int where 0 <= it <= 1_000_000
 pub type PositiveMinutes = Int where 1 <= it <= 1_000_000
 pub type Days = Int where 1 <= it <= 1_000_000
 pub type WindowMinutes = Int where 0 <= it <= 1440
+pub type GapNights = Int where 0 <= it <= 3650
 
 pub type Name = Text where is_name(it), "can't be blank or have control characters"
 
@@ -27,6 +28,7 @@ pub data System {
   change_mb_per_day: Megabytes,
   keep_days: Days,
   restore_goal_minutes: PositiveMinutes,
+  max_gap_nights: GapNights = 14,
 }
 
 // A disk is away from night `first` through night `last`, and again every `period` nights.

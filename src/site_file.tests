@@ -53,6 +53,19 @@ test "says what's wrong, and where" {
     == `"start": must be ten years or more before the end of 9999`
 }
 
+test "a gap limit is 14 nights unless the file gives one from 0 to 3,650" {
+  expect parse(sample).systems[0].max_gap_nights == 14
+  limit = each(0, 3650)
+  site = parse(sample.replace("90", `90, "max_gap_nights": ` + "{limit}"))
+  expect site.systems[0].max_gap_nights == limit
+}
+
+test "any other gap limit is refused by name" {
+  value = each("-1", "3651", "1.5", "99999999999999999999", `"7"`, "null", "true", "[]")
+  expect complaint("90", `90, "max_gap_nights": ` + value)
+    .starts_with(`"systems[0].max_gap_nights": `)
+}
+
 test "a misspelled trip is refused, and doesn't leave the disk on site" {
   expect complaint(`"off_site"`, `"offsite"`)
     == `"disks[1]": line 7: offsite isn't allowed here. Did you mean off_site?`
