@@ -36,6 +36,10 @@ fn number(word: Str) -> Int { word.to_int() else panic("{word} isn't a number") 
 fn words_of(line: Str) -> List<Text> { line.replace(",", "").words().map(word => "{word}") }
 fn hours(minutes: Int) -> Text { "{minutes / 60}h {minutes % 60 / 10}{minutes % 10}m" }
 
+fn nights(count: Int) -> Text {
+  if count == 1 { "1 night" } else { "{count} nights" }
+}
+
 // The words of each line under this title.
 fn table_rows(top: Str, title: Str) -> List<List<Text>> {
   section =
@@ -212,10 +216,6 @@ fn Audit.check_restores(self, top: Str, system: System) -> Bool {
   expect top.contains("{system.name} is MISSED") == (missed is not none)
   expect top.contains("NO BACKUP of {system.name}") == own.is_empty()
 
-  ends = [-1] + own.map(each => each.night) + [@night]
-  gaps = List.filled_by(ends.size - 1, at => ends[at + 1] - ends[at] - 1)
-  expect number(row[row.size - 2]) == gaps.max()
-
   worst = own.map(each => each.minutes).max() else {
     expect row[3..6] == ["-", "-", "-"]
     return false
@@ -234,6 +234,29 @@ fn Audit.check_restores(self, top: Str, system: System) -> Bool {
   }
 
   missed is none
+}
+
+// Returns whether the system never goes longer without a backup than its limit.
+fn Audit.check_gaps(self, top: Str, system: System) -> Bool {
+  made = @recoveries.filter(each => each.system == system.name).map(each => each.night)
+  ends = [-1] + made + [@night]
+  gaps = List.filled_by(ends.size - 1, at => ends[at + 1] - ends[at] - 1)
+  row = table_row(top, "WORST RESTORE TIMES", system.name)
+  expect number(row[row.size - 2]) == gaps.max()
+
+  opening = "There is a GAP in the backups of {system.name}: "
+  lines = top.lines().filter(line => line.starts_with(opening))
+  too_long = gaps.find_where(gap => gap > system.max_gap_nights)
+  if too_long is some(at) and not made.is_empty() {
+    expect lines.size == 1 and lines[0].starts_with("{opening}{nights(gaps[at])} from ")
+    expect lines[0].ends_with(
+      "{@date(ends[at] + 1)}, and the limit is {nights(system.max_gap_nights)}."
+    )
+  } else {
+    expect lines.is_empty()
+  }
+
+  too_long is none
 }
 
 // A row is like "red 3000 MB 2771 MB Mon 2028-05-08".
@@ -295,6 +318,7 @@ fn audit(site: Site, top: Str, schedule: Str, horizon: Int) -> Bool {
   expect holds != schedule.contains("the schedule stops here")
   for system in site.systems {
     if not state.check_restores(top, system) { holds = false }
+    if not state.check_gaps(top, system) { holds = false }
   }
 
   state.check_storage(top)

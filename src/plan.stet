@@ -57,16 +57,30 @@ spec fn misses_goal(night: Night, system: Int, goal_minutes: Int) -> Bool {
   any restore in night.restores { restore.system == system and restore.minutes > goal_minutes }
 }
 
+spec fn is_backed_up(night: Night, system: Int) -> Bool {
+  any restore in night.restores { restore.system == system }
+}
+
 // The system is backed up on some night, and each of its backups can be restored within the goal.
 spec fn is_protected(nights: [Night], system: Int, goal_minutes: Int) -> Bool {
-  (any night in nights {
-    any restore in night.restores { restore.system == system }
-  }) and every night in nights { not misses_goal(night, system, goal_minutes) }
+  (any night in nights { is_backed_up(night, system) })
+    and every night in nights { not misses_goal(night, system, goal_minutes) }
+}
+
+// The system has no backup on any of the `count` nights from `first`.
+spec fn goes_without(nights: [Night], system: Int, first: Int, count: Int) -> Bool {
+  0 <= first <= first + count <= nights.size
+    and every number in first..first + count { not is_backed_up(nights[number], system) }
+}
+
+spec fn keeps_gap_limit(nights: [Night], system: Int, limit: Int) -> Bool {
+  every first in 0..nights.size { not goes_without(nights, system, first, limit + 1) }
 }
 
 spec fn should_hold(site: Site, nights: [Night]) -> Bool {
   (every number, night in nights { fits(site, number, night) })
-    and every at, system in site.systems { is_protected(nights, at, system.restore_goal_minutes) }
+    and (every at, system in site.systems { is_protected(nights, at, system.restore_goal_minutes) })
+    and every at, system in site.systems { keeps_gap_limit(nights, at, system.max_gap_nights) }
 }
 
 pub fn assess(site: Site, cycles: [Cycle], horizon: Horizon) -> Plan {
