@@ -1,9 +1,7 @@
 # Notes
 
 ## Open questions about the spec
-- **Should a long gap fail the plan?** We say no: one backup of each system is enough, so a plan can
-  hold, with exit code 0, though every disk leaves for good after a week. The report counts what's
-  skipped. The alternative is a longest allowed gap for each system.
+None.
 
 ## Rules that must always hold
 1. No backup is deleted while one that I still have depends on it.
@@ -13,6 +11,10 @@
 5. Nothing is written to, or deleted from, a disk that's off site.
 6. No restore takes longer than the worst time that I was told, and I'm told of any missed goal.
 7. No system goes without a night's backup unless the schedule says so.
+8. A plan never holds if a system goes longer without a backup than its limit, and the report names
+   every such system.
+9. A plan holds if all its nights fit, every system is backed up, and every restore goal and gap limit
+   is kept.
 
 ## Other rules
 - Disks start empty. A slow link can't carry every first full in one night, so some systems wait for
@@ -39,15 +41,18 @@
   until the next one.
 - Before its cycle's first full on a disk, a system gets an early full as soon as the window has
   room. The one that has gone longest without a backup goes first, and then the largest. A plan can
-  hold despite such waits, and the report gives their number and each system's longest gap.
+  hold despite such waits, within the gap limits, and the report gives their number.
 - A cycle's first full on each disk falls within the plan. If that gives no plan that holds, it may
   come later, or never, on disks that the system uses for 28 nights of the plan or fewer in all.
 - The report's first lines count the backups that are skipped because no disk is on site, leaving
-  out nights with no window. They don't fail the plan.
+  out nights with no window. They only fail the plan by making a gap too long.
 - A repeating trip starts on its `from` date, and doesn't repeat backward.
 - Storage runs out when any one disk does. That date supposes that the same cycles carry on, even
   past a night that overruns the window.
-- A missed restore goal fails the plan, but doesn't stop the schedule.
+- A missed restore goal or a gap over the limit fails the plan, but doesn't stop the schedule.
+- A system that's over its gap limit gets one line at the top, after any on its missed goal and before
+  any on its full being too large. It gives the first such gap, with its whole length. A system with
+  no backup at all gets just its NO BACKUP line.
 - Among plans that hold, the search prefers an even load, room to spare and early first fulls. The
   same file and plan length always give the same cycles.
 - An unknown field in the site file is an error, so a misspelled `off_site` can't go unnoticed.

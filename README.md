@@ -50,10 +50,10 @@ A ten-year plan that doesn't hold takes about a minute.
 - `--years N` asks for cycles that hold for N years, from 1 (the default) to 10. If `--nights` is
   longer, it sets the plan's length. A plan of another length may get other cycles.
 
-Worst restores, longest gaps (nights in a row with no backup) and peak use cover the whole plan, and
-not just the printed nights. The dates on which limits are reached look ten years ahead, and
-suppose that the same cycles carry on. Other cycles may last longer, above all on a disk that's
-hardly used within the plan. To look for them, raise `--years`.
+Worst restores, longest gaps and peak use cover the whole plan, and not just the printed nights. The
+dates on which limits are reached look ten years ahead, and suppose that the same cycles carry on.
+Other cycles may last longer, above all on a disk that's hardly used within the plan. To look for
+them, raise `--years`.
 
 **A plan can hold with no copy off site.** Nothing makes a system use a disk that leaves, so a disk
 that never leaves may get every backup. The CYCLES table shows which disks each system uses.
@@ -81,6 +81,12 @@ Sizes are whole megabytes of a million bytes. Fields marked * may be left out.
 | `change_mb_per_day` | Existing data that changes |
 | `keep_days` | How long each backup has to be kept, at the least |
 | `restore_goal_minutes` | The longest that restoring any kept backup may take |
+| `max_gap_nights`* | The longest gap that it may have, from 0 to 3,650 nights. The default is 14 |
+
+A gap is scheduled nights in a row with no backup of a system, whatever the reason. Nights with no
+window count, and so do those before its first backup. One that's over the limit fails the plan:
+
+    There is a GAP in the backups of db: 15 nights from Thu 2027-01-14, and the limit is 14 nights.
 
 A night belongs to the date on which its window starts, even if it runs past midnight. So **list a
 disk as off site on each date whose window it would miss any part of.** If it leaves at 6 on Monday
@@ -102,13 +108,14 @@ reading just what the schedule lists.
   window. The days off site and each night's window are those that the file's dates and weekdays give.
 - **No silent gaps.** Each night, each system gets exactly one backup, with the disk, kind and size
   that its cycle calls for, or else is listed as getting none. That only happens if none of its disks
-  can be used, or if it has no backup on tonight's disk yet and no full is due. Nothing limits
-  how long such a gap lasts.
+  can be used, or if it has no backup on tonight's disk yet and no full is due.
+- **Long gaps.** If the schedule leaves a system without a backup for longer than its limit, the plan
+  records the first such gap, with its first night and its whole length. Otherwise it records none.
 - **Restores.** Every job has a restore time, which counts the fetch and the job's whole chain. A
   system's worst time is one of those, and none of them is longer.
 - **The verdict.** The schedule runs to the plan's end, or else up to the first night that doesn't fit.
-  A plan holds exactly when all its nights fit, every system is backed up at least once, and every
-  restore meets its goal.
+  A plan holds exactly when all its nights fit, every system is backed up at least once, every
+  restore meets its goal, and no system goes without a backup for more nights in a row than its limit.
 - **The dates.** Storage runs out on the first night, within ten years, that overflows any disk. The
   dates for each disk, the window and each restore goal are likewise the first that exceed them.
 
@@ -116,12 +123,13 @@ The proofs begin once the JSON has been decoded, and end before the plan is turn
 cover runs that finish, and don't rule out a crash.
 
 ## What's only tested
-- Decoding the file, refusing a bad one, and passing on its sizes, speeds, times and systems.
-- The printed report and the exit code. An independent audit carries the report out on generated
-  sites, checks the rules in [NOTES.md](NOTES.md), and compares its tables with its schedule.
+- Decoding the file, refusing a bad one, and passing on its sizes, speeds, times, gap limits and systems.
+- The printed report, including that it names every system that's over its gap limit, and the exit
+  code. An independent audit carries the report out on generated sites, checks the rules in
+  [NOTES.md](NOTES.md), and compares its tables with its schedule.
 - That a first full only waits if the window has no room for it, and which one goes first.
-- Peak use, longest gaps, the counts of skipped backups, how long a night's jobs take, and the warning
-  that a full is too large for any window.
+- Peak use, the "Longest gap" column, the counts of skipped backups, how long a night's jobs take, and
+  the warning that a full is too large for any window.
 - That the search finds a plan on sample sites that have only 5% to spare, need an unusual period or
   have a disk that's here for just a few nights.
 - That its cycles never leave a system without a disk while one is on site, and that they put first

@@ -106,6 +106,95 @@ test "a plan whose backups stop for good doesn't hold" with scenarios {
   })
 }
 
+// The goal allows only a full every night, so there's one choice of cycles.
+fn nightly_site(trips: [(Str, Str)], limits: [(Str, Int?)], weekend_minutes: Int = 60) -> Text {
+  off_site = trips.map(((from, to)) => `{"from": "` + from + `", "to": "` + to + `"}`)
+  systems = limits.map(((name, limit)) => {
+    field = if limit is some(nights) { ", \"max_gap_nights\": {nights}" } else { "" }
+    """
+      \{"name": "{name}", "size_mb": 600, "growth_mb_per_year": 0, "change_mb_per_day": 10,
+       "keep_days": 1, "restore_goal_minutes": 90{field}}
+      """
+  })
+
+  """
+    \{"start": "2027-01-11", "link_mbps": 8, "restore_minutes_per_backup": 60,
+     "window_minutes": \{"mon": 60, "tue": 60, "wed": 60, "thu": 60, "fri": 60,
+       "sat": {weekend_minutes}, "sun": {weekend_minutes}},
+     "disks": [\{"name": "red", "capacity_mb": 10000, "off_site": [{off_site.join(", ")}]}],
+     "systems": [{systems.join(", ")}]}
+    """
+}
+
+// Checks the verdict, and the lines that follow the dates for storage and the window.
+fn expect_verdict(site: Str, holds: Bool, lines: [Str]) {
+  write_file("case", site)
+  run = run_command("case")
+  expect run.exit_code == if holds { 0 } else { 1 }
+  expect run.stdout.starts_with(if holds { "The plan holds" } else { "The plan DOES NOT HOLD" })
+  expect run.stdout.cut_text("\n\n").0.lines()[3..] == lines
+  expect not run.stdout.contains("the schedule stops here")
+}
+
+test "a gap of 14 nights is fine, and one of 15 fails the plan" with scenarios {
+  with_site(() => {
+    expect_verdict(nightly_site([("2027-01-14", "2027-01-27")], [("db", none)]), holds: true, [
+      "Disks that are off site skip 14 backups, the first on Thu 2027-01-14.",
+    ])
+
+    expect_verdict(nightly_site([("2027-01-14", "2027-01-28")], [("db", none)]), holds: false, [
+      "There is a GAP in the backups of db: 15 nights from Thu 2027-01-14, and the limit is 14 nights.",
+      "Disks that are off site skip 15 backups, the first on Thu 2027-01-14.",
+    ])
+  })
+}
+
+test "nights with no window count, and each system has its own limit" with scenarios {
+  with_site(() => {
+    site = nightly_site(
+      [("2027-02-01", "2027-02-05")],
+      [("db", 1), ("mail", 9), ("wiki", 8)],
+      weekend_minutes: 0,
+    )
+    expect_verdict(site, holds: false, [
+      "There is a GAP in the backups of db: 2 nights from Sat 2027-01-16, and the limit is 1 night.",
+      "There is a GAP in the backups of wiki: 9 nights from Sat 2027-01-30, and the limit is 8 nights.",
+      "Disks that are off site skip 15 backups, the first on Mon 2027-02-01.",
+    ])
+  })
+}
+
+test "a gap ends where the schedule does" with scenarios {
+  with_site(() => {
+    trips: List<(Str, Str)> = [("2027-01-14", "2027-01-14"), ("2027-12-20", "2040-01-01")]
+    expect_verdict(nightly_site(trips, [("db", 0), ("mail", 21), ("wiki", 22)]), holds: false, [
+      "There is a GAP in the backups of db: 1 night from Thu 2027-01-14, and the limit is 0 nights.",
+      "There is a GAP in the backups of mail: 22 nights from Mon 2027-12-20, and the limit is 21 nights.",
+      "Disks that are off site skip 69 backups, the first on Thu 2027-01-14.",
+    ])
+  })
+}
+
+test "nights before the first backup count" with scenarios {
+  with_site(() => {
+    skips = "Disks that are off site skip 20 backups, the first on Mon 2027-01-11."
+    expect_verdict(nightly_site([("2027-01-11", "2027-01-30")], [("db", 20)]), holds: true, [skips])
+    expect_verdict(nightly_site([("2027-01-11", "2027-01-30")], [("db", 19)]), holds: false, [
+      "There is a GAP in the backups of db: 20 nights from Mon 2027-01-11, and the limit is 19 nights.",
+      skips,
+    ])
+  })
+}
+
+test "a system with no backup at all gets no line on its gap" with scenarios {
+  with_site(() => {
+    expect_verdict(nightly_site([("2027-01-01", "2040-01-01")], [("db", none)]), holds: false, [
+      "There is NO BACKUP of db.",
+      "Disks that are off site skip 365 backups, the first on Mon 2027-01-11.",
+    ])
+  })
+}
+
 test "bad input exits with 2" with scenarios {
   with_site(() => {
     expect run_command("x")
@@ -113,6 +202,12 @@ test "bad input exits with 2" with scenarios {
     write_file("empty", `{}`)
     expect run_command("empty")
       == CommandResult { exit_code: 2, stderr: "backup-nights: \"start\": is needed\n" }
+    write_file("negative", nightly_site([], [("db", -1)]))
+    expect run_command("negative") == CommandResult {
+      exit_code: 2,
+      stderr: "backup-nights: \"systems[0].max_gap_nights\": must be 0 to 3650\n",
+    }
+
     expect run_command("site --years 11").exit_code == 2
   })
 }

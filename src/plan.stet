@@ -4,7 +4,7 @@ import ./cycle { Cycle }
 import ./drive { written_mb }
 import ./forecast { Night, Restore, is_untouched, use_adds_up }
 import ./rules
-import ./site { Site, forecast_nights, is_usable, window_on }
+import ./site { GapNights, Site, forecast_nights, is_usable, window_on }
 import ./speed
 
 part proofs/plan
@@ -19,9 +19,13 @@ pub data DiskOutlook {
   runs_out: Overflow?,  // within the forecast
 }
 
+// Nights in a row on which a system gets no backup.
+pub data Gap { first_night: Size, count: Size }
+
 pub data SystemOutlook {
   worst_restore: Restore?,  // within the schedule, or none if it has no backup there
   longest_gap: Int,  // the most nights in a row that the schedule leaves it without a backup
+  first_long_gap: Gap?,  // the schedule's first that's over the system's limit
   first_missed_goal: Size?,  // a night within the forecast
 }
 
@@ -102,6 +106,10 @@ pub fn assess(site: Site, cycles: [Cycle], horizon: Horizon) -> Plan {
     is_worst(outlook.worst_restore, result.schedule, system)
   }
 
+  claim every at, system in site.systems {
+    is_first_long_gap(result.systems[at].first_long_gap, result.schedule, at, system.max_gap_nights)
+  }
+
   // It only ends before the horizon if the next night doesn't fit.
   spec ahead = forecast.follow(site, cycles, forecast_nights)
   claim result.horizon == horizon and result.schedule.is_prefix_of(ahead[..horizon])
@@ -143,6 +151,7 @@ pub fn assess(site: Site, cycles: [Cycle], horizon: Horizon) -> Plan {
     systems: List.filled_by(site.systems.size, system => SystemOutlook {
       worst_restore: worst_restore(schedule, system),
       longest_gap: longest_gap(schedule, system),
+      first_long_gap: first_long_gap(schedule, system, site.systems[system].max_gap_nights),
       first_missed_goal: first_missed_goal(site, nights, system),
     }),
   }
@@ -152,10 +161,11 @@ spec fn meets_all_goals(site: Site, plan: Plan) -> Bool {
   plan.schedule.size >= plan.horizon and every index, system in site.systems {
     plan.systems.get(index)?.worst_restore is some(worst)
       and worst.minutes <= system.restore_goal_minutes
+      and plan.systems.get(index)?.first_long_gap is none
   }
 }
 
-// Whether the schedule reaches the horizon, with every system backed up and within its goal.
+// Whether the schedule reaches the horizon, with every system backed up and within its limits.
 pub fn Plan.holds(self, site: Site) -> Bool {
   require @systems.size == site.systems.size
   claim never panics
@@ -165,6 +175,7 @@ pub fn Plan.holds(self, site: Site) -> Bool {
   for index, system in site.systems {
     worst = @systems[index].worst_restore else return false
     if not system.meets_goal(worst.minutes) { return false }
+    if @systems[index].first_long_gap is not none { return false }
   }
 
   true
@@ -280,4 +291,32 @@ fn longest_gap(nights: [Night], system: Size) -> Int {
   }
 
   longest
+}
+
+// The gap is over the limit, it can't be extended either way, and no such gap begins earlier.
+spec fn is_first_long_gap(found: Gap?, nights: [Night], system: Int, limit: Int) -> Bool {
+  gap = found else return keeps_gap_limit(nights, system, limit)
+  end = gap.first_night + gap.count
+  gap.count > limit
+    and goes_without(nights, system, gap.first_night, gap.count)
+    and (gap.first_night == 0 or is_backed_up(nights[gap.first_night - 1], system))
+    and (end == nights.size or is_backed_up(nights[end], system))
+    and every first in 0..gap.first_night { not goes_without(nights, system, first, limit + 1) }
+}
+
+fn first_long_gap(nights: [Night], system: Size, limit: GapNights) -> Gap? {
+  claim is_first_long_gap(result, nights, system, limit)
+
+  var gap = Gap { first_night: 0, count: 0 }
+  for number, night in nights {
+    if night.restore_of(system) is none {
+      gap.count += 1
+    } else if gap.count > limit {
+      return gap
+    } else {
+      gap = Gap { first_night: number + 1, count: 0 }
+    }
+  }
+
+  if gap.count > limit { gap } else { none }
 }

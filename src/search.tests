@@ -57,7 +57,7 @@ test "a roomy site has a plan whenever a second disk takes over, and for however
 test "a system may wait for a full on four weeks of nights, but no more" {
   // It's too large for any window by night 10, so it can only wait on the last two disks.
   nights = each(28, 29)
-  growing = System { ..mail(), size_mb: 1191, growth_mb_per_year: 365 }
+  growing = System { ..mail(), size_mb: 1191, growth_mb_per_year: 365, max_gap_nights: 60 }
   visits = [(0, 59 - nights), (60 - nights, 49), (50, 59)]
   site = office([growing], visits.map(((first, last)) => relay(first, last)[1]))
   expect plan.assess(site, pick_cycles(site, 60), 60).holds(site) == (nights == 28)
@@ -81,7 +81,12 @@ test "finds a plan whatever period it takes, with fulls on any night or just on 
   only_mondays = each(false, true)
   period = if only_mondays { 7 * count } else { count }
   var site = one_full_a_night(count, period + 1)
-  if only_mondays { site.windows = [20, 3, 3, 3, 3, 3, 3] }
+  if only_mondays {
+    site.windows = [20, 3, 3, 3, 3, 3, 3]
+
+    // The last system has to wait this long for a Monday of its own.
+    for edit system in site.systems { system.max_gap_nights = period - 7 }
+  }
 
   horizon = 30 + 2 * period
   expect plan.assess(site, pick_cycles(site, horizon, 300), horizon).holds(site)
@@ -100,6 +105,7 @@ fn tight_site(seed: u64) -> Site {
       growth_mb_per_year: rng.below(size_mb / 5),
       change_mb_per_day: rng.below(size_mb / 30),
       keep_days: rng.between(7, 60),
+      max_gap_nights: 365,  // The windows leave little room for early fulls.
     })
 
     night = index / 6 * 14 + index % 6

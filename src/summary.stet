@@ -1,8 +1,8 @@
 // The top of the report: whether the plan holds, its cycles, its restore times and its storage.
 import unicode { Align }
 import ./cycle { Leg }
-import ./plan { Plan }
-import ./site { Site, forecast_nights }
+import ./plan { Gap, Plan }
+import ./site { Site, System, forecast_nights }
 import ./speed
 import ./wording { day, duration, megabytes }
 
@@ -22,6 +22,10 @@ fn verdict(site: Site, plan: Plan) -> Text {
     if plan.systems[index].worst_restore is some(worst) {
       if not system.meets_goal(worst.minutes) {
         lines.push("The restore goal of {system.name} is MISSED.")
+      }
+
+      if plan.systems[index].first_long_gap is some(gap) {
+        lines.push(gap_verdict(site, system, gap))
       }
     } else {
       lines.push("There is NO BACKUP of {system.name}.")
@@ -45,6 +49,12 @@ fn verdict(site: Site, plan: Plan) -> Text {
   if off_site_verdict(site, plan) is some(line) { lines.push(line) }
 
   lines.join("\n") + "\n"
+}
+
+fn gap_verdict(site: Site, system: System, gap: Gap) -> Text {
+  span = "{gap.count.with_noun("night")} from {day(site.date(gap.first_night))}"
+  limit = system.max_gap_nights.with_noun("night")
+  "There is a GAP in the backups of {system.name}: {span}, and the limit is {limit}."
 }
 
 // A night with no window isn't counted, since no backup was meant to be made.

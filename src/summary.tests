@@ -1,6 +1,6 @@
 import ./cycle { Cycle }
 import ./samples { disk, mail, office }
-import ./site { Disk, System }
+import ./site { Disk, System, Trip }
 
 test "each disk has its own date, and storage runs out on the earliest, even after the plan's end" {
   // Nothing expires and A and B each get a full of 1,000 MB a night, so they last 20 and 10 nights.
@@ -24,4 +24,22 @@ test "each disk has its own date, and storage runs out on the earliest, even aft
     C     100,000 MB      0 MB  -
 
     """
+}
+
+test "a system's gap comes after its missed goal, and before its full that's too large" {
+  system = System {
+    ..mail(),
+    size_mb: 1190,
+    growth_mb_per_year: 365,
+    restore_goal_minutes: 1,
+    max_gap_nights: 1,
+  }
+
+  site = office([system], [disk("A", [Trip { first: 2, last: 3, period: none }])])
+  made = plan.assess(site, [Cycle { legs: [Leg { disk: 0, first_full: 0, period: 7 }] }], 30)
+  expect verdict(site, made).lines()[3..6] == [
+    "The restore goal of mail is MISSED.",
+    "There is a GAP in the backups of mail: 2 nights from Wed 2027-01-13, and the limit is 1 night.",
+    "From Fri 2027-01-22, a full of mail is too large for any window.",
+  ]
 }

@@ -8,6 +8,10 @@ proof fn verdict_is_right(site: Site, plan: Plan, nights: [Night]) {
     or not fits(site, plan.schedule.size, nights[plan.schedule.size])
   require plan.systems.size == site.systems.size
   require every at, outlook in plan.systems { is_worst(outlook.worst_restore, plan.schedule, at) }
+  require every at, system in site.systems {
+    is_first_long_gap(plan.systems[at].first_long_gap, plan.schedule, at, system.max_gap_nights)
+  }
+
   claim meets_all_goals(site, plan) == should_hold(site, nights)
 }
 
