@@ -4,6 +4,9 @@ import ./forecast
 import ./plan { Plan }
 import ./samples { disk, mail, office, weekly_pair }
 import ./site { Disk, System, Trip }
+import ./site_file
+
+const charity: [u8] = embed "../examples/charity.json"
 
 fn plan_for(site: Site) -> Plan { plan.assess(site, pick_cycles(site, 365, 500), 365) }
 
@@ -144,4 +147,11 @@ test "finds a plan for a dozen systems where one only just exists" {
   set_time_limit(120s)
   site = tight_site(each(1, 2, 3))
   expect plan.assess(site, pick_cycles(site, 365), 365).holds(site)
+}
+
+test "the charity's file share can be backed up every night" {
+  set_time_limit(120s)
+  var site = site_file.parse(charity.utf8_lossy())
+  site.systems[0].max_gap_nights = 0
+  expect plan.assess(site, pick_cycles(site, 365, 1000), 365).holds(site)
 }
