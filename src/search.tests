@@ -155,3 +155,33 @@ test "the charity's file share can be backed up every night" {
   site.systems[0].max_gap_nights = 0
   expect plan.assess(site, pick_cycles(site, 365, 1000), 365).holds(site)
 }
+
+// The first fulls take several nights on each disk, and some hidden cycles decide who waits. Each
+// gap limit is just what those cycles need.
+fn crowded_site(seed: u64) -> Site {
+  var rng = random.new(seed)
+  var site = office([], weekly_pair()), cycles = List<Cycle>()
+  if rng.chance(0.5) { site.windows[rng.below(7)] = 0 }
+
+  var nights = List.filled_by(7, night => Int(night)).filter(night => site.windows[night] > 0)
+  rng.shuffle(edit nights)
+  for night in nights.first_items(rng.between(3, 6)) {
+    site.systems.push(System { ..mail(), size_mb: rng.between(300, 1000), change_mb_per_day: 3 })
+    cycles.push(Cycle {
+      legs: [0, 1].map(at => Leg { disk: at, first_full: night + 7 * at, period: 14 }),
+    })
+  }
+
+  for index, outlook in plan.assess(site, cycles, 60).systems {
+    site.systems[index].max_gap_nights = outlook.longest_gap
+  }
+
+  expect plan.assess(site, cycles, 60).holds(site)
+  site
+}
+
+test "finds a plan where the gap limits have no night to spare" {
+  set_time_limit(120s)
+  site = crowded_site(u64(each(0..20)))
+  expect plan.assess(site, pick_cycles(site, 60, 300), 60).holds(site)
+}
