@@ -53,6 +53,8 @@ None.
 - A system that's over its gap limit gets one line at the top, after any on its missed goal and before
   any on its full being too large. It gives the first such gap, with its whole length. A system with
   no backup at all gets just its NO BACKUP line.
+- The search aims for the gap limits as it does for restore goals, by its choice of cycles. A limit
+  doesn't move a system up the queue for early fulls.
 - Among plans that hold, the search prefers an even load, room to spare and early first fulls. The
   same file and plan length always give the same cycles.
 - An unknown field in the site file is an error, so a misspelled `off_site` can't go unnoticed.

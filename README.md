@@ -130,8 +130,8 @@ cover runs that finish, and don't rule out a crash.
 - That a first full only waits if the window has no room for it, and which one goes first.
 - Peak use, the "Longest gap" column, the counts of skipped backups, how long a night's jobs take, and
   the warning that a full is too large for any window.
-- That the search finds a plan on sample sites that have only 5% to spare, need an unusual period or
-  have a disk that's here for just a few nights.
+- That the search finds a plan on sample sites that have only 5% to spare, need an unusual period,
+  have a disk that's here for just a few nights or have gap limits with no night to spare.
 - That its cycles never leave a system without a disk while one is on site, and that they put first
   fulls off no further than NOTES.md allows.
 - That the largest numbers and the longest plan don't crash it.

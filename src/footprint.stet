@@ -8,7 +8,11 @@ import ./cycle { Cycle }
 import ./shelf { Shelf }
 import ./site { Site, System }
 
+// A night on which a system has a disk to use.
+pub data Turn { disk: Size, is_full_due: Bool }
+
 pub data Footprint {
+  turns: List<Turn?>,        // by night
   sent_mb: List<Int>,        // by night
   peak_mb: List<List<Int>>,  // by disk, and then by night
   worst_restore_minutes: Int = 0,
@@ -24,10 +28,16 @@ pub fn Footprint.new(
   horizon: Size,
 ) -> Footprint {
   zeros = List.filled(horizon, 0)
-  var footprint = Footprint { sent_mb: zeros, peak_mb: List.filled(site.disks.size, zeros) }
+  var footprint = Footprint {
+    turns: List.filled(horizon, none),
+    sent_mb: zeros,
+    peak_mb: List.filled(site.disks.size, zeros),
+  }
+
   var shelves = List.filled(site.disks.size, Shelf())
   for night in 0..horizon {
     if cycle.legs.first_where(leg => calendar.can_use(leg.disk, night)) is some(leg) {
+      footprint.turns[night] = Turn { disk: leg.disk, is_full_due: leg.is_full_due(night) }
       edit shelf = shelves[leg.disk]
       backup = leg.next_backup(system, shelf, night)
       if not leg.needs_early_full(shelf, night) { footprint.sent_mb[night] = backup.megabytes }

@@ -1,14 +1,15 @@
 // Adds up the systems' footprints, and scores the total against the site's limits.
 import ./footprint { Footprint }
+import ./gaps
 import ./site { Site }
 
 // Lower is better in every field. The floats only guide the search, and decide no rule.
 pub data Score {
-  nights_unmet: Int,        // from the first overflow or missed goal to the horizon
+  nights_unmet: Int,        // from the first overflow, missed goal or overdue night to the horizon
   nights_unscheduled: Int,  // from the first overflow to the horizon
-  goals_missed: Int,
-  excess: F64,  // how far limits are exceeded, as shares of those limits
-  strain: F64,  // how little room is left below them
+  goals_missed: Int,        // restore goals and gap limits
+  excess: F64,              // how far limits are exceeded, as shares of those limits
+  strain: F64,              // how little room is left below them
 }
 
 pub type Load {
@@ -64,11 +65,24 @@ pub fn Load.score(self, site: Site) -> Score {
   score
 }
 
+// The same, with the gap limits too. An overdue night that no cycles could avoid adds no excess.
+pub fn Load.score_with_gaps(self, site: Site) -> Score {
+  var score = @score(site)
+  for overdue in gaps.overdue(site, @footprints, @window_mb, @sent_mb) {
+    if overdue.first_night is some(night) { score.miss_goal(@horizon() - night) }
+    score.excess += @night_weight() * F64(overdue.avoidable_nights)
+  }
+
+  score
+}
+
 fn Load.horizon(self) -> Int { @sent_mb.size }
 
 // A week of nights weighs as much as one disk.
+fn Load.night_weight(self) -> F64 { 7.0 / F64(@horizon()) }
+
 fn Load.score_windows(self, edit score: Score) {
-  weight = 7.0 / F64(@horizon())
+  weight = @night_weight()
   for night, sent in @sent_mb {
     score.add_excess(sent, @window_mb[night], weight)
     score.add_strain(sent, @window_mb[night], weight)
@@ -96,10 +110,7 @@ fn Load.score_systems(self, site: Site, edit score: Score) {
     score.add_excess(footprint.worst_restore_minutes, goal, 1)
     score.add_strain(footprint.worst_restore_minutes, goal, weight)
     score.strain += weight * F64(footprint.nights_at_risk) / worrying_nights_at_risk
-    if footprint.first_missed_goal is some(night) {
-      score.goals_missed += 1
-      score.nights_unmet = max(score.nights_unmet, @horizon() - night)
-    }
+    if footprint.first_missed_goal is some(night) { score.miss_goal(@horizon() - night) }
   }
 }
 
@@ -116,6 +127,11 @@ fn Score.add_excess(edit self, used: Int, limit: Int, weight: F64) {
 // The strain rises steeply, so an even spread scores better than a peak.
 fn Score.add_strain(edit self, used: Int, limit: Int, weight: F64) {
   @strain += weight * share(used, limit).powi(4)
+}
+
+fn Score.miss_goal(edit self, nights: Int) {
+  @goals_missed += 1
+  @nights_unmet = max(@nights_unmet, nights)
 }
 
 fn Score.stop_short(edit self, nights: Int) {

@@ -9,7 +9,15 @@ import ./proposer { Proposer }
 import ./site { Days, Disk, Site }
 
 type Choice { cycles: List<Cycle>, score: Score }
-type Search { site: read Site, calendar: Calendar, horizon: Size, tries: Size, proposer: Proposer }
+
+type Search {
+  site: read Site,
+  calendar: Calendar,
+  horizon: Size,
+  tries: Size,
+  proposer: Proposer,
+  minds_gaps: Bool = false,
+}
 
 type Aim = fit_everything | squeeze_in | last_longest
 
@@ -44,14 +52,28 @@ pub fn pick_cycles(site: Site, horizon: Size, tries_per_system: Size = 4000) -> 
     proposer: Proposer(site, horizon),
   }
 
-  var best = search.walk_afresh(:fit_everything)
+  // Following the gaps slows a walk, and most cycles keep the gap limits anyway. So the search only
+  // minds them if it has first found cycles that don't.
+  var best = search.run()
+  score = search.load(best.cycles).score_with_gaps(site)
+  if score.excess > best.score.excess {
+    search.minds_gaps = true
+    best = best_of([Choice { ..best, score }, search.run()])
+  }
 
-  // Putting first fulls off can cost backups, so the first walk doesn't.
-  search.proposer.may_put_off = true
-  if best.score.nights_unmet > 0 { best = best_of([best] + search.restarts()) }
-  if best.score.nights_unmet > 0 { best = best_of([best] + search.walks_around_each_period()) }
-  if best.score.nights_unmet > 0 { best = search.walk(best.cycles, :last_longest) }
   best.cycles.map(cycle => cycle.tidied(site))
+}
+
+fn Search.run(edit self) -> Choice {
+  // Putting first fulls off can cost backups, so the first walk doesn't.
+  @proposer.may_put_off = false
+  var best = @walk_afresh(:fit_everything)
+
+  @proposer.may_put_off = true
+  if best.score.excess > 0 { best = best_of([best] + @restarts()) }
+  if best.score.excess > 0 { best = best_of([best] + @walks_around_each_period()) }
+  if best.score.excess > 0 { best = @walk(best.cycles, :last_longest) }
+  best
 }
 
 // On very tight sites, about one walk in six ends without a plan, so the search starts afresh.
@@ -89,8 +111,8 @@ fn Search.walk(edit self, take cycles: List<Cycle>, aim: Aim) -> Choice {
   // A walk looks at each night many thousands of times, so it can't afford to read the trips.
   claim Disk.is_on_site never called
 
-  var load = Load(@site, List.filled_by(cycles.size, at => @footprint(at, cycles[at])), @horizon)
-  var best = Choice { cycles, score: load.score(@site) }
+  var load = @load(cycles)
+  var best = Choice { cycles, score: @score(load) }
   var cost = aim.cost(best.score)
 
   // With a much longer memory than this, the walk runs out of tries before it settles.
@@ -101,7 +123,7 @@ fn Search.walk(edit self, take cycles: List<Cycle>, aim: Aim) -> Choice {
       (change.system, load.exchange(change.system, @footprint(change.system, change.cycle)))
     })
 
-    score = load.score(@site)
+    score = @score(load)
     edit earlier_cost = earlier_costs[attempt % earlier_costs.size]
     if aim.cost(score) <= cost or aim.cost(score) <= earlier_cost {
       cost = aim.cost(score)
@@ -115,6 +137,14 @@ fn Search.walk(edit self, take cycles: List<Cycle>, aim: Aim) -> Choice {
   }
 
   best
+}
+
+fn Search.score(self, load: Load) -> Score {
+  if @minds_gaps { load.score_with_gaps(@site) } else { load.score(@site) }
+}
+
+fn Search.load(self, cycles: [Cycle]) -> Load {
+  Load(@site, List.filled_by(cycles.size, at => @footprint(at, cycles[at])), @horizon)
 }
 
 fn Search.footprint(self, system: Size, cycle: Cycle) -> Footprint {

@@ -30,6 +30,21 @@ test "an impossible goal costs neither the schedule nor another system's goal" {
     and found.systems[1].first_missed_goal is none
 }
 
+test "an impossible gap limit costs neither the schedule nor another system's limit" {
+  // The first two nights have no window, and each other night has room for one full. So the first
+  // system is over its limit from the start, and the smallest has to go before the others.
+  systems = [(1000, 0), (900, 14), (800, 2)].map(((size_mb, max_gap_nights)) => System {
+    ..mail(),
+    size_mb,
+    max_gap_nights,
+  })
+
+  site = Site { ..office(systems, [disk("A")]), windows: [0, 0, 20, 20, 20, 20, 20] }
+  found = plan.assess(site, pick_cycles(site, 60, 300), 60)
+  expect found.schedule.size == 60
+  expect found.systems.map(outlook => outlook.first_long_gap is none) == [false, true, true]
+}
+
 // B is here from night `first` through night `last`, and A on every other night.
 fn relay(first: Int, last: Int) -> List<Disk> {
   before = Trip { first: -1, last: first - 1, period: none }

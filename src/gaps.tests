@@ -1,0 +1,46 @@
+import random
+import ./calendar { Calendar }
+import ./cycle { Cycle, Leg }
+import ./forecast
+import ./samples { disk, mail, office, random_cycles, random_site }
+import ./site { System, Trip }
+
+fn overdue_under(site: Site, cycles: [Cycle], horizon: Size) -> List<Overdue> {
+  calendar = Calendar(site)
+  footprints = List.filled_by(cycles.size, at => {
+    Footprint(site, calendar, site.systems[at], cycles[at], horizon)
+  })
+
+  window_mb = List.filled_by(horizon, night => site.window_mb(night))
+  sent_mb = List.filled_by(horizon, night => footprints.sum(each => each.sent_mb[night]))
+  overdue(site, footprints, window_mb, sent_mb)
+}
+
+test "a wait for a full is avoidable, and a night with no disk isn't" {
+  away = Trip { first: 3, last: 4, period: none }
+  site = office(List.filled(2, System { ..mail(), max_gap_nights: 0 }), [disk("A", [away])])
+  cycles = [0, 2].map(first_full => Cycle { legs: [Leg { disk: 0, first_full, period: 7 }] })
+  expect overdue_under(site, cycles, 7) == [
+    Overdue { first_night: 3, avoidable_nights: 0 },
+    Overdue { first_night: 0, avoidable_nights: 1 },
+  ]
+}
+
+test "the overdue nights are just those of the forecast" (seed: u64) {
+  var rng = random.new(seed)
+  site = random_site(edit rng)
+  cycles = random_cycles(edit rng, site)
+  nights = forecast.follow(site, cycles, 90)
+  for system, found in overdue_under(site, cycles, 90) {
+    limit = site.systems[system].max_gap_nights
+    var expected = Overdue {}
+    for last in limit..90 {
+      stretch = nights[last - limit..last + 1]
+      if stretch.any(night => night.restore_of(system) is not none) { continue }
+      expected.first_night = expected.first_night else last
+      if stretch.any(night => night.waiting.has(system)) { expected.avoidable_nights += 1 }
+    }
+
+    expect found == expected
+  }
+}
