@@ -195,6 +195,16 @@ test "a system with no backup at all gets no line on its gap" with scenarios {
   })
 }
 
+test "disks named \"red\" and \"red \" are refused" with scenarios {
+  with_site(() => {
+    write_file("twins", small.utf8_lossy().replace(`"blue"`, `"red "`))
+    expect run_command("twins") == CommandResult {
+      exit_code: 2,
+      stderr: "backup-nights: \"disks\": more than one is named \"red\"\n",
+    }
+  })
+}
+
 test "bad input exits with 2" with scenarios {
   with_site(() => {
     expect run_command("x")
