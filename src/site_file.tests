@@ -75,3 +75,34 @@ test "a site needs a system" {
   (before, _) = sample.cut_text(`"systems"`)
   expect parse(before + `"systems": []}`) fails InvalidSite { message: `"systems": can't be empty` }
 }
+
+fn with_names(field: Str, one: Str, other: Str) -> Text {
+  if field == "disks" {
+    return sample.replace(`"A"`, json.quote(one)).replace(`"B"`, json.quote(other))
+  }
+
+  first = """
+    \{"name": {json.quote(one)}, "size_mb": 1, "growth_mb_per_year": 0, "change_mb_per_day": 0,
+     "keep_days": 1, "restore_goal_minutes": 1},
+    """
+  sample.replace(`{"name": "mail"`, first + `{"name": ` + json.quote(other))
+}
+
+test "two names are the same just if they differ only in white space at either end" {
+  field = each("disks", "systems")
+  pads = ["", " ", "  ", "\u{a0}", "\u{2003} ", "\u{3000}"]
+  for before in pads {
+    for after in pads {
+      one = "{after}old red"
+      expect parse(with_names(field, one, "{before}old red{after}")) fails InvalidSite {
+        message: "\"{field}\": more than one is named \"old red\"",
+      }
+
+      for other in ["Old red", "old  red", "oldred", "old red 2"] {
+        name = "{before}{other}{after}"
+        site = parse(with_names(field, one, name))
+        expect name == if field == "disks" { site.disks[1].name } else { site.systems[1].name }
+      }
+    }
+  }
+}
