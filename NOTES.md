@@ -57,4 +57,6 @@ None.
   doesn't move a system up the queue for early fulls.
 - Among plans that hold, the search prefers an even load, room to spare and early first fulls. The
   same file and plan length always give the same cycles.
+- Two disks, or two systems, can't have the same name, or names that differ only in white space at
+  either end. That's Unicode's white space, which leaves out zero-width characters. Case counts.
 - An unknown field in the site file is an error, so a misspelled `off_site` can't go unnoticed.

@@ -1,6 +1,7 @@
 // Reads a Site from the JSON that the administrator writes. README.md describes the fields.
 import json { Json }
 import time
+import unicode
 import ./site {
   Days, Disk, Minutes, Name, PositiveMegabytes, Round, Site, System, Trip, WindowMinutes,
   forecast_nights, is_away, is_on_trip, window_on,
@@ -72,7 +73,8 @@ pub fn parse(text: Str) -> Site {
 
 fn check_names(field: Str, names: [Name]) {
   if names.is_empty() { fail InvalidSite { message: "\"{field}\": can't be empty" } }
-  if names.first_where(name => names.count(other => other == name) > 1) is some(name) {
+  trimmed = names.map(name => unicode.trim(name))
+  if trimmed.first_where(name => trimmed.count(other => other == name) > 1) is some(name) {
     fail InvalidSite { message: "\"{field}\": more than one is named \"{name}\"" }
   }
 }
