@@ -81,10 +81,14 @@ spec fn keeps_gap_limit(nights: [Night], system: Int, limit: Int) -> Bool {
   every first in 0..nights.size { not goes_without(nights, system, first, limit + 1) }
 }
 
+spec fn keeps_gap_limits(site: Site, nights: [Night]) -> Bool {
+  every at, system in site.systems { keeps_gap_limit(nights, at, system.max_gap_nights) }
+}
+
 spec fn should_hold(site: Site, nights: [Night]) -> Bool {
   (every number, night in nights { fits(site, number, night) })
     and (every at, system in site.systems { is_protected(nights, at, system.restore_goal_minutes) })
-    and every at, system in site.systems { keeps_gap_limit(nights, at, system.max_gap_nights) }
+    and keeps_gap_limits(site, nights)
 }
 
 pub fn assess(site: Site, cycles: [Cycle], horizon: Horizon) -> Plan {
@@ -119,6 +123,11 @@ pub fn assess(site: Site, cycles: [Cycle], horizon: Horizon) -> Plan {
   // A good plan is never refused, and a bad one is never passed.
   claim result.holds(site) == should_hold(site, ahead[..horizon]) by {
     verdict_is_right(site, result, ahead[..horizon])
+  }
+
+  // Whenever a system is lost under a plan that holds, the schedule has a recent job for it.
+  claim if result.holds(site) { rules.backups_are_recent(site, result.schedule) } by {
+    kept_limits_give_recent_jobs(site, cycles, result.schedule)
   }
 
   // Each date is the first night of the forecast that's over its limit.

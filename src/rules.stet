@@ -194,3 +194,22 @@ pub spec fn jobs_are_dated(number: Int, night: Night) -> Bool {
     every job in disk.jobs { job.backup.night == number }
   }
 }
+
+pub spec fn has_job(night: Night, system: Int) -> Bool {
+  any disk in night.disks {
+    any job in disk.jobs { job.system == system }
+  }
+}
+
+// The system has a job on night `last`, or on one of the `limit` nights before it.
+pub spec fn has_recent_job(nights: [Night], system: Int, last: Int, limit: Int) -> Bool {
+  any number, night in nights { last - limit <= number <= last and has_job(night, system) }
+}
+
+pub spec fn backups_are_recent(site: Site, nights: [Night]) -> Bool {
+  every at, system in site.systems {
+    every last in system.max_gap_nights..nights.size {
+      has_recent_job(nights, at, last, system.max_gap_nights)
+    }
+  }
+}

@@ -28,3 +28,19 @@ proof fn earliest_overflow_is_first(
 
   claim earliest == nights.find_where(night => overflows_any_disk(site, night))
 }
+
+proof fn kept_limits_give_recent_jobs(site: Site, cycles: [Cycle], nights: [Night]) {
+  require rules.hold_every_night(site, cycles, nights)
+  claim if keeps_gap_limits(site, nights) { rules.backups_are_recent(site, nights) }
+
+  prove every number, night in nights { rules.restores_match_jobs(night) } by {
+    prove rules.hold_tonight(site, cycles, nights[..number + 1])
+  }
+
+  prove every at, system in site.systems {
+    every last in system.max_gap_nights..nights.size {
+      goes_without(nights, at, last - system.max_gap_nights, system.max_gap_nights + 1)
+        or rules.has_recent_job(nights, at, last, system.max_gap_nights)
+    }
+  }
+}
