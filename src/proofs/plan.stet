@@ -33,10 +33,6 @@ proof fn kept_limits_give_recent_jobs(site: Site, cycles: [Cycle], nights: [Nigh
   require rules.hold_every_night(site, cycles, nights)
   claim if keeps_gap_limits(site, nights) { rules.backups_are_recent(site, nights) }
 
-  prove every number, night in nights { rules.restores_match_jobs(night) } by {
-    prove rules.hold_tonight(site, cycles, nights[..number + 1])
-  }
-
   prove every at, system in site.systems {
     every last in system.max_gap_nights..nights.size {
       goes_without(nights, at, last - system.max_gap_nights, system.max_gap_nights + 1)
