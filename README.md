@@ -44,7 +44,9 @@ Tue 2027-01-12: 6h 43m of 8h 00m
 ```
 
 [examples/charity.json](examples/charity.json) has a dozen systems, and takes about a second.
-A ten-year plan that doesn't hold takes about a minute.
+A ten-year plan that doesn't hold takes about a minute. If the first cycles found leave a system
+waiting for longer than its gap limit, a second search follows, and the run takes about three times
+as long, or more if that search fails.
 
 - `--nights N` prints N nights of the schedule. The default is 28, and the most is 3,650.
 - `--years N` asks for cycles that hold for N years, from 1 (the default) to 10. If `--nights` is
@@ -111,6 +113,7 @@ reading just what the schedule lists.
   can be used, or if it has no backup on tonight's disk yet and no full is due.
 - **Long gaps.** If the schedule leaves a system without a backup for longer than its limit, the plan
   records the first such gap, with its first night and its whole length. Otherwise it records none.
+  In a plan that holds, any run of nights that's longer than a system's limit has a job for it.
 - **Restores.** Every job has a restore time, which counts the fetch and the job's whole chain. A
   system's worst time is one of those, and none of them is longer.
 - **The verdict.** The schedule runs to the plan's end, or else up to the first night that doesn't fit.
