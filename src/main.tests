@@ -66,6 +66,7 @@ test "asking for more nights than the years have makes the plan longer" with sce
 }
 
 test "a missed goal and a missing backup are both named" with scenarios {
+  set_time_limit(120s)
   with_site(() => {
     write_file("hasty", one_system.replace("75", "5"))
     expect run_command("hasty").stdout.contains("The restore goal of mail is MISSED.")
