@@ -15,17 +15,28 @@ None.
    every such system.
 9. A plan holds if all its nights fit, every system is backed up, and every restore goal and gap limit
    is kept.
+10. A saved file, unedited, gives the same jobs, deletions and disk use as its original, on every
+    night that both schedule.
+11. Every rule that protects a planned backup protects a listed one.
+12. A cycle that I give is never changed.
 
 ## Other rules
-- Disks start empty. A slow link can't carry every first full in one night, so some systems wait for
-  theirs, and the schedule names them on each such night.
+- Disks start with just the backups that the file lists. A slow link can't carry every first full in
+  one night, so some systems wait for theirs, and the schedule names them on each such night.
+- Listed backups count like any others for disk use, retention, deletion, NO BACKUP, worst restores,
+  goals and the queue for early fulls. Their chains carry on, with no early full.
+- A listed backup that misses a goal fails the plan, and the search still aims at that goal for new ones.
+- A gap that includes the first night begins the night after the system's newest listed backup, if
+  it has one. Earlier gaps don't count.
 - An incremental never depends on a backup on another disk, so each disk restores by itself, and
   needs its own fulls.
 - Retention is a number of days for which every backup of a system is kept. There are no weekly or
   monthly archives.
 - A plan can hold with no copy off site.
-- A system never passes over the only disk on site. So adding a small disk for the nights when a
-  large one is away can fail a plan that held.
+- A cycle that the search picks never passes over the only disk on site. So adding a small disk for
+  the nights when a large one is away can fail a plan that held.
+- A given cycle is followed exactly, even if it fails the plan or passes over the only disk on site.
+  The search picks only the others, allowing for given cycles and listed backups.
 - A night belongs to the date on which its window starts, even if it runs past midnight.
 - The search looks only at the plan's nights. A disk that's first used after them, or just before
   they end, gets arbitrary cycles, so its dates can be years earlier than they need be.
@@ -33,17 +44,20 @@ None.
   prefers is off site. If none of its cycle's disks is on site, the schedule says so.
 - Jobs run one after another over the link, and a job can't be split across nights.
 - An incremental holds the growth and each day's changes since the system's last backup on the same
-  disk, and is never larger than a full. Growth is even, over years of 365 days.
+  disk, and is never larger than a full. Growth is even, over years of 365 days, before and after
+  `measured_on`.
 - Sizes and times round up, and what a window can carry rounds down.
 - A full and its incrementals are deleted together, after a night's jobs, once all of them have
   expired and the same disk has a newer full. Nothing is deleted on a night with no window.
 - A cycle's full is skipped if the system isn't using that disk that night, and the chain grows
   until the next one.
-- Before its cycle's first full on a disk, a system gets an early full as soon as the window has
-  room. The one that has gone longest without a backup goes first, and then the largest. A plan can
-  hold despite such waits, within the gap limits, and the report gives their number.
-- A cycle's first full on each disk falls within the plan. If that gives no plan that holds, it may
-  come later, or never, on disks that the system uses for 28 nights of the plan or fewer in all.
+- On a disk that has no backup of it, a system gets an early full as soon as the window has room.
+  The one that has gone longest without a backup goes first, and then the largest. One that has never
+  had a backup has gone longest. A plan can hold despite such waits, within the gap limits, and the
+  report gives their number.
+- In a cycle that the search picks, the first full on each disk falls within the plan. If that gives
+  no plan that holds, it may come later, or never, on disks that the system uses for 28 nights of the
+  plan or fewer in all.
 - The report's first lines count the backups that are skipped because no disk is on site, leaving
   out nights with no window. They only fail the plan by making a gap too long.
 - A repeating trip starts on its `from` date, and doesn't repeat backward.
@@ -60,3 +74,6 @@ None.
 - Two disks, or two systems, can't have the same name, or names that differ only in white space at
   either end. That's Unicode's white space, which leaves out zero-width characters. Case counts.
 - An unknown field in the site file is an error, so a misspelled `off_site` can't go unnoticed.
+- The 50 years that a backup or a `measured_on` may go back are calendar years.
+- A saved file has things as they stand before the jobs of its date, which is from `start` to the day
+  after the last scheduled night. It never replaces a file.
