@@ -91,7 +91,8 @@ fn Audit.rhythm_tonight(self, system: System) -> Rhythm? {
 }
 
 fn size_of(system: System, night: Int) -> Int {
-  system.size_mb + (system.growth_mb_per_year * night + 364) / 365
+  system.size_mb
+    + (system.growth_mb_per_year * (night - system.measured_night) + 364).floor_div(365)
 }
 
 fn Audit.base_of(self, backup: Stored) -> Stored? {

@@ -50,6 +50,7 @@ pub fn random_site(edit rng: random.Rng) -> Site {
     keep_days: rng.between(1, 20),
     restore_goal_minutes: rng.between(20, 200),
     max_gap_nights: rng.below(if rng.chance(0.5) { 4 } else { 20 }),
+    measured_night: if rng.chance(0.5) { 0 } else { -rng.below(60) },
   })
 
   disks = List.filled_by(rng.between(1, 3), index => Disk {

@@ -1,10 +1,13 @@
 // What the administrator has: systems, disks and a link. Nights are numbered from 0, which is the
-// night of the start date. Systems and disks are identified by their positions in the Site.
+// night of the start date, so earlier ones are negative. Systems and disks are identified by their
+// positions in the Site.
 import time
 import ./speed { Kbps }
 
 // How far ahead anything is worked out: ten years.
 pub const forecast_nights = 3650
+
+pub const default_gap_nights = 14
 
 // These ranges are far beyond any real site, and keep ten years of totals inside an Int.
 pub type Megabytes = Int where 0 <= it <= 1_000_000_000
@@ -28,7 +31,8 @@ pub data System {
   change_mb_per_day: Megabytes,
   keep_days: Days,
   restore_goal_minutes: PositiveMinutes,
-  max_gap_nights: GapNights = 14,
+  max_gap_nights: GapNights = default_gap_nights,
+  measured_night: Int = 0,  // when a full was `size_mb`
 }
 
 // A disk is away from night `first` through night `last`, and again every `period` nights.
@@ -52,14 +56,15 @@ pub data Site {
 }
 
 pub spec fn size_on(system: System, night: Int) -> Int {
-  (system.size_mb * 365 + system.growth_mb_per_year * night + 364).floor_div(365)
+  days = night - system.measured_night
+  (system.size_mb * 365 + system.growth_mb_per_year * days + 364).floor_div(365)
 }
 
 // Growth is spread evenly over the year, and a part of a megabyte counts as a whole one.
 pub fn System.full_mb(self, night: Int) -> Int {
   claim result == size_on(self, night)
 
-  @size_mb + (@growth_mb_per_year * night).ceil_div(365)
+  @size_mb + (@growth_mb_per_year * (night - @measured_night)).ceil_div(365)
 }
 
 // Assumes the worst, that each day changes different data, until everything has changed.

@@ -5,6 +5,12 @@ test "a full grows through the year, in whole megabytes" {
   expect [0, 1, 4, 365].map(night => growing.full_mb(night)) == [1000, 1001, 1002, 1100]
 }
 
+test "growth is even before and after the night on which a system was measured" {
+  growing = System { ..mail(), growth_mb_per_year: 100, measured_night: -10 }
+  expect [-375, -14, -13, -10, -9, 0].map(night => growing.full_mb(night))
+    == [900, 999, 1000, 1000, 1001, 1003]
+}
+
 test "an incremental holds the changes and growth since the last backup, up to a full" {
   growing = System { ..mail(), growth_mb_per_year: 365 }
   expect growing.incremental_mb(4, 5) == 11

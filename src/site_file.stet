@@ -3,8 +3,8 @@ import json { Json }
 import time
 import unicode
 import ./site {
-  Days, Disk, Minutes, Name, PositiveMegabytes, Round, Site, System, Trip, WindowMinutes,
-  forecast_nights, is_away, is_on_trip, window_on,
+  Days, Disk, GapNights, Megabytes, Minutes, Name, PositiveMegabytes, PositiveMinutes, Round, Site,
+  System, Trip, WindowMinutes, default_gap_nights, forecast_nights, is_away, is_on_trip, window_on,
 }
 
 pub data InvalidSite { message: Text }
@@ -19,7 +19,7 @@ data SiteEntry {
   restore_mbps: Mbps?,
   restore_minutes_per_backup: Minutes = 0,
   disks: List<DiskEntry>,
-  systems: List<System>,
+  systems: List<SystemEntry>,
 }
 
 data WindowsEntry {
@@ -43,6 +43,17 @@ data DiskEntry {
 data TripEntry { from: time.Date, to: time.Date, every_days: Days? }
   where from <= to, "ends before it begins"
 
+data SystemEntry {
+  name: Name,
+  size_mb: PositiveMegabytes,
+  measured_on: time.Date?,
+  growth_mb_per_year: Megabytes,
+  change_mb_per_day: Megabytes,
+  keep_days: Days,
+  restore_goal_minutes: PositiveMinutes,
+  max_gap_nights: GapNights = default_gap_nights,
+}
+
 SiteEntry is Json
 
 pub fn parse(text: Str) -> Site {
@@ -54,7 +65,7 @@ pub fn parse(text: Str) -> Site {
   entry = json.decode_strict<SiteEntry>(text) catch e { fail InvalidSite { message: "{e}" } }
 
   if entry.start.plus_days(forecast_nights) is none {
-    fail InvalidSite { message: "\"start\": must be ten years or more before the end of 9999" }
+    fail invalid("start", "must be ten years or more before the end of 9999")
   }
 
   check_names("disks", entry.disks.map(disk => disk.name))
@@ -67,15 +78,46 @@ pub fn parse(text: Str) -> Site {
     restore_speed: (entry.restore_mbps else entry.link_mbps).units,
     restore_minutes_per_backup: entry.restore_minutes_per_backup,
     disks: entry.disks.map(disk => disk.to_disk(entry.start)),
-    systems: entry.systems,
+    systems: List.filled_by(entry.systems.size, at => entry.system(at)),
   }
 }
 
+fn invalid(field: Str, reason: Str) -> InvalidSite {
+  InvalidSite { message: "\"{field}\": {reason}" }
+}
+
 fn check_names(field: Str, names: [Name]) {
-  if names.is_empty() { fail InvalidSite { message: "\"{field}\": can't be empty" } }
+  if names.is_empty() { fail invalid(field, "can't be empty") }
   trimmed = names.map(name => unicode.trim(name))
   if trimmed.first_where(name => trimmed.count(other => other == name) > 1) is some(name) {
-    fail InvalidSite { message: "\"{field}\": more than one is named \"{name}\"" }
+    fail invalid(field, "more than one is named \"{name}\"")
+  }
+}
+
+fn is_too_old(date: time.Date, start: time.Date) -> Bool {
+  start.plus_months(-50 * 12) is some(earliest) and date.is_before(earliest)
+}
+
+fn SiteEntry.past_night(self, field: Str, date: time.Date) -> Int {
+  if is_too_old(date, @start) { fail invalid(field, "is over 50 years before the start") }
+  time.days_between(@start, date)
+}
+
+fn SiteEntry.system(self, at: Size) -> System {
+  entry = @systems[at]
+  field = "systems[{at}].measured_on"
+  measured_night = @past_night(field, entry.measured_on else @start)
+  if measured_night > 0 { fail invalid(field, "is after the start") }
+
+  System {
+    name: entry.name,
+    size_mb: entry.size_mb,
+    growth_mb_per_year: entry.growth_mb_per_year,
+    change_mb_per_day: entry.change_mb_per_day,
+    keep_days: entry.keep_days,
+    restore_goal_minutes: entry.restore_goal_minutes,
+    max_gap_nights: entry.max_gap_nights,
+    measured_night,
   }
 }
 

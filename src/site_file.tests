@@ -66,6 +66,21 @@ test "any other gap limit is refused by name" {
     .starts_with(`"systems[0].max_gap_nights": `)
 }
 
+fn measured_on(date: Str) -> Text { "90, \"measured_on\": \"{date}\"" }
+
+test "a size was measured at the start, or up to 50 years before it" {
+  expect parse(sample).systems[0].measured_night == 0
+  (date, night) = each(("2027-01-08", 0), ("2027-01-07", -1), ("1977-01-08", -18_262))
+  expect parse(sample.replace("90", measured_on(date))).systems[0].measured_night == night
+}
+
+test "any other date of measurement is refused by name" {
+  expect complaint("90", measured_on("2027-01-09"))
+    == `"systems[0].measured_on": is after the start`
+  expect complaint("90", measured_on("1977-01-07"))
+    == `"systems[0].measured_on": is over 50 years before the start`
+}
+
 test "a misspelled trip is refused, and doesn't leave the disk on site" {
   expect complaint(`"off_site"`, `"offsite"`)
     == `"disks[1]": line 7: offsite isn't allowed here. Did you mean off_site?`
