@@ -352,6 +352,26 @@ test "the report keeps every rule with the cycles that the search picks" (seed: 
   _ = audit_search(site, 90, tries_per_system: 30)
 }
 
+test "the report keeps every rule, and every given cycle, if the search picks the rest" (
+  seed: u64,
+) {
+  var rng = random.new(seed)
+  var site = random_site(edit rng)
+  for at, cycle in random_cycles(edit rng, site) {
+    if rng.chance(0.5) { site.systems[at].given_cycle = cycle }
+  }
+
+  made = plan.assess(site, search.pick_cycles(site, 90, 30), 90)
+  _ = audit_plan(site, made)
+  for at, system in site.systems {
+    if system.given_cycle is some(given) {
+      expect made.cycles[at] == given
+    } else {
+      expect not timetable.text(site, made, 90).contains("{system.name}, as none of its disks")
+    }
+  }
+}
+
 test "a year of the charity's dozen systems" {
   set_time_limit(120s)
   site = site_file.parse(charity.utf8_lossy())

@@ -3,7 +3,7 @@ import ./shelf { Backup, Shelf }
 import ./site { Days, Round, Site, System, forecast_nights, is_usable, size_on }
 
 // The part of a cycle that's on one disk: a full every `period` nights from `first_full`. If
-// that's none, no full is ever due, and the system gets just its early one.
+// that's none, no full is ever due, and the system gets at most an early one.
 pub data Leg { disk: Size, first_full: Int?, period: Days }
 
 // The legs are in order of preference.
@@ -51,6 +51,11 @@ pub fn Leg.is_full_due(self, night: Int) -> Bool {
   spec latest = Round { number: (night - first) / @period }
   prove night_of_full(first, @period, latest) == night - (night - first) % @period
   night >= first and (night - first) % @period == 0
+}
+
+// The first night from the start on which a full is due. A given cycle may have begun before that.
+pub fn Leg.first_due(self) -> Int? {
+  @first_full.map(first => if first < 0 { first.floor_mod(@period) } else { first })
 }
 
 // Whether the cycle's first full on this disk is due on this night or an earlier one.

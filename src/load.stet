@@ -106,6 +106,9 @@ fn Load.score_disks(self, site: Site, edit score: Score) {
 fn Load.score_systems(self, site: Site, edit score: Score) {
   weight = 1.0 / F64(@footprints.size)
   for index, footprint in @footprints {
+    // The search can't mend what a given cycle does to its own system.
+    if site.systems[index].given_cycle is not none { continue }
+
     goal = site.systems[index].restore_goal_minutes
     score.add_excess(footprint.worst_restore_minutes, goal, 1)
     score.add_strain(footprint.worst_restore_minutes, goal, weight)

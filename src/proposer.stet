@@ -13,6 +13,7 @@ const most_nights_put_off = 28
 
 pub type Proposer {
   rng: random.Rng,
+  open_systems: List<Size>,  // those whose cycles may be changed
   periods: List<Days>,
   horizon: Size,
   // A disk that's here for only a few nights of the plan may not have room for every first full.
@@ -24,7 +25,18 @@ pub data Change { system: Size, cycle: Cycle }
 
 // The seed is fixed, so that a site always gets the same plan.
 pub fn Proposer.new(site: Site, horizon: Size) -> Proposer {
-  Proposer { rng: random.new(1), periods: periods_for(site), horizon }
+  Proposer {
+    rng: random.new(1),
+    open_systems: open_systems(site),
+    periods: periods_for(site),
+    horizon,
+  }
+}
+
+// The systems that weren't given a cycle.
+pub fn open_systems(site: Site) -> List<Size> {
+  systems: List<Size> = List.filled_by(site.systems.size, system => system)
+  systems.filter(system => site.systems[system].given_cycle is none)
 }
 
 pub fn Proposer.with_seed(self, seed: u64) -> Proposer {
@@ -46,8 +58,8 @@ pub fn Proposer.new_cycle(edit self, calendar: Calendar) -> Cycle {
 
 // A change to one system's cycle, or a trade between two, which helps when no night is free.
 pub fn Proposer.changes(edit self, calendar: Calendar, cycles: [Cycle]) -> List<Change> {
-  system = @rng.below(cycles.size)
-  other = @rng.below(cycles.size)
+  system = @any_system()
+  other = @any_system()
   changes = if system != other and @rng.chance(0.2) {
     @trade(cycles, system, other)
   } else {
@@ -102,6 +114,8 @@ fn Proposer.trade(edit self, cycles: [Cycle], one: Size, other: Size) -> List<Ch
 
   [Change { system: one, cycle: first }, Change { system: other, cycle: second }]
 }
+
+fn Proposer.any_system(edit self) -> Size { @open_systems[@rng.below(@open_systems.size)] }
 
 fn Proposer.any_period(edit self) -> Days { @periods[@rng.below(@periods.size)] }
 

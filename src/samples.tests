@@ -81,7 +81,7 @@ fn random_trip(edit rng: random.Rng) -> Trip {
 pub fn random_cycles(edit rng: random.Rng, site: Site) -> List<Cycle> {
   site.systems.map(_ => {
     var legs = List.filled_by(site.disks.size, index => {
-      first_full: Int? = if rng.chance(0.1) { none } else { rng.below(20) }
+      first_full: Int? = if rng.chance(0.1) { none } else { rng.between(-10, 19) }
       Leg { disk: index, first_full, period: rng.between(1, 20) }
     })
 

@@ -1,5 +1,6 @@
-// Picks a cycle for every system. Packing fulls into nights is too hard to solve exactly, so this
-// is a local search, which can miss a plan that exists. The plan module judges whatever it picks.
+// Picks a cycle for every system that wasn't given one. Packing fulls into nights is too hard to
+// solve exactly, so this is a local search, which can miss a plan that exists. The plan module
+// judges whatever it picks.
 import parallel
 import ./calendar { Calendar }
 import ./cycle { Cycle }
@@ -43,7 +44,11 @@ fn best_of(choices: [Choice]) -> Choice {
 // Looks for cycles that keep every limit up to the horizon, with the most room to spare. Failing
 // that, it looks for those that keep every limit the longest.
 pub fn pick_cycles(site: Site, horizon: Size, tries_per_system: Size = 4000) -> List<Cycle> {
-  tries = tries_per_system * site.systems.size
+  claim every at, system in site.systems {
+    if system.given_cycle is some(given) { result.get(at) == given }
+  }
+
+  tries = tries_per_system * proposer.open_systems(site).size
   var search = Search {
     site,
     calendar: Calendar(site),
@@ -61,7 +66,10 @@ pub fn pick_cycles(site: Site, horizon: Size, tries_per_system: Size = 4000) -> 
     best = best_of([Choice { ..best, score }, search.run()])
   }
 
-  best.cycles.map(cycle => cycle.tidied(site))
+  List.filled_by(
+    site.systems.size,
+    at => site.systems[at].given_cycle else best.cycles[at].tidied(site),
+  )
 }
 
 fn Search.run(edit self) -> Choice {
@@ -101,7 +109,7 @@ fn Search.walk_around(self, period: Days, tries: Size) -> Choice {
 }
 
 fn Search.walk_afresh(edit self, aim: Aim) -> Choice {
-  cycles = List.filled_by(@site.systems.size, _ => @proposer.new_cycle(@calendar))
+  cycles = @site.systems.map(system => system.given_cycle else @proposer.new_cycle(@calendar))
   @walk(cycles, aim)
 }
 

@@ -45,6 +45,36 @@ test "an impossible gap limit costs neither the schedule nor another system's li
   expect found.systems.map(outlook => outlook.first_long_gap is none) == [false, true, true]
 }
 
+fn given(legs: [(Size, Int?)], period: Days) -> System {
+  cycle = Cycle { legs: legs.map(((disk, first_full)) => Leg { disk, first_full, period }) }
+  System { ..mail(), given_cycle: cycle }
+}
+
+test "a given cycle keeps its order of disks, and may pass over the only one on site" {
+  systems = [given([(1, 7), (0, 0)], 14), given([(1, 8)], 14)]
+  found = plan_for(office(systems, weekly_pair()))
+  expect found.cycles == systems.filter_map(system => system.given_cycle)
+  expect found.schedule[0].diskless == [1]
+}
+
+test "the search finds the one night of the week that the given cycles leave" {
+  var site = one_full_a_night(7, 7)
+  for at, night in [-7, 1, 2, 4, 5, -1] {
+    site.systems[at].given_cycle = given([(0, night)], 7).given_cycle
+  }
+
+  found = plan_for(site)
+  expect found.holds(site) and found.cycles[6].legs == [Leg { disk: 0, first_full: 3, period: 7 }]
+}
+
+test "a given cycle that misses its goal costs no other system its own" {
+  systems =
+    [given([(0, 0)], 100), mail()].map(system => System { ..system, restore_goal_minutes: 18 })
+  found = plan_for(office(systems, [disk("A")]))
+  expect found.schedule.size == 365 and found.cycles[0] == systems[0].given_cycle
+  expect found.systems.map(outlook => outlook.first_missed_goal is none) == [false, true]
+}
+
 // B is here from night `first` through night `last`, and A on every other night.
 fn relay(first: Int, last: Int) -> List<Disk> {
   before = Trip { first: -1, last: first - 1, period: none }

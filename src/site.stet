@@ -2,6 +2,7 @@
 // night of the start date, so earlier ones are negative. Systems and disks are identified by their
 // positions in the Site.
 import time
+import ./cycle { Cycle }
 import ./speed { Kbps }
 
 // How far ahead anything is worked out: ten years.
@@ -32,7 +33,8 @@ pub data System {
   keep_days: Days,
   restore_goal_minutes: PositiveMinutes,
   max_gap_nights: GapNights = default_gap_nights,
-  measured_night: Int = 0,  // when a full was `size_mb`
+  measured_night: Int = 0,     // when a full was `size_mb`
+  given_cycle: Cycle? = none,  // If it has none, the search picks one.
 }
 
 // A disk is away from night `first` through night `last`, and again every `period` nights.

@@ -2,6 +2,7 @@
 import json { Json }
 import time
 import unicode
+import ./cycle { Cycle, Leg }
 import ./site {
   Days, Disk, GapNights, Megabytes, Minutes, Name, PositiveMegabytes, PositiveMinutes, Round, Site,
   System, Trip, WindowMinutes, default_gap_nights, forecast_nights, is_away, is_on_trip, window_on,
@@ -10,6 +11,7 @@ import ./site {
 pub data InvalidSite { message: Text }
 
 type Mbps = Decimal(3) where 0.001 <= it <= 1_000_000
+type Period = Int where 1 <= it <= 3650
 type Weekday = mon | tue | wed | thu | fri | sat | sun
 
 data SiteEntry {
@@ -52,7 +54,12 @@ data SystemEntry {
   keep_days: Days,
   restore_goal_minutes: PositiveMinutes,
   max_gap_nights: GapNights = default_gap_nights,
+  cycle: List<LegEntry>?,
 }
+
+data LegEntry { disk: Text, fulls_from: time.Date?, every_nights: Period? }
+  where (fulls_from is none) == (every_nights is none),
+    "needs both fulls_from and every_nights, or neither"
 
 SiteEntry is Json
 
@@ -118,7 +125,29 @@ fn SiteEntry.system(self, at: Size) -> System {
     restore_goal_minutes: entry.restore_goal_minutes,
     max_gap_nights: entry.max_gap_nights,
     measured_night,
+    given_cycle: entry.cycle.map(legs => @cycle("systems[{at}].cycle", legs)),
   }
+}
+
+fn SiteEntry.cycle(self, field: Str, entries: [LegEntry]) -> Cycle {
+  if entries.is_empty() { fail invalid(field, "can't be empty") }
+
+  var legs = List<Leg>()
+  for at, entry in entries {
+    disk = @disks.find_where(each => each.name == entry.disk)
+      else fail invalid("{field}[{at}].disk", "no disk is named {json.quote(entry.disk)}")
+    if legs.any(leg => leg.disk == disk) {
+      fail invalid("{field}[{at}].disk", "is already in the cycle")
+    }
+
+    legs.push(Leg {
+      disk,
+      first_full: entry.fulls_from.map(date => time.days_between(@start, date)),
+      period: entry.every_nights else 1,
+    })
+  }
+
+  Cycle { legs }
 }
 
 fn WindowsEntry.to_week(self) -> [WindowMinutes; 7] {

@@ -81,6 +81,35 @@ test "any other date of measurement is refused by name" {
     == `"systems[0].measured_on": is over 50 years before the start`
 }
 
+fn with_cycle(legs: Str) -> Text { "90, \"cycle\": [{legs}]" }
+
+test "a cycle keeps the order of its disks" {
+  expect parse(sample).systems[0].given_cycle is none
+  legs = `{"disk": "B", "fulls_from": "2027-01-05", "every_nights": 3650}, {"disk": "A"}`
+  expect parse(sample.replace("90", with_cycle(legs))).systems[0].given_cycle == Cycle {
+    legs: [
+      Leg { disk: 1, first_full: -3, period: 3650 },
+      Leg { disk: 0, first_full: none, period: 1 },
+    ],
+  }
+}
+
+test "a bad cycle is refused by name" {
+  half = `cycle[0]": needs both fulls_from and every_nights, or neither`
+  period = `cycle[0].every_nights": must be 1 to 3650`
+  (legs, message) = each(
+    ("", `cycle": can't be empty`),
+    (`{"disk": "a"}`, `cycle[0].disk": no disk is named "a"`),
+    (`{"disk": "A"}, {"disk": "B"}, {"disk": "A"}`, `cycle[2].disk": is already in the cycle`),
+    (`{"disk": "A", "every_nights": 7}`, half),
+    (`{"disk": "A", "fulls_from": "2027-01-08"}`, half),
+    (`{"disk": "A", "fulls_from": "2027-01-08", "every_nights": 0}`, period),
+    (`{"disk": "A", "fulls_from": "2027-01-08", "every_nights": 3651}`, period),
+  )
+
+  expect complaint("90", with_cycle(legs)) == `"systems[0].` + message
+}
+
 test "a misspelled trip is refused, and doesn't leave the disk on site" {
   expect complaint(`"off_site"`, `"offsite"`)
     == `"disks[1]": line 7: offsite isn't allowed here. Did you mean off_site?`

@@ -101,7 +101,7 @@ fn cycles(site: Site, plan: Plan) -> Text {
 }
 
 fn rhythm(site: Site, leg: Leg) -> Text {
-  first = leg.first_full else return "just one, on the first night that has room"
+  first = leg.first_due() else return "just one, on the first night that has room"
   period = if leg.period == 1 { "night" } else { "{leg.period} nights" }
   "every {period} from {day(site.date(first))}"
 }
