@@ -34,13 +34,7 @@ pub spec fn can_run(drive: Drive, job: Job) -> Bool {
   drive.shelves.get(job.system) is some(shelf) and can_add(shelf, job.backup)
 }
 
-pub fn Drive.new(system_count: Size) -> Drive {
-  claim held_mb(result.shelves) == 0
-  claim result.shelves.size == system_count
-  claim every shelf in result.shelves { shelf.history.is_empty() }
-
-  Drive { shelves: List.filled(system_count, Shelf()) }
-}
+pub fn Drive.new(take shelves: List<Shelf>) -> Drive { Drive { shelves } }
 
 fn Drive.used_mb(self) -> Int { @shelves.sum(shelf => shelf.used_mb) }
 

@@ -5,7 +5,7 @@ fn full(system: Size, night: Int, megabytes: Int) -> Job {
 }
 
 test "the old full and the new one both count on the night that one replaces the other" {
-  var drive = Drive(1)
+  var drive = Drive([Shelf()])
   expect drive.run_night([mail()], 0, [full(0, 0, 1000)]).peak_mb == 1000
 
   second = drive.run_night([mail()], 7, [full(0, 7, 1010)])
@@ -16,7 +16,7 @@ test "the old full and the new one both count on the night that one replaces the
 
 test "each system has its own retention" {
   systems = [mail(), System { ..mail(), keep_days: 1 }]
-  var drive = Drive(2)
+  var drive = Drive([Shelf(), Shelf()])
   _ = drive.run_night(systems, 0, [full(0, 0, 5), full(1, 0, 7)])
   second = drive.run_night(systems, 1, [full(0, 1, 5), full(1, 1, 7)])
   expect second.deletions.map(deletion => deletion.system) == [1]

@@ -5,17 +5,16 @@
 // the window, since a real one only gets spare room. So a footprint is never less than the truth.
 import ./calendar { Calendar }
 import ./cycle { Cycle }
-import ./shelf { Shelf }
 import ./site { Site, System }
 
 // A night on which a system has a disk to use.
 pub data Turn { disk: Size, is_full_due: Bool }
 
 pub data Footprint {
-  turns: List<Turn?>,        // by night
-  sent_mb: List<Int>,        // by night
-  peak_mb: List<List<Int>>,  // by disk, and then by night
-  worst_restore_minutes: Int = 0,
+  turns: List<Turn?>,              // by night
+  sent_mb: List<Int>,              // by night
+  peak_mb: List<List<Int>>,        // by disk, and then by night
+  worst_restore_minutes: Int = 0,  // of new backups, since no cycle can change a listed one
   first_missed_goal: Int? = none,
   nights_at_risk: Int = 0,  // those that have a backup only if an early full finds room
 }
@@ -23,10 +22,11 @@ pub data Footprint {
 pub fn Footprint.new(
   site: Site,
   calendar: Calendar,
-  system: System,
+  index: Size,
   cycle: Cycle,
   horizon: Size,
 ) -> Footprint {
+  system = site.systems[index]
   zeros = List.filled(horizon, 0)
   var footprint = Footprint {
     turns: List.filled(horizon, none),
@@ -34,14 +34,15 @@ pub fn Footprint.new(
     peak_mb: List.filled(site.disks.size, zeros),
   }
 
-  var shelves = List.filled(site.disks.size, Shelf())
+  var shelves = List.filled_by(site.disks.size, disk => site.first_shelf(disk, index))
+  has_listed = site.disks.map(disk => disk.lists_backup_of(index))
   for night in 0..horizon {
     if cycle.legs.first_where(leg => calendar.can_use(leg.disk, night)) is some(leg) {
       footprint.turns[night] = Turn { disk: leg.disk, is_full_due: leg.is_full_due(night) }
       edit shelf = shelves[leg.disk]
       backup = leg.next_backup(system, shelf, night)
       if not leg.needs_early_full(shelf, night) { footprint.sent_mb[night] = backup.megabytes }
-      if not leg.has_begun(night) { footprint.nights_at_risk += 1 }
+      if not leg.has_begun(night) and not has_listed[leg.disk] { footprint.nights_at_risk += 1 }
       shelf.add(backup)
 
       chain = shelf.newest_chain()

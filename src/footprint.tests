@@ -1,15 +1,25 @@
 import random
 import ./cycle { Leg }
 import ./forecast
-import ./samples { disk, mail, office, random_cycles, random_site }
+import ./samples { disk, list, mail, office, random_cycles, random_site }
 
 test "an early full takes disk space, and none of the window" {
   cycle = Cycle { legs: [Leg { disk: 0, first_full: 2, period: 7 }] }
   site = office([mail()], [disk("A")])
-  footprint = Footprint(site, Calendar(site), mail(), cycle, 4)
+  footprint = Footprint(site, Calendar(site), 0, cycle, 4)
   expect footprint.sent_mb == [0, 10, 1000, 10]
   expect footprint.peak_mb[0] == [1000, 1010, 2010, 2020]
   expect footprint.nights_at_risk == 2 and footprint.worst_restore_minutes == 17
+}
+
+test "a listed chain takes disk space, carries on and puts no night at risk" {
+  cycle = Cycle { legs: [Leg { disk: 0, first_full: 2, period: 7 }] }
+  var site = office([mail()], [disk("A")])
+  list(edit site, 0, 0, [(-30, :full, 9000), (-3, :full, 900)])
+  footprint = Footprint(site, Calendar(site), 0, cycle, 4)
+  expect footprint.sent_mb == [30, 10, 1000, 10]
+  expect footprint.peak_mb[0] == [9930, 940, 1940, 1950]
+  expect footprint.nights_at_risk == 0 and footprint.worst_restore_minutes == 17
 }
 
 test "footprints never understate what the cycles do together" (seed: u64) {
@@ -17,8 +27,7 @@ test "footprints never understate what the cycles do together" (seed: u64) {
   site = random_site(edit rng)
   cycles = random_cycles(edit rng, site)
   calendar = Calendar(site)
-  footprints =
-    List.filled_by(cycles.size, at => Footprint(site, calendar, site.systems[at], cycles[at], 90))
+  footprints = List.filled_by(cycles.size, at => Footprint(site, calendar, at, cycles[at], 90))
 
   for number, night in forecast.follow(site, cycles, 90) {
     sent_mb = footprints.sum(each => each.sent_mb[number])

@@ -1,13 +1,13 @@
-// Follows every system's cycle night by night, from empty disks. It carries on past a night that
-// overflows the window or a disk, so that each limit can be given its own date.
+// Follows every system's cycle night by night, from the listed backups. It carries on past a night
+// that overflows the window or a disk, so that each limit can be given its own date.
 import ./cycle { Cycle, has_full_on, leg_for }
 import ./drive {
   DiskNight, Drive, Job, backups_of, can_run, freed_mb, held_mb, job_count, lists_change,
   written_mb,
 }
 import ./rules
-import ./shelf { Backup, Shelf, Span, is_pruned }
-import ./site { Site, is_usable }
+import ./shelf { Backup, Shelf, Span, is_in_order, is_pruned }
+import ./site { Site, is_usable, listed_on }
 
 part proofs/forecast
 
@@ -39,11 +39,16 @@ pub spec fn is_untouched(disk: DiskNight) -> Bool {
 pub spec fn evening_mb(disk: DiskNight) -> Int { disk.peak_mb - written_mb(disk.jobs) }
 pub spec fn morning_mb(disk: DiskNight) -> Int { disk.peak_mb - freed_mb(disk.deletions) }
 
-// Each disk starts empty, and starts each night with what the night before left on it.
-pub spec fn use_adds_up(nights: [Night], disk_count: Int) -> Bool {
-  (every night in nights { night.disks.size == disk_count }) and every at, night in nights {
+// Each disk starts with its listed backups, and each later night with what the night before left.
+pub spec fn use_adds_up(site: Site, nights: [Night]) -> Bool {
+  (every night in nights { night.disks.size == site.disks.size }) and every at, night in nights {
     every index, disk in night.disks {
-      evening_mb(disk) == if at == 0 { 0 } else { morning_mb(nights[at - 1].disks[index]) }
+      evening_mb(disk)
+        == if at == 0 {
+          rules.listed_mb(site, index)
+        } else {
+          morning_mb(nights[at - 1].disks[index])
+        }
     }
   }
 }
@@ -51,19 +56,23 @@ pub spec fn use_adds_up(nights: [Night], disk_count: Int) -> Bool {
 pub fn follow(site: Site, cycles: [Cycle], night_count: Size) -> List<Night> {
   require cycles.size == site.systems.size
   claim result.size == night_count
-  claim use_adds_up(result, site.disks.size)
+  claim use_adds_up(site, result)
   claim every number, night in result {
     every index, disk in night.disks { is_usable(site, index, number) or is_untouched(disk) }
   }
 
   claim rules.hold_every_night(site, cycles, result)
 
-  var drives = List.filled(site.disks.size, Drive(site.systems.size))
+  var drives = List.filled_by(site.disks.size, disk => first_drive(site, disk))
   var nights = List<Night>()
   for number in 0..night_count {
     invariant every index, drive in drives {
       held_mb(drive.shelves)
-        == if number == 0 { 0 } else { morning_mb(nights[number - 1].disks[index]) }
+        == if number == 0 {
+          rules.listed_mb(site, index)
+        } else {
+          morning_mb(nights[number - 1].disks[index])
+        }
     }
 
     invariant all_mirror(site, drives, nights)
@@ -81,6 +90,16 @@ pub fn follow(site: Site, cycles: [Cycle], night_count: Size) -> List<Night> {
   }
 
   nights
+}
+
+fn first_drive(site: Site, disk: Size) -> Drive {
+  claim result.shelves.size == site.systems.size
+  claim held_mb(result.shelves) == rules.listed_mb(site, disk)
+  claim every system, shelf in result.shelves {
+    mirrors(shelf, listed_on(site, disk, system), [], system, site.systems[system].keep_days)
+  }
+
+  Drive(List.filled_by(site.systems.size, system => site.first_shelf(disk, system)))
 }
 
 fn run_night(site: Site, cycles: [Cycle], edit drives: List<Drive>, night: Int) -> Night {
@@ -192,9 +211,7 @@ fn choose_jobs(
     if leg.needs_early_full(shelf, night) { early_fulls.push(job) } else { jobs.push(job) }
   }
 
-  early_fulls.sort_by(
-    job => (-nights_unprotected(drives, job.system, night), -job.backup.megabytes)
-  )
+  early_fulls.sort_by(job => (last_backup_night(drives, job.system), -job.backup.megabytes))
 
   var room = site.window_mb(night) - jobs.sum(job => job.backup.megabytes)
   var waiting = List<Size>()
@@ -215,10 +232,12 @@ fn choose_jobs(
   (jobs.sorted_by(job => job.system), waiting.sorted())
 }
 
-// How many nights, counting this one, have passed since the system's last backup on any disk.
-fn nights_unprotected(drives: [Drive], system: Size, night: Int) -> Int {
-  latest = drives.filter_map(drive => drive.shelves[system].history.last()?.night).max()
-  if latest is some(made) { night - made } else { night + 1 }
+// A system that has never had a backup has gone longer than any that has. Counting its wait from
+// the start would send it down the queue whenever a plan is saved.
+pub const never_backed_up = Int.min_value()
+
+fn last_backup_night(drives: [Drive], system: Size) -> Int {
+  drives.filter_map(drive => drive.shelves[system].history.last()?.night).max() else never_backed_up
 }
 
 spec fn reads_newest_chain(site: Site, drives: [Drive], restore: Restore) -> Bool {

@@ -1,5 +1,5 @@
 import ./cycle { Leg }
-import ./samples { disk, mail, office, weekly_pair }
+import ./samples { disk, list, mail, office, weekly_pair }
 import ./site { System, Trip }
 
 fn weekly_from(first_full: Int) -> Cycle {
@@ -67,4 +67,23 @@ test "an expired chain waits for its disk to come back" {
   nights = follow(site, [weekly_from(0)], 17)
   expect nights.find_where(night => not night.disks[0].deletions.is_empty()) == 16
   expect nights[15].disks[0].peak_mb == 2100
+}
+
+test "a listed chain carries on with no early full, and goes when it has expired" {
+  var site = office([mail()], [disk("A")])
+  list(edit site, 0, 0, [(-9, :full, 500), (-6, :incremental, 7), (-3, :full, 900)])
+  nights = follow(site, [weekly_from(2)], 3)
+  expect diary(site, nights, 0) == "A:i30 A:i10 A:F1000"
+  expect nights.map(night => night.disks[0].peak_mb) == [1437, 1447, 1940]
+  expect nights[1].disks[0].deletions.map(deletion => deletion.span)
+    == [Span { first_night: -9, last_night: -6, count: 2, megabytes: 507 }]
+}
+
+test "a system with no backup is first in the queue, and then the one whose listed backup is oldest" {
+  systems = [1100, 1050, 1000].map(size_mb => System { ..mail(), size_mb })
+  var site = office(systems, [disk("A"), disk("B")])
+  list(edit site, 1, 0, [(-90, :full, 1), (-2, :full, 1)])
+  list(edit site, 1, 1, [(-50, :full, 1)])
+  nights = follow(site, List.filled(3, weekly_from(5)), 3)
+  expect nights.map(night => night.waiting) == [[0, 1], [0], []]
 }

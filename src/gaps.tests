@@ -7,9 +7,8 @@ import ./site { System, Trip }
 
 fn overdue_under(site: Site, cycles: [Cycle], horizon: Size) -> List<Overdue> {
   calendar = Calendar(site)
-  footprints = List.filled_by(cycles.size, at => {
-    Footprint(site, calendar, site.systems[at], cycles[at], horizon)
-  })
+  footprints =
+    List.filled_by(cycles.size, at => { Footprint(site, calendar, at, cycles[at], horizon) })
 
   window_mb = List.filled_by(horizon, night => site.window_mb(night))
   sent_mb = List.filled_by(horizon, night => footprints.sum(each => each.sent_mb[night]))

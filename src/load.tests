@@ -5,7 +5,7 @@ import ./site { Disk, System }
 
 fn weekly(site: Site, first_full: Int) -> Footprint {
   cycle = Cycle { legs: [Leg { disk: 0, first_full, period: 7 }] }
-  Footprint(site, Calendar(site), site.systems[0], cycle, 28)
+  Footprint(site, Calendar(site), 0, cycle, 28)
 }
 
 test "two fulls on one night overflow, until one is moved" {

@@ -94,7 +94,7 @@ spec fn should_hold(site: Site, nights: [Night]) -> Bool {
 pub fn assess(site: Site, cycles: [Cycle], horizon: Horizon) -> Plan {
   // The schedule keeps every limit and every rule.
   claim every number, night in result.schedule { fits_window(site, number, night) }
-  claim use_adds_up(result.schedule, site.disks.size)
+  claim use_adds_up(site, result.schedule)
   claim every night in result.schedule {
     every index, disk in night.disks { disk.peak_mb <= site.disks[index].capacity_mb }
   }

@@ -1,10 +1,11 @@
-// The rules of NOTES.md, as they apply to a finished schedule. They read only what the schedule
-// lists, and call none of the code that made it. Nothing here is built into the program.
+// The rules of NOTES.md, as they apply to a finished schedule. They read only what the site and
+// the schedule list, and call none of the code that made it. Nothing here is built into the
+// program.
 import ./cycle { Cycle, has_full_on, is_next_backup, leg_for }
 import ./drive { DiskNight, Job, backups_of, job_count }
 import ./forecast { Night, Restore, morning_mb }
 import ./shelf { Backup, depends_on, is_span_of, starts_newest_chain, total_mb }
-import ./site { Site, is_restore_time, is_usable }
+import ./site { Site, is_restore_time, is_usable, listed_on }
 
 pub spec fn hold_every_night(site: Site, cycles: [Cycle], nights: [Night]) -> Bool {
   every number in 0..nights.size { hold_tonight(site, cycles, nights[..number + 1]) }
@@ -58,6 +59,15 @@ pub spec fn written(log: [DiskNight], system: Int) -> [Backup] {
   log.flat_map(night => backups_of(night.jobs, system))
 }
 
+// All the backups of the system that the disk has ever had, whether listed or planned.
+pub spec fn history_of(site: Site, nights: [Night], disk: Int, system: Int) -> [Backup] {
+  listed_on(site, disk, system) + written(log_of(nights, disk), system)
+}
+
+pub spec fn listed_mb(site: Site, disk: Int) -> Int {
+  range_list(0, site.systems.size).sum(system => total_mb(listed_on(site, disk, system)))
+}
+
 // The job is the one that its system's cycle asks for, after these backups on its disk.
 pub spec fn is_next_job(site: Site, cycles: [Cycle], history: [Backup], job: Job) -> Bool {
   cycles.get(job.system) is some(cycle)
@@ -72,14 +82,14 @@ pub spec fn follows_cycles(site: Site, cycles: [Cycle], earlier: [Night], tonigh
   (every index, disk in tonight.disks {
     every job in disk.jobs {
       job.disk == index
-        and is_next_job(site, cycles, written(log_of(earlier, index), job.system), job)
+        and is_next_job(site, cycles, history_of(site, earlier, index, job.system), job)
     }
   })
     and every system in tonight.waiting {
       cycles.get(system) is some(cycle)
         and leg_for(site, cycle, earlier.size) is some(leg)
         and not has_full_on(leg, earlier.size)
-        and written(log_of(earlier, leg.disk), system).is_empty()
+        and history_of(site, earlier, leg.disk, system).is_empty()
     }
 }
 
@@ -95,8 +105,8 @@ pub spec fn is_deleted(log: [DiskNight], system: Int, backup: Backup) -> Bool {
 }
 
 // The first backup is a full, and none that's left depends on one that's gone.
-pub spec fn chains_are_whole(log: [DiskNight], system: Int) -> Bool {
-  history = written(log, system)
+pub spec fn chains_are_whole(listed: [Backup], log: [DiskNight], system: Int) -> Bool {
+  history = listed + written(log, system)
   (history.is_empty() or history[0].kind == :full) and every later, kept in history {
     every earlier, gone in history {
       if is_deleted(log, system, gone) and not is_deleted(log, system, kept) {
@@ -107,8 +117,13 @@ pub spec fn chains_are_whole(log: [DiskNight], system: Int) -> Bool {
 }
 
 // All that's gone has expired by the log's last night, and the newest backup is left.
-pub spec fn retention_is_kept(log: [DiskNight], system: Int, keep_days: Int) -> Bool {
-  history = written(log, system)
+pub spec fn retention_is_kept(
+  listed: [Backup],
+  log: [DiskNight],
+  system: Int,
+  keep_days: Int,
+) -> Bool {
+  history = listed + written(log, system)
   every at, backup in history {
     if is_deleted(log, system, backup) {
       backup.night + keep_days <= log.size - 1 and at < history.size - 1
@@ -120,19 +135,30 @@ pub spec fn retention_is_kept(log: [DiskNight], system: Int, keep_days: Int) -> 
 pub spec fn backups_are_safe(site: Site, nights: [Night]) -> Bool {
   every disk in 0..site.disks.size {
     every index, system in site.systems {
-      chains_are_whole(log_of(nights, disk), index)
-        and retention_is_kept(log_of(nights, disk), index, system.keep_days)
+      chains_are_whole(listed_on(site, disk, index), log_of(nights, disk), index)
+        and retention_is_kept(
+          listed_on(site, disk, index),
+          log_of(nights, disk),
+          index,
+          system.keep_days,
+        )
     }
   }
 }
 
-pub spec fn kept_mb(log: [DiskNight], system: Int) -> Int {
-  total_mb(written(log, system).filter(backup => not is_deleted(log, system, backup)))
+pub spec fn kept_mb(listed: [Backup], log: [DiskNight], system: Int) -> Int {
+  history = listed + written(log, system)
+  total_mb(history.filter(backup => not is_deleted(log, system, backup)))
 }
 
 // A chain is gone if its last backup has expired and a newer full follows it.
-pub spec fn nothing_lingers(log: [DiskNight], system: Int, keep_days: Int) -> Bool {
-  history = written(log, system)
+pub spec fn nothing_lingers(
+  listed: [Backup],
+  log: [DiskNight],
+  system: Int,
+  keep_days: Int,
+) -> Bool {
+  history = listed + written(log, system)
   every at in 1..history.size {
     if history[at].kind == :full and history[at - 1].night + keep_days <= log.size - 1 {
       every earlier in 0..at { is_deleted(log, system, history[earlier]) }
@@ -144,8 +170,8 @@ pub spec fn nothing_lingers(log: [DiskNight], system: Int, keep_days: Int) -> Bo
 pub spec fn use_is_what_is_kept(site: Site, nights: [Night]) -> Bool {
   tonight = nights.last() else return true
   every index, disk in tonight.disks {
-    morning_mb(disk)
-      == range_list(0, site.systems.size).sum(system => kept_mb(log_of(nights, index), system))
+    morning_mb(disk) == range_list(0, site.systems.size)
+      .sum(system => kept_mb(listed_on(site, index, system), log_of(nights, index), system))
   }
 }
 
@@ -154,7 +180,7 @@ pub spec fn space_is_freed(site: Site, nights: [Night]) -> Bool {
   every disk in 0..site.disks.size {
     every index, system in site.systems {
       if is_usable(site, disk, nights.size - 1) {
-        nothing_lingers(log_of(nights, disk), index, system.keep_days)
+        nothing_lingers(listed_on(site, disk, index), log_of(nights, disk), index, system.keep_days)
       }
     }
   }
@@ -185,7 +211,7 @@ pub spec fn restores_match_jobs(night: Night) -> Bool {
 pub spec fn restores_count_whole_chains(site: Site, nights: [Night]) -> Bool {
   tonight = nights.last() else return true
   every restore in tonight.restores {
-    counts_whole_chain(site, written(log_of(nights, restore.disk), restore.system), restore)
+    counts_whole_chain(site, history_of(site, nights, restore.disk, restore.system), restore)
   }
 }
 

@@ -2,6 +2,7 @@
 import random
 import time
 import ./cycle { Cycle, Leg }
+import ./shelf { Backup, Kind, Listed }
 import ./site { Days, Disk, Site, System, Trip }
 
 pub fn mail() -> System {
@@ -37,6 +38,14 @@ pub fn office(take systems: List<System>, take disks: List<Disk>) -> Site {
     restore_minutes_per_backup: 0,
     disks,
     systems,
+  }
+}
+
+// Each backup is a night, a kind and a size.
+pub fn list(edit site: Site, on: Size, system: Size, backups: [(Int, Kind, Int)]) {
+  edit listed = site.disks[on].listed.get_or_insert(system, Listed())
+  for (night, kind, megabytes) in backups {
+    listed.add(Backup { night, kind, megabytes }) catch e { panic("{e}") }
   }
 }
 

@@ -156,5 +156,5 @@ fn Search.load(self, cycles: [Cycle]) -> Load {
 }
 
 fn Search.footprint(self, system: Size, cycle: Cycle) -> Footprint {
-  Footprint(@site, @calendar, @site.systems[system], cycle, @horizon)
+  Footprint(@site, @calendar, system, cycle, @horizon)
 }

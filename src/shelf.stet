@@ -143,3 +143,33 @@ fn Shelf.first_needed(self, tonight: Int, keep_days: Int) -> Size {
 
   first
 }
+
+// Dates then pick out the same backups as positions do.
+pub spec fn is_in_order(history: [Backup], night_count: Int) -> Bool {
+  every later, backup in history {
+    backup.night < night_count
+      and every earlier in 0..later { history[earlier].night < backup.night }
+  }
+}
+
+// A shelf as it is before the first night, with the backups that the site file lists.
+pub type Listed { pub readonly shelf: Shelf }
+  claim @shelf.deleted == 0 and is_in_order(@shelf.history, 0)
+
+pub type Misfit = not_before_start | not_after_last | no_earlier_full
+
+pub fn Listed.new() -> Listed { Listed { shelf: Shelf() } }
+
+// Backups have to be added oldest first.
+pub fn Listed.add(edit self, backup: Backup) {
+  claim if succeeds { @shelf.history == old @shelf.history + [backup] }
+
+  if backup.night >= 0 { fail Misfit.not_before_start }
+  if @shelf.history.last() is some(last) {
+    if backup.night <= last.night { fail Misfit.not_after_last }
+  } else if backup.kind == :incremental {
+    fail Misfit.no_earlier_full
+  }
+
+  @shelf.add(backup)
+}

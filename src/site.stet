@@ -3,6 +3,7 @@
 // positions in the Site.
 import time
 import ./cycle { Cycle }
+import ./shelf { Backup, Listed, Shelf, is_in_order }
 import ./speed { Kbps }
 
 // How far ahead anything is worked out: ten years.
@@ -45,6 +46,7 @@ pub data Disk {
   capacity_mb: PositiveMegabytes,
   trips: List<Trip>,
   fetch_minutes: Minutes,
+  listed: Map<Int, Listed> = Map(),  // by system
 }
 
 pub data Site {
@@ -114,6 +116,24 @@ pub fn Disk.is_on_site(self, night: Int) -> Bool {
   claim result == not is_away(self, night)
 
   not @trips.any(trip => trip.covers(night))
+}
+
+// The backups of a system that are on a disk before the first night, oldest first.
+pub spec fn listed_on(site: Site, disk: Int, system: Int) -> [Backup] {
+  found = site.disks.get(disk) else return []
+  listed = found.listed.get(system) else return []
+  listed.shelf.history
+}
+
+pub fn Site.first_shelf(self, disk: Size, system: Size) -> Shelf {
+  claim result.history == listed_on(self, disk, system)
+  claim result.deleted == 0 and is_in_order(result.history, 0)
+
+  @disks[disk].listed.get(system)?.shelf else Shelf()
+}
+
+pub fn Disk.lists_backup_of(self, system: Size) -> Bool {
+  @listed.get(system) is some(listed) and not listed.shelf.history.is_empty()
 }
 
 pub fn Site.date(self, night: Int) -> time.Date {

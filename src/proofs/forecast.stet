@@ -2,12 +2,18 @@
 // those nights would leave, and a Shelf keeps the rules by its type.
 part of forecast
 
-// The shelf has what the log wrote and has lost what it deleted, and no deletion in the log could
-// cover a backup that's still to come.
-spec fn mirrors(shelf: Shelf, log: [DiskNight], system: Int, keep_days: Int) -> Bool {
+// The shelf has what was listed and what the log wrote, and has lost what the log deleted. No
+// deletion in the log could cover a backup that's still to come.
+spec fn mirrors(
+  shelf: Shelf,
+  listed: [Backup],
+  log: [DiskNight],
+  system: Int,
+  keep_days: Int,
+) -> Bool {
   opaque
   history = shelf.history
-  history == rules.written(log, system)
+  history == listed + rules.written(log, system)
     and is_in_order(history, log.size)
     and (every at, backup in history {
       rules.is_deleted(log, system, backup) == (at < shelf.deleted)
@@ -16,14 +22,6 @@ spec fn mirrors(shelf: Shelf, log: [DiskNight], system: Int, keep_days: Int) -> 
       backup.night < log.size or not rules.is_deleted(log, system, backup)
     })
     and every at in 0..shelf.deleted { history[at].night + keep_days < log.size }
-}
-
-// Dates then pick out the same backups as positions do.
-spec fn is_in_order(history: [Backup], night_count: Int) -> Bool {
-  every later, backup in history {
-    backup.night < night_count
-      and every earlier in 0..later { history[earlier].night < backup.night }
-  }
 }
 
 // What one night does to one shelf.
@@ -44,14 +42,15 @@ spec fn steps(
 proof fn step_keeps_mirror(
   before: Shelf,
   after: Shelf,
+  listed: [Backup],
   log: [DiskNight],
   tonight: DiskNight,
   system: Int,
   keep_days: Int,
 ) {
-  require mirrors(before, log, system, keep_days)
+  require mirrors(before, listed, log, system, keep_days)
   require steps(before, after, tonight, log.size, system, keep_days)
-  claim mirrors(after, log + [tonight], system, keep_days)
+  claim mirrors(after, listed, log + [tonight], system, keep_days)
 
   added = backups_of(tonight.jobs, system)
   prove added.size <= 1
@@ -67,9 +66,16 @@ proof fn step_keeps_mirror(
   }
 }
 
-proof fn mirror_is_safe(shelf: Shelf, log: [DiskNight], system: Int, keep_days: Int) {
-  require mirrors(shelf, log, system, keep_days)
-  claim rules.chains_are_whole(log, system) and rules.retention_is_kept(log, system, keep_days)
+proof fn mirror_is_safe(
+  shelf: Shelf,
+  listed: [Backup],
+  log: [DiskNight],
+  system: Int,
+  keep_days: Int,
+) {
+  require mirrors(shelf, listed, log, system, keep_days)
+  claim rules.chains_are_whole(listed, log, system)
+    and rules.retention_is_kept(listed, log, system, keep_days)
 }
 
 spec fn has_all_shelves(site: Site, drives: [Drive]) -> Bool {
@@ -82,6 +88,7 @@ spec fn all_mirror(site: Site, drives: [Drive], nights: [Night]) -> Bool {
     every system in 0..site.systems.size {
       mirrors(
         drives[disk].shelves[system],
+        listed_on(site, disk, system),
         rules.log_of(nights, disk),
         system,
         site.systems[system].keep_days,
@@ -136,6 +143,7 @@ proof fn night_keeps_mirrors(
     every system in 0..site.systems.size {
       mirrors(
         after[disk].shelves[system],
+        listed_on(site, disk, system),
         rules.log_of(nights + [night], disk),
         system,
         site.systems[system].keep_days,
@@ -145,6 +153,7 @@ proof fn night_keeps_mirrors(
     step_keeps_mirror(
       before[disk].shelves[system],
       after[disk].shelves[system],
+      listed_on(site, disk, system),
       rules.log_of(nights, disk),
       night.disks[disk],
       system,
@@ -159,21 +168,38 @@ proof fn mirrors_are_safe(site: Site, drives: [Drive], nights: [Night]) {
 
   prove every disk in 0..site.disks.size {
     every index, system in site.systems {
-      rules.chains_are_whole(rules.log_of(nights, disk), index)
-        and rules.retention_is_kept(rules.log_of(nights, disk), index, system.keep_days)
+      rules.chains_are_whole(listed_on(site, disk, index), rules.log_of(nights, disk), index)
+        and rules.retention_is_kept(
+          listed_on(site, disk, index),
+          rules.log_of(nights, disk),
+          index,
+          system.keep_days,
+        )
     }
   } by {
-    mirror_is_safe(drives[disk].shelves[index], rules.log_of(nights, disk), index, system.keep_days)
+    mirror_is_safe(
+      drives[disk].shelves[index],
+      listed_on(site, disk, index),
+      rules.log_of(nights, disk),
+      index,
+      system.keep_days,
+    )
   }
 }
 
-proof fn mirror_counts_what_is_kept(shelf: Shelf, log: [DiskNight], system: Int, keep_days: Int) {
-  require mirrors(shelf, log, system, keep_days)
-  claim shelf.used_mb == rules.kept_mb(log, system)
+proof fn mirror_counts_what_is_kept(
+  shelf: Shelf,
+  listed: [Backup],
+  log: [DiskNight],
+  system: Int,
+  keep_days: Int,
+) {
+  require mirrors(shelf, listed, log, system, keep_days)
+  claim shelf.used_mb == rules.kept_mb(listed, log, system)
 
   gone = shelf.history[..shelf.deleted]
   kept = shelf.history[shelf.deleted..]
-  prove rules.written(log, system) == gone + kept
+  prove listed + rules.written(log, system) == gone + kept
   prove gone.filter(backup => not rules.is_deleted(log, system, backup)).is_empty()
   prove kept.filter(backup => not rules.is_deleted(log, system, backup)) == kept
 }
@@ -185,12 +211,21 @@ proof fn mirrors_count_what_is_kept(site: Site, drives: [Drive], nights: [Night]
   claim rules.use_is_what_is_kept(site, nights)
 
   prove every disk, drive in drives {
-    held_mb(drive.shelves) == range_list(0, site.systems.size)
-      .sum(system => rules.kept_mb(rules.log_of(nights, disk), system))
+    held_mb(drive.shelves) == range_list(0, site.systems.size).sum(
+      system => rules.kept_mb(listed_on(site, disk, system), rules.log_of(nights, disk), system)
+    )
   } by {
     log = rules.log_of(nights, disk)
-    prove every system, shelf in drive.shelves { shelf.used_mb == rules.kept_mb(log, system) } by {
-      mirror_counts_what_is_kept(shelf, log, system, site.systems[system].keep_days)
+    prove every system, shelf in drive.shelves {
+      shelf.used_mb == rules.kept_mb(listed_on(site, disk, system), log, system)
+    } by {
+      mirror_counts_what_is_kept(
+        shelf,
+        listed_on(site, disk, system),
+        log,
+        system,
+        site.systems[system].keep_days,
+      )
     }
   }
 }
@@ -210,7 +245,12 @@ proof fn mirrors_free_space(site: Site, drives: [Drive], nights: [Night]) {
   prove every disk in 0..site.disks.size {
     every index, system in site.systems {
       if is_usable(site, disk, nights.size - 1) {
-        rules.nothing_lingers(rules.log_of(nights, disk), index, system.keep_days)
+        rules.nothing_lingers(
+          listed_on(site, disk, index),
+          rules.log_of(nights, disk),
+          index,
+          system.keep_days,
+        )
       }
     }
   }
