@@ -250,7 +250,36 @@ fn restore_after(site: Site, drives: [Drive], job: Job) -> Restore {
   claim result.system == job.system and result.disk == job.disk
   claim reads_newest_chain(site, drives, result)
 
-  chain = drives[job.disk].shelves[job.system].newest_chain()
-  minutes = site.restore_minutes(job.disk, chain.count, chain.megabytes)
-  Restore { system: job.system, disk: job.disk, chain, minutes }
+  newest_restore(site, job.disk, job.system, drives[job.disk].shelves[job.system])
+}
+
+fn newest_restore(site: Site, disk: Size, system: Size, shelf: Shelf) -> Restore {
+  claim result.system == system and result.disk == disk
+  claim rules.counts_whole_chain(site, shelf.history, result)
+
+  chain = shelf.newest_chain()
+  Restore { system, disk, chain, minutes: site.restore_minutes(disk, chain.count, chain.megabytes) }
+}
+
+// What it takes to restore each of the system's listed backups.
+pub fn listed_restores(site: Site, system: Size) -> List<Restore> {
+  claim rules.are_listed_restores(site, system, result)
+
+  var restores = List<Restore>()
+  for disk in 0..site.disks.size { restores += listed_restores_on(site, disk, system) }
+  restores
+}
+
+fn listed_restores_on(site: Site, disk: Size, system: Size) -> List<Restore> {
+  claim result.size == listed_on(site, disk, system).size
+  claim every at, restore in result { rules.restores_listed(site, disk, system, at, restore) }
+
+  listed = site.first_shelf(disk, system).history
+  var shelf = Shelf(), restores = List<Restore>()
+  for backup in listed {
+    shelf.add(backup)
+    restores.push(newest_restore(site, disk, system, shelf))
+  }
+
+  restores
 }

@@ -23,10 +23,11 @@ pub data DiskOutlook {
 pub data Gap { first_night: Size, count: Size }
 
 pub data SystemOutlook {
-  worst_restore: Restore?,  // within the schedule, or none if it has no backup there
+  listed_restores: List<Restore>,  // one for each listed backup
+  worst_restore: Restore?,  // of those and the schedule's, or none if it has no backup in either
   longest_gap: Int,  // the most nights in a row that the schedule leaves it without a backup
   first_long_gap: Gap?,  // the schedule's first that's over the system's limit
-  first_missed_goal: Size?,  // a night within the forecast
+  first_missed_goal: Int?,  // the night of a listed backup, or one within the forecast
 }
 
 pub data Plan {
@@ -65,9 +66,10 @@ spec fn is_backed_up(night: Night, system: Int) -> Bool {
   any restore in night.restores { restore.system == system }
 }
 
-// The system is backed up on some night, and each of its backups can be restored within the goal.
-spec fn is_protected(nights: [Night], system: Int, goal_minutes: Int) -> Bool {
-  (any night in nights { is_backed_up(night, system) })
+// The system has a backup, listed or planned, and each of them can be restored within the goal.
+spec fn is_protected(listed: [Restore], nights: [Night], system: Int, goal_minutes: Int) -> Bool {
+  (not listed.is_empty() or any night in nights { is_backed_up(night, system) })
+    and (every restore in listed { restore.minutes <= goal_minutes })
     and every night in nights { not misses_goal(night, system, goal_minutes) }
 }
 
@@ -85,9 +87,12 @@ spec fn keeps_gap_limits(site: Site, nights: [Night]) -> Bool {
   every at, system in site.systems { keeps_gap_limit(nights, at, system.max_gap_nights) }
 }
 
-spec fn should_hold(site: Site, nights: [Night]) -> Bool {
+spec fn should_hold(site: Site, outlooks: [SystemOutlook], nights: [Night]) -> Bool {
   (every number, night in nights { fits(site, number, night) })
-    and (every at, system in site.systems { is_protected(nights, at, system.restore_goal_minutes) })
+    and (every at, system in site.systems {
+      outlooks.get(at)?.listed_restores is some(listed)
+        and is_protected(listed, nights, at, system.restore_goal_minutes)
+    })
     and keeps_gap_limits(site, nights)
 }
 
@@ -107,7 +112,8 @@ pub fn assess(site: Site, cycles: [Cycle], horizon: Horizon) -> Plan {
   claim rules.hold_every_night(site, cycles, result.schedule)
   claim result.systems.size == site.systems.size
   claim every system, outlook in result.systems {
-    is_worst(outlook.worst_restore, result.schedule, system)
+    rules.are_listed_restores(site, system, outlook.listed_restores)
+      and is_worst(outlook.worst_restore, outlook.listed_restores, result.schedule, system)
   }
 
   claim every at, system in site.systems {
@@ -121,7 +127,7 @@ pub fn assess(site: Site, cycles: [Cycle], horizon: Horizon) -> Plan {
     or not fits(site, result.schedule.size, ahead[result.schedule.size])
 
   // A good plan is never refused, and a bad one is never passed.
-  claim result.holds(site) == should_hold(site, ahead[..horizon]) by {
+  claim result.holds(site) == should_hold(site, result.systems, ahead[..horizon]) by {
     verdict_is_right(site, result, ahead[..horizon])
   }
 
@@ -130,7 +136,7 @@ pub fn assess(site: Site, cycles: [Cycle], horizon: Horizon) -> Plan {
     kept_limits_give_recent_jobs(site, cycles, result.schedule)
   }
 
-  // Each date is the first night of the forecast that's over its limit.
+  // Each date is the first night that's over its limit.
   claim result.disks.size == site.disks.size
   claim every disk, outlook in result.disks {
     outlook.runs_out?.night == ahead.find_where(night => overflows(site, night, disk))
@@ -142,8 +148,13 @@ pub fn assess(site: Site, cycles: [Cycle], horizon: Horizon) -> Plan {
 
   claim is_first_overrun(site, ahead, result.window_outgrown)
   claim every at, system in site.systems {
-    result.systems[at].first_missed_goal
-      == ahead.find_where(night => misses_goal(night, at, system.restore_goal_minutes))
+    is_first_miss(
+      result.systems[at].first_missed_goal,
+      result.systems[at].listed_restores,
+      ahead,
+      at,
+      system.restore_goal_minutes,
+    )
   }
 
   nights = forecast.follow(site, cycles, forecast_nights)
@@ -157,11 +168,15 @@ pub fn assess(site: Site, cycles: [Cycle], horizon: Horizon) -> Plan {
       peak_mb: schedule.map(night => night.disks[disk].peak_mb).max(),
       runs_out: disk_overflow(site, nights, disk),
     }),
-    systems: List.filled_by(site.systems.size, system => SystemOutlook {
-      worst_restore: worst_restore(schedule, system),
-      longest_gap: longest_gap(schedule, system),
-      first_long_gap: first_long_gap(schedule, system, site.systems[system].max_gap_nights),
-      first_missed_goal: first_missed_goal(site, nights, system),
+    systems: List.filled_by(site.systems.size, system => {
+      listed = forecast.listed_restores(site, system)
+      SystemOutlook {
+        listed_restores: listed,
+        worst_restore: worst_restore(listed, schedule, system),
+        longest_gap: longest_gap(schedule, system),
+        first_long_gap: first_long_gap(schedule, system, site.systems[system].max_gap_nights),
+        first_missed_goal: first_missed_goal(site, listed, nights, system),
+      }
     }),
   }
 }
@@ -257,35 +272,59 @@ fn disk_overflow(site: Site, nights: [Night], disk: Size) -> Overflow? {
   none
 }
 
-spec fn is_listed(restore: Restore, nights: [Night]) -> Bool {
-  any night in nights { night.restores.has(restore) }
+spec fn is_planned(restore: Restore, nights: [Night], system: Int) -> Bool {
+  restore.system == system and any night in nights { night.restores.has(restore) }
 }
 
 // It's one of the system's restores, and none of them takes longer.
-spec fn is_worst(worst: Restore?, nights: [Night], system: Int) -> Bool {
-  if worst is some(found) and not (found.system == system and is_listed(found, nights)) {
+spec fn is_worst(worst: Restore?, listed: [Restore], nights: [Night], system: Int) -> Bool {
+  if worst is some(found) and not (listed.has(found) or is_planned(found, nights, system)) {
     return false
   }
 
-  every night in nights {
-    every restore in night.restores {
-      if restore.system == system { worst is some(found) and restore.minutes <= found.minutes }
+  (every restore in listed { worst is some(found) and restore.minutes <= found.minutes })
+    and every night in nights {
+      every restore in night.restores {
+        if restore.system == system { worst is some(found) and restore.minutes <= found.minutes }
+      }
     }
+}
+
+fn worst_restore(listed: [Restore], nights: [Night], system: Size) -> Restore? {
+  claim is_worst(result, listed, nights, system)
+
+  planned = nights.flat_map(night => night.restores.filter(restore => restore.system == system))
+  (listed + planned).max_by(
+    restore => (restore.minutes, restore.chain.megabytes, -restore.chain.last_night)
+  )
+}
+
+// It's the earliest listed backup that misses the goal, or else the first of these nights that
+// does.
+spec fn is_first_miss(
+  found: Int?,
+  listed: [Restore],
+  nights: [Night],
+  system: Int,
+  goal: Int,
+) -> Bool {
+  if every restore in listed { restore.minutes <= goal } {
+    return found == nights.find_where(night => misses_goal(night, system, goal))
   }
+
+  first = found else return false
+  (any restore in listed { restore.minutes > goal and restore.chain.last_night == first })
+    and every restore in listed { restore.minutes <= goal or restore.chain.last_night >= first }
 }
 
-fn worst_restore(nights: [Night], system: Size) -> Restore? {
-  claim is_worst(result, nights, system)
-
-  nights
-    .flat_map(night => night.restores.filter(restore => restore.system == system))
-    .max_by(restore => (restore.minutes, restore.chain.megabytes))
-}
-
-fn first_missed_goal(site: Site, nights: [Night], system: Size) -> Size? {
+fn first_missed_goal(site: Site, listed: [Restore], nights: [Night], system: Size) -> Int? {
   proved require system < site.systems.size
-  spec goal = site.systems[system].restore_goal_minutes
-  claim result == nights.find_where(night => misses_goal(night, system, goal))
+  claim is_first_miss(result, listed, nights, system, site.systems[system].restore_goal_minutes)
+
+  missed = listed.filter(restore => not site.systems[system].meets_goal(restore.minutes))
+  if missed.min_by(restore => restore.chain.last_night) is some(first) {
+    return first.chain.last_night
+  }
 
   nights.find_where(night => night.restores.any(restore => {
     restore.system == system and not site.systems[system].meets_goal(restore.minutes)

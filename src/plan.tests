@@ -1,5 +1,5 @@
 import ./cycle { Leg }
-import ./samples { disk, mail, office }
+import ./samples { disk, list, mail, office }
 import ./site { Disk, System, Trip }
 
 fn weekly_plan(site: Site) -> Plan {
@@ -50,4 +50,21 @@ test "a full that falls in a trip is skipped, and the longer chain counts" {
 test "a plan that backs nothing up doesn't hold" {
   site = office([mail()], [disk("A", [Trip { first: 0, last: 0, period: 1 }])])
   expect not weekly_plan(site).holds(site)
+}
+
+test "a listed backup that misses the goal fails the plan, even if it goes on the first night" {
+  var site = office([mail()], [disk("A"), disk("B")])
+  list(edit site, 0, 0, [(-40, :full, 3600), (-30, :incremental, 1), (-20, :incremental, 60)])
+  list(edit site, 1, 0, [(-35, :full, 3601), (-1, :full, 0)])
+  plan = weekly_plan(site)
+  expect plan.systems[0].worst_restore?.chain.last_night == -20
+  expect plan.systems[0].first_missed_goal == -35
+  expect plan.schedule.size == 365 and not plan.holds(site)
+}
+
+test "of equally bad restores, the earliest is the worst" {
+  var site = office([mail()], [disk("A"), disk("B")])
+  list(edit site, 0, 0, [(-2, :full, 1060)])
+  list(edit site, 1, 0, [(-3, :full, 1060)])
+  expect weekly_plan(site).systems[0].worst_restore?.chain.last_night == -3
 }

@@ -194,6 +194,29 @@ pub spec fn counts_whole_chain(site: Site, history: [Backup], restore: Restore) 
     and is_restore_time(site, restore.disk, chain.count, chain.megabytes, restore.minutes)
 }
 
+// The restore is that of the listed backup at this position.
+pub spec fn restores_listed(site: Site, disk: Int, system: Int, at: Int, restore: Restore) -> Bool {
+  listed = listed_on(site, disk, system)
+  0 <= at < listed.size
+    and restore.disk == disk
+    and restore.system == system
+    and counts_whole_chain(site, listed[..at + 1], restore)
+}
+
+// Each of the system's listed backups has a restore, and each restore has a listed backup.
+pub spec fn are_listed_restores(site: Site, system: Int, restores: [Restore]) -> Bool {
+  (every disk in 0..site.disks.size {
+    every at in 0..listed_on(site, disk, system).size {
+      any restore in restores { restores_listed(site, disk, system, at, restore) }
+    }
+  })
+    and every restore in restores {
+      any at in 0..listed_on(site, restore.disk, system).size {
+        restores_listed(site, restore.disk, system, at, restore)
+      }
+    }
+}
+
 // Each job has a restore, and each restore has a job.
 pub spec fn restores_match_jobs(night: Night) -> Bool {
   (every index, disk in night.disks {

@@ -2,7 +2,7 @@ import random
 import ./cycle { Leg }
 import ./forecast
 import ./plan { Plan }
-import ./samples { disk, mail, office, weekly_pair }
+import ./samples { disk, list, mail, office, weekly_pair }
 import ./site { Disk, System, Trip }
 import ./site_file
 
@@ -73,6 +73,17 @@ test "a given cycle that misses its goal costs no other system its own" {
   found = plan_for(office(systems, [disk("A")]))
   expect found.schedule.size == 365 and found.cycles[0] == systems[0].given_cycle
   expect found.systems.map(outlook => outlook.first_missed_goal is none) == [false, true]
+}
+
+test "if a listed chain misses the goal, the search still keeps it for new backups" {
+  var site = office([System { ..mail(), restore_goal_minutes: 18 }], weekly_pair())
+  for on in 0..2 {
+    list(edit site, on, 0, [(-2, :full, 1000), (-1, :incremental, 500)])
+  }
+
+  found = plan_for(site)
+  expect found.schedule.size == 365 and found.systems[0].first_missed_goal == -1
+  expect found.schedule.all(night => night.restores[0].minutes <= 18)
 }
 
 // B is here from night `first` through night `last`, and A on every other night.

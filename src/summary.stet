@@ -91,7 +91,7 @@ fn cycles(site: Site, plan: Plan) -> Text {
     }
 
     for leg in legs {
-      rows.push([system.name, site.disks[leg.disk].name, rhythm(site, leg)])
+      rows.push([system.name, site.disks[leg.disk].name, rhythm(site, index, leg)])
     }
   }
 
@@ -100,8 +100,12 @@ fn cycles(site: Site, plan: Plan) -> Text {
     + "above, and an incremental on the others.\n"
 }
 
-fn rhythm(site: Site, leg: Leg) -> Text {
-  first = leg.first_due() else return "just one, on the first night that has room"
+fn rhythm(site: Site, system: Size, leg: Leg) -> Text {
+  first = leg.first_due() else {
+    if site.disks[leg.disk].lists_backup_of(system) { return "none" }
+    return "just one, on the first night that has room"
+  }
+
   period = if leg.period == 1 { "night" } else { "{leg.period} nights" }
   "every {period} from {day(site.date(first))}"
 }
@@ -147,7 +151,7 @@ fn storage(site: Site, plan: Plan) -> Text {
   section("STORAGE", rows, [:left, :right, :right])
 }
 
-fn day_or_dash(site: Site, night: Size?) -> Text {
+fn day_or_dash(site: Site, night: Int?) -> Text {
   night.map(number => day(site.date(number))) else "-"
 }
 

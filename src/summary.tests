@@ -1,5 +1,5 @@
 import ./cycle { Cycle }
-import ./samples { disk, mail, office }
+import ./samples { disk, list, mail, office }
 import ./site { Disk, System, Trip }
 
 test "each disk has its own date, and storage runs out on the earliest, even after the plan's end" {
@@ -42,4 +42,12 @@ test "a system's gap comes after its missed goal, and before its full that's too
     "There is a GAP in the backups of mail: 2 nights from Wed 2027-01-13, and the limit is 1 night.",
     "From Fri 2027-01-22, a full of mail is too large for any window.",
   ]
+}
+
+test "a disk with no full due gets just one, unless it lists a backup of that system" {
+  var site = office([mail(), mail()], [disk("A"), disk("B")])
+  list(edit site, 1, 0, [(-1, :full, 0)])
+  (system, on) = each((0, 0), (0, 1), (1, 1))
+  expect rhythm(site, system, Leg { disk: on, first_full: none, period: 1 })
+    == if (system, on) == (0, 1) { "none" } else { "just one, on the first night that has room" }
 }

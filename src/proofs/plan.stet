@@ -7,12 +7,15 @@ proof fn verdict_is_right(site: Site, plan: Plan, nights: [Night]) {
   require plan.schedule.size == nights.size
     or not fits(site, plan.schedule.size, nights[plan.schedule.size])
   require plan.systems.size == site.systems.size
-  require every at, outlook in plan.systems { is_worst(outlook.worst_restore, plan.schedule, at) }
+  require every at, outlook in plan.systems {
+    is_worst(outlook.worst_restore, outlook.listed_restores, plan.schedule, at)
+  }
+
   require every at, system in site.systems {
     is_first_long_gap(plan.systems[at].first_long_gap, plan.schedule, at, system.max_gap_nights)
   }
 
-  claim meets_all_goals(site, plan) == should_hold(site, nights)
+  claim meets_all_goals(site, plan) == should_hold(site, plan.systems, nights)
 }
 
 proof fn earliest_overflow_is_first(
