@@ -51,21 +51,27 @@ fn table_row(top: Str, title: Str, name: Str) -> List<Text> {
   table_rows(top, title).first_where(words => words[0] == name) else panic("no row for {name}")
 }
 
-// A row is like "mail red every 7 nights from Mon 2027-01-11", or "mail red just one …".
+// A row is like "mail red every 7 nights from Mon 2027-01-11", "mail red just one …" or
+// "mail red none".
 fn rhythms_of(site: Site, top: Str) -> List<Rhythm> {
-  table_rows(top, "CYCLES").filter(words => words.get(2) is some("every" | "just")).map(words => {
-    if words[2] == "just" {
-      return Rhythm { system: words[0], disk: words[1], period: 1, first_full: none }
-    }
+  table_rows(top, "CYCLES")
+    .filter(words => words.get(2) is some("every" | "just" | "none"))
+    .map(words => {
+      if words[2] != "every" {
+        system = site.systems.find_where(each => each.name == words[0]) else panic("no such system")
+        expect (words[2] == "none")
+          == site.disks.any(disk => disk.name == words[1] and disk.listed.has(system))
+        return Rhythm { system: words[0], disk: words[1], period: 1, first_full: none }
+      }
 
-    first = time.Date.parse(words[words.size - 1]) else panic("a cycle has no date")
-    Rhythm {
-      system: words[0],
-      disk: words[1],
-      period: if words[3] == "night" { 1 } else { number(words[3]) },
-      first_full: time.days_between(site.start, first),
-    }
-  })
+      first = time.Date.parse(words[words.size - 1]) else panic("a cycle has no date")
+      Rhythm {
+        system: words[0],
+        disk: words[1],
+        period: if words[3] == "night" { 1 } else { number(words[3]) },
+        first_full: time.days_between(site.start, first),
+      }
+    })
 }
 
 fn Audit.date(self, night: Int) -> Text { "{@site.start.plus_days(night) else panic("too late")}" }
@@ -120,9 +126,37 @@ fn Audit.write(edit self, disk: Disk, system: System, kind: Str, mb: Int) {
     backup.base = base.night
   }
 
-  @stored.push(backup)
+  @store(disk, backup)
+}
 
-  var count = 1, total = mb
+// Puts on the disks what the site lists.
+fn Audit.store_listed(edit self) {
+  for disk in copy @site.disks {
+    for index, listed in disk.listed {
+      var previous: Int? = none
+      for each in listed.shelf.history {
+        base = if each.kind == :full { none } else { previous }
+        system = @site.systems[index].name
+        @store(disk, Stored {
+          system,
+          disk: disk.name,
+          night: each.night,
+          mb: each.megabytes,
+          base,
+        })
+
+        previous = each.night
+      }
+    }
+  }
+
+  @recoveries.sort_by(each => each.night)
+}
+
+fn Audit.store(edit self, disk: Disk, made: Stored) {
+  @stored.push(made)
+
+  var backup = made, count = 1, total = made.mb
   while @base_of(backup) is some(base) {
     count += 1
     total += base.mb
@@ -131,7 +165,7 @@ fn Audit.write(edit self, disk: Disk, system: System, kind: Str, mb: Int) {
 
   copying = (total * 8_000_000).ceil_div(@site.restore_speed * 1000 * 60)
   minutes = disk.fetch_minutes + count * @site.restore_minutes_per_backup + copying
-  @recoveries.push(Recovery { system: system.name, night: @night, count, minutes })
+  @recoveries.push(Recovery { system: made.system, night: made.night, count, minutes })
 }
 
 // The words are those of "then delete mail 1010 MB 2 backups of 2027-01-11 to 2027-01-12".
@@ -240,8 +274,15 @@ fn Audit.check_restores(self, top: Str, system: System) -> Bool {
 // Returns whether the system never goes longer without a backup than its limit.
 fn Audit.check_gaps(self, top: Str, system: System) -> Bool {
   made = @recoveries.filter(each => each.system == system.name).map(each => each.night)
-  ends = [-1] + made + [@night]
-  gaps = List.filled_by(ends.size - 1, at => ends[at + 1] - ends[at] - 1)
+  ends = [made.last_where(night => night < 0) else -1] + made.filter(night => night >= 0) + [@night]
+
+  // A gap that ends before the first night doesn't count.
+  gaps = List.filled_by(ends.size - 1, at => if ends[at + 1] > 0 {
+    ends[at + 1] - ends[at] - 1
+  } else {
+    0
+  })
+
   row = table_row(top, "WORST RESTORE TIMES", system.name)
   expect number(row[row.size - 2]) == gaps.max()
 
@@ -266,7 +307,10 @@ fn Audit.check_storage(self, top: Str) {
   for disk in @site.disks {
     row = table_row(top, "STORAGE", disk.name)
     expect number(row[1]) == disk.capacity_mb
-    expect row[3] == if @night == 0 { "-" } else { "{@peak_mb.get(disk.name) else 0}" }
+
+    // A disk that's never here still holds its listed backups.
+    untouched = @stored.sum(each => if each.disk == disk.name { each.mb } else { 0 })
+    expect row[3] == if @night == 0 { "-" } else { "{@peak_mb.get(disk.name) else untouched}" }
     if row.last() is some(date) and date != "-" { dates.push(date) }
   }
 
@@ -307,6 +351,7 @@ fn audit(site: Site, top: Str, schedule: Str, horizon: Int) -> Bool {
   }
 
   var state = Audit { site, rhythms: rhythms_of(site, top) }
+  state.store_listed()
   for entry in entries {
     if entry.ends_with("the schedule stops here") {
       expect top.contains("runs out on {entry[..14]}") or top.contains("outgrown on {entry[..14]}")

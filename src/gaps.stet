@@ -2,6 +2,7 @@
 // that alone, since early fulls compete for the room that the cycles leave. They're given it here
 // as they are in the forecast, which is far too slow for the search.
 import ./footprint { Footprint }
+import ./forecast { never_backed_up }
 import ./site { Site }
 
 // The nights on which a system has gone without a backup for longer than its limit.
@@ -12,8 +13,10 @@ pub data Overdue {
 
 type Tracker {
   has_full: List<Bool>,  // by disk
-  gap: Int = 0,
-  nights_diskless: Int = 0,  // in a row
+  last_backup_night: Int,
+  gap: Int,
+  nights_diskless: Int,  // in a row
+  limit: Int,
   overdue: Overdue = Overdue {},
 }
 
@@ -26,8 +29,7 @@ pub fn overdue(
   window_mb: [Int],
   sent_mb: [Int],
 ) -> List<Overdue> {
-  var trackers =
-    List.filled(footprints.size, Tracker { has_full: List.filled(site.disks.size, false) })
+  var trackers = List.filled_by(footprints.size, system => Tracker(site, system, sent_mb.size))
   var early_fulls = List<EarlyFull>()
   for night, sent in sent_mb {
     var room = window_mb[night] - sent
@@ -38,7 +40,7 @@ pub fn overdue(
       turn = footprint.turns[night] else continue
       tracker.nights_diskless = 0
       if turn.is_full_due or tracker.has_full[turn.disk] {
-        tracker.back_up(turn.disk)
+        tracker.back_up(turn.disk, night)
       } else {
         room += footprint.sent_mb[night]  // It can't send the incremental that was counted.
         megabytes = site.systems[system].full_mb(night)
@@ -46,28 +48,50 @@ pub fn overdue(
       }
     }
 
-    early_fulls.sort_by(full => (-trackers[full.system].gap, -full.megabytes))
+    early_fulls.sort_by(full => (trackers[full.system].last_backup_night, -full.megabytes))
     for full in early_fulls {
       if full.megabytes <= room {
         room -= full.megabytes
-        trackers[full.system].back_up(full.disk)
+        trackers[full.system].back_up(full.disk, night)
       }
     }
 
     early_fulls.clear()
-    for index, system in site.systems { trackers[index].end_night(night, system.max_gap_nights) }
+    for edit tracker in trackers { tracker.end_night(night) }
   }
 
   trackers.map(tracker => tracker.overdue)
 }
 
-fn Tracker.back_up(edit self, disk: Size) {
+fn Tracker.new(site: Site, index: Size, horizon: Size) -> Tracker {
+  system = site.systems[index]
+  newest = site.newest_listed_night(index)
+  gap = -1 - (newest else -1)
+
+  // A given cycle may have no full due. Waiting for the whole plan then fails it, whatever the
+  // limit.
+  may_get_none = system.given_cycle is not none and newest is none
+  Tracker {
+    has_full: site.disks.map(disk => disk.lists_backup_of(index)),
+    last_backup_night: newest else never_backed_up,
+    gap,
+    nights_diskless: gap,
+    limit: if may_get_none {
+      min(system.max_gap_nights, horizon - 1)
+    } else {
+      system.max_gap_nights
+    },
+  }
+}
+
+fn Tracker.back_up(edit self, disk: Size, night: Int) {
+  @last_backup_night = night
   @has_full[disk] = true
   @gap = 0
 }
 
-fn Tracker.end_night(edit self, night: Int, limit: Int) {
-  if @gap <= limit { return }
+fn Tracker.end_night(edit self, night: Int) {
+  if @gap <= @limit { return }
   if @overdue.first_night is none { @overdue.first_night = night }
-  if @nights_diskless <= limit { @overdue.avoidable_nights += 1 }
+  if @nights_diskless <= @limit { @overdue.avoidable_nights += 1 }
 }

@@ -25,6 +25,14 @@ test "a wait for a full is avoidable, and a night with no disk isn't" {
   ]
 }
 
+test "a given cycle that never finds room for its one full is overdue, whatever its limit" {
+  nightly = Cycle { legs: [Leg { disk: 0, first_full: 0, period: 1 }] }
+  just_one = Cycle { legs: [Leg { disk: 0, first_full: none, period: 1 }] }
+  site = office([mail(), System { ..mail(), given_cycle: just_one }], [disk("A")])
+  expect overdue_under(site, [nightly, just_one], 7)[1]
+    == Overdue { first_night: 6, avoidable_nights: 1 }
+}
+
 test "the overdue nights are just those of the forecast" (seed: u64) {
   var rng = random.new(seed)
   site = random_site(edit rng)
@@ -33,8 +41,9 @@ test "the overdue nights are just those of the forecast" (seed: u64) {
   for system, found in overdue_under(site, cycles, 90) {
     limit = site.systems[system].max_gap_nights
     var expected = Overdue {}
-    for last in limit..90 {
-      stretch = nights[last - limit..last + 1]
+    listed = site.disks.filter_map(each => each.listed.get(system)?.shelf.history.last()?.night)
+    for last in max(0, (listed.max() else -1) + 1 + limit)..90 {
+      stretch = nights[max(0, last - limit)..last + 1]
       if stretch.any(night => night.restore_of(system) is not none) { continue }
       expected.first_night = expected.first_night else last
       if stretch.any(night => night.waiting.has(system)) { expected.avoidable_nights += 1 }

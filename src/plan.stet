@@ -4,7 +4,7 @@ import ./cycle { Cycle }
 import ./drive { written_mb }
 import ./forecast { Night, Restore, is_untouched, use_adds_up }
 import ./rules
-import ./site { GapNights, Site, forecast_nights, is_usable, window_on }
+import ./site { GapNights, Site, forecast_nights, is_usable, newest_listed, window_on }
 import ./speed
 
 part proofs/plan
@@ -19,8 +19,8 @@ pub data DiskOutlook {
   runs_out: Overflow?,  // within the forecast
 }
 
-// Nights in a row on which a system gets no backup.
-pub data Gap { first_night: Size, count: Size }
+// Nights in a row on which a system gets no backup. They may begin before the start.
+pub data Gap { first_night: Int, count: Int }
 
 pub data SystemOutlook {
   listed_restores: List<Restore>,  // one for each listed backup
@@ -73,18 +73,23 @@ spec fn is_protected(listed: [Restore], nights: [Night], system: Int, goal_minut
     and every night in nights { not misses_goal(night, system, goal_minutes) }
 }
 
-// The system has no backup on any of the `count` nights from `first`.
+// A gap may begin as early as the night after the newest listed backup, or else at the start.
+spec fn gaps_from(site: Site, system: Int) -> Int { (newest_listed(site, system) else -1) + 1 }
+
+// The `count` nights from `first` reach into these nights, and the system gets no backup on them.
 spec fn goes_without(nights: [Night], system: Int, first: Int, count: Int) -> Bool {
-  0 <= first <= first + count <= nights.size
-    and every number in first..first + count { not is_backed_up(nights[number], system) }
+  0 < first + count <= nights.size
+    and every number in max(first, 0)..first + count { not is_backed_up(nights[number], system) }
 }
 
-spec fn keeps_gap_limit(nights: [Night], system: Int, limit: Int) -> Bool {
-  every first in 0..nights.size { not goes_without(nights, system, first, limit + 1) }
+spec fn keeps_gap_limit(nights: [Night], system: Int, from: Int, limit: Int) -> Bool {
+  every first in from..nights.size { not goes_without(nights, system, first, limit + 1) }
 }
 
 spec fn keeps_gap_limits(site: Site, nights: [Night]) -> Bool {
-  every at, system in site.systems { keeps_gap_limit(nights, at, system.max_gap_nights) }
+  every at, system in site.systems {
+    keeps_gap_limit(nights, at, gaps_from(site, at), system.max_gap_nights)
+  }
 }
 
 spec fn should_hold(site: Site, outlooks: [SystemOutlook], nights: [Night]) -> Bool {
@@ -117,7 +122,13 @@ pub fn assess(site: Site, cycles: [Cycle], horizon: Horizon) -> Plan {
   }
 
   claim every at, system in site.systems {
-    is_first_long_gap(result.systems[at].first_long_gap, result.schedule, at, system.max_gap_nights)
+    is_first_long_gap(
+      result.systems[at].first_long_gap,
+      result.schedule,
+      at,
+      gaps_from(site, at),
+      system.max_gap_nights,
+    )
   }
 
   // It only ends before the horizon if the next night doesn't fit.
@@ -131,7 +142,7 @@ pub fn assess(site: Site, cycles: [Cycle], horizon: Horizon) -> Plan {
     verdict_is_right(site, result, ahead[..horizon])
   }
 
-  // Whenever a system is lost under a plan that holds, the schedule has a recent job for it.
+  // Whenever a system is lost under a plan that holds, it has a recent backup, listed or planned.
   claim if result.holds(site) { rules.backups_are_recent(site, result.schedule) } by {
     kept_limits_give_recent_jobs(site, cycles, result.schedule)
   }
@@ -170,11 +181,12 @@ pub fn assess(site: Site, cycles: [Cycle], horizon: Horizon) -> Plan {
     }),
     systems: List.filled_by(site.systems.size, system => {
       listed = forecast.listed_restores(site, system)
+      from = (site.newest_listed_night(system) else -1) + 1
       SystemOutlook {
         listed_restores: listed,
         worst_restore: worst_restore(listed, schedule, system),
-        longest_gap: longest_gap(schedule, system),
-        first_long_gap: first_long_gap(schedule, system, site.systems[system].max_gap_nights),
+        longest_gap: longest_gap(schedule, system, from),
+        first_long_gap: first_long_gap(schedule, system, from, site.systems[system].max_gap_nights),
         first_missed_goal: first_missed_goal(site, listed, nights, system),
       }
     }),
@@ -331,8 +343,9 @@ fn first_missed_goal(site: Site, listed: [Restore], nights: [Night], system: Siz
   }))
 }
 
-fn longest_gap(nights: [Night], system: Size) -> Int {
-  var longest = 0, gap = 0
+// A gap that includes the first night begins on night `from`.
+fn longest_gap(nights: [Night], system: Size, from: Int) -> Int {
+  var longest = 0, gap = -from
   for night in nights {
     gap = if night.restore_of(system) is none { gap + 1 } else { 0 }
     longest = max(longest, gap)
@@ -342,29 +355,37 @@ fn longest_gap(nights: [Night], system: Size) -> Int {
 }
 
 // The gap is over the limit, it can't be extended either way, and no such gap begins earlier.
-spec fn is_first_long_gap(found: Gap?, nights: [Night], system: Int, limit: Int) -> Bool {
-  gap = found else return keeps_gap_limit(nights, system, limit)
+spec fn is_first_long_gap(
+  found: Gap?,
+  nights: [Night],
+  system: Int,
+  from: Int,
+  limit: Int,
+) -> Bool {
+  gap = found else return keeps_gap_limit(nights, system, from, limit)
   end = gap.first_night + gap.count
   gap.count > limit
     and goes_without(nights, system, gap.first_night, gap.count)
-    and (gap.first_night == 0 or is_backed_up(nights[gap.first_night - 1], system))
+    and (gap.first_night == from
+      or (gap.first_night > 0 and is_backed_up(nights[gap.first_night - 1], system)))
     and (end == nights.size or is_backed_up(nights[end], system))
-    and every first in 0..gap.first_night { not goes_without(nights, system, first, limit + 1) }
+    and every first in from..gap.first_night { not goes_without(nights, system, first, limit + 1) }
 }
 
-fn first_long_gap(nights: [Night], system: Size, limit: GapNights) -> Gap? {
-  claim is_first_long_gap(result, nights, system, limit)
+fn first_long_gap(nights: [Night], system: Size, from: Int, limit: GapNights) -> Gap? {
+  require from <= 0
+  claim is_first_long_gap(result, nights, system, from, limit)
 
-  var gap = Gap { first_night: 0, count: 0 }
+  var gap = Gap { first_night: from, count: -from }
   for number, night in nights {
     if night.restore_of(system) is none {
       gap.count += 1
-    } else if gap.count > limit {
+    } else if number > 0 and gap.count > limit {
       return gap
     } else {
       gap = Gap { first_night: number + 1, count: 0 }
     }
   }
 
-  if gap.count > limit { gap } else { none }
+  if not nights.is_empty() and gap.count > limit { gap } else { none }
 }

@@ -68,3 +68,20 @@ test "of equally bad restores, the earliest is the worst" {
   list(edit site, 1, 0, [(-3, :full, 1060)])
   expect weekly_plan(site).systems[0].worst_restore?.chain.last_night == -3
 }
+
+test "a gap that includes the first night goes back to the newest listed backup on any disk" {
+  nights_away = each(0, 1)
+  var site = office(
+    [mail()],
+    [disk("A", [Trip { first: -1, last: nights_away - 1, period: none }]), disk("B")],
+  )
+  list(edit site, 0, 0, [(-90, :full, 1)])
+  list(edit site, 1, 0, [(-60, :full, 1), (-20, :full, 1)])
+  outlook = weekly_plan(site).systems[0]
+  if nights_away == 0 {
+    expect outlook.longest_gap == 0 and outlook.first_long_gap is none
+  } else {
+    expect outlook.longest_gap == 20
+      and outlook.first_long_gap == Gap { first_night: -19, count: 20 }
+  }
+}

@@ -255,10 +255,24 @@ pub spec fn has_recent_job(nights: [Night], system: Int, last: Int, limit: Int) 
   any number, night in nights { last - limit <= number <= last and has_job(night, system) }
 }
 
+pub spec fn lists_backup_since(site: Site, system: Int, first: Int) -> Bool {
+  any disk in 0..site.disks.size {
+    any backup in listed_on(site, disk, system) { backup.night >= first }
+  }
+}
+
+pub spec fn lists_no_backup(site: Site, system: Int) -> Bool {
+  every disk in 0..site.disks.size { listed_on(site, disk, system).is_empty() }
+}
+
+// Only a system that starts with nothing may have no recent backup, and only within its limit.
 pub spec fn backups_are_recent(site: Site, nights: [Night]) -> Bool {
   every at, system in site.systems {
-    every last in system.max_gap_nights..nights.size {
+    every last in 0..nights.size {
       has_recent_job(nights, at, last, system.max_gap_nights)
+        or (last < system.max_gap_nights
+          and (lists_backup_since(site, at, last - system.max_gap_nights)
+            or lists_no_backup(site, at)))
     }
   }
 }

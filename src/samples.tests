@@ -77,7 +77,31 @@ pub fn random_site(edit rng: random.Rng) -> Site {
     window = if rng.chance(0.15) { 0 } else { rng.between(5, 40) }
   }
 
+  if rng.chance(0.5) { list_at_random(edit rng, edit site) }
   site
+}
+
+// The sizes have nothing to do with the systems', and the newest backup may be weeks old.
+fn list_at_random(edit rng: random.Rng, edit site: Site) {
+  for on in 0..site.disks.size {
+    for system in 0..site.systems.size {
+      var night = -rng.between(1, 30), backups = List<(Int, Kind, Int)>()
+      while night < 0 and rng.chance(0.75) {
+        is_full = backups.is_empty() or rng.chance(0.3)
+        megabytes = if rng.chance(0.1) {
+          0
+        } else {
+          rng.below(if is_full { 1500 } else { 100 })
+        }
+
+        backups.push((night, if is_full { :full } else { :incremental }, megabytes))
+        site.disks[on].capacity_mb += megabytes
+        night += rng.between(1, 6)
+      }
+
+      if not backups.is_empty() { list(edit site, on, system, backups) }
+    }
+  }
 }
 
 fn random_trip(edit rng: random.Rng) -> Trip {

@@ -132,6 +132,18 @@ pub fn Site.first_shelf(self, disk: Size, system: Size) -> Shelf {
   @disks[disk].listed.get(system)?.shelf else Shelf()
 }
 
+pub spec fn newest_listed(site: Site, system: Int) -> Int? {
+  range_list(0, site.disks.size)
+    .filter_map(disk => listed_on(site, disk, system).last()?.night)
+    .max()
+}
+
+pub fn Site.newest_listed_night(self, system: Size) -> Int? {
+  claim result == newest_listed(self, system)
+
+  @disks.filter_map(disk => disk.listed.get(system)?.shelf.history.last()?.night).max()
+}
+
 pub fn Disk.lists_backup_of(self, system: Size) -> Bool {
   @listed.get(system) is some(listed) and not listed.shelf.history.is_empty()
 }

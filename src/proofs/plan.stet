@@ -12,7 +12,13 @@ proof fn verdict_is_right(site: Site, plan: Plan, nights: [Night]) {
   }
 
   require every at, system in site.systems {
-    is_first_long_gap(plan.systems[at].first_long_gap, plan.schedule, at, system.max_gap_nights)
+    is_first_long_gap(
+      plan.systems[at].first_long_gap,
+      plan.schedule,
+      at,
+      gaps_from(site, at),
+      system.max_gap_nights,
+    )
   }
 
   claim meets_all_goals(site, plan) == should_hold(site, plan.systems, nights)
