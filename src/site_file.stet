@@ -3,6 +3,7 @@ import json { Json }
 import time
 import unicode
 import ./cycle { Cycle, Leg }
+import ./shelf { Backup, Kind, Listed }
 import ./site {
   Days, Disk, GapNights, Megabytes, Minutes, Name, PositiveMegabytes, PositiveMinutes, Round, Site,
   System, Trip, WindowMinutes, default_gap_nights, forecast_nights, is_away, is_on_trip, window_on,
@@ -40,7 +41,10 @@ data DiskEntry {
   off_site: List<TripEntry> = [],
   off_site_weekdays: List<Weekday> = [],
   fetch_minutes: Minutes = 0,
+  backups: List<BackupEntry> = [],
 }
+
+data BackupEntry { system: Text, date: time.Date, kind: Kind, size_mb: Megabytes }
 
 data TripEntry { from: time.Date, to: time.Date, every_days: Days? }
   where from <= to, "ends before it begins"
@@ -78,14 +82,18 @@ pub fn parse(text: Str) -> Site {
   check_names("disks", entry.disks.map(disk => disk.name))
   check_names("systems", entry.systems.map(system => system.name))
 
+  var disks = List<Disk>(), systems = List<System>()
+  for at, disk in entry.disks { disks.push(disk.to_disk(entry.start, entry.listed(at))) }
+  for at in 0..entry.systems.size { systems.push(entry.system(at)) }
+
   Site {
     start: entry.start,
     link_speed: entry.link_mbps.units,
     windows: entry.window_minutes.to_week(),
     restore_speed: (entry.restore_mbps else entry.link_mbps).units,
     restore_minutes_per_backup: entry.restore_minutes_per_backup,
-    disks: entry.disks.map(disk => disk.to_disk(entry.start)),
-    systems: List.filled_by(entry.systems.size, at => entry.system(at)),
+    disks,
+    systems,
   }
 }
 
@@ -108,6 +116,36 @@ fn is_too_old(date: time.Date, start: time.Date) -> Bool {
 fn SiteEntry.past_night(self, field: Str, date: time.Date) -> Int {
   if is_too_old(date, @start) { fail invalid(field, "is over 50 years before the start") }
   time.days_between(@start, date)
+}
+
+// The backups that a disk lists, by system.
+fn SiteEntry.listed(self, disk: Size) -> Map<Int, Listed> {
+  entries = @disks[disk].backups
+  positions = List.filled_by(entries.size, at => at)
+  var listed = Map<Int, Listed>()
+  for at in positions.sorted_by(each => entries[each].date) {
+    entry = entries[at]
+    field = "disks[{disk}].backups[{at}]"
+    system = @systems.find_where(each => each.name == entry.system)
+      else fail invalid("{field}.system", "no system is named {json.quote(entry.system)}")
+    night = @past_night("{field}.date", entry.date)
+    backup = Backup { night, kind: entry.kind, megabytes: entry.size_mb }
+    listed.get_or_insert(system, Listed()).add(backup) catch e {
+      fail match e {
+        :not_before_start => invalid("{field}.date", "must be before the start")
+        :not_after_last =>
+          invalid("{field}.date", "already has a backup of this system on this disk")
+        :no_earlier_full =>
+          invalid(field, "is an incremental with no earlier full of its system on this disk")
+      }
+    }
+  }
+
+  if entries.sum(entry => Int(entry.size_mb)) > @disks[disk].capacity_mb {
+    fail invalid("disks[{disk}].backups", "add up to more than capacity_mb")
+  }
+
+  listed
 }
 
 fn SiteEntry.system(self, at: Size) -> System {
@@ -158,7 +196,7 @@ fn WindowsEntry.to_week(self) -> [WindowMinutes; 7] {
   [@mon, @tue, @wed, @thu, @fri, @sat, @sun]
 }
 
-fn DiskEntry.to_disk(self, start: time.Date) -> Disk {
+fn DiskEntry.to_disk(self, start: time.Date, take listed: Map<Int, Listed>) -> Disk {
   claim has_listed_trips(result, self, start)
 
   dated = @off_site.map(trip => trip.to_trip(start))
@@ -168,6 +206,7 @@ fn DiskEntry.to_disk(self, start: time.Date) -> Disk {
     capacity_mb: @capacity_mb,
     trips: dated + weekly,
     fetch_minutes: @fetch_minutes,
+    listed,
   }
 }
 

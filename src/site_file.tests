@@ -110,6 +110,44 @@ test "a bad cycle is refused by name" {
   expect complaint("90", with_cycle(legs)) == `"systems[0].` + message
 }
 
+// Each backup is a system, a date, a kind and a size.
+fn with_backups(backups: [Str]) -> Text {
+  entries = backups.map(backup => {
+    [system, date, kind, size] = backup.words().list() else panic("a backup has four words")
+    "\{\"system\": \"{system}\", \"date\": \"{date}\", \"kind\": \"{kind}\", \"size_mb\": {size}}"
+  })
+
+  "600, \"backups\": [{entries.join(", ")}]"
+}
+
+test "backups may be in any order, be 0 MB, go back 50 years and fill their disk" {
+  backups = ["mail 2027-01-07 incremental 0", "mail 1977-01-08 full 599", "mail 2027-01-01 full 1"]
+  site = parse(sample.replace("600", with_backups(backups)))
+  expect site.first_shelf(0, 0).history.is_empty()
+  expect site.first_shelf(1, 0).history == [
+    Backup { night: -18_262, kind: :full, megabytes: 599 },
+    Backup { night: -7, kind: :full, megabytes: 1 },
+    Backup { night: -1, kind: :incremental, megabytes: 0 },
+  ]
+}
+
+test "a bad backup is refused by name" {
+  (backup, message) = each(
+    ("wiki 2027-01-06 full 1", `[1].system": no system is named "wiki"`),
+    ("mail 2027-01-08 full 1", `[1].date": must be before the start`),
+    ("mail 9999-12-31 full 1", `[1].date": must be before the start`),
+    ("mail 1977-01-07 full 1", `[1].date": is over 50 years before the start`),
+    ("mail 2027-01-05 incremental 1", `[1].date": already has a backup of this system`),
+    ("mail 2027-01-04 incremental 1", `[1]": is an incremental with no earlier full`),
+    ("mail 2027-01-06 full 501", `": add up to more than capacity_mb`),
+    ("mail 2027-01-06 full -1", `[1].size_mb": must be 0 to 1000000000`),
+    ("mail 2027-01-06 partial 1", `[1].kind": `),
+  )
+
+  expect complaint("600", with_backups(["mail 2027-01-05 full 100", backup]))
+    .starts_with(`"disks[1].backups` + message)
+}
+
 test "a misspelled trip is refused, and doesn't leave the disk on site" {
   expect complaint(`"off_site"`, `"offsite"`)
     == `"disks[1]": line 7: offsite isn't allowed here. Did you mean off_site?`
