@@ -11,11 +11,11 @@ import ./site {
 
 pub data InvalidSite { message: Text }
 
-type Mbps = Decimal(3) where 0.001 <= it <= 1_000_000
-type Period = Int where 1 <= it <= 3650
-type Weekday = mon | tue | wed | thu | fri | sat | sun
+pub type Mbps = Decimal(3) where 0.001 <= it <= 1_000_000
+pub type Period = Int where 1 <= it <= 3650
+pub type Weekday = mon | tue | wed | thu | fri | sat | sun
 
-data SiteEntry {
+pub data SiteEntry {
   start: time.Date,
   link_mbps: Mbps,
   window_minutes: WindowsEntry,
@@ -25,7 +25,7 @@ data SiteEntry {
   systems: List<SystemEntry>,
 }
 
-data WindowsEntry {
+pub data WindowsEntry {
   mon: WindowMinutes,
   tue: WindowMinutes,
   wed: WindowMinutes,
@@ -35,7 +35,7 @@ data WindowsEntry {
   sun: WindowMinutes,
 }
 
-data DiskEntry {
+pub data DiskEntry {
   name: Name,
   capacity_mb: PositiveMegabytes,
   off_site: List<TripEntry> = [],
@@ -44,12 +44,12 @@ data DiskEntry {
   backups: List<BackupEntry> = [],
 }
 
-data BackupEntry { system: Text, date: time.Date, kind: Kind, size_mb: Megabytes }
+pub data BackupEntry { system: Text, date: time.Date, kind: Kind, size_mb: Megabytes }
 
-data TripEntry { from: time.Date, to: time.Date, every_days: Days? }
+pub data TripEntry { from: time.Date, to: time.Date, every_days: Days? }
   where from <= to, "ends before it begins"
 
-data SystemEntry {
+pub data SystemEntry {
   name: Name,
   size_mb: PositiveMegabytes,
   measured_on: time.Date?,
@@ -61,11 +61,11 @@ data SystemEntry {
   cycle: List<LegEntry>?,
 }
 
-data LegEntry { disk: Text, fulls_from: time.Date?, every_nights: Period? }
+pub data LegEntry { disk: Text, fulls_from: time.Date?, every_nights: Period? }
   where (fulls_from is none) == (every_nights is none),
     "needs both fulls_from and every_nights, or neither"
 
-SiteEntry is Json
+pub SiteEntry is Json
 
 pub fn parse(text: Str) -> Site {
   // Each date has the window that the file gives it, and the disks that the file sends off site.
@@ -109,7 +109,7 @@ fn check_names(field: Str, names: [Name]) {
   }
 }
 
-fn is_too_old(date: time.Date, start: time.Date) -> Bool {
+pub fn is_too_old(date: time.Date, start: time.Date) -> Bool {
   start.plus_months(-50 * 12) is some(earliest) and date.is_before(earliest)
 }
 
