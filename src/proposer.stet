@@ -183,10 +183,15 @@ fn periods_for(site: Site) -> List<Days> {
   })
 }
 
-// The periods to build a plan `around`. Past a month, the next whole week is near enough.
+// The periods to build a plan `around`. Past a month, the next whole week is near enough, unless
+// there's a given cycle to keep step with.
 pub fn base_periods(site: Site) -> List<Days> {
   rotations = rotations_of(site)
-  every_period().filter(period => period <= 31 or is_natural(period, rotations))
+  given = site.systems
+    .filter_map(system => system.given_cycle)
+    .flat_map(cycle => cycle.legs.map(leg => leg.period))
+  every_period()
+    .filter(period => period <= 31 or is_natural(period, rotations) or given.has(period))
 }
 
 fn every_period() -> List<Days> { List.filled_by(longest_period, at => at + 1) }

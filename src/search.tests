@@ -151,6 +151,24 @@ test "finds a plan whatever period it takes, with fulls on any night or just on 
   expect plan.assess(site, pick_cycles(site, horizon, 300), horizon).holds(site)
 }
 
+test "a new system can keep step with given cycles, whatever their period" {
+  set_time_limit(120s)
+  period = each(10, 33, 45)
+
+  // The given cycles leave just one night free in each period.
+  var site = one_full_a_night(period, period)
+  for at in 1..period {
+    site.systems[at].given_cycle = given([(0, at)], period).given_cycle
+  }
+
+  for at in 0..period {
+    site.systems[at].change_mb_per_day = 0
+    list(edit site, 0, at, [(-1, :full, 700)])
+  }
+
+  expect plan.assess(site, pick_cycles(site, 120, 1000), 120).holds(site)
+}
+
 // A dozen systems, with limits that are within 5% of what some hidden cycles need. Every full of
 // those cycles has a night to itself.
 fn tight_site(seed: u64) -> Site {
