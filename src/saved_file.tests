@@ -1,8 +1,11 @@
 import random
 import ./samples { random_cycles, random_site }
 import ./search
+import ./site { System }
 import ./site_file { DiskEntry, TripEntry, WindowsEntry }
 import ./timetable
+
+const charity: [u8] = embed "../examples/charity.json"
 
 const sample = `
   {"start": "2027-01-11", "link_mbps": 8.5, "restore_mbps": 80,
@@ -178,5 +181,28 @@ test "a saved file gives the same nights as its original, and so does one saved 
       file,
       last => rng.between(0, if rng.chance(0.5) { min(last, 3) } else { last }),
     )
+  }
+}
+
+test "the charity holds when it's saved in July: as it is, with no cycles, and with a new system" {
+  set_time_limit(120s)
+  original = charity.utf8_lossy()
+  site = site_file.parse(original)
+  made = plan.assess(site, search.pick_cycles(site, 365), 365)
+  saved = site_file.parse(text(original, site, made, time.Date { year: 2027, month: 7, day: 5 }))
+
+  var open = saved, larger = saved
+  for edit system in open.systems { system.given_cycle = none }
+  larger.systems.push(System {
+    name: "new",
+    size_mb: 40_000,
+    growth_mb_per_year: 0,
+    change_mb_per_day: 400,
+    keep_days: 28,
+    restore_goal_minutes: 240,
+  })
+
+  for later in [saved, open, larger] {
+    expect plan.assess(later, search.pick_cycles(later, 365), 365).holds(later)
   }
 }
