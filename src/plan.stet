@@ -74,7 +74,11 @@ spec fn is_protected(listed: [Restore], nights: [Night], system: Int, goal_minut
 }
 
 // A gap may begin as early as the night after the newest listed backup, or else at the start.
-spec fn gaps_from(site: Site, system: Int) -> Int { (newest_listed(site, system) else -1) + 1 }
+spec fn gaps_from(site: Site, system: Int) -> Int {
+  claim result <= 0
+
+  (newest_listed(site, system) else -1) + 1
+}
 
 // The `count` nights from `first` reach into these nights, and the system gets no backup on them.
 spec fn goes_without(nights: [Night], system: Int, first: Int, count: Int) -> Bool {

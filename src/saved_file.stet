@@ -3,6 +3,7 @@
 import json
 import time
 import ./cycle { Cycle }
+import ./drive { Deletion }
 import ./forecast { Night }
 import ./plan { Plan }
 import ./rules
@@ -51,10 +52,20 @@ fn kept_backups(site: Site, nights: [Night], disk: Size, system: Size) -> List<B
   log = nights.map(night => night.disks[disk])
   written =
     log.flat_map(night => night.jobs.filter(job => job.system == system).map(job => job.backup))
-  deleted = log.flat_map(night => night.deletions.filter(deletion => deletion.system == system))
-  (site.first_shelf(disk, system).history + written).filter(backup => {
-    not deleted.any(each => each.span.first_night <= backup.night <= each.span.last_night)
-  })
+  deletions = log.flat_map(night => night.deletions.filter(deletion => deletion.system == system))
+  prove log == rules.log_of(nights, disk)
+  prove written == rules.written(log, system)
+  prove every backup: Backup {
+    is_covered(deletions, backup) == rules.is_deleted(log, system, backup)
+  }
+
+  (site.first_shelf(disk, system).history + written).filter(
+    backup => not is_covered(deletions, backup)
+  )
+}
+
+fn is_covered(deletions: [Deletion], backup: Backup) -> Bool {
+  deletions.any(each => each.span.first_night <= backup.night <= each.span.last_night)
 }
 
 // The newest come first. A list's last line can't be struck out without mending a comma, and it's

@@ -22,6 +22,58 @@ proof fn verdict_is_right(site: Site, plan: Plan, nights: [Night]) {
   }
 
   claim meets_all_goals(site, plan) == should_hold(site, plan.systems, nights)
+
+  if plan.schedule.size == nights.size {
+    prove plan.schedule == nights
+    prove every at, system in site.systems {
+      (plan.systems[at].worst_restore is some(worst)
+          and worst.minutes <= system.restore_goal_minutes)
+        == is_protected(plan.systems[at].listed_restores, nights, at, system.restore_goal_minutes)
+    } by {
+      worst_decides_goal(
+        plan.systems[at].worst_restore,
+        plan.systems[at].listed_restores,
+        nights,
+        at,
+        system.restore_goal_minutes,
+      )
+    }
+
+    prove every at, system in site.systems {
+      (plan.systems[at].first_long_gap is none)
+        == keeps_gap_limit(nights, at, gaps_from(site, at), system.max_gap_nights)
+    } by {
+      long_gap_decides_limit(
+        plan.systems[at].first_long_gap,
+        nights,
+        at,
+        gaps_from(site, at),
+        system.max_gap_nights,
+      )
+    }
+  }
+}
+
+proof fn worst_decides_goal(
+  worst: Restore?,
+  listed: [Restore],
+  nights: [Night],
+  system: Int,
+  goal: Int,
+) {
+  require is_worst(worst, listed, nights, system)
+  claim (worst is some(found) and found.minutes <= goal)
+    == is_protected(listed, nights, system, goal)
+}
+
+proof fn long_gap_decides_limit(found: Gap?, nights: [Night], system: Int, from: Int, limit: Int) {
+  require is_first_long_gap(found, nights, system, from, limit), from <= 0, limit >= 0
+  claim (found is none) == keeps_gap_limit(nights, system, from, limit)
+
+  // Its last nights are enough to break the limit, and they reach into the schedule.
+  if found is some(gap) {
+    prove goes_without(nights, system, gap.first_night + gap.count - limit - 1, limit + 1)
+  }
 }
 
 proof fn earliest_overflow_is_first(
@@ -43,9 +95,20 @@ proof fn kept_limits_give_recent_jobs(site: Site, cycles: [Cycle], nights: [Nigh
   claim if keeps_gap_limits(site, nights) { rules.backups_are_recent(site, nights) }
 
   prove every at, system in site.systems {
-    every last in system.max_gap_nights..nights.size {
+    every last in 0..nights.size {
       goes_without(nights, at, last - system.max_gap_nights, system.max_gap_nights + 1)
         or rules.has_recent_job(nights, at, last, system.max_gap_nights)
     }
   }
+
+  prove every at in 0..site.systems.size {
+    rules.lists_no_backup(site, at) or rules.lists_backup_since(site, at, gaps_from(site, at) - 1)
+  } by {
+    gaps_follow_a_listed_backup(site, at)
+  }
+}
+
+proof fn gaps_follow_a_listed_backup(site: Site, system: Int) {
+  claim rules.lists_no_backup(site, system)
+    or rules.lists_backup_since(site, system, gaps_from(site, system) - 1)
 }
