@@ -75,6 +75,7 @@ pub fn follow(site: Site, cycles: [Cycle], night_count: Size) -> List<Night> {
         }
     }
 
+    // Each shelf is just what carrying out the nights so far would leave.
     invariant all_mirror(site, drives, nights)
     invariant rules.hold_every_night(site, cycles, nights)
 

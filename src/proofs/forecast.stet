@@ -55,8 +55,9 @@ proof fn step_keeps_mirror(
   added = backups_of(tonight.jobs, system)
   prove added.size <= 1
 
-  // With one backup a night at most, a deletion's dates cover just those that were pruned.
   prove is_in_order(after.history, log.size + 1)
+
+  // With one backup a night at most, a deletion's dates cover just those that were pruned.
   prove every at, backup in after.history {
     rules.deletes(tonight, system, backup) == (before.deleted <= at < after.deleted)
   }
@@ -64,18 +65,6 @@ proof fn step_keeps_mirror(
   prove every at, backup in after.history {
     rules.is_deleted(log, system, backup) == (at < before.deleted)
   }
-}
-
-proof fn mirror_is_safe(
-  shelf: Shelf,
-  listed: [Backup],
-  log: [DiskNight],
-  system: Int,
-  keep_days: Int,
-) {
-  require mirrors(shelf, listed, log, system, keep_days)
-  claim rules.chains_are_whole(listed, log, system)
-    and rules.retention_is_kept(listed, log, system, keep_days)
 }
 
 spec fn has_all_shelves(site: Site, drives: [Drive]) -> Bool {
@@ -165,26 +154,6 @@ proof fn night_keeps_mirrors(
 proof fn mirrors_are_safe(site: Site, drives: [Drive], nights: [Night]) {
   require all_mirror(site, drives, nights)
   claim rules.backups_are_safe(site, nights)
-
-  prove every disk in 0..site.disks.size {
-    every index, system in site.systems {
-      rules.chains_are_whole(listed_on(site, disk, index), rules.log_of(nights, disk), index)
-        and rules.retention_is_kept(
-          listed_on(site, disk, index),
-          rules.log_of(nights, disk),
-          index,
-          system.keep_days,
-        )
-    }
-  } by {
-    mirror_is_safe(
-      drives[disk].shelves[index],
-      listed_on(site, disk, index),
-      rules.log_of(nights, disk),
-      index,
-      system.keep_days,
-    )
-  }
 }
 
 proof fn mirror_counts_what_is_kept(

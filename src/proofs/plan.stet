@@ -24,19 +24,10 @@ proof fn verdict_is_right(site: Site, plan: Plan, nights: [Night]) {
   claim meets_all_goals(site, plan) == should_hold(site, plan.systems, nights)
 
   if plan.schedule.size == nights.size {
-    prove plan.schedule == nights
     prove every at, system in site.systems {
       (plan.systems[at].worst_restore is some(worst)
           and worst.minutes <= system.restore_goal_minutes)
         == is_protected(plan.systems[at].listed_restores, nights, at, system.restore_goal_minutes)
-    } by {
-      worst_decides_goal(
-        plan.systems[at].worst_restore,
-        plan.systems[at].listed_restores,
-        nights,
-        at,
-        system.restore_goal_minutes,
-      )
     }
 
     prove every at, system in site.systems {
@@ -52,18 +43,6 @@ proof fn verdict_is_right(site: Site, plan: Plan, nights: [Night]) {
       )
     }
   }
-}
-
-proof fn worst_decides_goal(
-  worst: Restore?,
-  listed: [Restore],
-  nights: [Night],
-  system: Int,
-  goal: Int,
-) {
-  require is_worst(worst, listed, nights, system)
-  claim (worst is some(found) and found.minutes <= goal)
-    == is_protected(listed, nights, system, goal)
 }
 
 proof fn long_gap_decides_limit(found: Gap?, nights: [Night], system: Int, from: Int, limit: Int) {
@@ -100,15 +79,4 @@ proof fn kept_limits_give_recent_jobs(site: Site, cycles: [Cycle], nights: [Nigh
         or rules.has_recent_job(nights, at, last, system.max_gap_nights)
     }
   }
-
-  prove every at in 0..site.systems.size {
-    rules.lists_no_backup(site, at) or rules.lists_backup_since(site, at, gaps_from(site, at) - 1)
-  } by {
-    gaps_follow_a_listed_backup(site, at)
-  }
-}
-
-proof fn gaps_follow_a_listed_backup(site: Site, system: Int) {
-  claim rules.lists_no_backup(site, system)
-    or rules.lists_backup_since(site, system, gaps_from(site, system) - 1)
 }
