@@ -65,7 +65,7 @@ pub data LegEntry { disk: Text, fulls_from: time.Date?, every_nights: Period? }
   where (fulls_from is none) == (every_nights is none),
     "needs both fulls_from and every_nights, or neither"
 
-pub SiteEntry is Json
+pub SiteEntry is Json { is_saved = true }
 
 pub fn parse(text: Str) -> Site {
   // Each date has the window that the file gives it, and the disks that the file sends off site.
