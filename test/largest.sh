@@ -28,3 +28,21 @@ grep -q 'Storage runs out on Mon 9990-01-01' out
 
 plan 1000
 test "$(grep -c ' of 24h 00m$' out)" = 3650
+
+# The same, with a size and a backup from 50 years back. Saving it at its start changes nothing.
+cycle='"cycle": [{"disk": "vault", "fulls_from": "0000-01-01", "every_nights": 3650}]'
+backups='"backups": [{"system": "all", "date": "9939-12-31", "kind": "full", "size_mb": 1000000000}]'
+site 1000000000 | sed -e "s/\"keep_days\"/\"measured_on\": \"9939-12-31\", $cycle, &/" \
+  -e "s/\"fetch_minutes\"/$backups, &/" > old.json
+code=0
+"$PROGRAM" old.json --years 10 --save saved.json --on 9989-12-31 > out || code=$?
+test "$code" = 1
+grep -q 'Sun 9939-12-31' out
+"$PROGRAM" saved.json --years 10 | diff - out
+
+# Ten years of backups are saved, and read back.
+site 1000 | sed 's/9989-12-31/2027-01-11/' > site.json
+"$PROGRAM" site.json --years 10 --save decade.json --on 2037-01-08 > out || test $? = 1
+test "$(grep -c '"kind"' decade.json)" = 3650
+"$PROGRAM" decade.json --years 10 > out || test $? = 1
+grep -q 'from Thu 2037-01-08' out

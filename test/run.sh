@@ -29,6 +29,15 @@ mv out first
 expect_exit 0 "$PROGRAM" "$examples/charity.json"
 diff first out
 
+# Saving changes nothing in the report, and never replaces a file.
+expect_exit 0 "$PROGRAM" "$examples/charity.json" --save july.json --on 2027-07-05
+diff first out
+expect_exit 2 "$PROGRAM" july.json --save july.json --on 2027-07-06
+expect_exit 0 "$PROGRAM" july.json
+expect_text out 'The plan holds from Mon 2027-07-05'
+expect_exit 3 "$PROGRAM" july.json --save missing/new.json --on 2027-07-06
+expect_text err "wasn't saved"
+
 expect_exit 2 "$PROGRAM" missing
 expect_text err 'no such file or folder'
 
