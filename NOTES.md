@@ -1,7 +1,11 @@
 # Notes
 
 ## Open questions about the spec
-None.
+- What should `--save` do if the new file would be refused, because a backup that's still kept is
+  over 50 years before DATE, or DATE is within ten years of the end of 9999? For now that's bad
+  input, and nothing is written, since such a file would break rule 10.
+- May the search give a system no fulls on a disk that lists a chain of it? For now it still puts a
+  first full within the plan, so a system that's too large for any window needs a given cycle.
 
 ## Rules that must always hold
 1. No backup is deleted while one that I still have depends on it.
@@ -76,4 +80,9 @@ None.
 - An unknown field in the site file is an error, so a misspelled `off_site` can't go unnoticed.
 - The 50 years that a backup or a `measured_on` may go back are calendar years.
 - A saved file has things as they stand before the jobs of its date, which is from `start` to the day
-  after the last scheduled night. It never replaces a file.
+  after the last scheduled night. It never replaces a file. If it can't be written, the report is
+  still printed.
+- A saved file leaves out the cycle of a system that was given none, if no disk can be used in the
+  next ten years. A `measured_on` that would be over 50 years back moves on by years of 365 days, and
+  `size_mb` grows to match.
+- Of equally bad restores, the report names the one that reads the most, and then the earliest.

@@ -51,25 +51,50 @@ as long, or more if that search fails.
 - `--nights N` prints N nights of the schedule. The default is 28, and the most is 3,650.
 - `--years N` asks for cycles that hold for N years, from 1 (the default) to 10. If `--nights` is
   longer, it sets the plan's length. A plan of another length may get other cycles.
+- `--save NEW --on DATE` also writes a site file to [plan again](#planning-again) from.
 
-Worst restores, longest gaps and peak use cover the whole plan, and not just the printed nights. The
-dates on which limits are reached look ten years ahead, and suppose that the same cycles carry on.
-Other cycles may last longer, above all on a disk that's hardly used within the plan. To look for
-them, raise `--years`.
+Worst restores, longest gaps and peak use cover the whole plan, and not just the printed nights.
+Worst restores and goals cover the backups that the file lists too, so those dates can be before the
+start. The dates on which limits are reached look ten years ahead, and suppose that the same cycles
+carry on. Other cycles may last longer, above all on a disk that's hardly used within the plan. To
+look for them, raise `--years`.
 
 **A plan can hold with no copy off site.** Nothing makes a system use a disk that leaves, so a disk
 that never leaves may get every backup. The CYCLES table shows which disks each system uses.
 
 If the search finds no plan that holds, you get the one that lasted longest, and its schedule stops
 before the first night that doesn't fit. The search isn't exhaustive, so it can miss a very tight plan.
-The exit code is 0 if the plan holds, 1 if it doesn't, 2 for bad input and 3 if output was lost.
+The exit code is 0 if the plan holds, 1 if it doesn't, 2 for bad input and 3 if output was lost
+or the new file couldn't be written.
+
+## Planning again
+If a job fails or you get a new server, save where you've got to, edit that file and plan from it:
+
+    tmp/backup-nights examples/charity.json --save july.json --on 2027-07-05
+    # Edit july.json.
+    tmp/backup-nights july.json
+
+The first command prints the usual report, and writes july.json as things stand before that date's
+jobs. Give it the same `--years` and `--nights` as the plan that you've been following, since a plan
+of another length may get other cycles. The date may be from `start` to the day after the last
+scheduled night, printed or not. A file that already exists is never replaced.
+
+The new file has each system's cycle, and lists every backup that's still kept, newest first.
+Unedited, it carries on with the same jobs, deletions and disk use.
+
+- **If a job failed,** delete its line, and the comma before it if it was the last in its list. An
+  incremental is taken to build on the backup before it on its disk, so also delete any that really
+  depended on the failed one. If you kept older backups because of the failure, add their lines.
+- **For a new system,** add it to `systems` with no `cycle`. It's fitted in around the others.
+- **To have a cycle picked afresh,** remove that system's `cycle`. Its backups still count.
+- **If you measure a system again,** change both its `size_mb` and its `measured_on`.
 
 ## The site file
 Sizes are whole megabytes of a million bytes. Fields marked * may be left out.
 
 | Field | Meaning |
 |-|-|
-| `start` | The date of the first night, when the disks are empty |
+| `start` | The date of the first night |
 | `link_mbps` | What the link really carries, in megabits a second |
 | `window_minutes` | The window that starts on each day, `mon` to `sun`. 0 means no backups |
 | `restore_mbps`* | The speed of a restore, if it isn't the link's |
@@ -78,15 +103,31 @@ Sizes are whole megabytes of a million bytes. Fields marked * may be left out.
 | `off_site`* | Trips `from` one date `to` another, both included, which may repeat `every_days`* |
 | `off_site_weekdays`* | Days that it's away every week, such as `["sat", "sun"]` |
 | `fetch_minutes`* | The time to get the disk, which is added to every restore from it |
-| **`systems`**: `name`, `size_mb` | The size is that of a full on the first night |
+| `backups`* | The backups that are on it before the first night, in any order |
+| **`systems`**: `name`, `size_mb` | The size is that of a full |
+| `measured_on`* | The date of that size, up to 50 years before `start`, which is the default |
 | `growth_mb_per_year` | New data |
 | `change_mb_per_day` | Existing data that changes |
 | `keep_days` | How long each backup has to be kept, at the least |
 | `restore_goal_minutes` | The longest that restoring any kept backup may take |
 | `max_gap_nights`* | The longest gap that it may have, from 0 to 3,650 nights. The default is 14 |
+| `cycle`* | Its disks, in order of preference, and their fulls. If it's left out, one is picked |
+
+A backup is a `full` or an `incremental`, from up to 50 years before `start`. An incremental builds on
+its system's previous backup on that disk. A system has at most one a day on each disk.
+
+    {"system": "db", "date": "2027-01-09", "kind": "full", "size_mb": 600}
+
+A cycle that you give is followed exactly, even if it fails the plan or passes over the only disk on
+site. `every_nights` is 1 to 3,650. On a disk with neither that nor `fulls_from`, no full is ever
+due, so the system gets just one, or none if the disk lists a backup of it.
+
+    [{"disk": "red", "fulls_from": "2027-01-16", "every_nights": 14}, {"disk": "blue"}]
 
 A gap is scheduled nights in a row with no backup of a system, whatever the reason. Nights with no
-window count, and so do those before its first backup. One that's over the limit fails the plan:
+window count, and so do those before its first backup. A gap that includes the first night begins
+the night after the system's newest listed backup, if it has one. One that's over the limit fails
+the plan:
 
     There is a GAP in the backups of db: 15 nights from Thu 2027-01-14, and the limit is 14 nights.
 
@@ -95,9 +136,10 @@ disk as off site on each date whose window it would miss any part of.** If it le
 morning, and Sunday's window runs until 7, list Sunday too.
 
 ## What's proved
-These hold of the finished plan, for any site and whatever cycles the search picks. The claims are on
-`assess` in [src/plan.stet](src/plan.stet), and [src/rules.stet](src/rules.stet) states the rules by
-reading just what the schedule lists.
+These hold of the finished plan, for any site and whatever cycles the search picks. The claims are
+on `assess` in [src/plan.stet](src/plan.stet), and [src/rules.stet](src/rules.stet) states the rules
+by reading just what the site and the schedule list. "Backups" are both the listed and the planned
+ones.
 
 - **Deletions.** If you carry out the jobs, and delete by the dates listed, no backup that's left ever
   depends on one that's gone, and every incremental has a backup to build on. Nothing goes before
@@ -113,20 +155,29 @@ reading just what the schedule lists.
   can be used, or if it has no backup on tonight's disk yet and no full is due.
 - **Long gaps.** If the schedule leaves a system without a backup for longer than its limit, the plan
   records the first such gap, with its first night and its whole length. Otherwise it records none.
-  In a plan that holds, any run of nights that's longer than a system's limit has a job for it.
-- **Restores.** Every job has a restore time, which counts the fetch and the job's whole chain. A
-  system's worst time is one of those, and none of them is longer.
+  In a plan that holds, any run of nights that's longer than a system's limit, and ends within the
+  plan, has a backup of it. If none is listed, that leaves out runs that begin before the start.
+- **Restores.** Every job and every listed backup has a restore time, which counts the fetch and the
+  whole chain. A system's worst time is one of those, and none of them is longer.
 - **The verdict.** The schedule runs to the plan's end, or else up to the first night that doesn't fit.
-  A plan holds exactly when all its nights fit, every system is backed up at least once, every
+  A plan holds exactly when all its nights fit, every system has at least one backup, every
   restore meets its goal, and no system goes without a backup for more nights in a row than its limit.
 - **The dates.** Storage runs out on the first night, within ten years, that overflows any disk. The
   dates for each disk, the window and each restore goal are likewise the first that exceed them.
+- **Given cycles.** The search returns each cycle that you give unchanged. That claim is on
+  `pick_cycles` in [src/search.stet](src/search.stet).
+- **Saving.** The backups that are picked for a saved file, for each disk and system, are just those
+  that were listed or written and haven't been deleted. That claim is on `kept_backups` in
+  [src/saved_file.stet](src/saved_file.stet). Writing them out is only tested.
 
 The proofs begin once the JSON has been decoded, and end before the plan is turned into text. They
 cover runs that finish, and don't rule out a crash.
 
 ## What's only tested
-- Decoding the file, refusing a bad one, and passing on its sizes, speeds, times, gap limits and systems.
+- Decoding the file, refusing a bad one, and passing on its sizes, speeds, times, gap limits, systems,
+  backups and cycles.
+- That a saved file gives the same jobs, deletions and disk use as its original, on generated sites,
+  and that saving refuses a bad date or a file that exists.
 - The printed report, including that it names every system that's over its gap limit, and the exit
   code. An independent audit carries the report out on generated sites, checks the rules in
   [NOTES.md](NOTES.md), and compares its tables with its schedule.
@@ -134,7 +185,8 @@ cover runs that finish, and don't rule out a crash.
 - Peak use, the "Longest gap" column, the counts of skipped backups, how long a night's jobs take, and
   the warning that a full is too large for any window.
 - That the search finds a plan on sample sites that have only 5% to spare, need an unusual period,
-  have a disk that's here for just a few nights or have gap limits with no night to spare.
+  have a disk that's here for just a few nights or have gap limits with no night to spare. Also that it
+  fits a system in around given cycles, and plans the charity again from July.
 - That its cycles never leave a system without a disk while one is on site, and that they put first
   fulls off no further than NOTES.md allows.
 - That the largest numbers and the longest plan don't crash it.
