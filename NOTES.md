@@ -1,11 +1,9 @@
 # Notes
 
 ## Open questions about the spec
-- What should `--save` do if the new file would be refused, because a backup that's still kept is
-  over 50 years before DATE, or DATE is within ten years of the end of 9999? For now that's bad
-  input, and nothing is written, since such a file would break rule 10.
-- May the search give a system no fulls on a disk that lists a chain of it? For now it still puts a
-  first full within the plan, so a system that's too large for any window needs a given cycle.
+- On a `delete_first` disk, when should an expired chain go if tonight's full is the one that replaces
+  it? Deleting it first would break rule 2, and leave the disk with no backup of the system if the job
+  failed. For now it goes after the jobs, as on any disk, so that night needs room for both.
 
 ## Rules that must always hold
 1. No backup is deleted while one that I still have depends on it.
@@ -23,6 +21,7 @@
     night that both schedule.
 11. Every rule that protects a planned backup protects a listed one.
 12. A cycle that I give is never changed.
+13. With the same cycles, turning `delete_first` on changes no job, and never fails a plan that held.
 
 ## Other rules
 - Disks start with just the backups that the file lists. A slow link can't carry every first full in
@@ -51,17 +50,22 @@
   disk, and is never larger than a full. Growth is even, over years of 365 days, before and after
   `measured_on`.
 - Sizes and times round up, and what a window can carry rounds down.
-- A full and its incrementals are deleted together, after a night's jobs, once all of them have
-  expired and the same disk has a newer full. Nothing is deleted on a night with no window.
+- A full and its incrementals are deleted together, once all of them have expired and the same disk
+  has a newer full. That's after a night's jobs, or before them if the disk has `delete_first` and
+  already has that full. Deleting takes none of the window, but nothing is deleted on a night with none.
+- A disk's use on a night is what it holds once that night's jobs are written. Capacity, peak use, the
+  date that storage runs out and the search all go by that. It includes nights when the disk is away.
+- A disk's listed backups have to fit it, even those that `delete_first` would clear on the first night.
 - A cycle's full is skipped if the system isn't using that disk that night, and the chain grows
   until the next one.
 - On a disk that has no backup of it, a system gets an early full as soon as the window has room.
   The one that has gone longest without a backup goes first, and then the largest. One that has never
   had a backup has gone longest. A plan can hold despite such waits, within the gap limits, and the
   report gives their number.
-- In a cycle that the search picks, the first full on each disk falls within the plan. If that gives
-  no plan that holds, it may come later, or never, on disks that the system uses for 28 nights of the
-  plan or fewer in all.
+- In a cycle that the search picks, the first full on each disk falls within the plan, even if the
+  disk lists a chain. So a system that's too large for any window needs a given cycle. If that gives
+  no plan that holds, the full may come later, or never, on disks that the system uses for 28 nights
+  of the plan or fewer in all.
 - The report's first lines count the backups that are skipped because no disk is on site, leaving
   out nights with no window. They only fail the plan by making a gap too long.
 - A repeating trip starts on its `from` date, and doesn't repeat backward.
@@ -79,9 +83,11 @@
   either end. That's Unicode's white space, which leaves out zero-width characters. Case counts.
 - An unknown field in the site file is an error, so a misspelled `off_site` can't go unnoticed.
 - The 50 years that a backup or a `measured_on` may go back are calendar years.
-- A saved file has things as they stand before the jobs of its date, which is from `start` to the day
-  after the last scheduled night. It never replaces a file. If it can't be written, the report is
-  still printed.
+- A saved file has things as they stand before the jobs and deletions of its date, which is from
+  `start` to the day after the last scheduled night. It never replaces a file. If it can't be written,
+  the report is still printed.
+- Saving is refused as bad input if the new file couldn't be read back, as when a backup that's still
+  kept is over 50 years before its date, or that date is within ten years of the end of 9999.
 - A saved file leaves out the cycle of a system that was given none, if no disk can be used in the
   next ten years. A `measured_on` that would be over 50 years back moves on by years of 365 days, and
   `size_mb` grows to match.
