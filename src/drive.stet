@@ -6,7 +6,7 @@ pub data Job { system: Size, disk: Size, backup: Backup }
 pub data Deletion { system: Size, span: Span }
 
 // One night on one disk. The jobs come first, so `peak_mb` includes all that's then deleted.
-pub data DiskNight { jobs: List<Job>, peak_mb: Int, deletions: List<Deletion> }
+pub data DiskNight { jobs: List<Job>, peak_mb: Int, deletions_after: List<Deletion> }
 
 // It has a shelf for each system.
 pub type Drive { pub readonly shelves: List<Shelf> }
@@ -21,13 +21,31 @@ pub spec fn backups_of(jobs: [Job], system: Int) -> [Backup] {
   jobs.filter(job => job.system == system).map(job => job.backup)
 }
 
+// The deletions list all that one system's shelf lost, and nothing else about that system.
+pub spec fn lists_deletions(
+  deletions: [Deletion],
+  system: Int,
+  before: Shelf,
+  after: Shelf,
+) -> Bool {
+  (after.deleted == before.deleted or any each in deletions { each.system == system })
+    and every each in deletions {
+      each.system != system or is_span_of(each.span, after.history, before.deleted, after.deleted)
+    }
+}
+
 // The night lists all that happened to one system's shelf, and nothing else about that system.
 pub spec fn lists_change(night: DiskNight, system: Int, before: Shelf, after: Shelf) -> Bool {
   after.history == before.history + backups_of(night.jobs, system)
-    and (after.deleted == before.deleted or any each in night.deletions { each.system == system })
-    and every each in night.deletions {
-      each.system != system or is_span_of(each.span, after.history, before.deleted, after.deleted)
-    }
+    and lists_deletions(night.deletions_after, system, before, after)
+}
+
+// Nothing more can be deleted on this night.
+pub spec fn is_cleared(drive: Drive, systems: [System], night: Int) -> Bool {
+  every index, system in systems {
+    drive.shelves.get(index) is some(shelf)
+      and is_pruned(shelf.history, shelf.deleted, night, system.keep_days)
+  }
 }
 
 pub spec fn can_run(drive: Drive, job: Job) -> Bool {
@@ -40,7 +58,7 @@ fn Drive.used_mb(self) -> Int { @shelves.sum(shelf => shelf.used_mb) }
 
 // A night on which the disk isn't touched.
 pub fn Drive.idle_night(self) -> DiskNight {
-  DiskNight { jobs: [], peak_mb: @used_mb(), deletions: [] }
+  DiskNight { jobs: [], peak_mb: @used_mb(), deletions_after: [] }
 }
 
 // Writes the night's backups, and only then deletes what has expired.
@@ -48,7 +66,7 @@ pub fn Drive.run_night(edit self, systems: [System], night: Int, jobs: [Job]) ->
   proved require every job in jobs { can_run(self, job) }
   claim result.jobs == jobs
   claim result.peak_mb == held_mb(old @shelves) + written_mb(jobs)
-  claim held_mb(@shelves) == result.peak_mb - freed_mb(result.deletions)
+  claim held_mb(@shelves) == result.peak_mb - freed_mb(result.deletions_after)
   claim @shelves.size == (old @shelves).size
   claim every index, shelf in @shelves { lists_change(result, index, (old @shelves)[index], shelf) }
   claim every index, shelf in @shelves {
@@ -57,8 +75,21 @@ pub fn Drive.run_night(edit self, systems: [System], night: Int, jobs: [Job]) ->
     }
   }
 
-  claim every index, system in systems {
-    is_pruned(@shelves[index].history, @shelves[index].deleted, night, system.keep_days)
+  claim is_cleared(self, systems, night)
+
+  @write(jobs)
+  peak_mb = @used_mb()
+  deletions_after = @delete_expired(systems, night)
+  DiskNight { jobs, peak_mb, deletions_after }
+}
+
+fn Drive.write(edit self, jobs: [Job]) {
+  proved require every job in jobs { can_run(self, job) }
+  claim @shelves.size == (old @shelves).size
+  claim held_mb(@shelves) == held_mb(old @shelves) + written_mb(jobs)
+  claim every index, shelf in @shelves {
+    shelf.history == (old @shelves)[index].history + backups_of(jobs, index)
+      and shelf.deleted == (old @shelves)[index].deleted
   }
 
   for at, job in jobs {
@@ -70,20 +101,35 @@ pub fn Drive.run_night(edit self, systems: [System], night: Int, jobs: [Job]) ->
 
     @shelves[job.system].add(job.backup)
   }
+}
 
-  peak_mb = @used_mb()
+fn Drive.delete_expired(edit self, systems: [System], night: Int) -> List<Deletion> {
+  claim @shelves.size == (old @shelves).size
+  claim held_mb(@shelves) == held_mb(old @shelves) - freed_mb(result)
+  claim every index, shelf in @shelves {
+    shelf.history == (old @shelves)[index].history
+      and lists_deletions(result, index, (old @shelves)[index], shelf)
+  }
+
+  claim every index, shelf in @shelves {
+    every at in (old @shelves)[index].deleted..shelf.deleted {
+      night - shelf.history[at].night >= systems[index].keep_days
+    }
+  }
+
+  claim is_cleared(self, systems, night)
+
   var deletions = List<Deletion>()
-  spec filled = @shelves
   for index, system in systems {
-    invariant every at, shelf in @shelves { shelf.history == filled[at].history }
+    invariant every at, shelf in @shelves { shelf.history == (old @shelves)[at].history }
     invariant index <= @shelves.size
     invariant every at in 0..index {
       is_pruned(@shelves[at].history, @shelves[at].deleted, night, systems[at].keep_days)
     }
 
-    invariant every at in index..@shelves.size { @shelves[at] == filled[at] }
+    invariant every at in index..@shelves.size { @shelves[at] == (old @shelves)[at] }
     invariant every at, shelf in @shelves {
-      shelf.deleted == filled[at].deleted or any each in deletions { each.system == at }
+      shelf.deleted == (old @shelves)[at].deleted or any each in deletions { each.system == at }
     }
 
     invariant every each in deletions {
@@ -91,8 +137,8 @@ pub fn Drive.run_night(edit self, systems: [System], night: Int, jobs: [Job]) ->
         and each.system < @shelves.size
         and is_span_of(
           each.span,
-          filled[each.system].history,
-          filled[each.system].deleted,
+          (old @shelves)[each.system].history,
+          (old @shelves)[each.system].deleted,
           @shelves[each.system].deleted,
         )
     }
@@ -102,5 +148,5 @@ pub fn Drive.run_night(edit self, systems: [System], night: Int, jobs: [Job]) ->
     }
   }
 
-  DiskNight { jobs, peak_mb, deletions }
+  deletions
 }

@@ -10,7 +10,7 @@ test "the old full and the new one both count on the night that one replaces the
 
   second = drive.run_night([mail()], 7, [full(0, 7, 1010)])
   expect second.peak_mb == 2010
-  expect second.deletions.map(deletion => deletion.span.megabytes) == [1000]
+  expect second.deletions_after.map(deletion => deletion.span.megabytes) == [1000]
   expect drive.idle_night().peak_mb == 1010
 }
 
@@ -19,5 +19,5 @@ test "each system has its own retention" {
   var drive = Drive([Shelf(), Shelf()])
   _ = drive.run_night(systems, 0, [full(0, 0, 5), full(1, 0, 7)])
   second = drive.run_night(systems, 1, [full(0, 1, 5), full(1, 1, 7)])
-  expect second.deletions.map(deletion => deletion.system) == [1]
+  expect second.deletions_after.map(deletion => deletion.system) == [1]
 }

@@ -2,11 +2,11 @@
 // that overflows the window or a disk, so that each limit can be given its own date.
 import ./cycle { Cycle, has_full_on, leg_for }
 import ./drive {
-  DiskNight, Drive, Job, backups_of, can_run, freed_mb, held_mb, job_count, lists_change,
-  written_mb,
+  DiskNight, Drive, Job, backups_of, can_run, freed_mb, held_mb, is_cleared, job_count,
+  lists_change, written_mb,
 }
 import ./rules
-import ./shelf { Backup, Shelf, Span, is_in_order, is_pruned }
+import ./shelf { Backup, Shelf, Span, is_in_order }
 import ./site { Site, is_usable, listed_on }
 
 part proofs/forecast
@@ -33,11 +33,11 @@ pub fn Night.restore_of(self, system: Size) -> Restore? {
 }
 
 pub spec fn is_untouched(disk: DiskNight) -> Bool {
-  disk.jobs.is_empty() and disk.deletions.is_empty()
+  disk.jobs.is_empty() and disk.deletions_after.is_empty()
 }
 
 pub spec fn evening_mb(disk: DiskNight) -> Int { disk.peak_mb - written_mb(disk.jobs) }
-pub spec fn morning_mb(disk: DiskNight) -> Int { disk.peak_mb - freed_mb(disk.deletions) }
+pub spec fn morning_mb(disk: DiskNight) -> Int { disk.peak_mb - freed_mb(disk.deletions_after) }
 
 // Each disk starts with its listed backups, and each later night with what the night before left.
 pub spec fn use_adds_up(site: Site, nights: [Night]) -> Bool {

@@ -65,7 +65,7 @@ test "nothing runs on a night with no window" {
 test "an expired chain waits for its disk to come back" {
   site = office([mail()], [disk("A", [Trip { first: 12, last: 15, period: none }])])
   nights = follow(site, [weekly_from(0)], 17)
-  expect nights.find_where(night => not night.disks[0].deletions.is_empty()) == 16
+  expect nights.find_where(night => not night.disks[0].deletions_after.is_empty()) == 16
   expect nights[15].disks[0].peak_mb == 2100
 }
 
@@ -75,7 +75,7 @@ test "a listed chain carries on with no early full, and goes when it has expired
   nights = follow(site, [weekly_from(2)], 3)
   expect diary(site, nights, 0) == "A:i30 A:i10 A:F1000"
   expect nights.map(night => night.disks[0].peak_mb) == [1437, 1447, 1940]
-  expect nights[1].disks[0].deletions.map(deletion => deletion.span)
+  expect nights[1].disks[0].deletions_after.map(deletion => deletion.span)
     == [Span { first_night: -9, last_night: -6, count: 2, megabytes: 507 }]
 }
 

@@ -52,7 +52,8 @@ fn kept_backups(site: Site, nights: [Night], disk: Size, system: Size) -> List<B
   log = nights.map(night => night.disks[disk])
   written =
     log.flat_map(night => night.jobs.filter(job => job.system == system).map(job => job.backup))
-  deletions = log.flat_map(night => night.deletions.filter(deletion => deletion.system == system))
+  deletions =
+    log.flat_map(night => night.deletions_after.filter(deletion => deletion.system == system))
   prove log == rules.log_of(nights, disk)
   prove written == rules.written(log, system)
   prove every backup: Backup {

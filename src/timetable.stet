@@ -54,7 +54,7 @@ fn disk_text(site: Site, disk: Disk, night: DiskNight) -> Text {
     output += "    {job.backup.kind.name.pad_end(11)} {name}, {megabytes(job.backup.megabytes)}\n"
   }
 
-  for deletion in night.deletions { output += deletion_text(site, deletion) }
+  for deletion in night.deletions_after { output += deletion_text(site, deletion) }
 
   output
 }

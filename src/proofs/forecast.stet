@@ -200,10 +200,7 @@ proof fn mirrors_count_what_is_kept(site: Site, drives: [Drive], nights: [Night]
 }
 
 spec fn is_drive_pruned(site: Site, drive: Drive, disk: Int, night: Int) -> Bool {
-  not is_usable(site, disk, night) or every index, system in site.systems {
-    drive.shelves.get(index) is some(shelf)
-      and is_pruned(shelf.history, shelf.deleted, night, system.keep_days)
-  }
+  not is_usable(site, disk, night) or is_cleared(drive, site.systems, night)
 }
 
 proof fn mirrors_free_space(site: Site, drives: [Drive], nights: [Night]) {
