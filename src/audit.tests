@@ -189,11 +189,44 @@ fn Audit.system(self, name: Str) -> System {
   @site.systems.first_where(system => system.name == name) else panic("no system is named {name}")
 }
 
+fn Audit.position_of(self, name: Str) -> Int {
+  @site.systems.find_where(system => system.name == name) else panic("no system is named {name}")
+}
+
+// Whether some system's oldest chain has expired, and has a full after it.
+fn Audit.has_expired_chain(self, disk: Disk) -> Bool {
+  @site.systems.any(system => {
+    own = @stored.filter(each => each.system == system.name and each.disk == disk.name)
+    next_full = own.find_where(each => each.base is none and each != own[0]) else return false
+    own[next_full - 1].night + system.keep_days <= @night
+  })
+}
+
 // The first line is like "red, using 1,000 MB of 2,400 MB".
 fn Audit.visit_disk(edit self, part: Str) {
   lines = part.lines().map(line => words_of(line))
   disk = @disk(lines[0][0])
   expect not @is_away(disk)
+
+  // The lines are in the order in which they're carried out, and each kind is in the systems'
+  // order.
+  order = lines[1..].filter_map(words => match words[0] {
+    "first" => (0, @position_of(words[2]))
+    "full" | "incremental" => (1, @position_of(words[1]))
+    "then" => (2, @position_of(words[2]))
+    else => none
+  })
+
+  expect order.is_sorted()
+  for words in lines {
+    if words[0] == "first" { @delete(disk, @system(words[2]), words) }
+  }
+
+  if not disk.delete_first {
+    expect not part.contains("first delete")
+  } else {
+    expect not @has_expired_chain(disk)
+  }
 
   for words in lines {
     if words[0] == "full" or words[0] == "incremental" {
@@ -210,6 +243,8 @@ fn Audit.visit_disk(edit self, part: Str) {
   for words in lines {
     if words[0] == "then" { @delete(disk, @system(words[2]), words) }
   }
+
+  expect not @has_expired_chain(disk)
 }
 
 fn Audit.visit_night(edit self, entry: Str) {

@@ -5,8 +5,13 @@ import ./site { System }
 pub data Job { system: Size, disk: Size, backup: Backup }
 pub data Deletion { system: Size, span: Span }
 
-// One night on one disk. The jobs come first, so `peak_mb` includes all that's then deleted.
-pub data DiskNight { jobs: List<Job>, peak_mb: Int, deletions_after: List<Deletion> }
+// One night on one disk, in the order that it happens.
+pub data DiskNight {
+  deletions_before: List<Deletion>,
+  jobs: List<Job>,
+  peak_mb: Int,  // what the disk holds once the jobs are written
+  deletions_after: List<Deletion>,
+}
 
 // It has a shelf for each system.
 pub type Drive { pub readonly shelves: List<Shelf> }
@@ -35,9 +40,27 @@ pub spec fn lists_deletions(
 }
 
 // The night lists all that happened to one system's shelf, and nothing else about that system.
-pub spec fn lists_change(night: DiskNight, system: Int, before: Shelf, after: Shelf) -> Bool {
-  after.history == before.history + backups_of(night.jobs, system)
-    and lists_deletions(night.deletions_after, system, before, after)
+// `ready` is the shelf as the jobs find it.
+pub spec fn lists_change(
+  night: DiskNight,
+  system: Int,
+  before: Shelf,
+  ready: Shelf,
+  after: Shelf,
+) -> Bool {
+  ready.history == before.history
+    and lists_deletions(night.deletions_before, system, before, ready)
+    and after.history == ready.history + backups_of(night.jobs, system)
+    and lists_deletions(night.deletions_after, system, ready, after)
+}
+
+// The night takes the drive from `before` to `after`, and its jobs find it as `ready`.
+pub spec fn goes_through(night: DiskNight, before: Drive, ready: Drive, after: Drive) -> Bool {
+  before.shelves.size == ready.shelves.size == after.shelves.size
+    and night.peak_mb == held_mb(ready.shelves) + written_mb(night.jobs)
+    and every system, shelf in ready.shelves {
+      lists_change(night, system, before.shelves[system], shelf, after.shelves[system])
+    }
 }
 
 // Nothing more can be deleted on this night.
@@ -58,17 +81,30 @@ fn Drive.used_mb(self) -> Int { @shelves.sum(shelf => shelf.used_mb) }
 
 // A night on which the disk isn't touched.
 pub fn Drive.idle_night(self) -> DiskNight {
-  DiskNight { jobs: [], peak_mb: @used_mb(), deletions_after: [] }
+  DiskNight { deletions_before: [], jobs: [], peak_mb: @used_mb(), deletions_after: [] }
 }
 
-// Writes the night's backups, and only then deletes what has expired.
-pub fn Drive.run_night(edit self, systems: [System], night: Int, jobs: [Job]) -> DiskNight {
+// Writes the night's backups, and deletes what has expired. Even with `delete_first`, a chain that
+// one of these jobs replaces goes after them, since until then it has the system's newest backup.
+pub fn Drive.run_night(
+  edit self,
+  systems: [System],
+  night: Int,
+  jobs: [Job],
+  delete_first: Bool,
+) -> DiskNight {
   proved require every job in jobs { can_run(self, job) }
   claim result.jobs == jobs
-  claim result.peak_mb == held_mb(old @shelves) + written_mb(jobs)
+  claim delete_first or result.deletions_before.is_empty()
+  claim result.peak_mb
+    == held_mb(old @shelves) - freed_mb(result.deletions_before) + written_mb(jobs)
   claim held_mb(@shelves) == result.peak_mb - freed_mb(result.deletions_after)
   claim @shelves.size == (old @shelves).size
-  claim every index, shelf in @shelves { lists_change(result, index, (old @shelves)[index], shelf) }
+  claim any ready: Drive {
+    goes_through(result, old self, ready, self)
+      and (not delete_first or is_cleared(ready, systems, night))
+  }
+
   claim every index, shelf in @shelves {
     every at in (old @shelves)[index].deleted..shelf.deleted {
       night - shelf.history[at].night >= systems[index].keep_days
@@ -77,10 +113,11 @@ pub fn Drive.run_night(edit self, systems: [System], night: Int, jobs: [Job]) ->
 
   claim is_cleared(self, systems, night)
 
+  deletions_before = if delete_first { @delete_expired(systems, night) } else { [] }
   @write(jobs)
   peak_mb = @used_mb()
   deletions_after = @delete_expired(systems, night)
-  DiskNight { jobs, peak_mb, deletions_after }
+  DiskNight { deletions_before, jobs, peak_mb, deletions_after }
 }
 
 fn Drive.write(edit self, jobs: [Job]) {

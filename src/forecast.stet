@@ -2,8 +2,8 @@
 // that overflows the window or a disk, so that each limit can be given its own date.
 import ./cycle { Cycle, has_full_on, leg_for }
 import ./drive {
-  DiskNight, Drive, Job, backups_of, can_run, freed_mb, held_mb, is_cleared, job_count,
-  lists_change, written_mb,
+  DiskNight, Drive, Job, backups_of, can_run, freed_mb, goes_through, held_mb, is_cleared,
+  job_count, lists_change, written_mb,
 }
 import ./rules
 import ./shelf { Backup, Shelf, Span, is_in_order }
@@ -33,10 +33,13 @@ pub fn Night.restore_of(self, system: Size) -> Restore? {
 }
 
 pub spec fn is_untouched(disk: DiskNight) -> Bool {
-  disk.jobs.is_empty() and disk.deletions_after.is_empty()
+  disk.deletions_before.is_empty() and disk.jobs.is_empty() and disk.deletions_after.is_empty()
 }
 
-pub spec fn evening_mb(disk: DiskNight) -> Int { disk.peak_mb - written_mb(disk.jobs) }
+pub spec fn evening_mb(disk: DiskNight) -> Int {
+  disk.peak_mb - written_mb(disk.jobs) + freed_mb(disk.deletions_before)
+}
+
 pub spec fn morning_mb(disk: DiskNight) -> Int { disk.peak_mb - freed_mb(disk.deletions_after) }
 
 // Each disk starts with its listed backups, and each later night with what the night before left.
@@ -151,7 +154,8 @@ fn run_drives(site: Site, edit drives: List<Drive>, night: Int, jobs: [Job]) -> 
 
     disks.push(
       if site.can_use(index, night) {
-        drives[index].run_night(site.systems, night, jobs.filter(job => job.disk == index))
+        own_jobs = jobs.filter(job => job.disk == index)
+        drives[index].run_night(site.systems, night, own_jobs, site.disks[index].delete_first)
       } else {
         drives[index].idle_night()
       }

@@ -1,5 +1,6 @@
+import random
 import ./cycle { Leg }
-import ./samples { disk, list, mail, office }
+import ./samples { disk, list, mail, office, random_cycles, random_site }
 import ./site { Disk, System, Trip }
 
 fn weekly_plan(site: Site) -> Plan {
@@ -84,4 +85,28 @@ test "a gap that includes the first night goes back to the newest listed backup 
     expect outlook.longest_gap == 20
       and outlook.first_long_gap == Gap { first_night: -19, count: 20 }
   }
+}
+
+test "with the same cycles, deleting first changes no job, and never fails a plan that held" (
+  seed: u64,
+) {
+  var rng = random.new(seed)
+  site = random_site(edit rng)
+  cycles = random_cycles(edit rng, site)
+  var switched = copy site
+  for edit each in switched.disks { each.delete_first = each.delete_first or rng.chance(0.7) }
+
+  nights = forecast.follow(site, cycles, 200)
+  for number, night in forecast.follow(switched, cycles, 200) {
+    expect night.waiting == nights[number].waiting and night.restores == nights[number].restores
+    for index, used in night.disks {
+      expect used.jobs == nights[number].disks[index].jobs
+      expect used.peak_mb <= nights[number].disks[index].peak_mb
+    }
+  }
+
+  before = assess(site, cycles, 30)
+  after = assess(switched, cycles, 30)
+  expect after.schedule.size >= before.schedule.size
+  expect after.holds(switched) or not before.holds(site)
 }

@@ -52,7 +52,7 @@ pub spec fn accounts_for_all(site: Site, cycles: [Cycle], number: Int, night: Ni
 // A *log* is what these nights list for one disk.
 pub spec fn log_of(nights: [Night], disk: Int) -> [DiskNight] {
   nights.map(night => night.disks.get(disk)
-    else DiskNight { jobs: [], peak_mb: 0, deletions_after: [] })
+    else DiskNight { deletions_before: [], jobs: [], peak_mb: 0, deletions_after: [] })
 }
 
 // Every backup of the system that the log has a job for, oldest first.
@@ -96,7 +96,7 @@ pub spec fn follows_cycles(site: Site, cycles: [Cycle], earlier: [Night], tonigh
 
 // The administrator deletes by the dates that are listed.
 pub spec fn deletes(night: DiskNight, system: Int, backup: Backup) -> Bool {
-  any each in night.deletions_after {
+  any each in night.deletions_before + night.deletions_after {
     each.system == system and each.span.first_night <= backup.night <= each.span.last_night
   }
 }

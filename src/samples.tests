@@ -67,6 +67,7 @@ pub fn random_site(edit rng: random.Rng) -> Site {
     capacity_mb: rng.between(1000, 20_000),
     trips: List.filled_by(rng.below(3), _ => random_trip(edit rng)),
     fetch_minutes: rng.below(10),
+    delete_first: rng.chance(0.5),
   })
 
   var site = office(systems, disks)

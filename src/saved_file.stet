@@ -14,7 +14,7 @@ import ./site_file { BackupEntry, LegEntry, SiteEntry, SystemEntry }
 pub data BadDate { reason: Text }
 
 // `original` is the text that the site was read from. The file is as things stand before the jobs
-// of `date`.
+// and deletions of `date`.
 pub fn text(original: Str, site: Site, plan: Plan, date: time.Date) -> Text {
   night = time.days_between(site.start, date)
   if not (0 <= night <= plan.schedule.size) {
@@ -52,8 +52,11 @@ fn kept_backups(site: Site, nights: [Night], disk: Size, system: Size) -> List<B
   log = nights.map(night => night.disks[disk])
   written =
     log.flat_map(night => night.jobs.filter(job => job.system == system).map(job => job.backup))
-  deletions =
-    log.flat_map(night => night.deletions_after.filter(deletion => deletion.system == system))
+  deletions = log.flat_map(
+    night => (night.deletions_before + night.deletions_after).filter(
+      deletion => deletion.system == system
+    )
+  )
   prove log == rules.log_of(nights, disk)
   prove written == rules.written(log, system)
   prove every backup: Backup {

@@ -46,6 +46,7 @@ pub data Disk {
   capacity_mb: PositiveMegabytes,
   trips: List<Trip>,
   fetch_minutes: Minutes,
+  delete_first: Bool = false,        // whether what has expired goes before a night's jobs
   listed: Map<Int, Listed> = Map(),  // by system
 }
 

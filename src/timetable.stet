@@ -49,19 +49,21 @@ fn night_text(site: Site, number: Int, night: Night) -> Text {
 fn disk_text(site: Site, disk: Disk, night: DiskNight) -> Text {
   var output =
     "  on {disk.name}, using {megabytes(night.peak_mb)} of {megabytes(disk.capacity_mb)}\n"
+  for deletion in night.deletions_before { output += deletion_text(site, "first", deletion) }
+
   for job in night.jobs {
     name = site.systems[job.system].name
     output += "    {job.backup.kind.name.pad_end(11)} {name}, {megabytes(job.backup.megabytes)}\n"
   }
 
-  for deletion in night.deletions_after { output += deletion_text(site, deletion) }
+  for deletion in night.deletions_after { output += deletion_text(site, "then", deletion) }
 
   output
 }
 
-fn deletion_text(site: Site, deletion: Deletion) -> Text {
+fn deletion_text(site: Site, when: Str, deletion: Deletion) -> Text {
   span = deletion.span
   name = site.systems[deletion.system].name
   dates = "{site.date(span.first_night)} to {site.date(span.last_night)}"
-  "    then delete {name}, {megabytes(span.megabytes)}, {span.count.with_noun("backup")} of {dates}\n"
+  "    {when} delete {name}, {megabytes(span.megabytes)}, {span.count.with_noun("backup")} of {dates}\n"
 }

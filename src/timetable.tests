@@ -1,5 +1,5 @@
 import ./cycle { Cycle, Leg }
-import ./samples { disk, mail, office }
+import ./samples { disk, list, mail, office }
 import ./site { System, Trip }
 
 fn cycle_from(first_full: Int) -> Cycle { Cycle { legs: [Leg { disk: 0, first_full, period: 4 }] } }
@@ -55,4 +55,18 @@ test "the schedule only says that it stops if that's within the printed nights" 
   made = plan.assess(site, [cycle_from(0)], 365)
   expect text(site, made, 3)
     == text(site, made, 2) + "Wed 2027-01-13: the jobs don't fit, so the schedule stops here\n"
+}
+
+test "a disk that deletes first still keeps a system's newest chain until a full has replaced it" {
+  var site = office([mail()], [Disk { ..disk("red"), delete_first: true }])
+  list(edit site, 0, 0, [(-30, :full, 800), (-20, :full, 900), (-19, :incremental, 5)])
+  expect text(site, plan.assess(site, [cycle_from(0)], 365), 1) == """
+    SCHEDULE
+    Mon 2027-01-11: 0h 17m of 0h 20m
+      on red, using 1,905 MB of 100,000 MB
+        first delete mail, 800 MB, 1 backup of 2026-12-12 to 2026-12-12
+        full        mail, 1,000 MB
+        then delete mail, 905 MB, 2 backups of 2026-12-22 to 2026-12-23
+
+    """
 }

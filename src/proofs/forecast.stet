@@ -27,13 +27,14 @@ spec fn mirrors(
 // What one night does to one shelf.
 spec fn steps(
   before: Shelf,
+  ready: Shelf,
   after: Shelf,
   tonight: DiskNight,
   number: Int,
   system: Int,
   keep_days: Int,
 ) -> Bool {
-  lists_change(tonight, system, before, after)
+  lists_change(tonight, system, before, ready, after)
     and job_count(tonight.jobs, system) <= 1
     and (every job in tonight.jobs { job.backup.night == number })
     and every at in before.deleted..after.deleted { number - after.history[at].night >= keep_days }
@@ -41,6 +42,7 @@ spec fn steps(
 
 proof fn step_keeps_mirror(
   before: Shelf,
+  ready: Shelf,
   after: Shelf,
   listed: [Backup],
   log: [DiskNight],
@@ -49,7 +51,7 @@ proof fn step_keeps_mirror(
   keep_days: Int,
 ) {
   require mirrors(before, listed, log, system, keep_days)
-  require steps(before, after, tonight, log.size, system, keep_days)
+  require steps(before, ready, after, tonight, log.size, system, keep_days)
   claim mirrors(after, listed, log + [tonight], system, keep_days)
 
   added = backups_of(tonight.jobs, system)
@@ -100,8 +102,38 @@ spec fn drive_steps(
     and morning_mb(tonight) == held_mb(after.shelves)
     and (is_usable(site, disk, number) or is_untouched(tonight))
     and is_drive_pruned(site, after, disk, number)
+    and any ready: Drive {
+      steps_through(site, disk, before, ready, after, number, tonight)
+    }
+}
+
+// `ready` is the drive as the night's jobs find it.
+spec fn steps_through(
+  site: Site,
+  disk: Int,
+  before: Drive,
+  ready: Drive,
+  after: Drive,
+  number: Int,
+  tonight: DiskNight,
+) -> Bool {
+  before.shelves.size == site.systems.size
+    and goes_through(tonight, before, ready, after)
+    and (if site.disks.get(disk)?.delete_first == true {
+      is_drive_pruned(site, ready, disk, number)
+    } else {
+      tonight.deletions_before.is_empty()
+    })
     and every at, system in site.systems {
-      steps(before.shelves[at], after.shelves[at], tonight, number, at, system.keep_days)
+      steps(
+        before.shelves[at],
+        ready.shelves[at],
+        after.shelves[at],
+        tonight,
+        number,
+        at,
+        system.keep_days,
+      )
     }
 }
 
@@ -139,15 +171,36 @@ proof fn night_keeps_mirrors(
       )
     }
   } by {
-    step_keeps_mirror(
-      before[disk].shelves[system],
-      after[disk].shelves[system],
-      listed_on(site, disk, system),
-      rules.log_of(nights, disk),
-      night.disks[disk],
-      system,
-      site.systems[system].keep_days,
-    )
+    prove every ready: Drive {
+      if steps_through(
+        site,
+        disk,
+        before[disk],
+        ready,
+        after[disk],
+        nights.size,
+        night.disks[disk],
+      ) {
+        mirrors(
+          after[disk].shelves[system],
+          listed_on(site, disk, system),
+          rules.log_of(nights, disk) + [night.disks[disk]],
+          system,
+          site.systems[system].keep_days,
+        )
+      }
+    } by {
+      step_keeps_mirror(
+        before[disk].shelves[system],
+        ready.shelves[system],
+        after[disk].shelves[system],
+        listed_on(site, disk, system),
+        rules.log_of(nights, disk),
+        night.disks[disk],
+        system,
+        site.systems[system].keep_days,
+      )
+    }
   }
 }
 
