@@ -36,7 +36,12 @@ pub fn Footprint.new(
 
   var shelves = List.filled_by(site.disks.size, disk => site.first_shelf(disk, index))
   has_listed = site.disks.map(disk => disk.lists_backup_of(index))
+  deleting_first = site.disks_that_delete_first()
   for night in 0..horizon {
+    for disk in deleting_first {
+      if calendar.can_use(disk, night) { _ = shelves[disk].prune(night, system.keep_days) }
+    }
+
     if cycle.legs.first_where(leg => calendar.can_use(leg.disk, night)) is some(leg) {
       footprint.turns[night] = Turn { disk: leg.disk, is_full_due: leg.is_full_due(night) }
       edit shelf = shelves[leg.disk]

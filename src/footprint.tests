@@ -39,3 +39,18 @@ test "footprints never understate what the cycles do together" (seed: u64) {
     expect night.restores.all(each => each.minutes <= footprints[each.system].worst_restore_minutes)
   }
 }
+
+test "footprints add up to just what the disks hold, if no system has to wait" (seed: u64) {
+  var rng = random.new(seed)
+  var site = random_site(edit rng)
+  site.link_speed = 1_000_000
+  cycles = random_cycles(edit rng, site)
+  calendar = Calendar(site)
+  footprints = List.filled_by(cycles.size, at => Footprint(site, calendar, at, cycles[at], 90))
+
+  for number, night in forecast.follow(site, cycles, 90) {
+    for index, used in night.disks {
+      expect used.peak_mb == footprints.sum(each => each.peak_mb[index][number])
+    }
+  }
+}

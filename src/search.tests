@@ -22,6 +22,19 @@ test "systems that don't fit one disk together get one each" {
   expect found.holds(site) and found.cycles[0].disks() != found.cycles[1].disks()
 }
 
+test "the search finds the disk that's only large enough because it deletes first" {
+  // The goal needs a full every night. Seven are kept, and neither disk has room for an eighth.
+  on = each(0, 1)
+  system = System { ..mail(), size_mb: 1020, restore_goal_minutes: 17 }
+  var site = office([system], ["A", "B"].map(name => Disk { ..disk(name), capacity_mb: 8000 }))
+  site.disks[on].capacity_mb = 7 * 1020
+  expect not plan_for(site).holds(site)
+
+  site.disks[on].delete_first = true
+  found = plan_for(site)
+  expect found.holds(site) and found.disks[on].peak_mb == 7 * 1020
+}
+
 test "an impossible goal costs neither the schedule nor another system's goal" {
   site = office([1, 18].map(goal => System { ..mail(), restore_goal_minutes: goal }), [disk("A")])
   found = plan_for(site)

@@ -149,6 +149,11 @@ pub fn Disk.lists_backup_of(self, system: Size) -> Bool {
   @listed.get(system) is some(listed) and not listed.shelf.history.is_empty()
 }
 
+pub fn Site.disks_that_delete_first(self) -> List<Size> {
+  disks: List<Size> = List.filled_by(@disks.size, disk => disk)
+  disks.filter(disk => @disks[disk].delete_first)
+}
+
 pub fn Site.date(self, night: Int) -> time.Date {
   claim time.epoch_day(result) == time.epoch_day(@start) + night
 
