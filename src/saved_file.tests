@@ -13,7 +13,7 @@ const sample = `
    "disks": [
      {"name": "the \"red\" one", "capacity_mb": 9000, "off_site_weekdays": ["wed", "sat"],
       "backups": [{"system": "db", "date": "2027-01-01", "kind": "full", "size_mb": 5}]},
-     {"name": "blue", "capacity_mb": 9000, "fetch_minutes": 30,
+     {"name": "blue", "capacity_mb": 9000, "fetch_minutes": 30, "delete_first": true,
       "off_site": [{"from": "2027-01-04", "to": "2027-01-05", "every_days": 7}]}],
    "systems": [{"name": "db", "size_mb": 600, "growth_mb_per_year": 100, "change_mb_per_day": 10,
      "keep_days": 3, "restore_goal_minutes": 90,
@@ -46,6 +46,7 @@ test "a saved file has a line for each backup that's left, and keeps a given cyc
           "off_site": [],
           "off_site_weekdays": ["wed", "sat"],
           "fetch_minutes": 0,
+          "delete_first": false,
           "backups": [
             {"system": "db", "date": "2027-01-12", "kind": "incremental", "size_mb": 11},
             {"system": "db", "date": "2027-01-11", "kind": "full", "size_mb": 600}
@@ -59,6 +60,7 @@ test "a saved file has a line for each backup that's left, and keeps a given cyc
           ],
           "off_site_weekdays": [],
           "fetch_minutes": 30,
+          "delete_first": true,
           "backups": [
             {"system": "db", "date": "2027-01-13", "kind": "full", "size_mb": 601}
           ]
@@ -147,6 +149,7 @@ fn random_file(edit rng: random.Rng) -> Text {
         every_days: trip.period,
       }),
       off_site_weekdays: site_file.Weekday.all.filter(_ => rng.chance(0.05)),
+      delete_first: site.disks[at].delete_first,
       backups: backup_entries(site, [], at),
     }),
     systems: List.filled_by(site.systems.size, at => {

@@ -236,6 +236,17 @@ test "finds a plan for a dozen systems where one only just exists" {
   expect plan.assess(site, pick_cycles(site, 365), 365).holds(site)
 }
 
+test "with its present cycles, the charity's storage lasts longer if both disks delete first" {
+  set_time_limit(120s)
+  file = charity.utf8_lossy()
+  site = site_file.parse(file)
+  switched =
+    site_file.parse(file.replace(`"fetch_minutes"`, `"delete_first": true, "fetch_minutes"`))
+  cycles = pick_cycles(site, 365)
+  nights = [site, switched].filter_map(each => plan.assess(each, cycles, 365).storage_runs_out())
+  expect nights.map(night => "{site.date(night)}") == ["2029-12-07", "2030-02-26"]
+}
+
 test "the charity's file share can be backed up every night" {
   set_time_limit(120s)
   var site = site_file.parse(charity.utf8_lossy())

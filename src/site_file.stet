@@ -41,6 +41,7 @@ pub data DiskEntry {
   off_site: List<TripEntry> = [],
   off_site_weekdays: List<Weekday> = [],
   fetch_minutes: Minutes = 0,
+  delete_first: Bool = false,
   backups: List<BackupEntry> = [],
 }
 
@@ -206,6 +207,7 @@ fn DiskEntry.to_disk(self, start: time.Date, take listed: Map<Int, Listed>) -> D
     capacity_mb: @capacity_mb,
     trips: dated + weekly,
     fetch_minutes: @fetch_minutes,
+    delete_first: @delete_first,
     listed,
   }
 }

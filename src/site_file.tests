@@ -66,6 +66,18 @@ test "any other gap limit is refused by name" {
     .starts_with(`"systems[0].max_gap_nights": `)
 }
 
+test "a disk deletes first only if its entry says so" {
+  (field, is_on) =
+    each(("", false), (`, "delete_first": false`, false), (`, "delete_first": true`, true))
+  site = parse(sample.replace("600", "600" + field))
+  expect site.disks.map(disk => disk.delete_first) == [false, is_on]
+}
+
+test "any other delete_first is refused by name" {
+  value = each(`"yes"`, `"true"`, "0", "1", "null", "[]", `{}`)
+  expect complaint("600", `600, "delete_first": ` + value).starts_with(`"disks[1].delete_first": `)
+}
+
 fn measured_on(date: Str) -> Text { "90, \"measured_on\": \"{date}\"" }
 
 test "a size was measured at the start, or up to 50 years before it" {
