@@ -7,7 +7,7 @@ import ./drive {
 }
 import ./rules
 import ./shelf { Backup, Shelf, Span, is_in_order }
-import ./site { Site, is_usable, listed_on }
+import ./site { Site, deletes_first, is_usable, listed_on }
 
 part proofs/forecast
 
@@ -85,6 +85,7 @@ pub fn follow(site: Site, cycles: [Cycle], night_count: Size) -> List<Night> {
     spec before = drives
     night = run_night(site, cycles, edit drives, number)
     proof night_keeps_mirrors(site, before, drives, nights, night)
+    proof night_readies_disks(site, before, drives, nights, night)
     proof mirrors_follow_cycles(site, cycles, before, nights, night)
     nights.push(night)
     proof mirrors_are_safe(site, drives, nights)
@@ -161,6 +162,18 @@ fn run_drives(site: Site, edit drives: List<Drive>, night: Int, jobs: [Job]) -> 
       }
     )
 
+    spec before = (old drives)[index]
+    spec after = drives[index]
+    prove every ready: Drive {
+      if is_usable(site, index, night)
+          and goes_through(disks[index], before, ready, after)
+          and (not deletes_first(site, index) or is_cleared(ready, site.systems, night)) {
+        steps_through(site, index, before, ready, after, night, disks[index])
+      }
+    }
+
+    prove is_usable(site, index, night)
+      or steps_through(site, index, before, before, after, night, disks[index])
     prove drive_steps(site, index, (old drives)[index], drives[index], night, disks[index])
   }
 

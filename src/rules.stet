@@ -2,10 +2,10 @@
 // the schedule list, and call none of the code that made it. Nothing here is built into the
 // program.
 import ./cycle { Cycle, has_full_on, is_next_backup, leg_for }
-import ./drive { DiskNight, Job, backups_of, job_count }
+import ./drive { DiskNight, Job, backups_of, job_count, written_mb }
 import ./forecast { Night, Restore, morning_mb }
 import ./shelf { Backup, depends_on, is_span_of, starts_newest_chain, total_mb }
-import ./site { Site, is_restore_time, is_usable, listed_on }
+import ./site { Site, deletes_first, is_restore_time, is_usable, listed_on }
 
 pub spec fn hold_every_night(site: Site, cycles: [Cycle], nights: [Night]) -> Bool {
   every number in 0..nights.size { hold_tonight(site, cycles, nights[..number + 1]) }
@@ -17,6 +17,7 @@ pub spec fn hold_tonight(site: Site, cycles: [Cycle], nights: [Night]) -> Bool {
   accounts_for_all(site, cycles, nights.size - 1, tonight)
     and jobs_are_dated(nights.size - 1, tonight)
     and follows_cycles(site, cycles, nights[..nights.size - 1], tonight)
+    and disks_are_ready(site, nights[..nights.size - 1], tonight)
     and backups_are_safe(site, nights)
     and use_is_what_is_kept(site, nights)
     and space_is_freed(site, nights)
@@ -185,6 +186,33 @@ pub spec fn space_is_freed(site: Site, nights: [Night]) -> Bool {
       }
     }
   }
+}
+
+// What the night comes to if it's broken off before its jobs, or all of them fail.
+pub spec fn up_to_jobs(night: DiskNight) -> DiskNight {
+  DiskNight { ..night, jobs: [], deletions_after: [] }
+}
+
+// The rules on deleting already hold before tonight's jobs, so no deletion counts on one of them.
+// By then a disk that deletes first has freed all that it may, and any other has freed nothing.
+pub spec fn is_ready(site: Site, disk: Int, earlier: [DiskNight], tonight: DiskNight) -> Bool {
+  log = earlier + [up_to_jobs(tonight)]
+  (deletes_first(site, disk) or tonight.deletions_before.is_empty())
+    and tonight.peak_mb
+      == written_mb(tonight.jobs) + range_list(0, site.systems.size)
+        .sum(system => kept_mb(listed_on(site, disk, system), log, system))
+    and every index, system in site.systems {
+      listed = listed_on(site, disk, index)
+      chains_are_whole(listed, log, index)
+        and retention_is_kept(listed, log, index, system.keep_days)
+        and if deletes_first(site, disk) and is_usable(site, disk, earlier.size) {
+          nothing_lingers(listed, log, index, system.keep_days)
+        }
+    }
+}
+
+pub spec fn disks_are_ready(site: Site, earlier: [Night], tonight: Night) -> Bool {
+  every index, disk in tonight.disks { is_ready(site, index, log_of(earlier, index), disk) }
 }
 
 // The restore reads the system's newest full on its disk, and every backup made there since.

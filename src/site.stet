@@ -149,6 +149,10 @@ pub fn Disk.lists_backup_of(self, system: Size) -> Bool {
   @listed.get(system) is some(listed) and not listed.shelf.history.is_empty()
 }
 
+pub spec fn deletes_first(site: Site, disk: Int) -> Bool {
+  site.disks.get(disk) is some(found) and found.delete_first
+}
+
 pub fn Site.disks_that_delete_first(self) -> List<Size> {
   disks: List<Size> = List.filled_by(@disks.size, disk => disk)
   disks.filter(disk => @disks[disk].delete_first)

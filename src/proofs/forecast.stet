@@ -119,7 +119,7 @@ spec fn steps_through(
 ) -> Bool {
   before.shelves.size == site.systems.size
     and goes_through(tonight, before, ready, after)
-    and (if site.disks.get(disk)?.delete_first == true {
+    and (if deletes_first(site, disk) {
       is_drive_pruned(site, ready, disk, number)
     } else {
       tonight.deletions_before.is_empty()
@@ -272,6 +272,82 @@ proof fn mirrors_free_space(site: Site, drives: [Drive], nights: [Night]) {
         )
       }
     }
+  }
+}
+
+// Up to its jobs, a night is a step like any other, which ends with the `ready` drive.
+proof fn step_readies_disk(
+  site: Site,
+  disk: Int,
+  before: Drive,
+  ready: Drive,
+  after: Drive,
+  log: [DiskNight],
+  tonight: DiskNight,
+) {
+  require steps_through(site, disk, before, ready, after, log.size, tonight)
+  require every at, system in site.systems {
+    mirrors(before.shelves[at], listed_on(site, disk, at), log, at, system.keep_days)
+  }
+
+  claim rules.is_ready(site, disk, log, tonight)
+
+  begun = rules.up_to_jobs(tonight)
+  prove every at, system in site.systems {
+    mirrors(ready.shelves[at], listed_on(site, disk, at), log + [begun], at, system.keep_days)
+  } by {
+    shelf = ready.shelves[at]
+    step_keeps_mirror(
+      before.shelves[at],
+      shelf,
+      shelf,
+      listed_on(site, disk, at),
+      log,
+      begun,
+      at,
+      system.keep_days,
+    )
+  }
+
+  prove every at, shelf in ready.shelves {
+    shelf.used_mb == rules.kept_mb(listed_on(site, disk, at), log + [begun], at)
+  } by {
+    mirror_counts_what_is_kept(
+      shelf,
+      listed_on(site, disk, at),
+      log + [begun],
+      at,
+      site.systems[at].keep_days,
+    )
+  }
+}
+
+proof fn night_readies_disks(
+  site: Site,
+  before: [Drive],
+  after: [Drive],
+  nights: [Night],
+  night: Night,
+) {
+  require all_mirror(site, before, nights), all_step(site, before, after, nights.size, night.disks)
+  claim rules.disks_are_ready(site, nights, night)
+
+  prove every disk, tonight in night.disks {
+    every ready: Drive {
+      if steps_through(site, disk, before[disk], ready, after[disk], nights.size, tonight) {
+        rules.is_ready(site, disk, rules.log_of(nights, disk), tonight)
+      }
+    }
+  } by {
+    step_readies_disk(
+      site,
+      disk,
+      before[disk],
+      ready,
+      after[disk],
+      rules.log_of(nights, disk),
+      tonight,
+    )
   }
 }
 
