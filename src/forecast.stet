@@ -80,6 +80,8 @@ pub fn follow(site: Site, cycles: [Cycle], night_count: Size) -> List<Night> {
 
     // Each shelf is just what carrying out the nights so far would leave.
     invariant all_mirror(site, drives, nights)
+
+    // The lemmas below each give one of these rules for the new night.
     invariant rules.hold_every_night(site, cycles, nights)
 
     spec before = drives
@@ -162,6 +164,7 @@ fn run_drives(site: Site, edit drives: List<Drive>, night: Int, jobs: [Job]) -> 
       }
     )
 
+    // The jobs find the drive as `run_night` says, or else as it was.
     spec before = (old drives)[index]
     spec after = drives[index]
     prove every ready: Drive {
