@@ -46,3 +46,11 @@ site 1000 | sed 's/9989-12-31/2027-01-11/' > site.json
 test "$(grep -c '"kind"' decade.json)" = 3650
 "$PROGRAM" decade.json --years 10 > out || test $? = 1
 grep -q 'from Thu 2037-01-08' out
+
+# Ten years of nightly fulls on a disk that deletes first, and has room for just the two it keeps.
+nightly='"cycle": [{"disk": "vault", "fulls_from": "9989-12-31", "every_nights": 1}]'
+site 0 | sed -e 's/"size_mb": 0/"size_mb": 500000000/' -e 's/"keep_days": 1000000/"keep_days": 2/' \
+  -e "s/\"keep_days\"/$nightly, &/" -e 's/"fetch_minutes"/"delete_first": true, &/' > first.json
+"$PROGRAM" first.json --years 10 --nights 3650 > out || test $? = 1
+grep -q 'Storage lasts beyond' out
+test "$(grep -c 'first delete all, 500,000,000 MB' out)" = 3648
