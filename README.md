@@ -67,6 +67,31 @@ before the first night that doesn't fit. The search isn't exhaustive, so it can 
 The exit code is 0 if the plan holds, 1 if it doesn't, 2 for bad input and 3 if output was lost
 or the new file couldn't be written.
 
+## Deleting first
+Expired backups are normally deleted after a night's jobs, so a disk that's just back from off site
+needs room for the jobs on top of all that expired while it was away. If your backup software can
+delete first, give the disk `"delete_first": true`, and the jobs can use that space:
+
+```text
+Mon 2027-01-11: 0h 11m of 8h 00m
+  on red, using 1,480 MB of 2,000 MB
+    first delete db, 620 MB, 3 backups of 2027-01-01 to 2027-01-03
+    first delete wiki, 200 MB, 1 backup of 2027-01-02 to 2027-01-02
+    full        db, 600 MB
+    incremental wiki, 10 MB
+```
+
+"Using" is what the disk holds once the night's jobs are written. Capacity, peak use and the date that
+storage runs out all go by it. Deleting takes none of the window.
+
+**A system's newest chain on a disk is never deleted first,** even if it has expired, since a failed
+job would leave the disk with no backup of it. If tonight's full replaces such a chain, the disk needs
+room for both, and the old one goes after the jobs, on a `then delete` line.
+
+With the same cycles, turning it on changes no job, and never fails a plan that held. On both of the
+charity's disks, it moves the date that storage runs out from 2029-12-07 to 2030-02-26. The search
+allows for it, and so may pick other cycles. To keep yours, turn it on in a saved file.
+
 ## Planning again
 If a job fails or you get a new server, save where you've got to, edit that file and plan from it:
 
@@ -75,9 +100,9 @@ If a job fails or you get a new server, save where you've got to, edit that file
     tmp/backup-nights july.json
 
 The first command prints the usual report, and writes july.json as things stand before that date's
-jobs. Give it the same `--years` and `--nights` as the plan that you've been following, since a plan
-of another length may get other cycles. The date may be from `start` to the day after the last
-scheduled night, printed or not. A file that already exists is never replaced.
+jobs and deletions. Give it the same `--years` and `--nights` as the plan that you've been following,
+since a plan of another length may get other cycles. The date may be from `start` to the day after
+the last scheduled night, printed or not. A file that already exists is never replaced.
 
 The new file has each system's cycle, and lists every backup that's still kept, newest first.
 Unedited, it carries on with the same jobs, deletions and disk use.
@@ -103,6 +128,7 @@ Sizes are whole megabytes of a million bytes. Fields marked * may be left out.
 | `off_site`* | Trips `from` one date `to` another, both included, which may repeat `every_days`* |
 | `off_site_weekdays`* | Days that it's away every week, such as `["sat", "sun"]` |
 | `fetch_minutes`* | The time to get the disk, which is added to every restore from it |
+| `delete_first`* | `true` to [delete what has expired](#deleting-first) before each night's jobs. The default is `false` |
 | `backups`* | The backups that are on it before the first night, in any order |
 | **`systems`**: `name`, `size_mb` | The size is that of a full |
 | `measured_on`* | The date of that size, up to 50 years before `start`, which is the default |
@@ -145,9 +171,12 @@ ones.
   depends on one that's gone, and every incremental has a backup to build on. Nothing goes before
   it's `keep_days` old, and a system's newest backup on a disk never does. An expired chain that has
   a newer full after it does go, on the first night that its disk is here and there's a window.
+- **Deleting first.** Only a disk with `delete_first` deletes before its jobs. There, an expired chain
+  goes first if the disk already has a newer full. Even if all of that night's jobs then fail, no
+  backup that's left depends on one that's gone, and each system's newest on the disk is still there.
 - **The window.** The link can carry each scheduled night's jobs within that night's window.
-- **Disk use.** It's the size of all the backups that weren't deleted on an earlier night, including
-  tonight's. On every scheduled night, that's within the disk's capacity.
+- **Disk use.** It's the size of all the backups that weren't deleted before tonight's jobs, including
+  those that the jobs write. On every scheduled night, that's within the disk's capacity.
 - **Off site.** No job or deletion is scheduled on a disk that's off site, or on a night with no
   window. The days off site and each night's window are those that the file's dates and weekdays give.
 - **No silent gaps.** Each night, each system gets exactly one backup, with the disk, kind and size
@@ -175,7 +204,8 @@ cover runs that finish, and don't rule out a crash.
 
 ## What's only tested
 - Decoding the file, refusing a bad one, and passing on its sizes, speeds, times, gap limits, systems,
-  backups and cycles.
+  backups, cycles and `delete_first`.
+- That turning `delete_first` on changes no job and never fails a plan that held, with the same cycles.
 - That a saved file gives the same jobs, deletions and disk use as its original, on generated sites,
   and that saving refuses a bad date or a file that exists.
 - The printed report, including that it names every system that's over its gap limit, and the exit
@@ -186,7 +216,8 @@ cover runs that finish, and don't rule out a crash.
   the warning that a full is too large for any window.
 - That the search finds a plan on sample sites that have only 5% to spare, need an unusual period,
   have a disk that's here for just a few nights or have gap limits with no night to spare. Also that it
-  fits a system in around given cycles, and plans the charity again from July.
+  fits a system in around given cycles, finds a plan that only fits by deleting first, and plans the
+  charity again from July.
 - That its cycles never leave a system without a disk while one is on site, and that they put first
   fulls off no further than NOTES.md allows.
 - That the largest numbers and the longest plan don't crash it.
