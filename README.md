@@ -82,7 +82,8 @@ Mon 2027-01-11: 0h 11m of 8h 00m
 ```
 
 "Using" is what the disk holds once the night's jobs are written. Capacity, peak use and the date that
-storage runs out all go by it. Deleting takes none of the window.
+storage runs out all go by it, and on a night when the disk can't be used, by what it still holds.
+Deleting takes none of the window.
 
 **A system's newest chain on a disk is never deleted first,** even if it has expired, since a failed
 job would leave the disk with no backup of it. If tonight's full replaces such a chain, the disk needs

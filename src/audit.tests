@@ -202,6 +202,14 @@ fn Audit.has_expired_chain(self, disk: Disk) -> Bool {
   })
 }
 
+// Returns what the disk holds now, and counts that toward its peak.
+fn Audit.measure(edit self, disk: Disk) -> Int {
+  used = @stored.sum(each => if each.disk == disk.name { each.mb } else { 0 })
+  edit peak = @peak_mb.get_or_insert(disk.name, 0)
+  peak = max(peak, used)
+  used
+}
+
 // The first line is like "red, using 1,000 MB of 2,400 MB".
 fn Audit.visit_disk(edit self, part: Str) {
   lines = part.lines().map(line => words_of(line))
@@ -234,11 +242,9 @@ fn Audit.visit_disk(edit self, part: Str) {
     }
   }
 
-  used = @stored.sum(each => if each.disk == disk.name { each.mb } else { 0 })
+  used = @measure(disk)
   expect used == number(lines[0][2]) and used <= disk.capacity_mb
   expect number(lines[0][5]) == disk.capacity_mb
-  edit peak = @peak_mb.get_or_insert(disk.name, 0)
-  peak = max(peak, used)
 
   for words in lines {
     if words[0] == "then" { @delete(disk, @system(words[2]), words) }
@@ -250,6 +256,11 @@ fn Audit.visit_disk(edit self, part: Str) {
 fn Audit.visit_night(edit self, entry: Str) {
   expect entry[4..].starts_with(@date(@night))
   for part in entry.split_text("\n  on ").list()[1..] { @visit_disk(part) }
+
+  // A disk that's left alone still holds its backups, which may be more than it ever does again.
+  for disk in copy @site.disks {
+    if @window() == 0 or @is_away(disk) { _ = @measure(disk) }
+  }
 
   tonight = @stored.filter(each => each.night == @night)
   sent_mb = tonight.sum(each => each.mb)
@@ -342,10 +353,7 @@ fn Audit.check_storage(self, top: Str) {
   for disk in @site.disks {
     row = table_row(top, "STORAGE", disk.name)
     expect number(row[1]) == disk.capacity_mb
-
-    // A disk that's never here still holds its listed backups.
-    untouched = @stored.sum(each => if each.disk == disk.name { each.mb } else { 0 })
-    expect row[3] == if @night == 0 { "-" } else { "{@peak_mb.get(disk.name) else untouched}" }
+    expect row[3] == (@peak_mb.get(disk.name).map(peak => "{peak}") else "-")
     if row.last() is some(date) and date != "-" { dates.push(date) }
   }
 
