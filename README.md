@@ -163,49 +163,50 @@ disk as off site on each date whose window it would miss any part of.** If it le
 morning, and Sunday's window runs until 7, list Sunday too.
 
 ## What's proved
-These hold of the finished plan, for any site and whatever cycles the search picks. The claims are
-on `assess` in [src/plan.stet](src/plan.stet), and [src/rules.stet](src/rules.stet) states the rules
-by reading just what the site and the schedule list. "Backups" are both the listed and the planned
-ones.
+These hold for any site, whatever cycles it has. "Backups" are both the listed and the planned ones.
 
-- **Deletions.** If you carry out the jobs, and delete by the dates listed, no backup that's left ever
+- **Deletions.** If the jobs succeed, and you delete by the dates listed, no backup that's left ever
   depends on one that's gone, and every incremental has a backup to build on. Nothing goes before
-  it's `keep_days` old, and a system's newest backup on a disk never does. An expired chain that has
-  a newer full after it does go, on the first night that its disk is here and there's a window.
+  it's `keep_days` old, counted by date, and a system's newest backup on a disk never does. An expired
+  chain that has a newer full after it does go, on the first night that its disk is here and there's
+  a window.
 - **Deleting first.** Only a disk with `delete_first` deletes before its jobs. There, an expired chain
-  goes first if the disk already has a newer full. Even if all of that night's jobs then fail, no
-  backup that's left depends on one that's gone, and each system's newest on the disk is still there.
+  goes first if the disk already has a newer full. A `first delete` is safe even if all of that
+  night's jobs fail: no backup that's left depends on one that's gone, and each system's newest on the
+  disk is still there. **A `then delete` is only safe once that night's jobs have succeeded,** on any disk.
 - **The window.** The link can carry each scheduled night's jobs within that night's window.
-- **Disk use.** It's the size of all the backups that weren't deleted before tonight's jobs, including
-  those that the jobs write. On every scheduled night, that's within the disk's capacity.
+- **Disk use.** A night's figure counts all that's still on the disk when the jobs begin, and all that
+  they write. On every scheduled night, that's within the disk's capacity.
 - **Off site.** No job or deletion is scheduled on a disk that's off site, or on a night with no
   window. The days off site and each night's window are those that the file's dates and weekdays give.
 - **No silent gaps.** Each night, each system gets exactly one backup, with the disk, kind and size
-  that its cycle calls for, or else is listed as getting none. That only happens if none of its disks
-  can be used, or if it has no backup on tonight's disk yet and no full is due.
-- **Long gaps.** If the schedule leaves a system without a backup for longer than its limit, the plan
-  records the first such gap, with its first night and its whole length. Otherwise it records none.
-  In a plan that holds, any run of nights that's longer than a system's limit, and ends within the
-  plan, has a backup of it. If none is listed, that leaves out runs that begin before the start.
-- **Restores.** Every job and every listed backup has a restore time, which counts the fetch and the
-  whole chain. A system's worst time is one of those, and none of them is longer.
+  that its cycle calls for, or else is listed as getting none. It only gets none if no disk in its
+  cycle can be used, or if it has no backup on tonight's disk yet and no full is due.
+- **Long gaps.** The plan finds each system's first gap that's over its limit, if it has one, with the
+  right first night and length. In a plan that holds, no system has such a gap. A gap is only counted
+  up to the last scheduled night, and one that ends before the first night isn't counted at all.
+- **Restores.** Every scheduled job and every listed backup has a restore time, which counts
+  `fetch_minutes` and the whole chain. A system's worst time is the longest of those.
 - **The verdict.** The schedule runs to the plan's end, or else up to the first night that doesn't fit.
   A plan holds exactly when all its nights fit, every system has at least one backup, every
-  restore meets its goal, and no system goes without a backup for more nights in a row than its limit.
+  restore meets its goal, and no gap is over its limit. If it doesn't hold, other cycles still might.
 - **The dates.** Storage runs out on the first night, within ten years, that overflows any disk. The
   dates for each disk, the window and each restore goal are likewise the first that exceed them.
-- **Given cycles.** The search returns each cycle that you give unchanged. That claim is on
-  `pick_cycles` in [src/search.stet](src/search.stet).
-- **Saving.** The backups that are picked for a saved file, for each disk and system, are just those
-  that were listed or written and haven't been deleted. That claim is on `kept_backups` in
-  [src/saved_file.stet](src/saved_file.stet). Writing them out is only tested.
+- **Given cycles.** The search returns each cycle that you give unchanged.
+- **Saving.** The backups that are picked for a saved file are just those that were listed or written
+  and haven't been deleted. Stopping at the `--on` date, and writing the file, are only tested.
 
-The proofs begin once the JSON has been decoded, and end before the plan is turned into text. They
-cover runs that finish, and don't rule out a crash.
+Of reading the file, only the step from its decoded dates and weekdays to the windows and days off
+site is proved. The proofs end before the plan is turned into text. They cover runs that finish, and
+don't rule out a crash.
+
+Most of the claims are on `assess` in [src/plan.stet](src/plan.stet), and use the rules in
+[src/rules.stet](src/rules.stet). The last two are on `pick_cycles` in
+[src/search.stet](src/search.stet) and `kept_backups` in [src/saved_file.stet](src/saved_file.stet).
 
 ## What's only tested
-- Decoding the file, refusing a bad one, and passing on its sizes, speeds, times, gap limits, systems,
-  backups, cycles and `delete_first`.
+- Decoding the file, refusing a bad one, and passing on its sizes, speeds, times, `keep_days`, gap
+  limits, systems, backups, cycles and `delete_first`.
 - That turning `delete_first` on changes no job and never fails a plan that held, with the same cycles.
 - That a saved file gives the same jobs, deletions and disk use as its original, on generated sites,
   and that saving refuses a bad date or a file that exists.
