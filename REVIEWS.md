@@ -65,3 +65,66 @@ come first.
   runs at once.
 - Size: 13 disks, 60 systems, seven years' retention, three years of listed incrementals and
   `--years 10`. The slowest took 27 seconds. I didn't repeat the known slow case of 50-year chains.
+
+## 2027-01-08, of 11c6876
+A second look, at what the review above left out. One new bug, also in the search, which needs no long
+period. The bug above is still open.
+
+### Bug: a roomy site is told that storage runs out, if a first full has to wait for the weekend
+A spare disk stands in while the main one is away for six weeks. A full fits only Saturday's window.
+
+    {"start": "2027-01-11", "link_mbps": 40,
+     "window_minutes": {"mon": 480, "tue": 480, "wed": 480, "thu": 480, "fri": 480, "sat": 1200, "sun": 480},
+     "disks": [{"name": "main", "capacity_mb": 2000000, "off_site": [{"from": "2027-03-01", "to": "2027-04-11"}]},
+       {"name": "spare", "capacity_mb": 320000}],
+     "systems": [{"name": "files", "size_mb": 200000, "growth_mb_per_year": 5000,
+       "change_mb_per_day": 200, "keep_days": 30, "restore_goal_minutes": 1440}]}
+
+**The right answer** is a plan that holds. Given this cycle, the program itself says that the plan
+holds, even with `--years 10`, and that storage and the window last beyond 2037:
+
+    "cycle": [{"disk": "main", "fulls_from": "2027-01-16", "every_nights": 56},
+              {"disk": "spare", "fulls_from": "2027-03-06", "every_nights": 56}]
+
+That isn't the "very tight plan" that README.md says can be missed. Over ten years, main is at most 26%
+full and spare 65%, the worst restore is 14h 30m of 24h, and the longest gap is 5 nights of 14. It's also
+a cycle that NOTES.md lets the search pick: it passes over no disk, and each first full is within the
+plan. So NOTES.md's warning about a small disk, in item 9 above, doesn't explain it.
+
+**The program** puts every backup on the spare, leaves main at 0 MB, exits with 1, and prints this. The
+dates are the same with `--years 2` and `--years 10`.
+
+    The plan DOES NOT HOLD from Mon 2027-01-11 to Mon 2028-01-10.
+    Storage runs out on Sun 2027-06-27.
+    The window is outgrown on Sun 2027-06-27, which needs 11h 15m and has 8h 00m.
+
+It does find a plan if main leaves two days *earlier*, on Saturday 2027-02-27, or is away for just 28
+nights, or if the spare has 410,000 MB, about twice what that plan puts on it.
+
+**One disk can show it too.** Take the archive from the review above, with windows of 240 minutes, and
+900 on Saturday. The program picks every 168 nights from 2027-06-26, and storage runs out on 2027-12-11.
+Every 182 nights from 2027-01-16 holds for the year, at 81% of the disk.
+
+### For the owner to decide
+Both come from editing a saved file, whose cycles then count as given. I saw each one happen.
+
+10. **After a missed swap, a plan can hold with no fulls at all.** Give examples/small.json 1,000,000 MB
+    disks and goals of 1,440 minutes, save it on 2027-07-05, and exchange the two disks' `off_site`.
+    Each full now falls while its disk is away. The plan holds for a year without one, and a chain
+    reaches 228 backups, while CYCLES still says "every 168 nights". No line says that fulls are skipped.
+11. **A saved cycle leaves out a disk that it didn't need.** With two disks that never leave, each system
+    is saved with just one. Add a 12-day trip for that disk, and the system gets no backup while the
+    other disk is on site with room. The report counts the skipped backups, but the plan holds.
+    README.md's "Planning again" doesn't say to remove the cycles when a disk's trips change.
+
+### What I tried
+- 1,300 sites built around a plan that's known to hold for a year, with 8% or 15% to spare: up to a dozen
+  systems and five disks, daily, weekly, monthly and overlapping rotations, tight gap limits,
+  `delete_first`, and saved files with some or all of their cycles removed. The search missed one, whose
+  listed full is too large for any window, which is item 9 above.
+- About 150 sites with picked cycles and odd names, whether or not they held, each saved three times in
+  a row on random dates. Every night's schedule was the same as the original's.
+- The charity on 12 other rotations, and both examples for 1 to 10 years. The slowest was the charity
+  with gap limits of one night and `--years 10`, which took under four minutes to fail, as README.md warns.
+- Numbers with fractions or exponents, nulls, misspelled fields, impossible dates, UTF-16, and repeated
+  options. Saving to `-`, to a folder, and under a limit on file size, which left no partial file.
