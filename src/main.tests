@@ -368,7 +368,7 @@ test "a gap and a missed goal can date from before the start" with scenarios {
       Mon 2027-01-11: 0h 10m of 1h 00m
         on blue, using 1,380 MB of 20,000 MB
           full        mail, 600 MB
-          then delete mail, 780 MB, 4 backups of 2026-11-01 to 2026-11-04
+          then delete mail, 780 MB, 4 backups of 2026-11-01 to 2026-11-04, only if tonight's full succeeded
         no backup of db, as none of its disks is on site
       Tue 2027-01-12: 0h 01m of 1h 00m
         on blue, using 610 MB of 20,000 MB
@@ -478,17 +478,17 @@ test "the search picks just the cycle that isn't given" with scenarios {
         on red, using 2,400 MB of 20,000 MB
           full        db, 600 MB
           full        mail, 1,200 MB
-          then delete db, 600 MB, 1 backup of 2027-01-10 to 2027-01-10
+          then delete db, 600 MB, 1 backup of 2027-01-10 to 2027-01-10, only if tonight's full succeeded
       Tue 2027-01-12: 0h 11m of 1h 00m
         on red, using 2,410 MB of 20,000 MB
           full        db, 600 MB
           incremental mail, 10 MB
-          then delete db, 600 MB, 1 backup of 2027-01-11 to 2027-01-11
+          then delete db, 600 MB, 1 backup of 2027-01-11 to 2027-01-11, only if tonight's full succeeded
       Wed 2027-01-13: 0h 30m of 1h 00m
         on red, using 3,610 MB of 20,000 MB
           full        db, 600 MB
           full        mail, 1,200 MB
-          then delete db, 600 MB, 1 backup of 2027-01-12 to 2027-01-12
+          then delete db, 600 MB, 1 backup of 2027-01-12 to 2027-01-12, only if tonight's full succeeded
 
       """
   })
@@ -1096,6 +1096,111 @@ test "the search finds a plan that only fits by deleting first" with scenarios {
         on red, using 1,800 MB of 1,800 MB
           first delete db, 600 MB, 1 backup of 2027-01-12 to 2027-01-12
           full        db, 600 MB
+
+      """
+  })
+}
+
+test "a deletion that would leave only tonight's full says so" with scenarios {
+  site = eight_hour_site(`
+    "disks": [
+      {"name": "red", "capacity_mb": 5000,
+       "backups": [
+         {"system": "db", "date": "2026-12-01", "kind": "full", "size_mb": 600},
+         {"system": "wiki", "date": "2026-12-01", "kind": "full", "size_mb": 200},
+         {"system": "wiki", "date": "2027-01-10", "kind": "full", "size_mb": 200}]}],
+    "systems": [
+      {"name": "db", "size_mb": 600, "growth_mb_per_year": 0, "change_mb_per_day": 10,
+       "keep_days": 7, "restore_goal_minutes": 1440,
+       "cycle": [{"disk": "red", "fulls_from": "2027-01-11", "every_nights": 7}]},
+      {"name": "wiki", "size_mb": 200, "growth_mb_per_year": 0, "change_mb_per_day": 10,
+       "keep_days": 7, "restore_goal_minutes": 1440,
+       "cycle": [{"disk": "red", "fulls_from": "2027-01-11", "every_nights": 7}]}]
+    `)
+
+  with_site(() => {
+    write_file("site.json", site)
+    run = run_command("site.json --nights 1")
+    expect run.exit_code == 0
+    expect run.stdout == """
+      The plan holds from Mon 2027-01-11 to Mon 2028-01-10.
+      Storage lasts beyond Wed 2037-01-07.
+      The window lasts beyond Wed 2037-01-07.
+
+      CYCLES
+      System  Disk  Fulls
+      db      red   every 7 nights from Mon 2027-01-11
+      wiki    red   every 7 nights from Mon 2027-01-11
+      A system uses the first of its disks that's on site. It gets a full on that disk's nights
+      above, and an incremental on the others.
+
+      WORST RESTORE TIMES
+      System     Goal   Worst  Backups  Restoring to    Goal first missed  Longest gap
+      db      24h 00m  0h 11m        7  Sun 2027-01-17  -                  0 nights
+      wiki    24h 00m  0h 05m        7  Sun 2027-01-17  -                  0 nights
+
+      STORAGE
+      Disk  Capacity  Peak use  Runs out
+      red   5,000 MB  1,840 MB  -
+
+      SCHEDULE
+      Mon 2027-01-11: 0h 14m of 8h 00m
+        on red, using 1,800 MB of 5,000 MB
+          full        db, 600 MB
+          full        wiki, 200 MB
+          then delete db, 600 MB, 1 backup of 2026-12-01 to 2026-12-01, only if tonight's full succeeded
+          then delete wiki, 200 MB, 1 backup of 2026-12-01 to 2026-12-01
+
+      """
+  })
+}
+
+test "a disk that deletes first leaves such a deletion until after the jobs" with scenarios {
+  site = eight_hour_site(`
+    "disks": [
+      {"name": "red", "capacity_mb": 5000, "delete_first": true,
+       "backups": [
+         {"system": "db", "date": "2026-12-01", "kind": "full", "size_mb": 600},
+         {"system": "db", "date": "2026-12-08", "kind": "full", "size_mb": 600},
+         {"system": "db", "date": "2026-12-09", "kind": "incremental", "size_mb": 10}]}],
+    "systems": [
+      {"name": "db", "size_mb": 600, "growth_mb_per_year": 0, "change_mb_per_day": 10,
+       "keep_days": 7, "restore_goal_minutes": 1440,
+       "cycle": [{"disk": "red", "fulls_from": "2027-01-11", "every_nights": 7}]}]
+    `)
+
+  with_site(() => {
+    write_file("site.json", site)
+    run = run_command("site.json --nights 2")
+    expect run.exit_code == 0
+    expect run.stdout == """
+      The plan holds from Mon 2027-01-11 to Mon 2028-01-10.
+      Storage lasts beyond Wed 2037-01-07.
+      The window lasts beyond Wed 2037-01-07.
+
+      CYCLES
+      System  Disk  Fulls
+      db      red   every 7 nights from Mon 2027-01-11
+      A system uses the first of its disks that's on site. It gets a full on that disk's nights
+      above, and an incremental on the others.
+
+      WORST RESTORE TIMES
+      System     Goal   Worst  Backups  Restoring to    Goal first missed  Longest gap
+      db      24h 00m  0h 11m        7  Sun 2027-01-17  -                  0 nights
+
+      STORAGE
+      Disk  Capacity  Peak use  Runs out
+      red   5,000 MB  1,310 MB  -
+
+      SCHEDULE
+      Mon 2027-01-11: 0h 10m of 8h 00m
+        on red, using 1,210 MB of 5,000 MB
+          first delete db, 600 MB, 1 backup of 2026-12-01 to 2026-12-01
+          full        db, 600 MB
+          then delete db, 610 MB, 2 backups of 2026-12-08 to 2026-12-09, only if tonight's full succeeded
+      Tue 2027-01-12: 0h 01m of 8h 00m
+        on red, using 610 MB of 5,000 MB
+          incremental db, 10 MB
 
       """
   })

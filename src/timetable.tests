@@ -24,7 +24,7 @@ test "every kind of night, up to one that doesn't fit" {
       on red, using 2,340 MB of 2,400 MB
         full        mail, 1,000 MB
         incremental wiki, 30 MB
-        then delete mail, 1,010 MB, 2 backups of 2027-01-11 to 2027-01-12
+        then delete mail, 1,010 MB, 2 backups of 2027-01-11 to 2027-01-12, only if tonight's full succeeded
     Sat 2027-01-16: 0h 06m of 0h 20m
       on red, using 1,640 MB of 2,400 MB
         incremental mail, 10 MB
@@ -66,7 +66,7 @@ test "a disk that deletes first still keeps a system's newest chain until a full
       on red, using 1,905 MB of 100,000 MB
         first delete mail, 800 MB, 1 backup of 2026-12-12 to 2026-12-12
         full        mail, 1,000 MB
-        then delete mail, 905 MB, 2 backups of 2026-12-22 to 2026-12-23
+        then delete mail, 905 MB, 2 backups of 2026-12-22 to 2026-12-23, only if tonight's full succeeded
 
     """
 }
