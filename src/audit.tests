@@ -183,6 +183,10 @@ fn Audit.delete(edit self, disk: Disk, system: System, words: [Text]) {
   left = @stored.filter(each => each.system == system.name and each.disk == disk.name)
   expect left.all(each => each.base is none or @base_of(each) is not none)
   expect left.any(each => gone.all(older => older.night < each.night))
+
+  // The line has a warning just when nothing would be left if tonight's jobs had all failed.
+  is_safe = left.any(each => each.night < @night)
+  expect words[11..].join(" ") == if is_safe { "" } else { "only if tonight's full succeeded" }
 }
 
 fn Audit.system(self, name: Str) -> System {

@@ -3,7 +3,12 @@ import ./shelf { Backup, Shelf, Span, can_add, is_pruned, is_span_of }
 import ./site { System }
 
 pub data Job { system: Size, disk: Size, backup: Backup }
-pub data Deletion { system: Size, span: Span }
+
+pub data Deletion {
+  system: Size,
+  span: Span,
+  needs_tonights_full: Bool,  // whether that's the system's only backup that it leaves on the disk
+}
 
 // One night on one disk, in the order that it happens.
 pub data DiskNight {
@@ -37,6 +42,15 @@ pub spec fn lists_deletions(
     and every each in deletions {
       each.system != system or is_span_of(each.span, after.history, before.deleted, after.deleted)
     }
+}
+
+// Each deletion says whether the oldest backup that it has left is tonight's.
+pub spec fn are_marked(deletions: [Deletion], shelves: [Shelf], night: Int) -> Bool {
+  every each in deletions {
+    shelves.get(each.system) is some(shelf)
+      and shelf.history.get(shelf.deleted) is some(oldest)
+      and each.needs_tonights_full == (oldest.night == night)
+  }
 }
 
 // The night lists all that happened to one system's shelf, and nothing else about that system.
@@ -112,6 +126,7 @@ pub fn Drive.run_night(
   }
 
   claim is_cleared(self, systems, night)
+  claim are_marked(result.deletions_after, @shelves, night)
 
   deletions_before = if delete_first { @delete_expired(systems, night) } else { [] }
   @write(jobs)
@@ -155,6 +170,7 @@ fn Drive.delete_expired(edit self, systems: [System], night: Int) -> List<Deleti
   }
 
   claim is_cleared(self, systems, night)
+  claim are_marked(result, @shelves, night)
 
   var deletions = List<Deletion>()
   for index, system in systems {
@@ -176,7 +192,7 @@ fn Drive.delete_expired(edit self, systems: [System], night: Int) -> List<Deleti
     }
 
     if @shelves[index].prune(night, system.keep_days) is some(span) {
-      deletions.push(Deletion { system: index, span })
+      deletions.push(Deletion { system: index, span, needs_tonights_full: false })
     }
   }
 

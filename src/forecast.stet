@@ -2,8 +2,8 @@
 // that overflows the window or a disk, so that each limit can be given its own date.
 import ./cycle { Cycle, has_full_on, leg_for }
 import ./drive {
-  DiskNight, Drive, Job, backups_of, can_run, freed_mb, goes_through, held_mb, is_cleared,
-  job_count, lists_change, written_mb,
+  DiskNight, Drive, Job, are_marked, backups_of, can_run, freed_mb, goes_through, held_mb,
+  is_cleared, job_count, lists_change, written_mb,
 }
 import ./rules
 import ./shelf { Backup, Shelf, Span, is_in_order }
@@ -91,6 +91,7 @@ pub fn follow(site: Site, cycles: [Cycle], night_count: Size) -> List<Night> {
     proof mirrors_follow_cycles(site, cycles, before, nights, night)
     nights.push(night)
     proof mirrors_are_safe(site, drives, nights)
+    proof mirrors_give_warnings(site, drives, nights, nights[number])
     proof mirrors_count_what_is_kept(site, drives, nights, nights[number])
     proof mirrors_free_space(site, drives, nights)
     proof mirrors_give_whole_chains(site, drives, nights, nights[number])

@@ -19,6 +19,7 @@ pub spec fn hold_tonight(site: Site, cycles: [Cycle], nights: [Night]) -> Bool {
     and follows_cycles(site, cycles, nights[..nights.size - 1], tonight)
     and disks_are_ready(site, nights[..nights.size - 1], tonight)
     and backups_are_safe(site, nights)
+    and deletions_warn(site, nights)
     and use_is_what_is_kept(site, nights)
     and space_is_freed(site, nights)
     and restores_match_jobs(tonight)
@@ -144,6 +145,24 @@ pub spec fn backups_are_safe(site: Site, nights: [Night]) -> Bool {
           index,
           system.keep_days,
         )
+    }
+  }
+}
+
+// Once these nights have been carried out, the disk still has a backup of the system from before
+// the last of them. It would be there even if all of that night's jobs had failed.
+pub spec fn keeps_older_backup(site: Site, nights: [Night], disk: Int, system: Int) -> Bool {
+  any backup in history_of(site, nights, disk, system) {
+    backup.night < nights.size - 1 and not is_deleted(log_of(nights, disk), system, backup)
+  }
+}
+
+// A deletion after the last night's jobs has a warning just when it counts on one of them.
+pub spec fn deletions_warn(site: Site, nights: [Night]) -> Bool {
+  tonight = nights.last() else return true
+  every index, disk in tonight.disks {
+    every each in disk.deletions_after {
+      each.needs_tonights_full == not keeps_older_backup(site, nights, index, each.system)
     }
   }
 }

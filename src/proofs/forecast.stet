@@ -102,6 +102,7 @@ spec fn drive_steps(
     and morning_mb(tonight) == held_mb(after.shelves)
     and (is_usable(site, disk, number) or is_untouched(tonight))
     and is_drive_pruned(site, after, disk, number)
+    and are_marked(tonight.deletions_after, after.shelves, number)
     and any ready: Drive {
       steps_through(site, disk, before, ready, after, number, tonight)
     }
@@ -207,6 +208,16 @@ proof fn night_keeps_mirrors(
 proof fn mirrors_are_safe(site: Site, drives: [Drive], nights: [Night]) {
   require all_mirror(site, drives, nights)
   claim rules.backups_are_safe(site, nights)
+}
+
+proof fn mirrors_give_warnings(site: Site, drives: [Drive], nights: [Night], tonight: Night) {
+  require all_mirror(site, drives, nights), nights.last() == tonight
+  require tonight.disks.size == drives.size
+  require every index, disk in tonight.disks {
+    are_marked(disk.deletions_after, drives[index].shelves, nights.size - 1)
+  }
+
+  claim rules.deletions_warn(site, nights)
 }
 
 proof fn mirror_counts_what_is_kept(
