@@ -1,9 +1,7 @@
 # Notes
 
 ## Open questions about the spec
-- On a `delete_first` disk, when should an expired chain go if tonight's full is the one that replaces
-  it? Deleting it first would break rule 2, and leave the disk with no backup of the system if the job
-  failed. For now it goes after the jobs, as on any disk, so that night needs room for both.
+None.
 
 ## Rules that must always hold
 1. No backup is deleted while one that I still have depends on it.
@@ -22,6 +20,8 @@
 11. Every rule that protects a planned backup protects a listed one.
 12. A cycle that I give is never changed.
 13. With the same cycles, turning `delete_first` on changes no job, and never fails a plan that held.
+14. A deletion with no warning never takes a system's last backup on a disk, even if all of that
+    night's jobs fail.
 
 ## Other rules
 - Disks start with just the backups that the file lists. A slow link can't carry every first full in

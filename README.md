@@ -67,6 +67,14 @@ before the first night that doesn't fit. The search isn't exhaustive, so it can 
 The exit code is 0 if the plan holds, 1 if it doesn't, 2 for bad input and 3 if output was lost
 or the new file couldn't be written.
 
+## If a job fails
+A deletion that leaves tonight's full as a system's only backup on the disk has a warning:
+
+    then delete db, 600 MB, 1 backup of 2026-12-01 to 2026-12-01, only if tonight's full succeeded
+
+Every other deletion leaves an older backup there, even if all of that night's jobs fail. Later nights
+count on the jobs before them, so after a failure, [plan again](#planning-again).
+
 ## Deleting first
 Expired backups are normally deleted after a night's jobs, so a disk that's just back from off site
 needs room for the jobs on top of all that expired while it was away. If your backup software can
@@ -87,7 +95,7 @@ Deleting takes none of the window.
 
 **A system's newest chain on a disk is never deleted first,** even if it has expired, since a failed
 job would leave the disk with no backup of it. If tonight's full replaces such a chain, the disk needs
-room for both, and the old one goes after the jobs, on a `then delete` line.
+room for both, and the old one goes after the jobs, on a `then delete` line with that warning.
 
 With the same cycles, turning it on changes no job, and never fails a plan that held. On both of the
 charity's disks, it moves the date that storage runs out from 2029-12-07 to 2030-02-26. The search
@@ -173,7 +181,10 @@ These hold for any site, whatever cycles it has. "Backups" are both the listed a
 - **Deleting first.** Only a disk with `delete_first` deletes before its jobs. There, an expired chain
   goes first if the disk already has a newer full. A `first delete` is safe even if all of that
   night's jobs fail: no backup that's left depends on one that's gone, and each system's newest on the
-  disk is still there. **A `then delete` is only safe once that night's jobs have succeeded,** on any disk.
+  disk is still there.
+- **Warnings.** A `then delete` is marked for a warning exactly when it leaves the system no backup from
+  an earlier night on that disk. So one with no mark leaves a backup even if all of that night's jobs
+  fail. Printing the warning is only tested.
 - **The window.** The link can carry each scheduled night's jobs within that night's window.
 - **Disk use.** A night's figure counts all that's still on the disk when the jobs begin, and all that
   they write. On every scheduled night, that's within the disk's capacity.

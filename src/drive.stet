@@ -192,7 +192,8 @@ fn Drive.delete_expired(edit self, systems: [System], night: Int) -> List<Deleti
     }
 
     if @shelves[index].prune(night, system.keep_days) is some(span) {
-      deletions.push(Deletion { system: index, span, needs_tonights_full: false })
+      needs_tonights_full = @shelves[index].oldest_kept().night == night
+      deletions.push(Deletion { system: index, span, needs_tonights_full })
     }
   }
 

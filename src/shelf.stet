@@ -81,6 +81,12 @@ pub fn Shelf.add(edit self, backup: Backup) {
   @used_mb += backup.megabytes
 }
 
+pub fn Shelf.oldest_kept(self) -> Backup {
+  require not @history.is_empty()
+
+  @history[@deleted]
+}
+
 // All that has to be read to restore the newest backup.
 pub fn Shelf.newest_chain(self) -> Span {
   require not @history.is_empty()

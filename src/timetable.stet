@@ -65,5 +65,7 @@ fn deletion_text(site: Site, when: Str, deletion: Deletion) -> Text {
   span = deletion.span
   name = site.systems[deletion.system].name
   dates = "{site.date(span.first_night)} to {site.date(span.last_night)}"
-  "    {when} delete {name}, {megabytes(span.megabytes)}, {span.count.with_noun("backup")} of {dates}\n"
+  backups = "{span.count.with_noun("backup")} of {dates}"
+  warning = if deletion.needs_tonights_full { ", only if tonight's full succeeded" } else { "" }
+  "    {when} delete {name}, {megabytes(span.megabytes)}, {backups}{warning}\n"
 }
