@@ -1205,3 +1205,131 @@ test "a disk that deletes first leaves such a deletion until after the jobs" wit
       """
   })
 }
+
+// A site with these other fields, whose windows are the same on every day but Saturday.
+fn weekend_site(link_mbps: Int, minutes: Int, saturday_minutes: Int, fields: Str) -> Text {
+  """
+    \{"start": "2027-01-11", "link_mbps": {link_mbps},
+     "window_minutes": \{"mon": {minutes}, "tue": {minutes}, "wed": {minutes}, "thu": {minutes},
+       "fri": {minutes}, "sat": {saturday_minutes}, "sun": {minutes}},
+     {fields}}
+    """
+}
+
+fn measured_again_site() -> Text {
+  weekend_site(100, 600, 600, `
+    "disks": [
+      {"name": "red", "capacity_mb": 5000000,
+       "backups": [{"system": "db", "date": "2027-01-10", "kind": "full", "size_mb": 600}]}],
+    "systems": [
+      {"name": "db", "size_mb": 400000, "growth_mb_per_year": 0, "change_mb_per_day": 10,
+       "keep_days": 7, "restore_goal_minutes": 1440,
+       "cycle": [{"disk": "red", "fulls_from": "2027-01-16", "every_nights": 28}]}]
+    `)
+}
+
+test "an incremental makes up for all that its chain lacks" with scenarios {
+  site = measured_again_site()
+  with_site(() => {
+    write_file("site.json", site)
+    run = run_command("site.json --nights 2")
+    expect run.exit_code == 0
+    expect run.stdout == """
+      The plan holds from Mon 2027-01-11 to Mon 2028-01-10.
+      Storage lasts beyond Wed 2037-01-07.
+      The window lasts beyond Wed 2037-01-07.
+
+      CYCLES
+      System  Disk  Fulls
+      db      red   every 28 nights from Sat 2027-01-16
+      A system uses the first of its disks that's on site. It gets a full on that disk's nights
+      above, and an incremental on the others.
+
+      WORST RESTORE TIMES
+      System     Goal   Worst  Backups  Restoring to    Goal first missed  Longest gap
+      db      24h 00m  8h 54m       28  Fri 2027-02-12  -                  0 nights
+
+      STORAGE
+      Disk      Capacity    Peak use  Runs out
+      red   5,000,000 MB  800,330 MB  -
+
+      SCHEDULE
+      Mon 2027-01-11: 8h 53m of 10h 00m
+        on red, using 400,000 MB of 5,000,000 MB
+          incremental db, 399,400 MB
+      Tue 2027-01-12: 0h 01m of 10h 00m
+        on red, using 400,010 MB of 5,000,000 MB
+          incremental db, 10 MB
+
+      """
+  })
+}
+
+test "a saved file carries on the same, before that incremental and after it" with scenarios {
+  (date, nights) = each(("2027-01-11", 3), ("2027-01-12", 2))
+  with_site(() => {
+    write_file("site.json", measured_again_site())
+    first = run_command("site.json --nights 3 --save next.json --on {date}")
+    second = run_command("next.json --nights {nights}")
+    expect first.stdout.ends_with(second.stdout.cut_text("SCHEDULE\n").1 else panic("no schedule"))
+    expect second.stdout.contains("using 400,020 MB")
+  })
+}
+
+test "each disk's chain has to catch up, even if that fails the plan" with scenarios {
+  site = weekend_site(8, 60, 240, `
+    "disks": [
+      {"name": "red", "capacity_mb": 100000,
+       "off_site": [{"from": "2027-01-13", "to": "2027-01-19", "every_days": 14}],
+       "backups": [
+         {"system": "db", "date": "2026-12-31", "kind": "full", "size_mb": 2000},
+         {"system": "db", "date": "2027-01-09", "kind": "full", "size_mb": 2000},
+         {"system": "db", "date": "2027-01-10", "kind": "incremental", "size_mb": 500}]},
+      {"name": "blue", "capacity_mb": 100000,
+       "off_site": [{"from": "2027-01-06", "to": "2027-01-12", "every_days": 14}],
+       "backups": [{"system": "db", "date": "2027-01-02", "kind": "full", "size_mb": 2000}]}],
+    "systems": [
+      {"name": "db", "size_mb": 6000, "growth_mb_per_year": 0, "change_mb_per_day": 10,
+       "keep_days": 14, "restore_goal_minutes": 1440,
+       "cycle": [
+         {"disk": "red", "fulls_from": "2027-01-23", "every_nights": 14},
+         {"disk": "blue", "fulls_from": "2027-01-16", "every_nights": 14}]}]
+    `)
+
+  with_site(() => {
+    write_file("site.json", site)
+    run = run_command("site.json --nights 4")
+    expect run.exit_code == 1
+    expect run.stdout == """
+      The plan DOES NOT HOLD from Mon 2027-01-11 to Mon 2028-01-10.
+      Storage lasts beyond Wed 2037-01-07.
+      The window is outgrown on Wed 2027-01-13, which needs 1h 07m and has 1h 00m.
+
+      CYCLES
+      System  Disk  Fulls
+      db      red   every 14 nights from Sat 2027-01-23
+      db      blue  every 14 nights from Sat 2027-01-16
+      A system uses the first of its disks that's on site. It gets a full on that disk's nights
+      above, and an incremental on the others.
+
+      WORST RESTORE TIMES
+      System     Goal   Worst  Backups  Restoring to    Goal first missed  Longest gap
+      db      24h 00m  1h 41m        4  Tue 2027-01-12  -                  0 nights
+
+      STORAGE
+      Disk    Capacity  Peak use  Runs out
+      red   100,000 MB  8,010 MB  -
+      blue  100,000 MB  2,000 MB  -
+
+      SCHEDULE
+      Mon 2027-01-11: 0h 59m of 1h 00m
+        on red, using 8,000 MB of 100,000 MB
+          incremental db, 3,500 MB
+      Tue 2027-01-12: 0h 01m of 1h 00m
+        on red, using 8,010 MB of 100,000 MB
+          incremental db, 10 MB
+      Wed 2027-01-13: the jobs don't fit, so the schedule stops here
+
+      """
+  })
+}

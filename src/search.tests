@@ -99,6 +99,18 @@ test "if a listed chain misses the goal, the search still keeps it for new backu
   expect found.schedule.all(night => night.restores[0].minutes <= 18)
 }
 
+test "the search allows for an incremental that has to catch up" {
+  // Monday's window is too short for all that the chain on the roomier disk lacks.
+  on = each(0, 1)
+  var site = office([mail()], [disk("A"), disk("B")])
+  site.windows[0] = 1
+  site.disks[on].capacity_mb = 5000
+  list(edit site, on, 0, [(-1, :full, 1000)])
+  list(edit site, 1 - on, 0, [(-1, :full, 100)])
+  found = plan_for(site)
+  expect found.holds(site) and found.cycles[0].disks() == [on]
+}
+
 // B is here from night `first` through night `last`, and A on every other night.
 fn relay(first: Int, last: Int) -> List<Disk> {
   before = Trip { first: -1, last: first - 1, period: none }
