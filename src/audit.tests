@@ -107,6 +107,13 @@ fn Audit.base_of(self, backup: Stored) -> Stored? {
   })
 }
 
+// The backup, and all that it depends on.
+fn Audit.chain_of(self, backup: Stored) -> List<Stored> {
+  var chain: List<Stored> = [backup]
+  while @base_of(chain[chain.size - 1]) is some(base) { chain.push(base) }
+  chain
+}
+
 fn Audit.write(edit self, disk: Disk, system: System, kind: Str, mb: Int) {
   rhythm = @rhythm_tonight(system) else panic("the printed cycle has no disk for tonight")
   is_due =
@@ -127,6 +134,9 @@ fn Audit.write(edit self, disk: Disk, system: System, kind: Str, mb: Int) {
   }
 
   @store(disk, backup)
+
+  // A restore can't give back more than was written.
+  expect @chain_of(backup).sum(each => each.mb) >= size
 }
 
 // Puts on the disks what the site lists.
@@ -156,14 +166,9 @@ fn Audit.store_listed(edit self) {
 fn Audit.store(edit self, disk: Disk, made: Stored) {
   @stored.push(made)
 
-  var backup = made, count = 1, total = made.mb
-  while @base_of(backup) is some(base) {
-    count += 1
-    total += base.mb
-    backup = base
-  }
-
-  copying = (total * 8_000_000).ceil_div(@site.restore_speed * 1000 * 60)
+  chain = @chain_of(made)
+  count = chain.size
+  copying = (chain.sum(each => each.mb) * 8_000_000).ceil_div(@site.restore_speed * 1000 * 60)
   minutes = disk.fetch_minutes + count * @site.restore_minutes_per_backup + copying
   @recoveries.push(Recovery { system: made.system, night: made.night, count, minutes })
 }

@@ -1,5 +1,5 @@
 // A system's cycle says which disk it uses each night, and which of those nights get a full.
-import ./shelf { Backup, Shelf }
+import ./shelf { Backup, Shelf, newest_chain_mb }
 import ./site { Days, Round, Site, System, forecast_nights, is_usable, size_on }
 
 // The part of a cycle that's on one disk: a full every `period` nights from `first_full`. If
@@ -76,6 +76,11 @@ pub spec fn is_next_backup(backup: Backup, leg: Leg, system: System, history: [B
   since = history[history.size - 1].night
   changed = size - size_on(system, since) + system.change_mb_per_day * (backup.night - since)
   backup.kind == :incremental and backup.megabytes == min(changed, size)
+}
+
+pub proof fn chain_holds_system(backup: Backup, leg: Leg, system: System, history: [Backup]) {
+  require is_next_backup(backup, leg, system, history)
+  claim newest_chain_mb(history + [backup]) >= size_on(system, backup.night)
 }
 
 pub fn Leg.next_backup(self, system: System, shelf: Shelf, night: Int) -> Backup {

@@ -1,13 +1,13 @@
 // Follows every system's cycle night by night, from the listed backups. It carries on past a night
 // that overflows the window or a disk, so that each limit can be given its own date.
-import ./cycle { Cycle, has_full_on, leg_for }
+import ./cycle { Cycle, chain_holds_system, has_full_on, leg_for }
 import ./drive {
   DiskNight, Drive, Job, are_marked, backups_of, can_run, freed_mb, goes_through, held_mb,
   is_cleared, job_count, lists_change, written_mb,
 }
 import ./rules
-import ./shelf { Backup, Shelf, Span, is_in_order }
-import ./site { Site, deletes_first, is_usable, listed_on }
+import ./shelf { Backup, Shelf, Span, is_in_order, newest_chain_mb }
+import ./site { Site, deletes_first, is_usable, listed_on, size_on }
 
 part proofs/forecast
 
@@ -89,6 +89,7 @@ pub fn follow(site: Site, cycles: [Cycle], night_count: Size) -> List<Night> {
     proof night_keeps_mirrors(site, before, drives, nights, night)
     proof night_readies_disks(site, before, drives, nights, night)
     proof mirrors_follow_cycles(site, cycles, before, nights, night)
+    proof jobs_fill_chains(site, cycles, nights, night)
     nights.push(night)
     proof mirrors_are_safe(site, drives, nights)
     proof mirrors_give_warnings(site, drives, nights, nights[number])

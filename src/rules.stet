@@ -4,8 +4,8 @@
 import ./cycle { Cycle, has_full_on, is_next_backup, leg_for }
 import ./drive { DiskNight, Job, backups_of, job_count, written_mb }
 import ./forecast { Night, Restore, morning_mb }
-import ./shelf { Backup, depends_on, is_span_of, starts_newest_chain, total_mb }
-import ./site { Site, deletes_first, is_restore_time, is_usable, listed_on }
+import ./shelf { Backup, depends_on, is_span_of, newest_chain_mb, starts_newest_chain, total_mb }
+import ./site { Site, deletes_first, is_restore_time, is_usable, listed_on, size_on }
 
 pub spec fn hold_every_night(site: Site, cycles: [Cycle], nights: [Night]) -> Bool {
   every number in 0..nights.size { hold_tonight(site, cycles, nights[..number + 1]) }
@@ -17,6 +17,7 @@ pub spec fn hold_tonight(site: Site, cycles: [Cycle], nights: [Night]) -> Bool {
   accounts_for_all(site, cycles, nights.size - 1, tonight)
     and jobs_are_dated(nights.size - 1, tonight)
     and follows_cycles(site, cycles, nights[..nights.size - 1], tonight)
+    and chains_hold_systems(site, nights[..nights.size - 1], tonight)
     and disks_are_ready(site, nights[..nights.size - 1], tonight)
     and backups_are_safe(site, nights)
     and deletions_warn(site, nights)
@@ -94,6 +95,17 @@ pub spec fn follows_cycles(site: Site, cycles: [Cycle], earlier: [Night], tonigh
         and not has_full_on(leg, earlier.size)
         and history_of(site, earlier, leg.disk, system).is_empty()
     }
+}
+
+// After each job, its chain is large enough to hold all of the system as it is that night.
+pub spec fn chains_hold_systems(site: Site, earlier: [Night], tonight: Night) -> Bool {
+  every index, disk in tonight.disks {
+    every job in disk.jobs {
+      site.systems.get(job.system) is some(system)
+        and newest_chain_mb(history_of(site, earlier, index, job.system) + [job.backup])
+          >= size_on(system, earlier.size)
+    }
+  }
 }
 
 // The administrator deletes by the dates that are listed.

@@ -34,6 +34,11 @@ pub spec fn starts_newest_chain(history: [Backup], at: Int) -> Bool {
   starts_chain(history, at) and every later in at + 1..history.size { history[later].kind != :full }
 }
 
+// All that's in the newest full, and in the backups since.
+pub spec fn newest_chain_mb(history: [Backup]) -> Int {
+  total_mb(history[(history.find_last_where(backup => backup.kind == :full) else 0)..])
+}
+
 // An incremental depends on the backup before it, and on all that that one depends on.
 pub spec fn depends_on(history: [Backup], later: Int, earlier: Int) -> Bool {
   0 <= earlier < later < history.size

@@ -417,6 +417,24 @@ proof fn mirrors_follow_cycles(
   claim rules.jobs_are_dated(nights.size, night)
 }
 
+proof fn jobs_fill_chains(site: Site, cycles: [Cycle], nights: [Night], night: Night) {
+  require rules.follows_cycles(site, cycles, nights, night)
+  require rules.jobs_are_dated(nights.size, night)
+  claim rules.chains_hold_systems(site, nights, night)
+
+  prove every index, disk in night.disks {
+    every job in disk.jobs {
+      newest_chain_mb(rules.history_of(site, nights, index, job.system) + [job.backup])
+        >= size_on(site.systems[job.system], nights.size)
+    }
+  } by {
+    if leg_for(site, cycles[job.system], nights.size) is some(leg) {
+      history = rules.history_of(site, nights, index, job.system)
+      chain_holds_system(job.backup, leg, site.systems[job.system], history)
+    }
+  }
+}
+
 spec fn is_shared_out(jobs: [Job], disks: [DiskNight]) -> Bool {
   every index, disk in disks { disk.jobs == jobs.filter(job => job.disk == index) }
 }
