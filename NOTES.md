@@ -22,6 +22,7 @@ None.
 13. With the same cycles, turning `delete_first` on changes no job, and never fails a plan that held.
 14. A deletion with no warning never takes a system's last backup on a disk, even if all of that
     night's jobs fail.
+15. After each scheduled job, its chain holds at least the system's full size that night.
 
 ## Other rules
 - Disks start with just the backups that the file lists. A slow link can't carry every first full in
@@ -47,8 +48,9 @@ None.
   prefers is off site. If none of its cycle's disks is on site, the schedule says so.
 - Jobs run one after another over the link, and a job can't be split across nights.
 - An incremental holds the growth and each day's changes since the system's last backup on the same
-  disk, and is never larger than a full. Growth is even, over years of 365 days, before and after
-  `measured_on`.
+  disk, and is never larger than a full. If its chain holds less than tonight's full, it's at least
+  the difference, even if the plan then fails. Growth is even, over years of 365 days, before and
+  after `measured_on`.
 - Sizes and times round up, and what a window can carry rounds down.
 - A full and its incrementals are deleted together, once all of them have expired and the same disk
   has a newer full. That's after a night's jobs, or before them if the disk has `delete_first` and

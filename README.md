@@ -121,7 +121,11 @@ Unedited, it carries on with the same jobs, deletions and disk use.
   depended on the failed one. If you kept older backups because of the failure, add their lines.
 - **For a new system,** add it to `systems` with no `cycle`. It's fitted in around the others.
 - **To have a cycle picked afresh,** remove that system's `cycle`. Its backups still count.
-- **If you measure a system again,** change both its `size_mb` and its `measured_on`.
+- **If you measure a system again,** change both its `size_mb` and its `measured_on`. Its next
+  incremental on each disk is then at least tonight's full size, less all that its chain holds there.
+  The plan fails if that doesn't fit. **This is only a floor:** growth that the chain's earlier
+  incrementals outweigh goes unseen. And listed sizes have to be measured as `size_mb` is, so don't
+  list a compressed size for a system that you measured uncompressed.
 
 ## The site file
 Sizes are whole megabytes of a million bytes. Fields marked * may be left out.
@@ -193,6 +197,8 @@ These hold for any site, whatever cycles it has. "Backups" are both the listed a
 - **No silent gaps.** Each night, each system gets exactly one backup, with the disk, kind and size
   that its cycle calls for, or else is listed as getting none. It only gets none if no disk in its
   cycle can be used, or if it has no backup on tonight's disk yet and no full is due.
+- **Chain sizes.** After each scheduled job, the megabytes in its chain add up to at least the system's
+  full size that night.
 - **Long gaps.** The plan finds each system's first gap that's over its limit, if it has one, with the
   right first night and length. In a plan that holds, no system has such a gap. A gap is only counted
   up to the last scheduled night, and one that ends before the first night isn't counted at all.

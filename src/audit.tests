@@ -129,7 +129,8 @@ fn Audit.write(edit self, disk: Disk, system: System, kind: Str, mb: Int) {
     base = @stored.last_where(other => other.system == system.name and other.disk == disk.name)
       else panic("an incremental has nothing to build on")
     grown = size - size_of(system, base.night)
-    expect mb == min(size, grown + system.change_mb_per_day * (@night - base.night))
+    usual = min(size, grown + system.change_mb_per_day * (@night - base.night))
+    expect mb == max(usual, size - @chain_of(base).sum(each => each.mb))
     backup.base = base.night
   }
 

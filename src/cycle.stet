@@ -75,7 +75,8 @@ pub spec fn is_next_backup(backup: Backup, leg: Leg, system: System, history: [B
 
   since = history[history.size - 1].night
   changed = size - size_on(system, since) + system.change_mb_per_day * (backup.night - since)
-  backup.kind == :incremental and backup.megabytes == min(changed, size)
+  lacking = size - newest_chain_mb(history)
+  backup.kind == :incremental and backup.megabytes == max(min(changed, size), lacking)
 }
 
 pub proof fn chain_holds_system(backup: Backup, leg: Leg, system: System, history: [Backup]) {
@@ -86,8 +87,9 @@ pub proof fn chain_holds_system(backup: Backup, leg: Leg, system: System, histor
 pub fn Leg.next_backup(self, system: System, shelf: Shelf, night: Int) -> Backup {
   claim result.night == night and is_next_backup(result, self, system, shelf.history)
 
-  if shelf.history.last() is some(last) and not @is_full_due(night) {
-    Backup { night, kind: :incremental, megabytes: system.incremental_mb(last.night, night) }
+  if not shelf.history.is_empty() and not @is_full_due(night) {
+    megabytes = system.incremental_mb(shelf.newest_chain(), night)
+    Backup { night, kind: :incremental, megabytes }
   } else {
     Backup { night, kind: :full, megabytes: system.full_mb(night) }
   }

@@ -17,8 +17,8 @@ test "a listed chain takes disk space, carries on and puts no night at risk" {
   var site = office([mail()], [disk("A")])
   list(edit site, 0, 0, [(-30, :full, 9000), (-3, :full, 900)])
   footprint = Footprint(site, Calendar(site), 0, cycle, 4)
-  expect footprint.sent_mb == [30, 10, 1000, 10]
-  expect footprint.peak_mb[0] == [9930, 940, 1940, 1950]
+  expect footprint.sent_mb == [100, 10, 1000, 10]
+  expect footprint.peak_mb[0] == [10_000, 1010, 2010, 2020]
   expect footprint.nights_at_risk == 0 and footprint.worst_restore_minutes == 17
 }
 

@@ -73,8 +73,8 @@ test "a listed chain carries on with no early full, and goes when it has expired
   var site = office([mail()], [disk("A")])
   list(edit site, 0, 0, [(-9, :full, 500), (-6, :incremental, 7), (-3, :full, 900)])
   nights = follow(site, [weekly_from(2)], 3)
-  expect diary(site, nights, 0) == "A:i30 A:i10 A:F1000"
-  expect nights.map(night => night.disks[0].peak_mb) == [1437, 1447, 1940]
+  expect diary(site, nights, 0) == "A:i100 A:i10 A:F1000"
+  expect nights.map(night => night.disks[0].peak_mb) == [1507, 1517, 2010]
   expect nights[1].disks[0].deletions_after.map(deletion => deletion.span)
     == [Span { first_night: -9, last_night: -6, count: 2, megabytes: 507 }]
 }

@@ -3,7 +3,7 @@
 // positions in the Site.
 import time
 import ./cycle { Cycle }
-import ./shelf { Backup, Listed, Shelf, is_in_order }
+import ./shelf { Backup, Listed, Shelf, Span, is_in_order }
 import ./speed { Kbps }
 
 // How far ahead anything is worked out: ten years.
@@ -72,10 +72,13 @@ pub fn System.full_mb(self, night: Int) -> Int {
   @size_mb + (@growth_mb_per_year * (night - @measured_night)).ceil_div(365)
 }
 
-// Assumes the worst, that each day changes different data, until everything has changed.
-pub fn System.incremental_mb(self, since: Int, night: Int) -> Int {
+// Assumes the worst, that each day changes different data, until everything has changed. A listed
+// chain may hold less than the system's growth explains, and then the rest has to be sent too.
+pub fn System.incremental_mb(self, chain: Span, night: Int) -> Int {
   full = @full_mb(night)
-  min(full, full - @full_mb(since) + @change_mb_per_day * (night - since))
+  since = chain.last_night
+  changed = min(full, full - @full_mb(since) + @change_mb_per_day * (night - since))
+  max(changed, full - chain.megabytes)
 }
 
 pub fn System.meets_goal(self, restore_minutes: Int) -> Bool {

@@ -11,11 +11,21 @@ test "growth is even before and after the night on which a system was measured" 
     == [900, 999, 1000, 1000, 1001, 1003]
 }
 
+fn chain_to(last_night: Int, megabytes: Int) -> Span {
+  Span { first_night: last_night, last_night, count: 1, megabytes }
+}
+
 test "an incremental holds the changes and growth since the last backup, up to a full" {
   growing = System { ..mail(), growth_mb_per_year: 365 }
-  expect growing.incremental_mb(4, 5) == 11
-  expect growing.incremental_mb(4, 12) == 88
-  expect growing.incremental_mb(0, 200) == 1200
+  expect growing.incremental_mb(chain_to(4, 1004), 5) == 11
+  expect growing.incremental_mb(chain_to(4, 1004), 12) == 88
+  expect growing.incremental_mb(chain_to(0, 1000), 200) == 1200
+}
+
+test "an incremental is at least what its chain lacks of tonight's full" {
+  growing = System { ..mail(), growth_mb_per_year: 365 }
+  expect [0, 993, 994, 995, 9000].map(held => growing.incremental_mb(chain_to(4, held), 5))
+    == [1005, 12, 11, 11, 11]
 }
 
 test "a single trip includes both of its ends" {
