@@ -271,6 +271,7 @@ test "listed chains carry on, and are deleted when they expire" with scenarios {
       The plan holds from Mon 2027-01-11 to Mon 2028-01-10.
       Storage lasts beyond Wed 2037-01-07.
       The window is outgrown on Wed 2035-04-04, which needs 1h 01m and has 1h 00m.
+      Every full of db that's due on blue is skipped, the first on Fri 2027-01-15.
 
       CYCLES
       System  Disk  Fulls
@@ -1329,6 +1330,72 @@ test "each disk's chain has to catch up, even if that fails the plan" with scena
         on red, using 8,010 MB of 100,000 MB
           incremental db, 10 MB
       Wed 2027-01-13: the jobs don't fit, so the schedule stops here
+
+      """
+  })
+}
+
+test "after a missed swap, the report says that every full is skipped" with scenarios {
+  site = eight_hour_site(`
+    "disks": [
+      {"name": "red", "capacity_mb": 100000,
+       "off_site": [{"from": "2027-01-11", "to": "2027-01-17", "every_days": 14}],
+       "backups": [
+         {"system": "db", "date": "2027-01-09", "kind": "full", "size_mb": 600},
+         {"system": "wiki", "date": "2027-01-09", "kind": "full", "size_mb": 200}]},
+      {"name": "blue", "capacity_mb": 100000,
+       "off_site": [{"from": "2027-01-18", "to": "2027-01-24", "every_days": 14}],
+       "backups": [
+         {"system": "db", "date": "2027-01-02", "kind": "full", "size_mb": 600},
+         {"system": "wiki", "date": "2027-01-02", "kind": "full", "size_mb": 200}]}],
+    "systems": [
+      {"name": "db", "size_mb": 600, "growth_mb_per_year": 0, "change_mb_per_day": 10,
+       "keep_days": 7, "restore_goal_minutes": 1440,
+       "cycle": [
+         {"disk": "red", "fulls_from": "2027-01-16", "every_nights": 14},
+         {"disk": "blue", "fulls_from": "2027-01-23", "every_nights": 14}]},
+      {"name": "wiki", "size_mb": 200, "growth_mb_per_year": 0, "change_mb_per_day": 10,
+       "keep_days": 7, "restore_goal_minutes": 1440,
+       "cycle": [
+         {"disk": "red", "fulls_from": "2027-01-16", "every_nights": 7},
+         {"disk": "blue", "fulls_from": "2027-01-16", "every_nights": 7}]}]
+    `)
+
+  with_site(() => {
+    write_file("site.json", site)
+    run = run_command("site.json --nights 1")
+    expect run.exit_code == 0
+    expect run.stdout == """
+      The plan holds from Mon 2027-01-11 to Mon 2028-01-10.
+      Storage lasts beyond Wed 2037-01-07.
+      The window lasts beyond Wed 2037-01-07.
+      Every full of db that's due on red is skipped, the first on Sat 2027-01-16.
+      Every full of db that's due on blue is skipped, the first on Sat 2027-01-23.
+
+      CYCLES
+      System  Disk  Fulls
+      db      red   every 14 nights from Sat 2027-01-16
+      db      blue  every 14 nights from Sat 2027-01-23
+      wiki    red   every 7 nights from Sat 2027-01-16
+      wiki    blue  every 7 nights from Sat 2027-01-16
+      A system uses the first of its disks that's on site. It gets a full on that disk's nights
+      above, and an incremental on the others.
+
+      WORST RESTORE TIMES
+      System     Goal   Worst  Backups  Restoring to    Goal first missed  Longest gap
+      db      24h 00m  1h 13m      184  Mon 2028-01-10  -                  0 nights
+      wiki    24h 00m  0h 06m        6  Fri 2027-01-15  -                  0 nights
+
+      STORAGE
+      Disk    Capacity  Peak use  Runs out
+      red   100,000 MB  4,810 MB  -
+      blue  100,000 MB  4,950 MB  -
+
+      SCHEDULE
+      Mon 2027-01-11: 0h 03m of 8h 00m
+        on blue, using 980 MB of 100,000 MB
+          incremental db, 90 MB
+          incremental wiki, 90 MB
 
       """
   })

@@ -1,5 +1,5 @@
 import ./cycle { Cycle }
-import ./samples { disk, list, mail, office }
+import ./samples { disk, list, mail, office, weekly_pair }
 import ./site { Disk, System, Trip }
 
 test "each disk has its own date, and storage runs out on the earliest, even after the plan's end" {
@@ -50,4 +50,30 @@ test "a disk with no full due gets just one, unless it lists a backup of that sy
   (system, on) = each((0, 0), (0, 1), (1, 1))
   expect rhythm(site, system, Leg { disk: on, first_full: none, period: 1 })
     == if (system, on) == (0, 1) { "none" } else { "just one, on the first night that has room" }
+}
+
+test "skipped fulls come after a system's other lines, in the order of its cycle" {
+  // Each disk gets an early full, which doesn't count as one that's due.
+  growing = System { ..mail(), size_mb: 1190, growth_mb_per_year: 365, restore_goal_minutes: 1 }
+  wiki = System { ..mail(), name: "wiki", size_mb: 1, restore_goal_minutes: 1 }
+  site = office([growing, wiki], weekly_pair())
+  legs = [(1, -12), (0, 8)].map(((disk, first_full)) => Leg { disk, first_full, period: 14 })
+  made = plan.assess(site, [Cycle { legs }, Cycle { legs: legs[1..] }], 14)
+  expect verdict(site, made).lines()[3..9] == [
+    "The restore goal of mail is MISSED.",
+    "From Fri 2027-01-22, a full of mail is too large for any window.",
+    "Every full of mail that's due on B is skipped, the first on Wed 2027-01-13.",
+    "Every full of mail that's due on A is skipped, the first on Tue 2027-01-19.",
+    "The restore goal of wiki is MISSED.",
+    "Every full of wiki that's due on A is skipped, the first on Tue 2027-01-19.",
+  ]
+}
+
+test "only the scheduled nights count toward skipped fulls, with or without a window" {
+  // The full of night 6 has no window, and that of night 9 is made.
+  site = Site { ..office([mail()], [disk("A")]), windows: [20, 20, 20, 20, 20, 20, 0] }
+  cycle = Cycle { legs: [Leg { disk: 0, first_full: 6, period: 3 }] }
+  horizon = each(6, 7, 9, 10)
+  expect verdict(site, plan.assess(site, [cycle], horizon)).contains("Every full")
+    == (7 <= horizon <= 9)
 }
