@@ -25,6 +25,7 @@ type Audit {
   site: Site,
   rhythms: List<Rhythm>,
   stored: List<Stored> = [],
+  jobs: List<Stored> = [],  // all that the schedule has written, even if it's gone
   recoveries: List<Recovery> = [],
   peak_mb: Map<Text, Int> = Map(),
   waits: List<Int> = [],  // the night of each backup that was skipped for want of room
@@ -74,6 +75,10 @@ fn rhythms_of(site: Site, top: Str) -> List<Rhythm> {
     })
 }
 
+fn Rhythm.is_due(self, night: Int) -> Bool {
+  @first_full is some(first) and night >= first and (night - first) % @period == 0
+}
+
 fn Audit.date(self, night: Int) -> Text { "{@site.start.plus_days(night) else panic("too late")}" }
 
 fn Audit.window(self) -> Int {
@@ -116,8 +121,7 @@ fn Audit.chain_of(self, backup: Stored) -> List<Stored> {
 
 fn Audit.write(edit self, disk: Disk, system: System, kind: Str, mb: Int) {
   rhythm = @rhythm_tonight(system) else panic("the printed cycle has no disk for tonight")
-  is_due =
-    rhythm.first_full is some(first) and @night >= first and (@night - first) % rhythm.period == 0
+  is_due = rhythm.is_due(@night)
   is_first = not @stored.any(other => other.system == system.name and other.disk == disk.name)
   expect rhythm.disk == disk.name and (kind == "full") == (is_due or is_first)
 
@@ -134,6 +138,7 @@ fn Audit.write(edit self, disk: Disk, system: System, kind: Str, mb: Int) {
     backup.base = base.night
   }
 
+  @jobs.push(backup)
   @store(disk, backup)
 
   // A restore can't give back more than was written.
@@ -396,6 +401,27 @@ fn Audit.check_skips(self, top: Str) {
     .any(line => line.contains("skip {others.size} backup") and line.ends_with("{@date(first)}."))
 }
 
+// If the CYCLES table promises fulls on a disk that's in use, one of them is made, or the top says
+// that none is.
+fn Audit.check_due_fulls(self, top: Str) {
+  unkept = @rhythms.filter_map(rhythm => {
+    jobs = @jobs.filter(job => job.system == rhythm.system and job.disk == rhythm.disk)
+    if jobs.is_empty() or jobs.any(job => job.base is none and rhythm.is_due(job.night)) {
+      return none
+    }
+
+    first = try List.filled_by(@night, night => rhythm.is_due(night)).find(true)
+    (rhythm, first)
+  })
+
+  lines = top.lines().filter(line => line.starts_with("Every full"))
+  expect lines.size == unkept.size
+  for at, (rhythm, first) in unkept {
+    opening = "Every full of {rhythm.system} that's due on {rhythm.disk} is skipped, the first on "
+    expect lines[at].starts_with(opening) and lines[at].ends_with("{@date(first)}.")
+  }
+}
+
 // Returns whether the plan holds.
 fn audit(site: Site, top: Str, schedule: Str, horizon: Int) -> Bool {
   var entries = List<Text>()
@@ -423,6 +449,7 @@ fn audit(site: Site, top: Str, schedule: Str, horizon: Int) -> Bool {
   state.check_storage(top)
   state.check_waits(top)
   state.check_skips(top)
+  state.check_due_fulls(top)
   expect top.starts_with("The plan holds") == holds
   holds
 }
