@@ -60,6 +60,9 @@ None.
 - A disk's listed backups have to fit it, even those that `delete_first` would clear on the first night.
 - A cycle's full is skipped if the system isn't using that disk that night, and the chain grows
   until the next one.
+- A system gets a line at the top for each disk where, over the scheduled nights, it gets a backup, a
+  full is due, and no due full is made. An early full isn't a due one. These follow its other lines,
+  in the order of its cycle, and don't fail the plan.
 - On a disk that has no backup of it, a system gets an early full as soon as the window has room.
   The one that has gone longest without a backup goes first, and then the largest. One that has never
   had a backup has gone longest. A plan can hold despite such waits, within the gap limits, and the

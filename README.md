@@ -121,6 +121,12 @@ Unedited, it carries on with the same jobs, deletions and disk use.
   depended on the failed one. If you kept older backups because of the failure, add their lines.
 - **For a new system,** add it to `systems` with no `cycle`. It's fitted in around the others.
 - **To have a cycle picked afresh,** remove that system's `cycle`. Its backups still count.
+- **If you missed a swap,** and changed the disks' `off_site`, the fulls may now all fall while their
+  disks are away. The plan can still hold, but its first lines say so, as below. Move `fulls_from`, or
+  remove the `cycle`.
+
+      Every full of db that's due on red is skipped, the first on Sat 2027-01-16.
+
 - **If you measure a system again,** change both its `size_mb` and its `measured_on`. Its next
   incremental on each disk is then at least tonight's full size, less all that its chain holds there.
   The plan fails if that doesn't fit. **This is only a floor:** growth that the chain's earlier
@@ -232,7 +238,7 @@ Most of the claims are on `assess` in [src/plan.stet](src/plan.stet), and use th
   [NOTES.md](NOTES.md), and compares its tables with its schedule.
 - That a first full only waits if the window has no room for it, and which one goes first.
 - Peak use, the "Longest gap" column, the counts of skipped backups, how long a night's jobs take, and
-  the warning that a full is too large for any window.
+  the warnings that a full is too large for any window, and that every due full is skipped.
 - That the search finds a plan on sample sites that have only 5% to spare, need an unusual period,
   have a disk that's here for just a few nights or have gap limits with no night to spare. Also that it
   fits a system in around given cycles, finds a plan that only fits by deleting first, and plans the

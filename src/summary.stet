@@ -37,6 +37,10 @@ fn verdict(site: Site, plan: Plan) -> Text {
         "From {day(site.date(night))}, a full of {system.name} is too large for any window."
       )
     }
+
+    lines += plan.cycles[index].legs.filter_map(
+      leg => skipped_fulls_verdict(site, plan, index, leg)
+    )
   }
 
   if plan.schedule.find_last_where(night => not night.waiting.is_empty()) is some(last) {
@@ -55,6 +59,19 @@ fn gap_verdict(site: Site, system: System, gap: Gap) -> Text {
   span = "{gap.count.with_noun("night")} from {day(site.date(gap.first_night))}"
   limit = system.max_gap_nights.with_noun("night")
   "There is a GAP in the backups of {system.name}: {span}, and the limit is {limit}."
+}
+
+// The leg's disk gets backups of the system, but none of the fulls that the CYCLES table promises.
+fn skipped_fulls_verdict(site: Site, plan: Plan, system: Size, leg: Leg) -> Text? {
+  first = try leg.first_due()
+  jobs = plan.schedule.filter_map(
+    night => night.disks[leg.disk].jobs.first_where(job => job.system == system)
+  )
+  if first >= plan.schedule.size or jobs.is_empty() { return none }
+  if jobs.any(job => leg.is_full_due(job.backup.night)) { return none }
+
+  subject = "Every full of {site.systems[system].name} that's due on {site.disks[leg.disk].name}"
+  "{subject} is skipped, the first on {day(site.date(first))}."
 }
 
 // A night with no window isn't counted, since no backup was meant to be made.

@@ -55,7 +55,7 @@ test "a disk with no full due gets just one, unless it lists a backup of that sy
 test "skipped fulls come after a system's other lines, in the order of its cycle" {
   // Each disk gets an early full, which doesn't count as one that's due.
   growing = System { ..mail(), size_mb: 1190, growth_mb_per_year: 365, restore_goal_minutes: 1 }
-  wiki = System { ..mail(), name: "wiki", size_mb: 1, restore_goal_minutes: 1 }
+  wiki = System { ..mail(), name: "wiki", size_mb: 9, restore_goal_minutes: 1 }
   site = office([growing, wiki], weekly_pair())
   legs = [(1, -12), (0, 8)].map(((disk, first_full)) => Leg { disk, first_full, period: 14 })
   made = plan.assess(site, [Cycle { legs }, Cycle { legs: legs[1..] }], 14)
