@@ -1400,3 +1400,117 @@ test "after a missed swap, the report says that every full is skipped" with scen
       """
   })
 }
+
+fn with_cycle(site: Str, legs: Str) -> Text {
+  site.replace(`"keep_days"`, "\"cycle\": [{legs}], \"keep_days\"")
+}
+
+fn spare_site() -> Text {
+  weekend_site(40, 480, 1200, `
+    "disks": [
+      {"name": "main", "capacity_mb": 2000000,
+       "off_site": [{"from": "2027-03-01", "to": "2027-04-11"}]},
+      {"name": "spare", "capacity_mb": 320000}],
+    "systems": [
+      {"name": "files", "size_mb": 200000, "growth_mb_per_year": 5000, "change_mb_per_day": 200,
+       "keep_days": 30, "restore_goal_minutes": 1440}]
+    `)
+}
+
+fn archive_site(minutes: Int, saturday_minutes: Int) -> Text {
+  weekend_site(100, minutes, saturday_minutes, `
+    "disks": [{"name": "a", "capacity_mb": 1000000}],
+    "systems": [
+      {"name": "archive", "size_mb": 400000, "growth_mb_per_year": 1000, "change_mb_per_day": 10,
+       "keep_days": 365, "restore_goal_minutes": 1440}]
+    `)
+}
+
+test "a spare needs room for just one full, if that waits for Saturday" with scenarios {
+  site = with_cycle(spare_site(), `
+    {"disk": "main", "fulls_from": "2027-01-16", "every_nights": 56},
+    {"disk": "spare", "fulls_from": "2027-03-06", "every_nights": 56}
+    `)
+
+  with_site(() => {
+    write_file("site.json", site)
+    run = run_command("site.json --nights 1")
+    expect run.exit_code == 0
+    expect run.stdout == """
+      The plan holds from Mon 2027-01-11 to Mon 2028-01-10.
+      Storage lasts beyond Wed 2037-01-07.
+      The window lasts beyond Wed 2037-01-07.
+      Waiting for each disk's first fulls skips 10 backups, the last on Fri 2027-03-05.
+
+      CYCLES
+      System  Disk   Fulls
+      files   main   every 56 nights from Sat 2027-01-16
+      files   spare  every 56 nights from Sat 2027-03-06
+      A system uses the first of its disks that's on site. It gets a full on that disk's nights
+      above, and an incremental on the others.
+
+      WORST RESTORE TIMES
+      System     Goal    Worst  Backups  Restoring to    Goal first missed  Longest gap
+      files   24h 00m  12h 26m       70  Fri 2027-05-07  -                  5 nights
+
+      STORAGE
+      Disk       Capacity    Peak use  Runs out
+      main   2,000,000 MB  431,590 MB  -
+      spare    320,000 MB  208,433 MB  -
+
+      SCHEDULE
+      Mon 2027-01-11: 0h 00m of 8h 00m
+        on main, using 0 MB of 2,000,000 MB
+        on spare, using 0 MB of 320,000 MB
+        no backup of files, which is waiting for room for a full
+
+      """
+  })
+}
+
+test "an archive whose first full waits for Saturday fits for a year" with scenarios {
+  leg = `{"disk": "a", "fulls_from": "2027-01-16", "every_nights": 182}`
+  site = with_cycle(archive_site(240, 900), leg)
+
+  with_site(() => {
+    write_file("site.json", site)
+    run = run_command("site.json --nights 1")
+    expect run.exit_code == 0
+    expect run.stdout == """
+      The plan holds from Mon 2027-01-11 to Mon 2028-01-10.
+      Storage runs out on Sat 2028-01-15.
+      The window lasts beyond Wed 2037-01-07.
+      Waiting for each disk's first fulls skips 5 backups, the last on Fri 2027-01-15.
+
+      CYCLES
+      System   Disk  Fulls
+      archive  a     every 182 nights from Sat 2027-01-16
+      A system uses the first of its disks that's on site. It gets a full on that disk's nights
+      above, and an incremental on the others.
+
+      WORST RESTORE TIMES
+      System      Goal   Worst  Backups  Restoring to    Goal first missed  Longest gap
+      archive  24h 00m  8h 58m      178  Mon 2028-01-10  -                  5 nights
+
+      STORAGE
+      Disk      Capacity    Peak use  Runs out
+      a     1,000,000 MB  805,088 MB  Sat 2028-01-15
+
+      SCHEDULE
+      Mon 2027-01-11: 0h 00m of 4h 00m
+        on a, using 0 MB of 1,000,000 MB
+        no backup of archive, which is waiting for room for a full
+
+      """
+  })
+}
+
+test "the search finds plans whose first fulls wait for Saturday" with scenarios {
+  set_time_limit(120s)
+  site = each(spare_site(), archive_site(240, 900))
+  with_site(() => {
+    write_file("site.json", site)
+    run = run_command("site.json")
+    expect run.exit_code == 0 and run.stdout.starts_with("The plan holds")
+  })
+}
