@@ -295,3 +295,56 @@ test "finds a plan where the gap limits have no night to spare" {
   site = crowded_site(u64(each(0..20)))
   expect plan.assess(site, pick_cycles(site, 60, 300), 60).holds(site)
 }
+
+// Gives the disks and the restore goals a quarter more than these cycles need.
+fn leave_room(edit site: Site, cycles: [Cycle], horizon: plan.Horizon) {
+  needs = plan.assess(site, cycles, horizon)
+  for at, outlook in needs.disks {
+    site.disks[at].capacity_mb = (outlook.peak_mb else panic("a night fits")) * 5 / 4
+  }
+
+  for at, outlook in needs.systems {
+    worst = outlook.worst_restore else panic("it's backed up")
+    site.systems[at].restore_goal_minutes = worst.minutes * 5 / 4
+  }
+
+  expect plan.assess(site, cycles, horizon).holds(site)
+}
+
+// A full fits only some nights' windows, and only by itself. Under some hidden cycles, each system
+// waits for the first such night that's free, so no disk needs room for an early full as well.
+fn waiting_site(seed: u64) -> Site {
+  var rng = random.new(seed)
+  systems = List.filled_by(rng.between(1, 3), _ => System {
+    ..mail(),
+    size_mb: rng.between(700, 1000),
+    change_mb_per_day: 1,
+    keep_days: rng.between(30, 90),
+    max_gap_nights: 42,
+  })
+
+  leaves = rng.between(21, 40)
+  layouts: List<List<Disk>> = [[disk("A")], weekly_pair(), relay(leaves, leaves + 35)]
+  var site = office(systems, layouts[rng.below(3)])
+  for day in 0..rng.between(0, 6) { site.windows[day] = 5 }
+
+  period = 14 * rng.between(4, 8)
+  var cycles = systems.map(_ => Cycle { legs: [] })
+  for on in 0..site.disks.size {
+    nights = List
+      .filled_by(90, night => Int(night))
+      .filter(night => site.can_use(on, night) and site.window_minutes(night) == 20)
+    for at, edit cycle in cycles {
+      cycle.legs.push(Leg { disk: on, first_full: nights[at], period })
+    }
+  }
+
+  leave_room(edit site, cycles, 90)
+  site
+}
+
+test "finds a plan on roomy sites whose first fulls wait, for a long window or for each other" {
+  set_time_limit(120s)
+  site = waiting_site(u64(each(0..20)))
+  expect plan.assess(site, pick_cycles(site, 90, 1000), 90).holds(site)
+}
