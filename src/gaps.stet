@@ -1,6 +1,6 @@
-// Works out from the footprints how long each system goes without a backup. No footprint can say
-// that alone, since early fulls compete for the room that the cycles leave. They're given it here
-// as they are in the forecast, which is far too slow for the search.
+// Works out from the footprints how long each system waits, and goes without a backup. No footprint
+// can say that alone, since early fulls compete for the room that the cycles leave. They're given
+// it here as they are in the forecast, which is far too slow for the search.
 import ./footprint { Footprint }
 import ./forecast { never_backed_up }
 import ./site { Site }
@@ -11,28 +11,29 @@ pub data Overdue {
   avoidable_nights: Int = 0,  // those that it wouldn't have if it never waited for a full
 }
 
+// What the queue for early fulls comes to for one system.
+pub data Delays {
+  waits: List<Int>,  // by disk: how many turns go by before its first backup there
+  overdue: Overdue = Overdue {},
+}
+
 type Tracker {
   has_full: List<Bool>,  // by disk
   last_backup_night: Int,
   gap: Int,
   nights_diskless: Int,  // in a row
   limit: Int,
-  overdue: Overdue = Overdue {},
+  delays: Delays,
 }
 
 type EarlyFull { system: Size, disk: Size, megabytes: Int }
 
-// `sent_mb` is the footprints' total. It and `window_mb` are by night.
-pub fn overdue(
-  site: Site,
-  footprints: [Footprint],
-  window_mb: [Int],
-  sent_mb: [Int],
-) -> List<Overdue> {
-  var trackers = List.filled_by(footprints.size, system => Tracker(site, system, sent_mb.size))
+// `window_mb` is by night.
+pub fn delays(site: Site, footprints: [Footprint], window_mb: [Int]) -> List<Delays> {
+  var trackers = List.filled_by(footprints.size, system => Tracker(site, system, window_mb.size))
   var early_fulls = List<EarlyFull>()
-  for night, sent in sent_mb {
-    var room = window_mb[night] - sent
+  for night, window in window_mb {
+    var room = window
     for system, footprint in footprints {
       edit tracker = trackers[system]
       tracker.gap += 1
@@ -40,9 +41,9 @@ pub fn overdue(
       turn = footprint.turns[night] else continue
       tracker.nights_diskless = 0
       if turn.is_full_due or tracker.has_full[turn.disk] {
+        room -= turn.megabytes
         tracker.back_up(turn.disk, night)
       } else {
-        room += footprint.sent_mb[night]  // It can't send the incremental that was counted.
         megabytes = site.systems[system].full_mb(night)
         early_fulls.push(EarlyFull { system, disk: turn.disk, megabytes })
       }
@@ -53,6 +54,8 @@ pub fn overdue(
       if full.megabytes <= room {
         room -= full.megabytes
         trackers[full.system].back_up(full.disk, night)
+      } else {
+        trackers[full.system].delays.waits[full.disk] += 1
       }
     }
 
@@ -60,7 +63,7 @@ pub fn overdue(
     for edit tracker in trackers { tracker.end_night(night) }
   }
 
-  trackers.map(tracker => tracker.overdue)
+  trackers.map(tracker => tracker.delays)
 }
 
 fn Tracker.new(site: Site, index: Size, horizon: Size) -> Tracker {
@@ -81,6 +84,7 @@ fn Tracker.new(site: Site, index: Size, horizon: Size) -> Tracker {
     } else {
       system.max_gap_nights
     },
+    delays: Delays { waits: List.filled(site.disks.size, 0) },
   }
 }
 
@@ -92,6 +96,7 @@ fn Tracker.back_up(edit self, disk: Size, night: Int) {
 
 fn Tracker.end_night(edit self, night: Int) {
   if @gap <= @limit { return }
-  if @overdue.first_night is none { @overdue.first_night = night }
-  if @nights_diskless <= @limit { @overdue.avoidable_nights += 1 }
+  edit overdue = @delays.overdue
+  if overdue.first_night is none { overdue.first_night = night }
+  if @nights_diskless <= @limit { overdue.avoidable_nights += 1 }
 }

@@ -11,8 +11,7 @@ fn overdue_under(site: Site, cycles: [Cycle], horizon: Size) -> List<Overdue> {
     List.filled_by(cycles.size, at => { Footprint(site, calendar, at, cycles[at], horizon) })
 
   window_mb = List.filled_by(horizon, night => site.window_mb(night))
-  sent_mb = List.filled_by(horizon, night => footprints.sum(each => each.sent_mb[night]))
-  overdue(site, footprints, window_mb, sent_mb)
+  delays(site, footprints, window_mb).map(each => each.overdue)
 }
 
 test "a wait for a full is avoidable, and a night with no disk isn't" {

@@ -1,6 +1,7 @@
 // Adds up the systems' footprints, and scores the total against the site's limits.
+import ./calendar { Calendar }
 import ./footprint { Footprint }
-import ./gaps
+import ./gaps { Delays }
 import ./site { Site }
 
 // Lower is better in every field. The floats only guide the search, and decide no rule.
@@ -67,10 +68,27 @@ pub fn Load.score(self, site: Site) -> Score {
 
 // The same, with the gap limits too. An overdue night that no cycles could avoid adds no excess.
 pub fn Load.score_with_gaps(self, site: Site) -> Score {
+  @score_with(site, gaps.delays(site, @footprints, @window_mb))
+}
+
+// The same, once each footprint has the waits that the others leave it. So this finds no excess in
+// a plan that holds, as the quicker scores may.
+pub fn Load.exact_score(edit self, site: Site, calendar: Calendar) -> Score {
+  delays = gaps.delays(site, @footprints, @window_mb)
+  for system, own in delays {
+    if own.waits != @footprints[system].waits {
+      _ = @exchange(system, @footprints[system].with_waits(site, calendar, system, own.waits))
+    }
+  }
+
+  @score_with(site, delays)
+}
+
+fn Load.score_with(self, site: Site, delays: [Delays]) -> Score {
   var score = @score(site)
-  for overdue in gaps.overdue(site, @footprints, @window_mb, @sent_mb) {
-    if overdue.first_night is some(night) { score.miss_goal(@horizon() - night) }
-    score.excess += @night_weight() * F64(overdue.avoidable_nights)
+  for own in delays {
+    if own.overdue.first_night is some(night) { score.miss_goal(@horizon() - night) }
+    score.excess += @night_weight() * F64(own.overdue.avoidable_nights)
   }
 
   score

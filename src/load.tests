@@ -1,6 +1,9 @@
+import random
 import ./calendar { Calendar }
 import ./cycle { Cycle, Leg }
-import ./samples { disk, mail, office }
+import ./forecast
+import ./plan
+import ./samples { disk, mail, office, random_cycles, random_site }
 import ./site { Disk, System }
 
 fn weekly(site: Site, first_full: Int) -> Footprint {
@@ -34,4 +37,42 @@ test "a missed goal counts without stopping the schedule" {
   site = office([System { ..mail(), restore_goal_minutes: 17 }], [disk("A")])
   score = Load(site, [weekly(site, 0)], 28).score(site)
   expect score.goals_missed == 1 and score.nights_unmet == 25 and score.nights_unscheduled == 0
+}
+
+test "the exact score doesn't count an early full that finds no room" {
+  // Only Saturday's window is long enough, and the disk has room for just one full.
+  site = Site {
+    ..office([mail()], [Disk { ..disk("A"), capacity_mb: 1500 }]),
+    windows: [5, 5, 5, 5, 5, 20, 5],
+  }
+
+  cycle = Cycle { legs: [Leg { disk: 0, first_full: 5, period: 28 }] }
+  var load = Load(site, [Footprint(site, Calendar(site), 0, cycle, 28)], 28)
+  expect load.score(site).excess > 0
+  expect load.exact_score(site, Calendar(site)).excess == 0 and load.footprints[0].waits == [5]
+}
+
+test "the exact score goes by just what the forecast does, as cycles change" (seed: u64) {
+  var rng = random.new(seed)
+  site = random_site(edit rng)
+  calendar = Calendar(site)
+  var cycles = random_cycles(edit rng, site)
+  footprints = List.filled_by(cycles.size, at => Footprint(site, calendar, at, cycles[at], 30))
+  var load = Load(site, footprints, 30)
+  for system, cycle in random_cycles(edit rng, site) {
+    cycles[system] = cycle
+    _ = load.exchange(system, Footprint(site, calendar, system, cycle, 30))
+    score = load.exact_score(site, calendar)
+    made = plan.assess(site, cycles, 30)
+    expect score.nights_unscheduled == 30 - made.schedule.size
+    expect score.excess == 0 or not made.holds(site)
+
+    nights = forecast.follow(site, cycles, 30)
+    for on, peaks in load.peak_mb { expect peaks == nights.map(night => night.disks[on].peak_mb) }
+
+    for at, footprint in load.footprints {
+      minutes = nights.filter_map(night => night.restore_of(at)?.minutes)
+      expect footprint.worst_restore_minutes == (minutes.max() else 0)
+    }
+  }
 }
