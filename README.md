@@ -46,7 +46,8 @@ Tue 2027-01-12: 6h 43m of 8h 00m
 [examples/charity.json](examples/charity.json) has a dozen systems, and takes about a second.
 A ten-year plan that doesn't hold takes about a minute. If the first cycles found leave a system
 waiting for longer than its gap limit, a second search follows, and the run takes about three times
-as long, or more if that search fails.
+as long, or more if that search fails. If no plan holds by then, a last and shorter search allows for
+just how long each first full has to wait.
 
 - `--nights N` prints N nights of the schedule. The default is 28, and the most is 3,650.
 - `--years N` asks for cycles that hold for N years, from 1 (the default) to 10. If `--nights` is
@@ -242,7 +243,7 @@ Most of the claims are on `assess` in [src/plan.stet](src/plan.stet), and use th
 - That the search finds a plan on sample sites that have only 5% to spare, need an unusual period,
   have a disk that's here for just a few nights or have gap limits with no night to spare. Also that it
   fits a system in around given cycles, finds a plan that only fits by deleting first, and plans the
-  charity again from July.
+  charity again from July, and that it finds plans on roomy sites whose first fulls have to wait.
 - That its cycles never leave a system without a disk while one is on site, and that they put first
   fulls off no further than NOTES.md allows.
 - That the largest numbers and the longest plan don't crash it.

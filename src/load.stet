@@ -15,6 +15,7 @@ pub data Score {
 
 pub type Load {
   pub readonly footprints: List<Footprint>,
+  pub readonly reworked_count: Int = 0,  // how often a footprint has had to be given other waits
   window_mb: List<Int>,
   sent_mb: List<Int>,
   peak_mb: List<List<Int>>,
@@ -78,6 +79,7 @@ pub fn Load.exact_score(edit self, site: Site, calendar: Calendar) -> Score {
   for system, own in delays {
     if own.waits != @footprints[system].waits {
       _ = @exchange(system, @footprints[system].with_waits(site, calendar, system, own.waits))
+      @reworked_count += 1
     }
   }
 

@@ -19,6 +19,8 @@ pub type Proposer {
   // A disk that's here for only a few nights of the plan may not have room for every first full.
   // This lets some be put off until after the plan.
   pub may_put_off: Bool = false,
+  // A first full that comes soon enough saves the disk from holding an early one as well.
+  favors_first_turns: Bool = false,
 }
 
 pub data Change { system: Size, cycle: Cycle }
@@ -47,6 +49,22 @@ pub fn Proposer.with_seed(self, seed: u64) -> Proposer {
 pub fn Proposer.around(self, base: Days) -> Proposer {
   in_step = every_period().filter(period => base % period == 0 or period % base == 0)
   Proposer { ..self, periods: in_step + List.filled(2 * in_step.size, base) }
+}
+
+// A copy for a second look, which offers every period. It gives equal odds to the usual ones, the
+// natural ones, any at all, and the longest, which need the least storage.
+pub fn Proposer.widened(self, site: Site) -> Proposer {
+  rotations = rotations_of(site)
+  offered = every_period()
+  natural = offered.filter(period => is_natural(period, rotations))
+  kinds: List<List<Days>> = [
+    @periods,
+    natural,
+    offered,
+    natural.last_items(1) + offered.last_items(1),
+  ]
+  periods = kinds.flat_map(kind => List.filled_by(offered.size, at => kind[at % kind.size]))
+  Proposer { ..self, periods, favors_first_turns: true }
 }
 
 pub fn Proposer.new_cycle(edit self, calendar: Calendar) -> Cycle {
@@ -122,8 +140,10 @@ fn Proposer.any_period(edit self) -> Days { @periods[@rng.below(@periods.size)] 
 // Puts a full within the horizon if the disk has a turn there. Returns none for a disk that never
 // has a turn.
 fn Proposer.any_leg(edit self, turns: Turns, period: Days) -> Leg? {
-  night = try (@rng.choice(turns.between(0, @horizon))
-    else @rng.choice(turns.between(@horizon, forecast_nights)))
+  var nights = turns.between(0, @horizon)
+  if @favors_first_turns and @rng.chance(0.5) { nights.truncate(14) }
+
+  night = try (@rng.choice(nights) else @rng.choice(turns.between(@horizon, forecast_nights)))
   turns.leg_through(night, period)
 }
 

@@ -17,8 +17,11 @@ type Search {
   horizon: Size,
   tries: Size,
   proposer: Proposer,
-  minds_gaps: Bool = false,
+  care: Care = :quick,
 }
+
+// Which of a Load's scores a walk goes by. Each is slower than the one before.
+type Care = quick | with_gaps | exact
 
 type Aim = fit_everything | squeeze_in | last_longest
 
@@ -62,9 +65,11 @@ pub fn pick_cycles(site: Site, horizon: Size, tries_per_system: Size = 4000) -> 
   var best = search.run()
   score = search.load(best.cycles).score_with_gaps(site)
   if score.excess > best.score.excess {
-    search.minds_gaps = true
+    search.care = :with_gaps
     best = best_of([Choice { ..best, score }, search.run()])
   }
+
+  if best.score.excess > 0 { best = search.look_again(best.cycles) }
 
   List.filled_by(
     site.systems.size,
@@ -82,6 +87,32 @@ fn Search.run(edit self) -> Choice {
   if best.score.excess > 0 { best = best_of([best] + @walks_around_each_period()) }
   if best.score.excess > 0 { best = @walk(best.cycles, :last_longest) }
   best
+}
+
+// The quicker scores count early fulls that may never be made, so they can rule out a good plan.
+// These cycles stay if they do hold, or if nothing that's found by the exact score lasts longer.
+fn Search.look_again(edit self, cycles: [Cycle]) -> Choice {
+  @care = :exact
+  var load = @load(cycles)
+  best = Choice { cycles, score: @score(edit load) }
+  if best.score.excess == 0 { return best }
+
+  found = best_of(@short_walks(cycles, @proposer.widened(@site)))
+  if found.score.excess == 0 or found.score.nights_unmet < best.score.nights_unmet {
+    found
+  } else {
+    best
+  }
+}
+
+// Two walks start from these cycles, and two afresh. An exact score takes longer with each system,
+// so the tries are cut to match, which keeps a search that fails from taking much longer.
+fn Search.short_walks(self, cycles: [Cycle], offers: Proposer) -> List<Choice> {
+  tries = @tries * 6 / (24 + @site.systems.size)
+  parallel.filled_by(4, at => {
+    var search = Search { ..copy self, tries, proposer: offers.with_seed(u64(5 + at)) }
+    if at < 2 { search.walk(cycles, :fit_everything) } else { search.walk_afresh(:fit_everything) }
+  })
 }
 
 // On very tight sites, about one walk in six ends without a plan, so the search starts afresh.
@@ -120,18 +151,21 @@ fn Search.walk(edit self, take cycles: List<Cycle>, aim: Aim) -> Choice {
   claim Disk.is_on_site never called
 
   var load = @load(cycles)
-  var best = Choice { cycles, score: @score(load) }
+  var best = Choice { cycles, score: @score(edit load) }
   var cost = aim.cost(best.score)
 
   // With a much longer memory than this, the walk runs out of tries before it settles.
   var earlier_costs = List.filled(1 + @tries / 400, cost)
   for attempt in 0..@tries {
+    // In a long queue for early fulls, one change moves many waits, and so costs many tries' time.
+    if load.reworked_count > 2 * @tries { break }
+
     changes = @proposer.changes(@calendar, cycles)
     replaced = changes.map(change => {
       (change.system, load.exchange(change.system, @footprint(change.system, change.cycle)))
     })
 
-    score = @score(load)
+    score = @score(edit load)
     edit earlier_cost = earlier_costs[attempt % earlier_costs.size]
     if aim.cost(score) <= cost or aim.cost(score) <= earlier_cost {
       cost = aim.cost(score)
@@ -147,8 +181,12 @@ fn Search.walk(edit self, take cycles: List<Cycle>, aim: Aim) -> Choice {
   best
 }
 
-fn Search.score(self, load: Load) -> Score {
-  if @minds_gaps { load.score_with_gaps(@site) } else { load.score(@site) }
+fn Search.score(self, edit load: Load) -> Score {
+  match @care {
+    :quick => load.score(@site)
+    :with_gaps => load.score_with_gaps(@site)
+    :exact => load.exact_score(@site, @calendar)
+  }
 }
 
 fn Search.load(self, cycles: [Cycle]) -> Load {
