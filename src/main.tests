@@ -1514,3 +1514,48 @@ test "the search finds plans whose first fulls wait for Saturday" with scenarios
     expect run.exit_code == 0 and run.stdout.starts_with("The plan holds")
   })
 }
+
+test "an archive with a yearly full holds" with scenarios {
+  leg = `{"disk": "a", "fulls_from": "2027-01-11", "every_nights": 365}`
+  site = with_cycle(archive_site(600, 600), leg)
+
+  with_site(() => {
+    write_file("site.json", site)
+    run = run_command("site.json --nights 1")
+    expect run.exit_code == 0
+    expect run.stdout == """
+      The plan holds from Mon 2027-01-11 to Mon 2028-01-10.
+      Storage lasts beyond Wed 2037-01-07.
+      The window lasts beyond Wed 2037-01-07.
+
+      CYCLES
+      System   Disk  Fulls
+      archive  a     every 365 nights from Mon 2027-01-11
+      A system uses the first of its disks that's on site. It gets a full on that disk's nights
+      above, and an incremental on the others.
+
+      WORST RESTORE TIMES
+      System      Goal   Worst  Backups  Restoring to    Goal first missed  Longest gap
+      archive  24h 00m  9h 00m      365  Mon 2028-01-10  -                  0 nights
+
+      STORAGE
+      Disk      Capacity    Peak use  Runs out
+      a     1,000,000 MB  404,638 MB  -
+
+      SCHEDULE
+      Mon 2027-01-11: 8h 54m of 10h 00m
+        on a, using 400,000 MB of 1,000,000 MB
+          full        archive, 400,000 MB
+
+      """
+  })
+}
+
+test "the search finds a plan whose fulls are over half a year apart" with scenarios {
+  set_time_limit(120s)
+  with_site(() => {
+    write_file("site.json", archive_site(600, 600))
+    run = run_command("site.json")
+    expect run.exit_code == 0 and run.stdout.starts_with("The plan holds")
+  })
+}

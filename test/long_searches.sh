@@ -19,3 +19,15 @@ cat > spare.json <<END
 END
 expect_plan spare.json 2
 expect_plan spare.json 10
+
+# The disk has room for two fulls, and each is kept for a year.
+cat > archive.json <<END
+{"start": "2027-01-11", "link_mbps": 100,
+ "window_minutes":
+   {"mon": 600, "tue": 600, "wed": 600, "thu": 600, "fri": 600, "sat": 600, "sun": 600},
+ "disks": [{"name": "a", "capacity_mb": 1000000}],
+ "systems": [{"name": "archive", "size_mb": 400000, "growth_mb_per_year": 1000,
+   "change_mb_per_day": 10, "keep_days": 365, "restore_goal_minutes": 1440}]}
+END
+expect_plan archive.json 2
+expect_plan archive.json 10
