@@ -361,3 +361,22 @@ test "a second look leaves cycles that hold, even if the quick score rules them 
   expect plan.assess(site, longer, 90).holds(site)
   expect search.look_again(longer).cycles == longer
 }
+
+test "finds a plan on roomy sites that need any period from half a year to a year" {
+  set_time_limit(120s)
+  var rng = random.new(u64(each(0..8)))
+  period = if rng.chance(0.25) { 365 } else { rng.between(183, 364) }
+
+  // A shorter period would put a third full on the disk, and a much longer one would miss the goal.
+  archive = System { ..mail(), change_mb_per_day: 0, keep_days: period }
+  var site = Site { ..office([archive], [disk("A")]), restore_minutes_per_backup: 1 }
+  var cycles: List<Cycle> = [Cycle { legs: [Leg { disk: 0, first_full: 0, period }] }]
+  if rng.chance(0.5) {
+    site.systems.push(System { ..mail(), size_mb: 50, change_mb_per_day: 1 })
+    cycles.push(Cycle { legs: [Leg { disk: 0, first_full: 0, period: 7 }] })
+  }
+
+  horizon = 2 * period + 1
+  leave_room(edit site, cycles, horizon)
+  expect plan.assess(site, pick_cycles(site, horizon, 300), horizon).holds(site)
+}
