@@ -49,6 +49,10 @@ waiting for longer than its gap limit, a second search follows, and the run take
 as long, or more if that search fails. If no plan holds by then, a last and shorter search allows for
 just how long each first full has to wait.
 
+The search tries a full every 1 to 182 nights, and if that gives no plan, up to every 365. **Longer
+periods need a given `cycle`.** CYCLES can still show a longer one, where the fulls in between would
+fall while the disk is away.
+
 - `--nights N` prints N nights of the schedule. The default is 28, and the most is 3,650.
 - `--years N` asks for cycles that hold for N years, from 1 (the default) to 10. If `--nights` is
   longer, it sets the plan's length. A plan of another length may get other cycles.
@@ -243,7 +247,8 @@ Most of the claims are on `assess` in [src/plan.stet](src/plan.stet), and use th
 - That the search finds a plan on sample sites that have only 5% to spare, need an unusual period,
   have a disk that's here for just a few nights or have gap limits with no night to spare. Also that it
   fits a system in around given cycles, finds a plan that only fits by deleting first, and plans the
-  charity again from July, and that it finds plans on roomy sites whose first fulls have to wait.
+  charity again from July, and that it finds plans on roomy sites whose first fulls have to wait,
+  or that need a period of up to a year.
 - That its cycles never leave a system without a disk while one is on site, and that they put first
   fulls off no further than NOTES.md allows.
 - That the largest numbers and the longest plan don't crash it.

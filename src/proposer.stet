@@ -4,8 +4,11 @@ import ./calendar { Calendar }
 import ./cycle { Cycle, Leg }
 import ./site { Days, Site, forecast_nights }
 
-// Every cycle comes round at least twice in a year's plan, so that the plan shows what it costs.
-const longest_period = 182
+// Such a cycle comes round at least twice in a year's plan, so that the plan shows what it costs.
+pub const longest_usual_period = 182
+
+// Periods of up to a year are a last resort.
+pub const longest_period = 365
 
 // The most nights of a plan that a system may spend on disks where none of its fulls is due. With
 // no limit, the search could spare the window by leaving a system to wait for good.
@@ -47,15 +50,16 @@ pub fn Proposer.with_seed(self, seed: u64) -> Proposer {
 
 // A copy that offers this period most of the time, and otherwise one that keeps step with it.
 pub fn Proposer.around(self, base: Days) -> Proposer {
-  in_step = every_period().filter(period => base % period == 0 or period % base == 0)
+  in_step =
+    periods_up_to(longest_usual_period).filter(period => base % period == 0 or period % base == 0)
   Proposer { ..self, periods: in_step + List.filled(2 * in_step.size, base) }
 }
 
-// A copy for a second look, which offers every period. It gives equal odds to the usual ones, the
-// natural ones, any at all, and the longest, which need the least storage.
-pub fn Proposer.widened(self, site: Site) -> Proposer {
+// A copy for a second look, which offers every period up to `longest`. It gives equal odds to its
+// own periods, the natural ones, any at all, and the longest, which need the least storage.
+pub fn Proposer.widened(self, site: Site, longest: Days) -> Proposer {
   rotations = rotations_of(site)
-  offered = every_period()
+  offered = periods_up_to(longest)
   natural = offered.filter(period => is_natural(period, rotations))
   kinds: List<List<Days>> = [
     @periods,
@@ -190,15 +194,15 @@ fn periods_for(site: Site) -> List<Days> {
   var span = 7
   for rotation in rotations {
     common = span * rotation / span.gcd(rotation)
-    if common <= 2 * longest_period { span = common }
+    if common <= 2 * longest_usual_period { span = common }
   }
 
   for factor in [2, 2, 3, 2] {
-    if span * factor <= 2 * longest_period { span *= factor }
+    if span * factor <= 2 * longest_usual_period { span *= factor }
   }
 
   // A rotation that didn't fit in the span is offered too.
-  every_period().filter(period => {
+  periods_up_to(longest_usual_period).filter(period => {
     (span % period == 0 and is_natural(period, rotations)) or rotations.has(period)
   })
 }
@@ -210,11 +214,11 @@ pub fn base_periods(site: Site) -> List<Days> {
   given = site.systems
     .filter_map(system => system.given_cycle)
     .flat_map(cycle => cycle.legs.map(leg => leg.period))
-  every_period()
+  periods_up_to(longest_usual_period)
     .filter(period => period <= 31 or is_natural(period, rotations) or given.has(period))
 }
 
-fn every_period() -> List<Days> { List.filled_by(longest_period, at => at + 1) }
+fn periods_up_to(longest: Days) -> List<Days> { List.filled_by(longest, at => at + 1) }
 
 fn rotations_of(site: Site) -> List<Days> {
   site.disks.flat_map(disk => disk.trips.filter_map(trip => trip.period))

@@ -25,7 +25,7 @@ test "every leg's first full really happens, after any changes" (seed: u64) {
   site = random_site(edit rng)
   var proposer = Proposer(site, 60)
   proposer.may_put_off = rng.chance(0.5)
-  if rng.chance(0.5) { proposer = proposer.widened(site) }
+  if rng.chance(0.5) { proposer = proposer.widened(site, longest_period) }
   calendar = Calendar(site)
   var cycles = site.systems.map(_ => proposer.new_cycle(calendar))
   for _ in 0..10 {

@@ -40,6 +40,12 @@ fn is_better(score: Score, other: Score) -> Bool {
   Aim.last_longest.cost(score) < Aim.last_longest.cost(other)
 }
 
+// The schedule has to be longer too, since a missed goal can be put off just by making its system
+// wait for a first backup.
+fn outlasts(score: Score, other: Score) -> Bool {
+  score.nights_unmet < other.nights_unmet and score.nights_unscheduled < other.nights_unscheduled
+}
+
 fn best_of(choices: [Choice]) -> Choice {
   choices.min_by(choice => Aim.last_longest.cost(choice.score)) else panic("there's always a walk")
 }
@@ -90,19 +96,20 @@ fn Search.run(edit self) -> Choice {
 }
 
 // The quicker scores count early fulls that may never be made, so they can rule out a good plan.
-// These cycles stay if they do hold, or if nothing that's found by the exact score lasts longer.
+// This goes by the exact score, and offers the long periods only if the usual ones still fail.
+// These cycles stay if they do hold, or if nothing that it finds outlasts them.
 fn Search.look_again(edit self, cycles: [Cycle]) -> Choice {
   @care = :exact
   var load = @load(cycles)
-  best = Choice { cycles, score: @score(edit load) }
-  if best.score.excess == 0 { return best }
+  var best = Choice { cycles, score: @score(edit load) }
+  for longest in [proposer.longest_usual_period, proposer.longest_period] {
+    if best.score.excess == 0 { break }
 
-  found = best_of(@short_walks(cycles, @proposer.widened(@site)))
-  if found.score.excess == 0 or found.score.nights_unmet < best.score.nights_unmet {
-    found
-  } else {
-    best
+    found = best_of(@short_walks(best.cycles, @proposer.widened(@site, longest)))
+    if found.score.excess == 0 or outlasts(found.score, best.score) { best = found }
   }
+
+  best
 }
 
 // Two walks start from these cycles, and two afresh. An exact score takes longer with each system,

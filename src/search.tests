@@ -380,3 +380,8 @@ test "finds a plan on roomy sites that need any period from half a year to a yea
   leave_room(edit site, cycles, horizon)
   expect plan.assess(site, pick_cycles(site, horizon, 300), horizon).holds(site)
 }
+
+test "long periods are only used if the usual ones give no plan" {
+  site = waiting_site(0)
+  expect pick_cycles(site, 90, 1000).all(cycle => cycle.legs.all(leg => leg.period <= 182))
+}
