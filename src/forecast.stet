@@ -166,6 +166,9 @@ fn run_drives(site: Site, edit drives: List<Drive>, night: Int, jobs: [Job]) -> 
       }
     )
 
+    // The disk's jobs are some of the night's, so no system has two.
+    prove every system in 0..site.systems.size { job_count(disks[index].jobs, system) <= 1 }
+
     // The jobs find the drive as `run_night` says, or else as it was.
     spec before = (old drives)[index]
     spec after = drives[index]
