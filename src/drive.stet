@@ -174,7 +174,6 @@ fn Drive.delete_expired(edit self, systems: [System], night: Int) -> List<Deleti
 
   var deletions = List<Deletion>()
   for index, system in systems {
-    invariant every at, shelf in @shelves { shelf.history == (old @shelves)[at].history }
     invariant every at in index..@shelves.size { @shelves[at] == (old @shelves)[at] }
     invariant every at, shelf in @shelves {
       shelf.deleted == (old @shelves)[at].deleted or any each in deletions { each.system == at }

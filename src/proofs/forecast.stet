@@ -430,6 +430,8 @@ proof fn jobs_fill_chains(site: Site, cycles: [Cycle], nights: [Night], night: N
   } by {
     if leg_for(site, cycles[job.system], nights.size) is some(leg) {
       history = rules.history_of(site, nights, index, job.system)
+
+      // A job is the size that its cycle calls for, and that's always enough.
       chain_holds_system(job.backup, leg, site.systems[job.system], history)
     }
   }
