@@ -78,13 +78,10 @@ fn follow(
       } else {
         edit shelf = shelves[leg.disk]
         backup = leg.next_backup(system, shelf, night)
-        footprint.turns[night] = Turn {
-          disk: leg.disk,
-          is_full_due: leg.is_full_due(night),
-          megabytes: backup.megabytes,
-        }
-
-        if not leg.needs_early_full(shelf, night) { footprint.sent_mb[night] = backup.megabytes }
+        is_early = leg.needs_early_full(shelf, night)
+        is_full_due = backup.kind == :full and not is_early
+        footprint.turns[night] = Turn { disk: leg.disk, is_full_due, megabytes: backup.megabytes }
+        if not is_early { footprint.sent_mb[night] = backup.megabytes }
         shelf.add(backup)
 
         chain = shelf.newest_chain()
