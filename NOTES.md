@@ -84,8 +84,8 @@ None.
   doesn't move a system up the queue for early fulls.
 - The search only offers periods of 183 to 365 nights if it finds no plan with shorter ones. A year's
   plan may then end before the second full, and only the ten-year dates show what that costs.
-- If no plan holds, the last, exact search only replaces the cycles with ones whose schedule is longer
-  and whose first broken limit is later, or with ones that break only limits that no cycles could keep.
+- If no plan holds, the last search only replaces the earlier cycles if its own have a longer schedule
+  and first break a limit later, or break only limits that no cycles could keep.
 - Among plans that hold, the search prefers an even load, room to spare and early first fulls. The
   same file and plan length always give the same cycles.
 - Two disks, or two systems, can't have the same name, or names that differ only in white space at

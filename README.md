@@ -44,7 +44,7 @@ Tue 2027-01-12: 6h 43m of 8h 00m
 ```
 
 [examples/charity.json](examples/charity.json) has a dozen systems, and takes about a second.
-A ten-year plan that doesn't hold takes about a minute. If the first cycles found leave a system
+A ten-year plan that doesn't hold takes a minute or two. If the first cycles found leave a system
 waiting for longer than its gap limit, a second search follows, and the run takes about three times
 as long, or more if that search fails. If no plan holds by then, a last and shorter search allows for
 just how long each first full has to wait.
@@ -67,8 +67,9 @@ look for them, raise `--years`.
 **A plan can hold with no copy off site.** Nothing makes a system use a disk that leaves, so a disk
 that never leaves may get every backup. The CYCLES table shows which disks each system uses.
 
-If the search finds no plan that holds, you get the one that lasted longest, and its schedule stops
-before the first night that doesn't fit. The search isn't exhaustive, so it can miss a very tight plan.
+If the search finds no plan that holds, you normally get the one that lasted longest, and its schedule
+stops before the first night that doesn't fit. The search isn't exhaustive, so it can miss a very tight
+plan.
 The exit code is 0 if the plan holds, 1 if it doesn't, 2 for bad input and 3 if output was lost
 or the new file couldn't be written.
 
@@ -247,8 +248,9 @@ Most of the claims are on `assess` in [src/plan.stet](src/plan.stet), and use th
 - That the search finds a plan on sample sites that have only 5% to spare, need an unusual period,
   have a disk that's here for just a few nights or have gap limits with no night to spare. Also that it
   fits a system in around given cycles, finds a plan that only fits by deleting first, and plans the
-  charity again from July, and that it finds plans on roomy sites whose first fulls have to wait,
-  or that need a period of up to a year.
+  charity again from July.
+- That it finds a plan on roomy sites whose first fulls have to wait, or that need a period of up to a
+  year, and that its last search leaves cycles that already hold.
 - That its cycles never leave a system without a disk while one is on site, and that they put first
   fulls off no further than NOTES.md allows.
 - That the largest numbers and the longest plan don't crash it.
