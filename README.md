@@ -159,7 +159,7 @@ Sizes are whole megabytes of a million bytes. Fields marked * may be left out.
 | `measured_on`* | The date of that size, up to 50 years before `start`, which is the default |
 | `growth_mb_per_year` | New data |
 | `change_mb_per_day` | Existing data that changes |
-| `keep_days` | How long each backup has to be kept, at the least |
+| `keep_days` | How long each backup has to be kept, at the least. There are no weekly or monthly archives |
 | `restore_goal_minutes` | The longest that restoring any kept backup may take |
 | `max_gap_nights`* | The longest gap that it may have, from 0 to 3,650 nights. The default is 14 |
 | `cycle`* | Its disks, in order of preference, and their fulls. If it's left out, one is picked |
