@@ -127,9 +127,11 @@ Unedited, it carries on with the same jobs, deletions and disk use.
   depended on the failed one. If you kept older backups because of the failure, add their lines.
 - **For a new system,** add it to `systems` with no `cycle`. It's fitted in around the others.
 - **To have a cycle picked afresh,** remove that system's `cycle`. Its backups still count.
-- **If you missed a swap,** and changed the disks' `off_site`, the fulls may now all fall while their
-  disks are away. The plan can still hold, but its first lines say so, as below. Move `fulls_from`, or
-  remove the `cycle`.
+- **If a disk's trips change,** remove every system's `cycle`. A saved cycle leaves out any disk that
+  it didn't need, so a system could get no backup during a new trip, though another disk is on site.
+- **If you missed a swap,** and keep the cycles after changing the disks' `off_site`, the fulls may now
+  all fall while their disks are away. The plan can still hold, but its first lines say so, as below.
+  Move `fulls_from`, or remove the `cycle`.
 
       Every full of db that's due on red is skipped, the first on Sat 2027-01-16.
 
@@ -152,7 +154,7 @@ Sizes are whole megabytes of a million bytes. Fields marked * may be left out.
 | **`disks`**: `name`, `capacity_mb` | |
 | `off_site`* | Trips `from` one date `to` another, both included, which may repeat `every_days`* |
 | `off_site_weekdays`* | Days that it's away every week, such as `["sat", "sun"]` |
-| `fetch_minutes`* | The time to get the disk, which is added to every restore from it |
+| `fetch_minutes`* | The time to get the disk, which is added to every restore from it, on site or not |
 | `delete_first`* | `true` to [delete what has expired](#deleting-first) before each night's jobs. The default is `false` |
 | `backups`* | The backups that are on it before the first night, in any order |
 | **`systems`**: `name`, `size_mb` | The size is that of a full |
