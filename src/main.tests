@@ -1559,3 +1559,308 @@ test "the search finds a plan whose fulls are over half a year apart" with scena
     expect run.exit_code == 0 and run.stdout.starts_with("The plan holds")
   })
 }
+
+test "the cycles that are picked for two years" with scenarios {
+  set_time_limit(120s)
+  with_site(() => {
+    write_file("site.json", small.utf8_lossy())
+    run = run_command("site.json --nights 2 --years 2")
+    expect run.exit_code == 0
+    expect run.stdout == """
+      The plan holds from Mon 2027-01-11 to Tue 2029-01-09.
+      Storage runs out on Fri 2030-01-04.
+      The window is outgrown on Sat 2032-05-01, which needs 12h 01m and has 12h 00m.
+      Waiting for each disk's first fulls skips 2 backups, the last on Mon 2027-01-18.
+
+      CYCLES
+      System  Disk  Fulls
+      files   red   every 14 nights from Sat 2027-01-16
+      files   blue  every 14 nights from Sat 2027-01-23
+      mail    red   every 14 nights from Mon 2027-01-11
+      mail    blue  every 14 nights from Mon 2027-01-18
+      A system uses the first of its disks that's on site. It gets a full on that disk's nights
+      above, and an incremental on the others.
+
+      WORST RESTORE TIMES
+      System    Goal   Worst  Backups  Restoring to    Goal first missed  Longest gap
+      files   3h 00m  1h 26m        6  Fri 2029-01-05  -                  2 nights
+      mail    1h 00m  0h 50m        6  Sat 2029-01-06  Sat 2032-11-27     1 night
+
+      STORAGE
+      Disk    Capacity    Peak use  Runs out
+      red   250,000 MB  223,760 MB  Fri 2030-01-11
+      blue  250,000 MB  224,258 MB  Fri 2030-01-04
+
+      SCHEDULE
+      Mon 2027-01-11: 2h 14m of 8h 00m
+        on red, using 20,000 MB of 250,000 MB
+          full        mail, 20,000 MB
+        no backup of files, which is waiting for room for a full
+      Tue 2027-01-12: 6h 43m of 8h 00m
+        on red, using 80,336 MB of 250,000 MB
+          full        files, 60,025 MB
+          incremental mail, 311 MB
+
+      """
+  })
+}
+
+test "the cycles that are picked for tight gap limits" with scenarios {
+  set_time_limit(120s)
+  site = small.utf8_lossy()
+    .replace(`"sun": 0`, `"sun": 60`)
+    .replace(`"restore_goal_minutes": 180`, `"restore_goal_minutes": 180, "max_gap_nights": 0`)
+    .replace(`"restore_goal_minutes": 60`, `"restore_goal_minutes": 60, "max_gap_nights": 1`)
+
+  with_site(() => {
+    write_file("site.json", site)
+    run = run_command("site.json --nights 2")
+    expect run.exit_code == 0
+    expect run.stdout == """
+      The plan holds from Mon 2027-01-11 to Mon 2028-01-10.
+      Storage runs out on Mon 2029-11-19.
+      The window is outgrown on Sat 2032-05-01, which needs 12h 01m and has 12h 00m.
+      Waiting for each disk's first fulls skips 2 backups, the last on Mon 2027-01-18.
+
+      CYCLES
+      System  Disk  Fulls
+      files   red   every 14 nights from Sat 2027-01-16
+      files   blue  every 14 nights from Sat 2027-01-23
+      mail    red   every 14 nights from Tue 2027-01-12
+      mail    blue  every 14 nights from Tue 2027-01-19
+      A system uses the first of its disks that's on site. It gets a full on that disk's nights
+      above, and an incremental on the others.
+
+      WORST RESTORE TIMES
+      System    Goal   Worst  Backups  Restoring to    Goal first missed  Longest gap
+      files   3h 00m  1h 25m        7  Fri 2028-01-07  -                  0 nights
+      mail    1h 00m  0h 54m        7  Mon 2028-01-10  Mon 2030-06-10     1 night
+
+      STORAGE
+      Disk    Capacity    Peak use  Runs out
+      red   250,000 MB  202,131 MB  Mon 2029-11-26
+      blue  250,000 MB  201,632 MB  Mon 2029-11-19
+
+      SCHEDULE
+      Mon 2027-01-11: 6h 40m of 8h 00m
+        on red, using 60,000 MB of 250,000 MB
+          full        files, 60,000 MB
+        no backup of mail, which is waiting for room for a full
+      Tue 2027-01-12: 2h 17m of 8h 00m
+        on red, using 80,436 MB of 250,000 MB
+          incremental files, 425 MB
+          full        mail, 20,011 MB
+
+      """
+  })
+}
+
+test "the cycles that are picked for first fulls that wait" with scenarios {
+  set_time_limit(120s)
+  with_site(() => {
+    write_file("site.json", spare_site())
+    run = run_command("site.json --nights 1")
+    expect run.exit_code == 0
+    expect run.stdout == """
+      The plan holds from Mon 2027-01-11 to Mon 2028-01-10.
+      Storage lasts beyond Wed 2037-01-07.
+      The window lasts beyond Wed 2037-01-07.
+      Waiting for each disk's first fulls skips 10 backups, the last on Fri 2027-03-05.
+
+      CYCLES
+      System  Disk   Fulls
+      files   main   every 91 nights from Sat 2027-01-16
+      files   spare  every 91 nights from Sat 2027-03-06
+      A system uses the first of its disks that's on site. It gets a full on that disk's nights
+      above, and an incremental on the others.
+
+      WORST RESTORE TIMES
+      System     Goal    Worst  Backups  Restoring to    Goal first missed  Longest gap
+      files   24h 00m  12h 21m       87  Mon 2028-01-10  -                  5 nights
+
+      STORAGE
+      Disk       Capacity    Peak use  Runs out
+      main   2,000,000 MB  431,801 MB  -
+      spare    320,000 MB  208,433 MB  -
+
+      SCHEDULE
+      Mon 2027-01-11: 0h 00m of 8h 00m
+        on main, using 0 MB of 2,000,000 MB
+        on spare, using 0 MB of 320,000 MB
+        no backup of files, which is waiting for room for a full
+
+      """
+  })
+}
+
+test "the cycles that are picked for yearly fulls" with scenarios {
+  set_time_limit(120s)
+  with_site(() => {
+    write_file("site.json", archive_site(600, 600))
+    run = run_command("site.json --nights 1 --years 2")
+    expect run.exit_code == 0
+    expect run.stdout == """
+      The plan holds from Mon 2027-01-11 to Tue 2029-01-09.
+      Storage lasts beyond Wed 2037-01-07.
+      The window lasts beyond Wed 2037-01-07.
+
+      CYCLES
+      System   Disk  Fulls
+      archive  a     every 365 nights from Mon 2027-01-11
+      A system uses the first of its disks that's on site. It gets a full on that disk's nights
+      above, and an incremental on the others.
+
+      WORST RESTORE TIMES
+      System      Goal   Worst  Backups  Restoring to    Goal first missed  Longest gap
+      archive  24h 00m  9h 01m      365  Tue 2029-01-09  -                  0 nights
+
+      STORAGE
+      Disk      Capacity    Peak use  Runs out
+      a     1,000,000 MB  810,276 MB  -
+
+      SCHEDULE
+      Mon 2027-01-11: 8h 54m of 10h 00m
+        on a, using 400,000 MB of 1,000,000 MB
+          full        archive, 400,000 MB
+
+      """
+  })
+}
+
+test "the cycles that are picked where no plan holds" with scenarios {
+  set_time_limit(120s)
+  with_site(() => {
+    write_file("site.json", small.utf8_lossy().replace("250000", "150000"))
+    run = run_command("site.json --nights 1")
+    expect run.exit_code == 1
+    expect run.stdout == """
+      The plan DOES NOT HOLD from Mon 2027-01-11 to Mon 2028-01-10.
+      Storage runs out on Mon 2027-05-03.
+      The window is outgrown on Mon 2027-05-03, which needs 9h 20m and has 8h 00m.
+      The restore goal of files is MISSED.
+      Waiting for each disk's first fulls skips 2 backups, the last on Mon 2027-01-18.
+
+      CYCLES
+      System  Disk  Fulls
+      files   red   every 168 nights from Mon 2027-05-03
+      files   blue  every 168 nights from Mon 2027-05-10
+      mail    red   every 14 nights from Mon 2027-01-11
+      mail    blue  every 14 nights from Mon 2027-01-18
+      A system uses the first of its disks that's on site. It gets a full on that disk's nights
+      above, and an incremental on the others.
+
+      WORST RESTORE TIMES
+      System    Goal   Worst  Backups  Restoring to    Goal first missed  Longest gap
+      files   3h 00m  5h 05m       47  Sat 2027-05-01  Tue 2027-03-09     2 nights
+      mail    1h 00m  0h 46m        6  Sat 2027-05-01  Sat 2032-11-27     1 night
+
+      STORAGE
+      Disk    Capacity    Peak use  Runs out
+      red   150,000 MB  148,445 MB  Mon 2027-05-03
+      blue  150,000 MB  148,772 MB  Mon 2027-05-10
+
+      SCHEDULE
+      Mon 2027-01-11: 2h 14m of 8h 00m
+        on red, using 20,000 MB of 150,000 MB
+          full        mail, 20,000 MB
+        no backup of files, which is waiting for room for a full
+
+      """
+  })
+}
+
+// The desk's disk is away at weekends, and a night has room for only one of the two fulls.
+const desk_and_safe = `
+  {"start": "2027-01-14", "link_mbps": 8, "restore_mbps": 16,
+   "window_minutes": {"mon": 20, "tue": 20, "wed": 20, "thu": 20, "fri": 20, "sat": 20, "sun": 20},
+   "disks": [
+     {"name": "desk", "capacity_mb": 50000, "off_site_weekdays": ["sat", "sun"]},
+     {"name": "safe", "capacity_mb": 50000, "fetch_minutes": 30}],
+   "systems": [
+     {"name": "db", "size_mb": 700, "growth_mb_per_year": 0, "change_mb_per_day": 10,
+      "keep_days": 7, "restore_goal_minutes": 120,
+      "cycle": [
+        {"disk": "desk", "fulls_from": "2027-01-19", "every_nights": 14},
+        {"disk": "safe", "fulls_from": "2027-01-23", "every_nights": 14}]},
+     {"name": "files", "size_mb": 1000, "growth_mb_per_year": 0, "change_mb_per_day": 10,
+      "keep_days": 7, "restore_goal_minutes": 120,
+      "cycle": [
+        {"disk": "desk", "fulls_from": "2027-01-20", "every_nights": 14},
+        {"disk": "safe", "fulls_from": "2027-01-24", "every_nights": 14}]}]}
+  `
+
+test "first fulls queue on each disk, as one leaves for the weekend" with scenarios {
+  with_site(() => {
+    write_file("site.json", desk_and_safe)
+    run = run_command("site.json --nights 5")
+    expect run.exit_code == 0
+    expect run.stdout == """
+      The plan holds from Thu 2027-01-14 to Thu 2028-01-13.
+      Storage lasts beyond Sat 2037-01-10.
+      The window lasts beyond Sat 2037-01-10.
+      Waiting for each disk's first fulls skips 2 backups, the last on Sat 2027-01-16.
+
+      CYCLES
+      System  Disk  Fulls
+      db      desk  every 14 nights from Tue 2027-01-19
+      db      safe  every 14 nights from Sat 2027-01-23
+      files   desk  every 14 nights from Wed 2027-01-20
+      files   safe  every 14 nights from Sun 2027-01-24
+      A system uses the first of its disks that's on site. It gets a full on that disk's nights
+      above, and an incremental on the others.
+
+      WORST RESTORE TIMES
+      System    Goal   Worst  Backups  Restoring to    Goal first missed  Longest gap
+      db      2h 00m  0h 37m        4  Sun 2027-01-31  -                  1 night
+      files   2h 00m  0h 40m        4  Sat 2027-02-06  -                  0 nights
+
+      STORAGE
+      Disk   Capacity  Peak use  Runs out
+      desk  50,000 MB  3,770 MB  -
+      safe  50,000 MB  3,620 MB  -
+
+      SCHEDULE
+      Thu 2027-01-14: 0h 17m of 0h 20m
+        on desk, using 1,000 MB of 50,000 MB
+          full        files, 1,000 MB
+        on safe, using 0 MB of 50,000 MB
+        no backup of db, which is waiting for room for a full
+      Fri 2027-01-15: 0h 12m of 0h 20m
+        on desk, using 1,710 MB of 50,000 MB
+          full        db, 700 MB
+          incremental files, 10 MB
+        on safe, using 0 MB of 50,000 MB
+      Sat 2027-01-16: 0h 17m of 0h 20m
+        on safe, using 1,000 MB of 50,000 MB
+          full        files, 1,000 MB
+        no backup of db, which is waiting for room for a full
+      Sun 2027-01-17: 0h 12m of 0h 20m
+        on safe, using 1,710 MB of 50,000 MB
+          full        db, 700 MB
+          incremental files, 10 MB
+      Mon 2027-01-18: 0h 01m of 0h 20m
+        on desk, using 1,770 MB of 50,000 MB
+          incremental db, 30 MB
+          incremental files, 30 MB
+        on safe, using 1,710 MB of 50,000 MB
+
+      """
+  })
+}
+
+test "saving in a folder that's missing exits with 3, after the usual report" with scenarios {
+  with_site(() => {
+    write_file("site.json", desk_and_safe)
+    run = run_command("site.json --nights 1 --save missing/new.json --on 2027-01-16")
+    expect run.exit_code == 3 and run.stderr.contains("wasn't saved")
+    expect run.stdout == run_command("site.json --nights 1").stdout
+  })
+}
+
+test "a misspelled field exits with 2, and is named" with scenarios {
+  with_site(() => {
+    write_file("site.json", small.utf8_lossy().replace(`"off_site"`, `"offsite"`))
+    run = run_command("site.json")
+    expect run.exit_code == 2 and run.stdout == "" and run.stderr.contains("offsite")
+  })
+}
