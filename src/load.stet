@@ -15,7 +15,6 @@ pub data Score {
 
 pub type Load {
   pub readonly footprints: List<Footprint>,
-  pub readonly reworked_count: Int = 0,  // how often a footprint has had to be given other waits
   window_mb: List<Int>,
   sent_mb: List<Int>,
   peak_mb: List<List<Int>>,
@@ -51,7 +50,24 @@ fn Load.count(edit self, system: Size, sign: Int) {
   }
 }
 
-pub fn Load.score(self, site: Site) -> Score {
+// What the queue for early fulls comes to for each system.
+pub fn Load.delays(self, site: Site) -> List<Delays> { gaps.delays(site, @footprints, @window_mb) }
+
+// Gives each footprint the waits that the others leave it. Returns how many of them that changed.
+pub fn Load.set_waits(edit self, site: Site, calendar: Calendar, delays: [Delays]) -> Int {
+  var changed = 0
+  for system, own in delays {
+    if own.waits != @footprints[system].waits {
+      _ = @exchange(system, @footprints[system].with_waits(site, calendar, system, own.waits))
+      changed += 1
+    }
+  }
+
+  changed
+}
+
+// The gap limits only count if it's given the systems' delays.
+pub fn Load.score(self, site: Site, delays: [Delays] = []) -> Score {
   var score = Score {
     nights_unmet: 0,
     nights_unscheduled: 0,
@@ -63,36 +79,8 @@ pub fn Load.score(self, site: Site) -> Score {
   @score_windows(edit score)
   @score_disks(site, edit score)
   @score_systems(site, edit score)
+  @score_gaps(delays, edit score)
   score.nights_unmet = max(score.nights_unmet, score.nights_unscheduled)
-  score
-}
-
-// The same, with the gap limits too. An overdue night that no cycles could avoid adds no excess.
-pub fn Load.score_with_gaps(self, site: Site) -> Score {
-  @score_with(site, gaps.delays(site, @footprints, @window_mb))
-}
-
-// The same, once each footprint has the waits that the others leave it. So this finds no excess in
-// a plan that holds, as the quicker scores may.
-pub fn Load.exact_score(edit self, site: Site, calendar: Calendar) -> Score {
-  delays = gaps.delays(site, @footprints, @window_mb)
-  for system, own in delays {
-    if own.waits != @footprints[system].waits {
-      _ = @exchange(system, @footprints[system].with_waits(site, calendar, system, own.waits))
-      @reworked_count += 1
-    }
-  }
-
-  @score_with(site, delays)
-}
-
-fn Load.score_with(self, site: Site, delays: [Delays]) -> Score {
-  var score = @score(site)
-  for own in delays {
-    if own.overdue.first_night is some(night) { score.miss_goal(@horizon() - night) }
-    score.excess += @night_weight() * F64(own.overdue.avoidable_nights)
-  }
-
   score
 }
 
@@ -134,6 +122,14 @@ fn Load.score_systems(self, site: Site, edit score: Score) {
     score.add_strain(footprint.worst_restore_minutes, goal, weight)
     score.strain += weight * F64(footprint.nights_at_risk) / worrying_nights_at_risk
     if footprint.first_missed_goal is some(night) { score.miss_goal(@horizon() - night) }
+  }
+}
+
+// An overdue night that no cycles could avoid adds no excess.
+fn Load.score_gaps(self, delays: [Delays], edit score: Score) {
+  for own in delays {
+    if own.overdue.first_night is some(night) { score.miss_goal(@horizon() - night) }
+    score.excess += @night_weight() * F64(own.overdue.avoidable_nights)
   }
 }
 

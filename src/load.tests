@@ -4,6 +4,7 @@ import ./cycle { Cycle, Leg }
 import ./forecast
 import ./plan
 import ./samples { disk, mail, office, random_cycles, random_site }
+import ./scoring { Scoring }
 import ./site { Disk, System }
 
 fn weekly(site: Site, first_full: Int) -> Footprint {
@@ -49,7 +50,8 @@ test "the exact score doesn't count an early full that finds no room" {
   cycle = Cycle { legs: [Leg { disk: 0, first_full: 5, period: 28 }] }
   var load = Load(site, [Footprint(site, Calendar(site), 0, cycle, 28)], 28)
   expect load.score(site).excess > 0
-  expect load.exact_score(site, Calendar(site)).excess == 0 and load.footprints[0].waits == [5]
+  (score, reworked) = Scoring.exact.score(site, Calendar(site), edit load)
+  expect score.excess == 0 and load.footprints[0].waits == [5] and reworked == 1
 }
 
 test "the exact score goes by just what the forecast does, as cycles change" (seed: u64) {
@@ -62,7 +64,7 @@ test "the exact score goes by just what the forecast does, as cycles change" (se
   for system, cycle in random_cycles(edit rng, site) {
     cycles[system] = cycle
     _ = load.exchange(system, Footprint(site, calendar, system, cycle, 30))
-    score = load.exact_score(site, calendar)
+    (score, _) = Scoring.exact.score(site, calendar, edit load)
     made = plan.assess(site, cycles, 30)
     expect score.nights_unscheduled == 30 - made.schedule.size
     expect score.excess == 0 or not made.holds(site)

@@ -7,6 +7,7 @@ import ./cycle { Cycle }
 import ./footprint { Footprint }
 import ./load { Load, Score }
 import ./proposer { Proposer }
+import ./scoring { Scoring }
 import ./site { Days, Disk, Site }
 
 type Choice { cycles: List<Cycle>, score: Score }
@@ -17,11 +18,8 @@ type Search {
   horizon: Size,
   tries: Size,
   proposer: Proposer,
-  care: Care = :quick,
+  scoring: Scoring = :quick,
 }
-
-// Which of a Load's scores a walk goes by. Each is slower than the one before.
-type Care = quick | with_gaps | exact
 
 type Aim = fit_everything | squeeze_in | last_longest
 
@@ -69,9 +67,10 @@ pub fn pick_cycles(site: Site, horizon: Size, tries_per_system: Size = 4000) -> 
   // Following the gaps slows a walk, and most cycles keep the gap limits anyway. So the search only
   // minds them if it has first found cycles that don't.
   var best = search.run()
-  score = search.load(best.cycles).score_with_gaps(site)
+  load = search.load(best.cycles)
+  score = load.score(site, load.delays(site))
   if score.excess > best.score.excess {
-    search.care = :with_gaps
+    search.scoring = :gaps
     best = best_of([Choice { ..best, score }, search.run()])
   }
 
@@ -99,9 +98,9 @@ fn Search.run(edit self) -> Choice {
 // This goes by the exact score, and offers the long periods only if the usual ones still fail.
 // These cycles stay if they do hold, or if nothing that it finds outlasts them.
 fn Search.look_again(edit self, cycles: [Cycle]) -> Choice {
-  @care = :exact
+  @scoring = :exact
   var load = @load(cycles)
-  var best = Choice { cycles, score: @score(edit load) }
+  var best = Choice { cycles, score: @scoring.score(@site, @calendar, edit load).0 }
   for longest in [proposer.longest_usual_period, proposer.longest_period] {
     if best.score.excess == 0 { break }
 
@@ -158,21 +157,23 @@ fn Search.walk(edit self, take cycles: List<Cycle>, aim: Aim) -> Choice {
   claim Disk.is_on_site never called
 
   var load = @load(cycles)
-  var best = Choice { cycles, score: @score(edit load) }
+  (first_score, first_reworked) = @scoring.score(@site, @calendar, edit load)
+  var best = Choice { cycles, score: first_score }, reworks_left = 2 * @tries - first_reworked
   var cost = aim.cost(best.score)
 
   // With a much longer memory than this, the walk runs out of tries before it settles.
   var earlier_costs = List.filled(1 + @tries / 400, cost)
   for attempt in 0..@tries {
     // In a long queue for early fulls, one change moves many waits, and so costs many tries' time.
-    if load.reworked_count > 2 * @tries { break }
+    if reworks_left < 0 { break }
 
     changes = @proposer.changes(@calendar, cycles)
     replaced = changes.map(change => {
       (change.system, load.exchange(change.system, @footprint(change.system, change.cycle)))
     })
 
-    score = @score(edit load)
+    (score, reworked) = @scoring.score(@site, @calendar, edit load)
+    reworks_left -= reworked
     edit earlier_cost = earlier_costs[attempt % earlier_costs.size]
     if aim.cost(score) <= cost or aim.cost(score) <= earlier_cost {
       cost = aim.cost(score)
@@ -186,14 +187,6 @@ fn Search.walk(edit self, take cycles: List<Cycle>, aim: Aim) -> Choice {
   }
 
   best
-}
-
-fn Search.score(self, edit load: Load) -> Score {
-  match @care {
-    :quick => load.score(@site)
-    :with_gaps => load.score_with_gaps(@site)
-    :exact => load.exact_score(@site, @calendar)
-  }
 }
 
 fn Search.load(self, cycles: [Cycle]) -> Load {
