@@ -2,13 +2,8 @@
 import random
 import ./calendar { Calendar }
 import ./cycle { Cycle, Leg }
+import ./periods
 import ./site { Days, Site, forecast_nights }
-
-// Such a cycle comes round at least twice in a year's plan, so that the plan shows what it costs.
-pub const longest_usual_period = 182
-
-// Periods of up to a year are a last resort.
-pub const longest_period = 365
 
 // The most nights of a plan that a system may spend on disks where none of its fulls is due. With
 // no limit, the search could spare the window by leaving a system to wait for good.
@@ -33,7 +28,7 @@ pub fn Proposer.new(site: Site, horizon: Size) -> Proposer {
   Proposer {
     rng: random.new(1),
     open_systems: open_systems(site),
-    periods: periods_for(site),
+    periods: periods.usual(site),
     horizon,
   }
 }
@@ -50,25 +45,12 @@ pub fn Proposer.with_seed(self, seed: u64) -> Proposer {
 
 // A copy that offers this period most of the time, and otherwise one that keeps step with it.
 pub fn Proposer.around(self, base: Days) -> Proposer {
-  in_step =
-    periods_up_to(longest_usual_period).filter(period => base % period == 0 or period % base == 0)
-  Proposer { ..self, periods: in_step + List.filled(2 * in_step.size, base) }
+  Proposer { ..self, periods: periods.around(base) }
 }
 
-// A copy for a second look, which offers every period up to `longest`. It gives equal odds to its
-// own periods, the natural ones, any at all, and the longest, which need the least storage.
+// A copy for a second look, which offers every period up to `longest`.
 pub fn Proposer.widened(self, site: Site, longest: Days) -> Proposer {
-  rotations = rotations_of(site)
-  offered = periods_up_to(longest)
-  natural = offered.filter(period => is_natural(period, rotations))
-  kinds: List<List<Days>> = [
-    @periods,
-    natural,
-    offered,
-    natural.last_items(1) + offered.last_items(1),
-  ]
-  periods = kinds.flat_map(kind => List.filled_by(offered.size, at => kind[at % kind.size]))
-  Proposer { ..self, periods, favors_first_turns: true }
+  Proposer { ..self, periods: periods.widened(site, longest), favors_first_turns: true }
 }
 
 pub fn Proposer.new_cycle(edit self, calendar: Calendar) -> Cycle {
@@ -185,45 +167,4 @@ fn Turns.leg_through(self, turn: Int, period: Days) -> Leg {
   }
 
   Leg { disk: @disk, first_full: fulls[0], period: if fulls.size == 1 { period } else { spacing } }
-}
-
-// The periods all divide one span of at most a year, in which the week and the disks' rotations
-// also repeat. So fulls that miss each other in the first year don't collide in a later one.
-fn periods_for(site: Site) -> List<Days> {
-  rotations = rotations_of(site)
-  var span = 7
-  for rotation in rotations {
-    common = span * rotation / span.gcd(rotation)
-    if common <= 2 * longest_usual_period { span = common }
-  }
-
-  for factor in [2, 2, 3, 2] {
-    if span * factor <= 2 * longest_usual_period { span *= factor }
-  }
-
-  // A rotation that didn't fit in the span is offered too.
-  periods_up_to(longest_usual_period).filter(period => {
-    (span % period == 0 and is_natural(period, rotations)) or rotations.has(period)
-  })
-}
-
-// The periods to build a plan `around`. Past a month, the next whole week is near enough, unless
-// there's a given cycle to keep step with.
-pub fn base_periods(site: Site) -> List<Days> {
-  rotations = rotations_of(site)
-  given = site.systems
-    .filter_map(system => system.given_cycle)
-    .flat_map(cycle => cycle.legs.map(leg => leg.period))
-  periods_up_to(longest_usual_period)
-    .filter(period => period <= 31 or is_natural(period, rotations) or given.has(period))
-}
-
-fn periods_up_to(longest: Days) -> List<Days> { List.filled_by(longest, at => at + 1) }
-
-fn rotations_of(site: Site) -> List<Days> {
-  site.disks.flat_map(disk => disk.trips.filter_map(trip => trip.period))
-}
-
-fn is_natural(period: Days, rotations: [Days]) -> Bool {
-  period < 7 or period % 7 == 0 or rotations.any(rotation => period % rotation == 0)
 }

@@ -1,10 +1,5 @@
 import ./samples { disk, mail, office, random_site, weekly_pair }
 
-test "periods keep step with the week and the rotation" {
-  expect periods_for(office([], [disk("A")])) == [1, 2, 3, 4, 6, 7, 14, 21, 28, 42, 56, 84, 168]
-  expect periods_for(office([], weekly_pair())).has(112)
-}
-
 test "a leg has the period that its fulls really have, from the earliest of them" {
   site = office([mail()], weekly_pair())
   order: List<Size> = [0, 1]
@@ -25,7 +20,7 @@ test "every leg's first full really happens, after any changes" (seed: u64) {
   site = random_site(edit rng)
   var proposer = Proposer(site, 60)
   proposer.may_put_off = rng.chance(0.5)
-  if rng.chance(0.5) { proposer = proposer.widened(site, longest_period) }
+  if rng.chance(0.5) { proposer = proposer.widened(site, periods.longest_of_all) }
   calendar = Calendar(site)
   var cycles = site.systems.map(_ => proposer.new_cycle(calendar))
   for _ in 0..10 {

@@ -6,6 +6,7 @@ import ./calendar { Calendar }
 import ./cycle { Cycle }
 import ./footprint { Footprint }
 import ./load { Load, Score }
+import ./periods
 import ./proposer { Proposer }
 import ./scoring { Scoring }
 import ./site { Days, Disk, Site }
@@ -101,7 +102,7 @@ fn Search.look_again(edit self, cycles: [Cycle]) -> Choice {
   @scoring = :exact
   var load = @load(cycles)
   var best = Choice { cycles, score: @scoring.score(@site, @calendar, edit load).0 }
-  for longest in [proposer.longest_usual_period, proposer.longest_period] {
+  for longest in [periods.longest_usual, periods.longest_of_all] {
     if best.score.excess == 0 { break }
 
     found = best_of(@short_walks(best.cycles, @proposer.widened(@site, longest)))
@@ -132,7 +133,7 @@ fn Search.restarts(self) -> List<Choice> {
 // Fulls with unrelated periods are bound to collide, so one walk can't mix them all. Each period
 // gets a short walk of its own, and the few that come closest to fitting get a whole one.
 fn Search.walks_around_each_period(self) -> List<Choice> {
-  trials = parallel.map(proposer.base_periods(@site), period => {
+  trials = parallel.map(periods.bases(@site), period => {
     (period, @walk_around(period, @tries / 16).score)
   })
 
