@@ -64,7 +64,7 @@ These are the ones that neither SPEC.md nor README.md gives.
 - A disk that's first used after the plan's nights, or just before they end, gets arbitrary cycles.
   With a period of over 182 nights, a year's plan may end before the second full. Either way, only
   the ten-year dates show what that costs, and they can be years earlier than they need be.
-- If no plan holds, the last search only replaces the earlier cycles if its own have a longer schedule
+- If no plan holds, the exact stage only replaces the earlier cycles if its own have a longer schedule
   and first break a limit later, or break only limits that no cycles could keep.
 
 ### The site file

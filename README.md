@@ -45,8 +45,8 @@ Tue 2027-01-12: 6h 43m of 8h 00m
 
 [examples/charity.json](examples/charity.json) has a dozen systems, and takes about a second.
 A ten-year plan that doesn't hold takes a minute or two. If the first cycles found leave a system
-waiting for longer than its gap limit, a second search follows, and the run takes about three times
-as long, or more if that search fails. If no plan holds by then, a last and shorter search allows for
+waiting for longer than its gap limit, the gap stage follows, and the run takes about three times
+as long, or more if that stage fails. If no plan holds by then, the shorter exact stage allows for
 just how long each first full has to wait.
 
 The search tries a full every 1 to 182 nights, and if that gives no plan, up to every 365. **Longer
@@ -252,7 +252,7 @@ Most of the claims are on `assess` in [src/plan.stet](src/plan.stet), and use th
   fits a system in around given cycles, finds a plan that only fits by deleting first, and plans the
   charity again from July.
 - That it finds a plan on roomy sites whose first fulls have to wait, or that need a period of up to a
-  year, and that its last search leaves cycles that already hold.
+  year, and that its exact stage leaves cycles that already hold.
 - That its cycles never leave a system without a disk while one is on site, and that they put first
   fulls off no further than NOTES.md allows.
 - That the largest numbers and the longest plan don't crash it.

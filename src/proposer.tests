@@ -1,4 +1,21 @@
+import ./periods
 import ./samples { disk, mail, office, random_site, weekly_pair }
+import ./site { Site }
+
+fn proposer_for(
+  site: Site,
+  calendar: Calendar,
+  offered: [Days],
+  first_fulls: FirstFulls,
+) -> Proposer {
+  Proposer {
+    calendar,
+    open_systems: site.open_systems(),
+    horizon: 60,
+    periods: offered,
+    first_fulls,
+  }
+}
 
 test "a leg has the period that its fulls really have, from the earliest of them" {
   site = office([mail()], weekly_pair())
@@ -11,25 +28,31 @@ test "a leg has the period that its fulls really have, from the earliest of them
 
 test "a disk that would never be used gets no leg" {
   site = office([mail()], [disk("A"), disk("B")])
-  var proposer = Proposer(site, 60)
-  expect proposer.new_cycle(Calendar(site)).legs.size == 1
+  calendar = Calendar(site)
+  offered = periods.usual(site)
+  var rng = random.new(1)
+  expect proposer_for(site, calendar, offered, :within_plan).new_cycle(edit rng).legs.size == 1
 }
 
 test "every leg's first full really happens, after any changes" (seed: u64) {
   var rng = random.new(seed)
   site = random_site(edit rng)
-  var proposer = Proposer(site, 60)
-  proposer.may_put_off = rng.chance(0.5)
-  if rng.chance(0.5) { proposer = proposer.widened(site, periods.longest_of_all) }
   calendar = Calendar(site)
-  var cycles = site.systems.map(_ => proposer.new_cycle(calendar))
+  offered = if rng.chance(0.5) {
+    periods.usual(site)
+  } else {
+    periods.widened(site, periods.longest_of_all)
+  }
+
+  proposer = proposer_for(site, calendar, offered, FirstFulls.all[rng.below(FirstFulls.all.size)])
+  var cycles = site.systems.map(_ => proposer.new_cycle(edit rng))
   for _ in 0..10 {
-    for change in proposer.changes(calendar, cycles) {
+    for change in proposer.changes(cycles, edit rng) {
       for leg in change.cycle.legs {
         if leg.first_full is some(first) {
           expect change.cycle.leg_on(site, first) == leg
         } else {
-          expect proposer.may_put_off
+          expect proposer.first_fulls != :within_plan
         }
       }
 

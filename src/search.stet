@@ -1,53 +1,24 @@
 // Picks a cycle for every system that wasn't given one. Packing fulls into nights is too hard to
 // solve exactly, so this is a local search, which can miss a plan that exists. The plan module
 // judges whatever it picks.
+//
+// There are three stages: the quick stage, the gap stage and the exact stage. They follow
+// `pick_cycles` in that order, each with its reason and its budget. Budgets are in *whole walks*.
 import parallel
+import random { Rng }
 import ./calendar { Calendar }
 import ./cycle { Cycle }
-import ./footprint { Footprint }
-import ./load { Load, Score }
+import ./load { Score }
 import ./periods
-import ./proposer { Proposer }
-import ./scoring { Scoring }
-import ./site { Days, Disk, Site }
+import ./site { Days, Site }
+import ./walk { Choice, Walk, best_of }
 
-type Choice { cycles: List<Cycle>, score: Score }
-
-type Search {
-  site: read Site,
-  calendar: Calendar,
-  horizon: Size,
-  tries: Size,
-  proposer: Proposer,
-  scoring: Scoring = :quick,
-}
-
-type Aim = fit_everything | squeeze_in | last_longest
-
-// Lower is better, and earlier parts matter more.
-fn Aim.cost(self, score: Score) -> (Int, Int, Int, F64, F64) {
-  match self {
-    :fit_everything => (0, 0, 0, score.excess, score.strain)
-    // Until all fits, room to spare is ignored, since one system's may be just what another needs.
-    :squeeze_in => (0, 0, 0, score.excess, if score.excess > 0 { 0 } else { score.strain })
-    :last_longest =>
-      (score.nights_unmet, score.nights_unscheduled, score.goals_missed, score.excess, score.strain)
-  }
-}
-
-fn is_better(score: Score, other: Score) -> Bool {
-  Aim.last_longest.cost(score) < Aim.last_longest.cost(other)
-}
-
-// The schedule has to be longer too, since a missed goal can be put off just by making its system
-// wait for a first backup.
-fn outlasts(score: Score, other: Score) -> Bool {
-  score.nights_unmet < other.nights_unmet and score.nights_unscheduled < other.nights_unscheduled
-}
-
-fn best_of(choices: [Choice]) -> Choice {
-  choices.min_by(choice => Aim.last_longest.cost(choice.score)) else panic("there's always a walk")
-}
+// The seeds are fixed, so that a site always gets the same cycles, on any number of cores. They
+// only have to differ from each other, but changing one changes the cycles that people already
+// follow.
+const main_seed: u64 = 1
+const restart_seeds: [u64; 3] = [2, 3, 4]
+const exact_seeds: [u64; 4] = [5, 6, 7, 8]
 
 // Looks for cycles that keep every limit up to the horizon, with the most room to spare. Failing
 // that, it looks for those that keep every limit the longest.
@@ -56,26 +27,13 @@ pub fn pick_cycles(site: Site, horizon: Size, tries_per_system: Size = 4000) -> 
     if system.given_cycle is some(given) { result.get(at) == given }
   }
 
-  tries = tries_per_system * proposer.open_systems(site).size
-  var search = Search {
-    site,
-    calendar: Calendar(site),
-    horizon,
-    tries,
-    proposer: Proposer(site, horizon),
-  }
+  calendar = Calendar(site)
+  whole = whole_walk(site, calendar, horizon, tries_per_system)
+  var rng = random.new(main_seed)
 
-  // Following the gaps slows a walk, and most cycles keep the gap limits anyway. So the search only
-  // minds them if it has first found cycles that don't.
-  var best = search.run()
-  load = search.load(best.cycles)
-  score = load.score(site, load.delays(site))
-  if score.excess > best.score.excess {
-    search.scoring = :gaps
-    best = best_of([Choice { ..best, score }, search.run()])
-  }
-
-  if best.score.excess > 0 { best = search.look_again(best.cycles) }
+  var best = quick_stage(whole, edit rng)
+  best = gap_stage(whole, best, edit rng)
+  best = exact_stage(whole, best)
 
   List.filled_by(
     site.systems.size,
@@ -83,117 +41,128 @@ pub fn pick_cycles(site: Site, horizon: Size, tries_per_system: Size = 4000) -> 
   )
 }
 
-fn Search.run(edit self) -> Choice {
-  // Putting first fulls off can cost backups, so the first walk doesn't.
-  @proposer.may_put_off = false
-  var best = @walk_afresh(:fit_everything)
-
-  @proposer.may_put_off = true
-  if best.score.excess > 0 { best = best_of([best] + @restarts()) }
-  if best.score.excess > 0 { best = best_of([best] + @walks_around_each_period()) }
-  if best.score.excess > 0 { best = @walk(best.cycles, :last_longest) }
-  best
+// The walk that each stage starts from, and changes as it needs.
+fn whole_walk(site: Site, calendar: Calendar, horizon: Size, tries_per_system: Size) -> Walk {
+  Walk {
+    site,
+    calendar,
+    horizon,
+    scoring: :quick,
+    aim: :fit_everything,
+    tries: tries_per_system * site.open_systems().size,
+    periods: periods.usual(site),
+    first_fulls: :may_be_put_off,
+  }
 }
 
-// The quicker scores count early fulls that may never be made, so they can rule out a good plan.
-// This goes by the exact score, and offers the long periods only if the usual ones still fail.
-// These cycles stay if they do hold, or if nothing that it finds outlasts them.
-fn Search.look_again(edit self, cycles: [Cycle]) -> Choice {
-  @scoring = :exact
-  var load = @load(cycles)
-  var best = Choice { cycles, score: @scoring.score(@site, @calendar, edit load).0 }
-  for longest in [periods.longest_usual, periods.longest_of_all] {
-    if best.score.excess == 0 { break }
+// The quick stage is all that most sites need. It saves time by leaving out the queue for early
+// fulls, and with it the gap limits, which most cycles keep anyway.
+//
+// Its budget is one whole walk if that fits, and about a dozen if none does.
+fn quick_stage(whole: Walk, edit rng: Rng) -> Choice {
+  walk_until_it_fits(Walk { ..whole, scoring: :quick }, edit rng)
+}
 
-    found = best_of(@short_walks(best.cycles, @proposer.widened(@site, longest)))
-    if found.score.excess == 0 or outlasts(found.score, best.score) { best = found }
+// The gap stage is for cycles that leave a system waiting for longer than its gap limit. It takes
+// the quick stage's walks again, and minds those limits.
+//
+// Its budget is the same as the quick stage's, though each try is slower.
+fn gap_stage(whole: Walk, best: Choice, edit rng: Rng) -> Choice {
+  with_gaps = Walk { ..whole, scoring: :gaps }
+  judged = with_gaps.judge(best.cycles)
+  if judged.score.excess <= best.score.excess { return best }
+
+  best_of([judged, walk_until_it_fits(with_gaps, edit rng)])
+}
+
+// The exact stage is for cycles that still don't fit. The earlier stages count early fulls that may
+// never be made, and try only some periods, so they can rule out a good plan. This one counts each
+// wait, and has two rounds: one with every period up to half a year, and one up to a year. The
+// cycles stay if they do hold after all, or if nothing that it finds outlasts them.
+//
+// Its budget is four short walks a round.
+fn exact_stage(whole: Walk, earlier: Choice) -> Choice {
+  if earlier.fits() { return earlier }
+
+  short = Walk { ..whole, scoring: :exact, tries: exact_tries(whole), first_fulls: :often_soon }
+  var best = short.judge(earlier.cycles)
+  for longest in [periods.longest_usual, periods.longest_of_all] {
+    if best.fits() { break }
+
+    found =
+      exact_round(Walk { ..short, periods: periods.widened(whole.site, longest) }, best.cycles)
+    if found.fits() or outlasts(found.score, best.score) { best = found }
   }
 
   best
 }
 
-// Two walks start from these cycles, and two afresh. An exact score takes longer with each system,
-// so the tries are cut to match, which keeps a search that fails from taking much longer.
-fn Search.short_walks(self, cycles: [Cycle], offers: Proposer) -> List<Choice> {
-  tries = @tries * 6 / (24 + @site.systems.size)
-  parallel.filled_by(4, at => {
-    var search = Search { ..copy self, tries, proposer: offers.with_seed(u64(5 + at)) }
-    if at < 2 { search.walk(cycles, :fit_everything) } else { search.walk_afresh(:fit_everything) }
-  })
+// An exact try takes longer with each system, so a short walk has about a quarter of a whole one's
+// tries for one system, and a sixth for a dozen. That keeps a search that fails from taking twice
+// as long as it would without this stage.
+fn exact_tries(whole: Walk) -> Size { whole.tries * 6 / (24 + whole.site.systems.size) }
+
+// Half of the walks start from these cycles, and half afresh.
+fn exact_round(short: Walk, cycles: [Cycle]) -> Choice {
+  best_of(parallel.filled_by(exact_seeds.size, at => {
+    var rng = random.new(exact_seeds[at])
+    if at < exact_seeds.size / 2 {
+      short.run_from(cycles, edit rng)
+    } else {
+      short.run_afresh(edit rng)
+    }
+  }))
+}
+
+// The schedule has to be longer too, since a missed goal can be put off just by making its system
+// wait for a first backup.
+fn outlasts(score: Score, other: Score) -> Bool {
+  score.nights_unmet < other.nights_unmet and score.nights_unscheduled < other.nights_unscheduled
+}
+
+// The walks of the quick stage and the gap stage. If none fits, the last makes the best last
+// longer.
+fn walk_until_it_fits(whole: Walk, edit rng: Rng) -> Choice {
+  // Putting first fulls off can cost backups, so the first walk doesn't.
+  var best = Walk { ..whole, first_fulls: :within_plan }.run_afresh(edit rng)
+  if not best.fits() { best = best_of([best] + restarts(whole)) }
+  if not best.fits() {
+    best = best_of([best] + walks_around_each_period(whole, rng))
+  }
+
+  if not best.fits() {
+    best = Walk { ..whole, aim: :last_longest }.run_from(best.cycles, edit rng)
+  }
+
+  best
 }
 
 // On very tight sites, about one walk in six ends without a plan, so the search starts afresh.
-fn Search.restarts(self) -> List<Choice> {
-  parallel.filled_by(3, at => {
-    var search = Search { ..self, proposer: @proposer.with_seed(u64(2 + at)) }
-    search.walk_afresh(:fit_everything)
+fn restarts(whole: Walk) -> List<Choice> {
+  parallel.map(restart_seeds, seed => {
+    var rng = random.new(seed)
+    whole.run_afresh(edit rng)
   })
 }
+
+// There are over 50 periods to try, so at this rate their trials cost three or four whole walks.
+const trials_per_whole_walk = 16
+const finalists = 4
 
 // Fulls with unrelated periods are bound to collide, so one walk can't mix them all. Each period
-// gets a short walk of its own, and the few that come closest to fitting get a whole one.
-fn Search.walks_around_each_period(self) -> List<Choice> {
-  trials = parallel.map(periods.bases(@site), period => {
-    (period, @walk_around(period, @tries / 16).score)
+// gets a trial of its own, and the few that come closest to fitting get a whole walk.
+fn walks_around_each_period(whole: Walk, rng: Rng) -> List<Choice> {
+  trial = Walk { ..whole, tries: whole.tries / trials_per_whole_walk }
+  scores = parallel.map(periods.bases(whole.site), period => {
+    (period, walk_around(trial, period, rng).score)
   })
 
-  ranked = trials.sorted_by(((_, score)) => score.excess)
-  parallel.map(ranked.first_items(4), ((period, _)) => @walk_around(period, @tries))
+  ranked = scores.sorted_by(((_, score)) => score.excess)
+  parallel.map(ranked.first_items(finalists), ((period, _)) => walk_around(whole, period, rng))
 }
 
-fn Search.walk_around(self, period: Days, tries: Size) -> Choice {
-  var search = Search { ..self, tries, proposer: @proposer.around(period) }
-  search.walk_afresh(:squeeze_in)
-}
-
-fn Search.walk_afresh(edit self, aim: Aim) -> Choice {
-  cycles = @site.systems.map(system => system.given_cycle else @proposer.new_cycle(@calendar))
-  @walk(cycles, aim)
-}
-
-// Late acceptance hill climbing: a change is kept if it's no worse than the present cycles, or than
-// those of a while ago. That lets the walk back out of a dead end. Returns the best that it passed.
-fn Search.walk(edit self, take cycles: List<Cycle>, aim: Aim) -> Choice {
-  // A walk looks at each night many thousands of times, so it can't afford to read the trips.
-  claim Disk.is_on_site never called
-
-  var load = @load(cycles)
-  (first_score, first_reworked) = @scoring.score(@site, @calendar, edit load)
-  var best = Choice { cycles, score: first_score }, reworks_left = 2 * @tries - first_reworked
-  var cost = aim.cost(best.score)
-
-  // With a much longer memory than this, the walk runs out of tries before it settles.
-  var earlier_costs = List.filled(1 + @tries / 400, cost)
-  for attempt in 0..@tries {
-    // In a long queue for early fulls, one change moves many waits, and so costs many tries' time.
-    if reworks_left < 0 { break }
-
-    changes = @proposer.changes(@calendar, cycles)
-    replaced = changes.map(change => {
-      (change.system, load.exchange(change.system, @footprint(change.system, change.cycle)))
-    })
-
-    (score, reworked) = @scoring.score(@site, @calendar, edit load)
-    reworks_left -= reworked
-    edit earlier_cost = earlier_costs[attempt % earlier_costs.size]
-    if aim.cost(score) <= cost or aim.cost(score) <= earlier_cost {
-      cost = aim.cost(score)
-      for change in changes { cycles[change.system] = change.cycle }
-      if is_better(score, best.score) { best = Choice { cycles, score } }
-    } else {
-      for (system, footprint) in take replaced { _ = load.exchange(system, footprint) }
-    }
-
-    earlier_cost = cost
-  }
-
-  best
-}
-
-fn Search.load(self, cycles: [Cycle]) -> Load {
-  Load(@site, List.filled_by(cycles.size, at => @footprint(at, cycles[at])), @horizon)
-}
-
-fn Search.footprint(self, system: Size, cycle: Cycle) -> Footprint {
-  Footprint(@site, @calendar, system, cycle, @horizon)
+// These walks run side by side, so each has its own copy of the random numbers.
+fn walk_around(walk: Walk, period: Days, rng: Rng) -> Choice {
+  var own_rng = copy rng
+  Walk { ..walk, aim: :squeeze_in, periods: periods.around(period) }.run_afresh(edit own_rng)
 }

@@ -349,17 +349,18 @@ test "finds a plan on roomy sites whose first fulls wait, for a long window or f
   expect plan.assess(site, pick_cycles(site, 90, 1000), 90).holds(site)
 }
 
-test "a second look leaves cycles that hold, even if the quick score rules them out" {
+test "the exact stage leaves cycles that hold, even if the quick score rules them out" {
   site = waiting_site(0)
   cycles = pick_cycles(site, 90, 1000)
   calendar = Calendar(site)
-  var search = Search { site, calendar, horizon: 90, tries: 1000, proposer: Proposer(site, 90) }
-  expect search.load(cycles).score(site).excess > 0
+  whole = whole_walk(site, calendar, 90, 1000)
+  expect not whole.judge(cycles).fits()
 
   // The best cycles that it could find wouldn't have these periods.
   longer = cycles.map(cycle => Cycle { legs: cycle.legs.map(leg => Leg { ..leg, period: 1000 }) })
   expect plan.assess(site, longer, 90).holds(site)
-  expect search.look_again(longer).cycles == longer
+  ruled_out = whole.judge(longer)
+  expect not ruled_out.fits() and exact_stage(whole, ruled_out).cycles == longer
 }
 
 test "finds a plan on roomy sites that need any period from half a year to a year" {

@@ -161,6 +161,12 @@ pub fn Site.disks_that_delete_first(self) -> List<Size> {
   disks.filter(disk => @disks[disk].delete_first)
 }
 
+// The systems that weren't given a cycle.
+pub fn Site.open_systems(self) -> List<Size> {
+  systems: List<Size> = List.filled_by(@systems.size, system => system)
+  systems.filter(system => @systems[system].given_cycle is none)
+}
+
 pub fn Site.date(self, night: Int) -> time.Date {
   claim time.epoch_day(result) == time.epoch_day(@start) + night
 
