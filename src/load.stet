@@ -1,7 +1,7 @@
 // Adds up the systems' footprints, and scores the total against the site's limits.
 import ./calendar { Calendar }
 import ./footprint { Footprint }
-import ./gaps { Delays }
+import ./full_queue { Delays }
 import ./site { Site }
 
 // Lower is better in every field. The floats only guide the search, and decide no rule.
@@ -51,7 +51,9 @@ fn Load.count(edit self, system: Size, sign: Int) {
 }
 
 // What the queue for early fulls comes to for each system.
-pub fn Load.delays(self, site: Site) -> List<Delays> { gaps.delays(site, @footprints, @window_mb) }
+pub fn Load.delays(self, site: Site) -> List<Delays> {
+  full_queue.play_out(site, @footprints, @window_mb)
+}
 
 // Gives each footprint the waits that the others leave it. Returns how many of them that changed.
 pub fn Load.set_waits(edit self, site: Site, calendar: Calendar, delays: [Delays]) -> Int {

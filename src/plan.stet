@@ -185,7 +185,7 @@ pub fn assess(site: Site, cycles: [Cycle], horizon: Horizon) -> Plan {
     }),
     systems: List.filled_by(site.systems.size, system => {
       listed = forecast.listed_restores(site, system)
-      from = (site.newest_listed_night(system) else -1) + 1
+      from = site.first_gap_night(system)
       SystemOutlook {
         listed_restores: listed,
         worst_restore: worst_restore(listed, schedule, system),

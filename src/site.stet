@@ -148,6 +148,14 @@ pub fn Site.newest_listed_night(self, system: Size) -> Int? {
   @disks.filter_map(disk => disk.listed.get(system)?.shelf.history.last()?.night).max()
 }
 
+// A gap that includes the first night begins on this one: the night after the system's newest
+// listed backup, or the first night if it has none.
+pub fn Site.first_gap_night(self, system: Size) -> Int {
+  claim result == (newest_listed(self, system) else -1) + 1
+
+  if @newest_listed_night(system) is some(newest) { newest + 1 } else { 0 }
+}
+
 pub fn Disk.lists_backup_of(self, system: Size) -> Bool {
   @listed.get(system) is some(listed) and not listed.shelf.history.is_empty()
 }

@@ -11,7 +11,7 @@ fn overdue_under(site: Site, cycles: [Cycle], horizon: Size) -> List<Overdue> {
     List.filled_by(cycles.size, at => { Footprint(site, calendar, at, cycles[at], horizon) })
 
   window_mb = List.filled_by(horizon, night => site.window_mb(night))
-  delays(site, footprints, window_mb).map(each => each.overdue)
+  play_out(site, footprints, window_mb).map(each => each.overdue)
 }
 
 test "a wait for a full is avoidable, and a night with no disk isn't" {
@@ -30,6 +30,20 @@ test "a given cycle that never finds room for its one full is overdue, whatever 
   site = office([mail(), System { ..mail(), given_cycle: just_one }], [disk("A")])
   expect overdue_under(site, [nightly, just_one], 7)[1]
     == Overdue { first_night: 6, avoidable_nights: 1 }
+}
+
+test "having no backup at all adds one overdue night, and only if the limit allows that gap" {
+  // No window has room for the full, and the disk may be away for the whole plan too.
+  (limit, is_away) = (each(5, 6, 7), each(false, true))
+  just_one = Cycle { legs: [Leg { disk: 0, first_full: none, period: 1 }] }
+  system = System { ..mail(), size_mb: 1201, max_gap_nights: limit, given_cycle: just_one }
+  site = office(
+    [system],
+    [disk("A", if is_away { [Trip { first: 0, last: 6, period: none }] } else { [] })],
+  )
+  first_night = min(limit, 6)
+  expect overdue_under(site, [just_one], 7)
+    == [Overdue { first_night, avoidable_nights: if is_away { 0 } else { 7 - first_night } }]
 }
 
 test "the overdue nights are just those of the forecast" (seed: u64) {
