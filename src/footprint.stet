@@ -3,106 +3,131 @@
 //
 // Only early fulls depend on the others. In a new footprint each is made at its first chance and
 // takes none of the window, since a real one only gets spare room. So that's never less than the
-// truth, but it may count a whole full that's never made. `with_waits` makes it exact.
+// truth, but it may count a whole full that's never made. `set_waits` makes it exact.
 import ./calendar { Calendar }
-import ./cycle { Cycle }
+import ./cycle { Cycle, Leg }
+import ./shelf { Shelf }
 import ./site { Site, System }
 
-// A night on which a system has a disk to use. `megabytes` is its job if it has never had to wait.
-pub data Turn { disk: Size, is_full_due: Bool, megabytes: Int }
-
+// Only `usage` counts the system's waits. They're worked out from the other fields, which never
+// change.
 pub data Footprint {
+  route: Route,
+  asked_mb: List<Int>,  // by night: what it sends if it never has to wait
+  nights_at_risk: Int,  // those that have a backup only if an early full finds room
+  usage: Usage,
+}
+
+// Where a system's cycle takes it. A disk's *turns* are the nights on which the system uses it.
+pub data Route {
+  system: Size,
   cycle: Cycle,
+  disks: List<Size?>,  // by night: whose turn it is
+}
+
+// What a system's backups come to, given its waits.
+pub data Usage {
   waits: List<Int>,                // by disk: how many turns go by before its first backup there
-  turns: List<Turn?>,              // by night
   sent_mb: List<Int>,              // by night
   peak_mb: List<List<Int>>,        // by disk, and then by night
   worst_restore_minutes: Int = 0,  // of new backups, since no cycle can change a listed one
   first_missed_goal: Int? = none,
-  nights_at_risk: Int = 0,  // those that have a backup only if an early full finds room
 }
 
+// The footprint of a system that never has to wait.
 pub fn Footprint.new(
   site: Site,
   calendar: Calendar,
-  index: Size,
+  system: Size,
   cycle: Cycle,
   horizon: Size,
 ) -> Footprint {
-  follow(site, calendar, index, cycle, horizon, List.filled(site.disks.size, 0))
+  route = Route(calendar, system, cycle, horizon)
+  usage = Usage(site, calendar, route, List.filled(site.disks.size, 0))
+  Footprint { asked_mb: usage.sent_mb, nights_at_risk: route.nights_at_risk(site), route, usage }
 }
 
-// The same cycle's footprint, if the system has to wait this long for room for its first fulls.
-pub fn Footprint.with_waits(
-  self,
-  site: Site,
-  calendar: Calendar,
-  index: Size,
-  waits: [Int],
-) -> Footprint {
-  // The turns stay as they are, since other waits may have to be worked out from them.
-  Footprint { ..follow(site, calendar, index, @cycle, @turns.size, waits), turns: @turns }
+pub fn Footprint.set_waits(edit self, site: Site, calendar: Calendar, waits: [Int]) {
+  @usage = Usage(site, calendar, @route, waits)
 }
 
-fn follow(
-  site: Site,
-  calendar: Calendar,
-  index: Size,
-  cycle: Cycle,
-  horizon: Size,
-  waits: [Int],
-) -> Footprint {
-  system = site.systems[index]
-  zeros = List.filled(horizon, 0)
-  var footprint = Footprint {
-    cycle,
-    waits,
-    turns: List.filled(horizon, none),
-    sent_mb: zeros,
-    peak_mb: List.filled(site.disks.size, zeros),
+fn Route.new(calendar: Calendar, system: Size, cycle: Cycle, horizon: Size) -> Route {
+  disks = List.filled_by(horizon, night => {
+    cycle.legs.first_where(leg => calendar.can_use(leg.disk, night))?.disk
+  })
+
+  Route { system, cycle, disks }
+}
+
+fn Route.leg_for(self, disk: Size) -> Leg? { @cycle.legs.first_where(leg => leg.disk == disk) }
+
+pub fn Route.is_full_due(self, disk: Size, night: Int) -> Bool {
+  @leg_for(disk) is some(leg) and leg.is_full_due(night)
+}
+
+// The turns before each disk's first full, unless it lists a chain for them to build on.
+fn Route.nights_at_risk(self, site: Site) -> Int {
+  @cycle.legs.sum(leg => {
+    if site.disks[leg.disk].lists_backup_of(@system) { return 0 }
+
+    before_full = @disks.first_items(max(leg.first_full else @disks.size, 0))
+    before_full.count(disk => disk == leg.disk)
+  })
+}
+
+// The first night that's left once this many of the disk's turns have gone by.
+fn Route.end_of_wait(self, disk: Size, turns: Int) -> Int {
+  var night = 0, turns_left = turns
+  while turns_left > 0 {
+    if @disks[night] == disk { turns_left -= 1 }
+    night += 1
   }
 
-  var shelves = List.filled_by(site.disks.size, disk => site.first_shelf(disk, index))
-  var waits_left = copy waits
-  has_listed = site.disks.map(disk => disk.lists_backup_of(index))
-  deleting_first = site.disks_that_delete_first()
-  for night in 0..horizon {
-    for disk in deleting_first {
-      if calendar.can_use(disk, night) { _ = shelves[disk].prune(night, system.keep_days) }
-    }
-
-    if cycle.legs.first_where(leg => calendar.can_use(leg.disk, night)) is some(leg) {
-      if not leg.has_begun(night) and not has_listed[leg.disk] { footprint.nights_at_risk += 1 }
-      if waits_left[leg.disk] > 0 {
-        waits_left[leg.disk] -= 1
-      } else {
-        edit shelf = shelves[leg.disk]
-        backup = leg.next_backup(system, shelf, night)
-        is_early = leg.needs_early_full(shelf, night)
-        is_full_due = backup.kind == :full and not is_early
-        footprint.turns[night] = Turn { disk: leg.disk, is_full_due, megabytes: backup.megabytes }
-        if not is_early { footprint.sent_mb[night] = backup.megabytes }
-        shelf.add(backup)
-
-        chain = shelf.newest_chain()
-        footprint.count_restore(
-          system,
-          night,
-          site.restore_minutes(leg.disk, chain.count, chain.megabytes),
-        )
-      }
-    }
-
-    for disk in 0..shelves.size {
-      footprint.peak_mb[disk][night] = shelves[disk].used_mb
-      if calendar.can_use(disk, night) { _ = shelves[disk].prune(night, system.keep_days) }
-    }
-  }
-
-  footprint
+  night
 }
 
-fn Footprint.count_restore(edit self, system: System, night: Int, minutes: Int) {
+// No chain crosses from one disk to another, so each disk is worked out by itself.
+fn Usage.new(site: Site, calendar: Calendar, route: Route, waits: [Int]) -> Usage {
+  var usage = Usage { waits, sent_mb: List.filled(route.disks.size, 0), peak_mb: [] }
+  for disk in 0..site.disks.size { usage.add_disk(site, calendar, route, disk) }
+  usage
+}
+
+fn Usage.add_disk(edit self, site: Site, calendar: Calendar, route: Route, disk: Size) {
+  keep_days = site.systems[route.system].keep_days
+  leg = route.leg_for(disk)
+  end_of_wait = route.end_of_wait(disk, @waits[disk])
+  var shelf = site.first_shelf(disk, route.system), peaks = List.filled(route.disks.size, 0)
+  for night, tonight in route.disks {
+    can_use = calendar.can_use(disk, night)
+    if can_use and site.disks[disk].delete_first { _ = shelf.prune(night, keep_days) }
+    if tonight == disk and night >= end_of_wait and leg is some(own) {
+      @add_job(site, route.system, own, edit shelf, night)
+    }
+
+    peaks[night] = shelf.used_mb
+    if can_use { _ = shelf.prune(night, keep_days) }
+  }
+
+  @peak_mb.push(peaks)
+}
+
+fn Usage.add_job(edit self, site: Site, system: Size, leg: Leg, edit shelf: Shelf, night: Int) {
+  backup = leg.next_backup(site.systems[system], shelf, night)
+  if not leg.needs_early_full(shelf, night) { @sent_mb[night] = backup.megabytes }
+  shelf.add(backup)
+
+  chain = shelf.newest_chain()
+  @add_restore(
+    site.systems[system],
+    night,
+    site.restore_minutes(leg.disk, chain.count, chain.megabytes),
+  )
+}
+
+fn Usage.add_restore(edit self, system: System, night: Int, minutes: Int) {
   @worst_restore_minutes = max(@worst_restore_minutes, minutes)
-  if @first_missed_goal is none and not system.meets_goal(minutes) { @first_missed_goal = night }
+  if not system.meets_goal(minutes) {
+    @first_missed_goal = min(@first_missed_goal else night, night)
+  }
 }

@@ -1,5 +1,4 @@
 import random
-import ./cycle { Leg }
 import ./forecast
 import ./samples { disk, list, mail, office, random_cycles, random_site }
 
@@ -7,9 +6,9 @@ test "an early full takes disk space, and none of the window" {
   cycle = Cycle { legs: [Leg { disk: 0, first_full: 2, period: 7 }] }
   site = office([mail()], [disk("A")])
   footprint = Footprint(site, Calendar(site), 0, cycle, 4)
-  expect footprint.sent_mb == [0, 10, 1000, 10]
-  expect footprint.peak_mb[0] == [1000, 1010, 2010, 2020]
-  expect footprint.nights_at_risk == 2 and footprint.worst_restore_minutes == 17
+  expect footprint.usage.sent_mb == [0, 10, 1000, 10]
+  expect footprint.usage.peak_mb[0] == [1000, 1010, 2010, 2020]
+  expect footprint.nights_at_risk == 2 and footprint.usage.worst_restore_minutes == 17
 }
 
 test "a listed chain takes disk space, carries on and puts no night at risk" {
@@ -17,9 +16,9 @@ test "a listed chain takes disk space, carries on and puts no night at risk" {
   var site = office([mail()], [disk("A")])
   list(edit site, 0, 0, [(-30, :full, 9000), (-3, :full, 900)])
   footprint = Footprint(site, Calendar(site), 0, cycle, 4)
-  expect footprint.sent_mb == [100, 10, 1000, 10]
-  expect footprint.peak_mb[0] == [10_000, 1010, 2010, 2020]
-  expect footprint.nights_at_risk == 0 and footprint.worst_restore_minutes == 17
+  expect footprint.usage.sent_mb == [100, 10, 1000, 10]
+  expect footprint.usage.peak_mb[0] == [10_000, 1010, 2010, 2020]
+  expect footprint.nights_at_risk == 0 and footprint.usage.worst_restore_minutes == 17
 }
 
 test "footprints never understate what the cycles do together" (seed: u64) {
@@ -30,13 +29,15 @@ test "footprints never understate what the cycles do together" (seed: u64) {
   footprints = List.filled_by(cycles.size, at => Footprint(site, calendar, at, cycles[at], 90))
 
   for number, night in forecast.follow(site, cycles, 90) {
-    sent_mb = footprints.sum(each => each.sent_mb[number])
+    sent_mb = footprints.sum(each => each.usage.sent_mb[number])
     expect night.sent_mb() <= max(sent_mb, site.window_mb(number))
     for index, used in night.disks {
-      expect used.peak_mb <= footprints.sum(each => each.peak_mb[index][number])
+      expect used.peak_mb <= footprints.sum(each => each.usage.peak_mb[index][number])
     }
 
-    expect night.restores.all(each => each.minutes <= footprints[each.system].worst_restore_minutes)
+    expect night.restores.all(
+      each => each.minutes <= footprints[each.system].usage.worst_restore_minutes
+    )
   }
 }
 
@@ -50,7 +51,7 @@ test "footprints add up to just what the disks hold, if no system has to wait" (
 
   for number, night in forecast.follow(site, cycles, 90) {
     for index, used in night.disks {
-      expect used.peak_mb == footprints.sum(each => each.peak_mb[index][number])
+      expect used.peak_mb == footprints.sum(each => each.usage.peak_mb[index][number])
     }
   }
 }

@@ -40,14 +40,14 @@ pub fn play_out(site: Site, footprints: [Footprint], window_mb: [Int]) -> List<D
       edit tracker = trackers[system]
       tracker.gap += 1
       tracker.nights_diskless += 1
-      turn = footprint.turns[night] else continue
+      disk = footprint.route.disks[night] else continue
       tracker.nights_diskless = 0
-      if turn.is_full_due or tracker.has_full[turn.disk] {
-        room -= turn.megabytes
-        tracker.back_up(turn.disk, night)
+      if tracker.has_full[disk] or footprint.route.is_full_due(disk, night) {
+        room -= footprint.asked_mb[night]
+        tracker.back_up(disk, night)
       } else {
         megabytes = site.systems[system].full_mb(night)
-        queue.push(EarlyFull { system, disk: turn.disk, megabytes })
+        queue.push(EarlyFull { system, disk, megabytes })
       }
     }
 

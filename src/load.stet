@@ -43,9 +43,9 @@ pub fn Load.exchange(edit self, system: Size, take footprint: Footprint) -> Foot
 }
 
 fn Load.count(edit self, system: Size, sign: Int) {
-  for night, sent in @footprints[system].sent_mb { @sent_mb[night] += sign * sent }
+  for night, sent in @footprints[system].usage.sent_mb { @sent_mb[night] += sign * sent }
 
-  for disk, peaks in @footprints[system].peak_mb {
+  for disk, peaks in @footprints[system].usage.peak_mb {
     for night, peak in peaks { @peak_mb[disk][night] += sign * peak }
   }
 }
@@ -59,8 +59,10 @@ pub fn Load.delays(self, site: Site) -> List<Delays> {
 pub fn Load.set_waits(edit self, site: Site, calendar: Calendar, delays: [Delays]) -> Int {
   var changed = 0
   for system, own in delays {
-    if own.waits != @footprints[system].waits {
-      _ = @exchange(system, @footprints[system].with_waits(site, calendar, system, own.waits))
+    if own.waits != @footprints[system].usage.waits {
+      @count(system, -1)
+      @footprints[system].set_waits(site, calendar, own.waits)
+      @count(system, 1)
       changed += 1
     }
   }
@@ -120,10 +122,10 @@ fn Load.score_systems(self, site: Site, edit score: Score) {
     if site.systems[index].given_cycle is not none { continue }
 
     goal = site.systems[index].restore_goal_minutes
-    score.add_excess(footprint.worst_restore_minutes, goal, 1)
-    score.add_strain(footprint.worst_restore_minutes, goal, weight)
+    score.add_excess(footprint.usage.worst_restore_minutes, goal, 1)
+    score.add_strain(footprint.usage.worst_restore_minutes, goal, weight)
     score.strain += weight * F64(footprint.nights_at_risk) / worrying_nights_at_risk
-    if footprint.first_missed_goal is some(night) { score.miss_goal(@horizon() - night) }
+    if footprint.usage.first_missed_goal is some(night) { score.miss_goal(@horizon() - night) }
   }
 }
 

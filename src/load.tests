@@ -51,7 +51,7 @@ test "the exact score doesn't count an early full that finds no room" {
   var load = Load(site, [Footprint(site, Calendar(site), 0, cycle, 28)], 28)
   expect load.score(site).excess > 0
   (score, reworked) = Scoring.exact.score(site, Calendar(site), edit load)
-  expect score.excess == 0 and load.footprints[0].waits == [5] and reworked == 1
+  expect score.excess == 0 and load.footprints[0].usage.waits == [5] and reworked == 1
 }
 
 test "the exact score goes by just what the forecast does, as cycles change" (seed: u64) {
@@ -74,7 +74,7 @@ test "the exact score goes by just what the forecast does, as cycles change" (se
 
     for at, footprint in load.footprints {
       minutes = nights.filter_map(night => night.restore_of(at)?.minutes)
-      expect footprint.worst_restore_minutes == (minutes.max() else 0)
+      expect footprint.usage.worst_restore_minutes == (minutes.max() else 0)
     }
   }
 }
