@@ -1,11 +1,17 @@
-// The rules of NOTES.md, as they apply to a finished schedule. They read only what the site and
-// the schedule list, and call none of the code that made it. Nothing here is built into the
-// program.
+// The rules of NOTES.md, as they apply to a finished schedule and to the plan that reports on it.
+// They read only what the site, the schedule and the plan list, and call none of the code that made
+// them. Nothing here is built into the program.
 import ./cycle { Cycle, has_full_on, is_next_backup, leg_for }
 import ./drive { DiskNight, Job, backups_of, job_count, written_mb }
 import ./forecast { Night, Restore, morning_mb }
+import ./plan { DiskOutlook, Gap, Overflow, Plan, SystemOutlook }
 import ./shelf { Backup, depends_on, is_span_of, newest_chain_mb, starts_newest_chain, total_mb }
-import ./site { Site, deletes_first, is_restore_time, is_usable, listed_on, size_on }
+import ./site {
+  Site, deletes_first, gaps_from, is_restore_time, is_usable, listed_on, size_on, window_on,
+}
+import ./speed
+
+// ---- The schedule: what each night does
 
 pub spec fn hold_every_night(site: Site, cycles: [Cycle], nights: [Night]) -> Bool {
   every number in 0..nights.size { hold_tonight(site, cycles, nights[..number + 1]) }
@@ -335,4 +341,144 @@ pub spec fn backups_are_recent(site: Site, nights: [Night]) -> Bool {
             or lists_no_backup(site, at)))
     }
   }
+}
+
+// ---- The plan: whether it holds, and what it finds in the schedule
+
+pub spec fn fits_window(site: Site, number: Int, night: Night) -> Bool {
+  sent = night.disks.sum(disk => written_mb(disk.jobs))
+  speed.can_copy(site.link_speed, sent, window_on(site, number))
+}
+
+pub spec fn overflows(site: Site, night: Night, disk: Int) -> Bool {
+  night.disks.get(disk) is some(used)
+    and site.disks.get(disk) is some(limit)
+    and used.peak_mb > limit.capacity_mb
+}
+
+pub spec fn overflows_any_disk(site: Site, night: Night) -> Bool {
+  any disk in 0..site.disks.size { overflows(site, night, disk) }
+}
+
+pub spec fn fits(site: Site, number: Int, night: Night) -> Bool {
+  fits_window(site, number, night) and not overflows_any_disk(site, night)
+}
+
+spec fn misses_goal(night: Night, system: Int, goal_minutes: Int) -> Bool {
+  any restore in night.restores { restore.system == system and restore.minutes > goal_minutes }
+}
+
+spec fn is_backed_up(night: Night, system: Int) -> Bool {
+  any restore in night.restores { restore.system == system }
+}
+
+// The system has a backup, listed or planned, and each of them can be restored within the goal.
+pub spec fn is_protected(
+  listed: [Restore],
+  nights: [Night],
+  system: Int,
+  goal_minutes: Int,
+) -> Bool {
+  (not listed.is_empty() or any night in nights { is_backed_up(night, system) })
+    and (every restore in listed { restore.minutes <= goal_minutes })
+    and every night in nights { not misses_goal(night, system, goal_minutes) }
+}
+
+// The `count` nights from `first` reach into these nights, and the system gets no backup on them.
+pub spec fn goes_without(nights: [Night], system: Int, first: Int, count: Int) -> Bool {
+  0 < first + count <= nights.size
+    and every number in max(first, 0)..first + count { not is_backed_up(nights[number], system) }
+}
+
+pub spec fn keeps_gap_limit(nights: [Night], system: Int, from: Int, limit: Int) -> Bool {
+  every first in from..nights.size { not goes_without(nights, system, first, limit + 1) }
+}
+
+pub spec fn keeps_gap_limits(site: Site, nights: [Night]) -> Bool {
+  every at, system in site.systems {
+    keeps_gap_limit(nights, at, gaps_from(site, at), system.max_gap_nights)
+  }
+}
+
+pub spec fn should_hold(site: Site, outlooks: [SystemOutlook], nights: [Night]) -> Bool {
+  (every number, night in nights { fits(site, number, night) })
+    and (every at, system in site.systems {
+      outlooks.get(at)?.listed_restores is some(listed)
+        and is_protected(listed, nights, at, system.restore_goal_minutes)
+    })
+    and keeps_gap_limits(site, nights)
+}
+
+pub spec fn meets_all_goals(site: Site, plan: Plan) -> Bool {
+  plan.schedule.size >= plan.horizon and every index, system in site.systems {
+    plan.systems.get(index)?.worst_restore is some(worst)
+      and worst.minutes <= system.restore_goal_minutes
+      and plan.systems.get(index)?.first_long_gap is none
+  }
+}
+
+pub spec fn is_earliest(night: Size?, disks: [DiskOutlook]) -> Bool {
+  (night is none or any disk in disks { disk.runs_out?.night == night }) and every disk in disks {
+    if disk.runs_out is some(overflow) { night is some(first) and first <= overflow.night }
+  }
+}
+
+pub spec fn is_first_overrun(site: Site, nights: [Night], found: Overflow?) -> Bool {
+  end = found?.night else nights.size
+  (found is none or (end < nights.size and not fits_window(site, end, nights[end])))
+    and every number in 0..end { fits_window(site, number, nights[number]) }
+}
+
+spec fn is_planned(restore: Restore, nights: [Night], system: Int) -> Bool {
+  restore.system == system and any night in nights { night.restores.has(restore) }
+}
+
+// It's one of the system's restores, and none of them takes longer.
+pub spec fn is_worst(worst: Restore?, listed: [Restore], nights: [Night], system: Int) -> Bool {
+  if worst is some(found) and not (listed.has(found) or is_planned(found, nights, system)) {
+    return false
+  }
+
+  (every restore in listed { worst is some(found) and restore.minutes <= found.minutes })
+    and every night in nights {
+      every restore in night.restores {
+        if restore.system == system { worst is some(found) and restore.minutes <= found.minutes }
+      }
+    }
+}
+
+// It's the earliest listed backup that misses the goal, or else the first of these nights that
+// does.
+pub spec fn is_first_miss(
+  found: Int?,
+  listed: [Restore],
+  nights: [Night],
+  system: Int,
+  goal: Int,
+) -> Bool {
+  if every restore in listed { restore.minutes <= goal } {
+    return found == nights.find_where(night => misses_goal(night, system, goal))
+  }
+
+  first = found else return false
+  (any restore in listed { restore.minutes > goal and restore.chain.last_night == first })
+    and every restore in listed { restore.minutes <= goal or restore.chain.last_night >= first }
+}
+
+// The gap is over the limit, it can't be extended either way, and no such gap begins earlier.
+pub spec fn is_first_long_gap(
+  found: Gap?,
+  nights: [Night],
+  system: Int,
+  from: Int,
+  limit: Int,
+) -> Bool {
+  gap = found else return keeps_gap_limit(nights, system, from, limit)
+  end = gap.first_night + gap.count
+  gap.count > limit
+    and goes_without(nights, system, gap.first_night, gap.count)
+    and (gap.first_night == from
+      or (gap.first_night > 0 and is_backed_up(nights[gap.first_night - 1], system)))
+    and (end == nights.size or is_backed_up(nights[end], system))
+    and every first in from..gap.first_night { not goes_without(nights, system, first, limit + 1) }
 }

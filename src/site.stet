@@ -148,10 +148,16 @@ pub fn Site.newest_listed_night(self, system: Size) -> Int? {
   @disks.filter_map(disk => disk.listed.get(system)?.shelf.history.last()?.night).max()
 }
 
-// A gap that includes the first night begins on this one: the night after the system's newest
-// listed backup, or the first night if it has none.
+// A gap may begin as early as the night after the newest listed backup, or else at the start.
+pub spec fn gaps_from(site: Site, system: Int) -> Int {
+  claim result <= 0
+
+  (newest_listed(site, system) else -1) + 1
+}
+
+// The night on which a gap begins, if it includes the first night.
 pub fn Site.first_gap_night(self, system: Size) -> Int {
-  claim result == (newest_listed(self, system) else -1) + 1
+  claim result == gaps_from(self, system)
 
   if @newest_listed_night(system) is some(newest) { newest + 1 } else { 0 }
 }

@@ -3,16 +3,16 @@ part of plan
 
 proof fn verdict_is_right(site: Site, plan: Plan, nights: [Night]) {
   require nights.size == plan.horizon, plan.schedule.is_prefix_of(nights)
-  require every number, night in plan.schedule { fits(site, number, night) }
+  require every number, night in plan.schedule { rules.fits(site, number, night) }
   require plan.schedule.size == nights.size
-    or not fits(site, plan.schedule.size, nights[plan.schedule.size])
+    or not rules.fits(site, plan.schedule.size, nights[plan.schedule.size])
   require plan.systems.size == site.systems.size
   require every at, outlook in plan.systems {
-    is_worst(outlook.worst_restore, outlook.listed_restores, plan.schedule, at)
+    rules.is_worst(outlook.worst_restore, outlook.listed_restores, plan.schedule, at)
   }
 
   require every at, system in site.systems {
-    is_first_long_gap(
+    rules.is_first_long_gap(
       plan.systems[at].first_long_gap,
       plan.schedule,
       at,
@@ -21,18 +21,23 @@ proof fn verdict_is_right(site: Site, plan: Plan, nights: [Night]) {
     )
   }
 
-  claim meets_all_goals(site, plan) == should_hold(site, plan.systems, nights)
+  claim rules.meets_all_goals(site, plan) == rules.should_hold(site, plan.systems, nights)
 
   if plan.schedule.size == nights.size {
     prove every at, system in site.systems {
       (plan.systems[at].worst_restore is some(worst)
           and worst.minutes <= system.restore_goal_minutes)
-        == is_protected(plan.systems[at].listed_restores, nights, at, system.restore_goal_minutes)
+        == rules.is_protected(
+          plan.systems[at].listed_restores,
+          nights,
+          at,
+          system.restore_goal_minutes,
+        )
     }
 
     prove every at, system in site.systems {
       (plan.systems[at].first_long_gap is none)
-        == keeps_gap_limit(nights, at, gaps_from(site, at), system.max_gap_nights)
+        == rules.keeps_gap_limit(nights, at, gaps_from(site, at), system.max_gap_nights)
     } by {
       long_gap_decides_limit(
         plan.systems[at].first_long_gap,
@@ -46,12 +51,12 @@ proof fn verdict_is_right(site: Site, plan: Plan, nights: [Night]) {
 }
 
 proof fn long_gap_decides_limit(found: Gap?, nights: [Night], system: Int, from: Int, limit: Int) {
-  require is_first_long_gap(found, nights, system, from, limit), from <= 0, limit >= 0
-  claim (found is none) == keeps_gap_limit(nights, system, from, limit)
+  require rules.is_first_long_gap(found, nights, system, from, limit), from <= 0, limit >= 0
+  claim (found is none) == rules.keeps_gap_limit(nights, system, from, limit)
 
   // Its last nights are enough to break the limit, and they reach into the schedule.
   if found is some(gap) {
-    prove goes_without(nights, system, gap.first_night + gap.count - limit - 1, limit + 1)
+    prove rules.goes_without(nights, system, gap.first_night + gap.count - limit - 1, limit + 1)
   }
 }
 
@@ -61,21 +66,21 @@ proof fn earliest_overflow_is_first(
   nights: [Night],
   earliest: Size?,
 ) {
-  require disks.size == site.disks.size, is_earliest(earliest, disks)
+  require disks.size == site.disks.size, rules.is_earliest(earliest, disks)
   require every disk, outlook in disks {
-    outlook.runs_out?.night == nights.find_where(night => overflows(site, night, disk))
+    outlook.runs_out?.night == nights.find_where(night => rules.overflows(site, night, disk))
   }
 
-  claim earliest == nights.find_where(night => overflows_any_disk(site, night))
+  claim earliest == nights.find_where(night => rules.overflows_any_disk(site, night))
 }
 
 proof fn kept_limits_give_recent_jobs(site: Site, cycles: [Cycle], nights: [Night]) {
   require rules.hold_every_night(site, cycles, nights)
-  claim if keeps_gap_limits(site, nights) { rules.backups_are_recent(site, nights) }
+  claim if rules.keeps_gap_limits(site, nights) { rules.backups_are_recent(site, nights) }
 
   prove every at, system in site.systems {
     every last in 0..nights.size {
-      goes_without(nights, at, last - system.max_gap_nights, system.max_gap_nights + 1)
+      rules.goes_without(nights, at, last - system.max_gap_nights, system.max_gap_nights + 1)
         or rules.has_recent_job(nights, at, last, system.max_gap_nights)
     }
   }
