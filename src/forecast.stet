@@ -27,9 +27,10 @@ pub fn Night.sent_mb(self) -> Int {
   @disks.sum(disk => disk.jobs.sum(job => job.backup.megabytes))
 }
 
-// This is none if the system got no backup on this night.
-pub fn Night.restore_of(self, system: Size) -> Restore? {
-  @restores.first_where(restore => restore.system == system)
+// Each job has just one restore, and the restores are in one list, where the jobs are spread over
+// the disks. So a system has a restore exactly when it got a backup.
+pub fn Night.backs_up(self, system: Size) -> Bool {
+  @restores.any(restore => restore.system == system)
 }
 
 pub spec fn is_untouched(disk: DiskNight) -> Bool {

@@ -57,7 +57,7 @@ test "the overdue nights are just those of the forecast" (seed: u64) {
     listed = site.disks.filter_map(each => each.listed.get(system)?.shelf.history.last()?.night)
     for last in max(0, (listed.max() else -1) + 1 + limit)..90 {
       stretch = nights[max(0, last - limit)..last + 1]
-      if stretch.any(night => night.restore_of(system) is not none) { continue }
+      if stretch.any(night => night.backs_up(system)) { continue }
       expected.first_night = expected.first_night else last
       if stretch.any(night => night.waiting.has(system)) { expected.avoidable_nights += 1 }
     }

@@ -73,8 +73,9 @@ test "the exact score goes by just what the forecast does, as cycles change" (se
     for on, peaks in load.peak_mb { expect peaks == nights.map(night => night.disks[on].peak_mb) }
 
     for at, footprint in load.footprints {
-      minutes = nights.filter_map(night => night.restore_of(at)?.minutes)
-      expect footprint.usage.worst_restore_minutes == (minutes.max() else 0)
+      restores = nights.flat_map(night => night.restores.filter(restore => restore.system == at))
+      expect footprint.usage.worst_restore_minutes
+        == (restores.map(restore => restore.minutes).max() else 0)
     }
   }
 }

@@ -4,7 +4,7 @@
 import ./cycle { Cycle }
 import ./forecast { Night, Restore, is_untouched, use_adds_up }
 import ./rules
-import ./site { GapNights, Site, forecast_nights, is_usable, gaps_from }
+import ./site { Site, forecast_nights, is_usable, gaps_from }
 
 part proofs/plan
 
@@ -119,12 +119,19 @@ pub fn assess(site: Site, cycles: [Cycle], horizon: Horizon) -> Plan {
     }),
     systems: List.filled_by(site.systems.size, system => {
       listed = forecast.listed_restores(site, system)
-      from = site.first_gap_night(system)
+      gaps = gaps_in(schedule, system, site.first_gap_night(system))
+      proof first_long_gap_is_found(
+        gaps,
+        schedule,
+        system,
+        gaps_from(site, system),
+        site.systems[system].max_gap_nights,
+      )
       SystemOutlook {
         listed_restores: listed,
         worst_restore: worst_restore(listed, schedule, system),
-        longest_gap: longest_gap(schedule, system, from),
-        first_long_gap: first_long_gap(schedule, system, from, site.systems[system].max_gap_nights),
+        longest_gap: gaps.map(gap => gap.count).max() else 0,
+        first_long_gap: gaps.first_where(gap => gap.count > site.systems[system].max_gap_nights),
         first_missed_goal: first_missed_goal(site, listed, nights, system),
       }
     }),
@@ -231,31 +238,43 @@ fn first_missed_goal(site: Site, listed: [Restore], nights: [Night], system: Siz
   }))
 }
 
-// A gap that includes the first night begins on night `from`.
-fn longest_gap(nights: [Night], system: Size, from: Int) -> Int {
-  var longest = 0, gap = -from
-  for night in nights {
-    gap = if night.restore_of(system) is none { gap + 1 } else { 0 }
-    longest = max(longest, gap)
-  }
-
-  longest
-}
-
-fn first_long_gap(nights: [Night], system: Size, from: Int, limit: GapNights) -> Gap? {
+// The system's gaps in these nights, in order. One that includes the first night begins on night
+// `from`, and one that includes the last stops there.
+fn gaps_in(nights: [Night], system: Size, from: Int) -> List<Gap> {
   require from <= 0
-  claim rules.is_first_long_gap(result, nights, system, from, limit)
+  claim rules.are_all_gaps(result, nights, system, from)
 
-  var gap = Gap { first_night: from, count: -from }
-  for number, night in nights {
-    if night.restore_of(system) is none {
-      gap.count += 1
-    } else if number > 0 and gap.count > limit {
-      return gap
-    } else {
-      gap = Gap { first_night: number + 1, count: 0 }
+  var gaps = List<Gap>(), first_night = from
+  for end in 0..=nights.size {
+    invariant from <= first_night <= end
+    invariant end > nights.size
+      or first_night == from
+      or (first_night > 0 and rules.is_backed_up(nights[first_night - 1], system))
+    invariant every number in max(first_night, 0)..min(end, nights.size) {
+      not rules.is_backed_up(nights[number], system)
     }
+
+    invariant every at, gap in gaps {
+      rules.is_whole_gap(gap, nights, system, from)
+        and gap.first_night < first_night
+        and every earlier in 0..at { gaps[earlier].first_night < gap.first_night }
+    }
+
+    invariant every number in 0..min(first_night, nights.size) {
+      rules.is_backed_up(nights[number], system)
+        or any gap in gaps { gap.first_night <= number < gap.first_night + gap.count }
+    }
+
+    if end < nights.size and not nights[end].backs_up(system) { continue }
+
+    // A gap that was over before the first night is in the past, and no plan can mend it.
+    reaches_schedule = end > 0
+    if end > first_night and reaches_schedule {
+      gaps.push(Gap { first_night, count: end - first_night })
+    }
+
+    first_night = end + 1
   }
 
-  if not nights.is_empty() and gap.count > limit { gap } else { none }
+  gaps
 }

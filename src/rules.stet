@@ -368,7 +368,8 @@ spec fn misses_goal(night: Night, system: Int, goal_minutes: Int) -> Bool {
   any restore in night.restores { restore.system == system and restore.minutes > goal_minutes }
 }
 
-spec fn is_backed_up(night: Night, system: Int) -> Bool {
+// Having a restore is the same as having a job, as `restores_match_jobs` says.
+pub spec fn is_backed_up(night: Night, system: Int) -> Bool {
   any restore in night.restores { restore.system == system }
 }
 
@@ -465,7 +466,29 @@ pub spec fn is_first_miss(
     and every restore in listed { restore.minutes <= goal or restore.chain.last_night >= first }
 }
 
-// The gap is over the limit, it can't be extended either way, and no such gap begins earlier.
+// The system goes without a backup for all of the gap, which can't be extended either way.
+pub spec fn is_whole_gap(gap: Gap, nights: [Night], system: Int, from: Int) -> Bool {
+  end = gap.first_night + gap.count
+  gap.count > 0
+    and goes_without(nights, system, gap.first_night, gap.count)
+    and (gap.first_night == from
+      or (gap.first_night > 0 and is_backed_up(nights[gap.first_night - 1], system)))
+    and (end == nights.size or is_backed_up(nights[end], system))
+}
+
+// They're whole gaps, in order, and each night with no backup is in one of them.
+pub spec fn are_all_gaps(gaps: [Gap], nights: [Night], system: Int, from: Int) -> Bool {
+  (every at, gap in gaps {
+    is_whole_gap(gap, nights, system, from)
+      and every earlier in 0..at { gaps[earlier].first_night < gap.first_night }
+  })
+    and every number, night in nights {
+      is_backed_up(night, system)
+        or any gap in gaps { gap.first_night <= number < gap.first_night + gap.count }
+    }
+}
+
+// It's a whole gap that's over the limit, and no such gap begins earlier.
 pub spec fn is_first_long_gap(
   found: Gap?,
   nights: [Night],
@@ -474,11 +497,7 @@ pub spec fn is_first_long_gap(
   limit: Int,
 ) -> Bool {
   gap = found else return keeps_gap_limit(nights, system, from, limit)
-  end = gap.first_night + gap.count
   gap.count > limit
-    and goes_without(nights, system, gap.first_night, gap.count)
-    and (gap.first_night == from
-      or (gap.first_night > 0 and is_backed_up(nights[gap.first_night - 1], system)))
-    and (end == nights.size or is_backed_up(nights[end], system))
+    and is_whole_gap(gap, nights, system, from)
     and every first in from..gap.first_night { not goes_without(nights, system, first, limit + 1) }
 }

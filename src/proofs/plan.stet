@@ -50,6 +50,28 @@ proof fn verdict_is_right(site: Site, plan: Plan, nights: [Night]) {
   }
 }
 
+proof fn first_long_gap_is_found(gaps: [Gap], nights: [Night], system: Int, from: Int, limit: Int) {
+  require rules.are_all_gaps(gaps, nights, system, from), from <= 0, limit >= 0
+  claim rules.is_first_long_gap(
+    gaps.first_where(gap => gap.count > limit),
+    nights,
+    system,
+    from,
+    limit,
+  )
+
+  // The gap that has the last night of a long stretch has all of it.
+  prove every first in from..nights.size {
+    if rules.goes_without(nights, system, first, limit + 1) {
+      any gap in gaps { gap.first_night <= first and gap.count > limit }
+    }
+  } by {
+    if rules.goes_without(nights, system, first, limit + 1) {
+      prove not rules.is_backed_up(nights[first + limit], system)
+    }
+  }
+}
+
 proof fn long_gap_decides_limit(found: Gap?, nights: [Night], system: Int, from: Int, limit: Int) {
   require rules.is_first_long_gap(found, nights, system, from, limit), from <= 0, limit >= 0
   claim (found is none) == rules.keeps_gap_limit(nights, system, from, limit)
