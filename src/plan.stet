@@ -246,6 +246,7 @@ fn gaps_in(nights: [Night], system: Size, from: Int) -> List<Gap> {
 
   var gaps = List<Gap>(), first_night = from
   for end in 0..=nights.size {
+    // The nights from `first_night` up to `end` are a gap so far.
     invariant from <= first_night <= end
     invariant end > nights.size
       or first_night == from
@@ -254,6 +255,7 @@ fn gaps_in(nights: [Night], system: Size, from: Int) -> List<Gap> {
       not rules.is_backed_up(nights[number], system)
     }
 
+    // The gaps before it are whole and in order, and none has been missed.
     invariant every at, gap in gaps {
       rules.is_whole_gap(gap, nights, system, from)
         and gap.first_night < first_night

@@ -65,10 +65,6 @@ proof fn first_long_gap_is_found(gaps: [Gap], nights: [Night], system: Int, from
     if rules.goes_without(nights, system, first, limit + 1) {
       any gap in gaps { gap.first_night <= first and gap.count > limit }
     }
-  } by {
-    if rules.goes_without(nights, system, first, limit + 1) {
-      prove not rules.is_backed_up(nights[first + limit], system)
-    }
   }
 }
 
