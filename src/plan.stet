@@ -1,7 +1,7 @@
 // Judges a choice of cycles: which nights can be scheduled, how long restores take, and when each
 // limit is reached. Its claims hold for any cycles, so the search that picks them needs no proof.
 // The terms that they use are in rules.stet.
-import ./cycle { Cycle }
+import ./cycle { Cycle, Leg }
 import ./forecast { Night, Restore, is_untouched, use_adds_up }
 import ./rules
 import ./site { Site, forecast_nights, is_usable, gaps_from }
@@ -21,6 +21,9 @@ pub data DiskOutlook {
 // Nights in a row on which a system gets no backup. They may begin before the start.
 pub data Gap { first_night: Int, count: Int }
 
+// The backups that the schedule skips for one reason.
+pub data Skips { count: Int, first_night: Size, last_night: Size }
+
 pub data SystemOutlook {
   listed_restores: List<Restore>,  // one for each listed backup
   worst_restore: Restore?,  // of those and the schedule's, or none if it has no backup in either
@@ -28,6 +31,9 @@ pub data SystemOutlook {
   first_long_gap: Gap?,  // the schedule's first that's over the system's limit
   first_missed_goal: Int?,  // the night of a listed backup, or one within the forecast
 }
+
+// Every backup has a restore, whether it's listed or planned.
+pub fn SystemOutlook.has_backup(self) -> Bool { @worst_restore is not none }
 
 pub data Plan {
   cycles: List<Cycle>,
@@ -159,6 +165,38 @@ pub fn Plan.storage_runs_out(self) -> Size? {
   claim rules.is_earliest(result, @disks)
 
   @disks.filter_map(disk => disk.runs_out?.night).min()
+}
+
+// The backups that are skipped while their systems wait for room for an early full.
+pub fn Plan.waiting_skips(self) -> Skips? { skips_of(@schedule.map(night => night.waiting.size)) }
+
+// The backups that are skipped because their disks are off site. A night with no window isn't
+// counted, since no backup was meant to be made.
+pub fn Plan.off_site_skips(self, site: Site) -> Skips? {
+  skips_of(List.filled_by(@schedule.size, number => {
+    if site.window_minutes(number) > 0 { @schedule[number].diskless.size } else { 0 }
+  }))
+}
+
+// `counts` is by night.
+fn skips_of(counts: [Int]) -> Skips? {
+  Skips {
+    count: counts.sum(),
+    first_night: try counts.find_where(count => count > 0),
+    last_night: try counts.find_last_where(count => count > 0),
+  }
+}
+
+// The night of the leg's first due full, if the schedule skips all of them, though it puts other
+// backups of the system on that disk.
+pub fn Plan.all_fulls_skipped_from(self, system: Size, leg: Leg) -> Int? {
+  first = try leg.first_due()
+  jobs = @schedule.filter_map(
+    night => night.disks[leg.disk].jobs.first_where(job => job.system == system)
+  )
+  if first >= @schedule.size or jobs.is_empty() { return none }
+  if jobs.any(job => leg.is_full_due(job.backup.night)) { return none }
+  first
 }
 
 fn nights_that_fit(site: Site, nights: [Night]) -> Size {

@@ -1,7 +1,7 @@
 // The top of the report: whether the plan holds, its cycles, its restore times and its storage.
 import unicode { Align }
 import ./cycle { Leg }
-import ./plan { Gap, Plan }
+import ./plan { Plan, SystemOutlook }
 import ./site { Site, System, forecast_nights }
 import ./speed
 import ./wording { day, duration, megabytes }
@@ -10,93 +10,93 @@ pub fn text(site: Site, plan: Plan) -> Text {
   [verdict(site, plan), cycles(site, plan), restores(site, plan), storage(site, plan)].join("\n")
 }
 
+// The report's first lines, in order. Each is none if it has nothing to say.
 fn verdict(site: Site, plan: Plan) -> Text {
-  outcome = if plan.holds(site) { "holds" } else { "DOES NOT HOLD" }
-  var lines: List<Text> = [
-    "The plan {outcome} from {day(site.start)} to {day(site.date(plan.horizon - 1))}.",
-    storage_verdict(site, plan),
-    window_verdict(site, plan),
+  var lines: List<Text?> = [
+    outcome_line(site, plan),
+    storage_line(site, plan),
+    window_line(site, plan),
   ]
-
-  for index, system in site.systems {
-    if plan.systems[index].worst_restore is some(worst) {
-      if not system.meets_goal(worst.minutes) {
-        lines.push("The restore goal of {system.name} is MISSED.")
-      }
-
-      if plan.systems[index].first_long_gap is some(gap) {
-        lines.push(gap_verdict(site, system, gap))
-      }
-    } else {
-      lines.push("There is NO BACKUP of {system.name}.")
-    }
-
-    // The search puts such a full off for as long as it can, so the window's date hides the cause.
-    if site.first_night_too_large(system, plan.horizon) is some(night) {
-      lines.push(
-        "From {day(site.date(night))}, a full of {system.name} is too large for any window."
-      )
-    }
-
-    lines += plan.cycles[index].legs.filter_map(
-      leg => skipped_fulls_verdict(site, plan, index, leg)
-    )
-  }
-
-  if plan.schedule.find_last_where(night => not night.waiting.is_empty()) is some(last) {
-    skipped = plan.schedule.sum(night => night.waiting.size).with_noun("backup")
-    lines.push(
-      "Waiting for each disk's first fulls skips {skipped}, the last on {day(site.date(last))}."
-    )
-  }
-
-  if off_site_verdict(site, plan) is some(line) { lines.push(line) }
-
-  lines.join("\n") + "\n"
+  for system in 0..site.systems.size { lines += system_lines(site, plan, system) }
+  lines += [waiting_line(site, plan), off_site_line(site, plan)]
+  lines.filter_map(line => line).join("\n") + "\n"
 }
 
-fn gap_verdict(site: Site, system: System, gap: Gap) -> Text {
-  span = "{gap.count.with_noun("night")} from {day(site.date(gap.first_night))}"
-  limit = system.max_gap_nights.with_noun("night")
-  "There is a GAP in the backups of {system.name}: {span}, and the limit is {limit}."
+fn system_lines(site: Site, plan: Plan, index: Size) -> List<Text?> {
+  system = site.systems[index]
+  outlook = plan.systems[index]
+  lines: List<Text?> = [
+    no_backup_line(system, outlook),
+    missed_goal_line(system, outlook),
+    gap_line(site, system, outlook),
+    too_large_line(site, plan, system),
+  ]
+  lines + plan.cycles[index].legs.map(leg => skipped_fulls_line(site, plan, index, leg))
 }
 
-// The leg's disk gets backups of the system, but none of the fulls that the CYCLES table promises.
-fn skipped_fulls_verdict(site: Site, plan: Plan, system: Size, leg: Leg) -> Text? {
-  first = try leg.first_due()
-  jobs = plan.schedule.filter_map(
-    night => night.disks[leg.disk].jobs.first_where(job => job.system == system)
-  )
-  if first >= plan.schedule.size or jobs.is_empty() { return none }
-  if jobs.any(job => leg.is_full_due(job.backup.night)) { return none }
-
-  subject = "Every full of {site.systems[system].name} that's due on {site.disks[leg.disk].name}"
-  "{subject} is skipped, the first on {day(site.date(first))}."
+fn outcome_line(site: Site, plan: Plan) -> Text {
+  outcome = if plan.holds(site) { "holds" } else { "DOES NOT HOLD" }
+  "The plan {outcome} from {day(site.start)} to {day(site.date(plan.horizon - 1))}."
 }
 
-// A night with no window isn't counted, since no backup was meant to be made.
-fn off_site_verdict(site: Site, plan: Plan) -> Text? {
-  skips = List.filled_by(plan.schedule.size, number => {
-    if site.window_minutes(number) > 0 { plan.schedule[number].diskless.size } else { 0 }
-  })
-
-  first = try skips.find_where(count => count > 0)
-  skipped = skips.sum().with_noun("backup")
-  "Disks that are off site skip {skipped}, the first on {day(site.date(first))}."
-}
-
-fn storage_verdict(site: Site, plan: Plan) -> Text {
+fn storage_line(site: Site, plan: Plan) -> Text {
   night = plan.storage_runs_out()
     else return "Storage lasts beyond {day(site.date(forecast_nights - 1))}."
   "Storage runs out on {day(site.date(night))}."
 }
 
-fn window_verdict(site: Site, plan: Plan) -> Text {
+fn window_line(site: Site, plan: Plan) -> Text {
   overflow = plan.window_outgrown
     else return "The window lasts beyond {day(site.date(forecast_nights - 1))}."
   needed = duration(speed.minutes_for(overflow.needed_mb, site.link_speed))
   window = duration(site.window_minutes(overflow.night))
   "The window is outgrown on {day(site.date(overflow.night))}, which needs {needed} and has {window}."
+}
+
+fn no_backup_line(system: System, outlook: SystemOutlook) -> Text? {
+  if outlook.has_backup() { return none }
+  "There is NO BACKUP of {system.name}."
+}
+
+fn missed_goal_line(system: System, outlook: SystemOutlook) -> Text? {
+  worst = try outlook.worst_restore
+  if system.meets_goal(worst.minutes) { return none }
+  "The restore goal of {system.name} is MISSED."
+}
+
+// For a system with no backup at all, this would only repeat the line that says so.
+fn gap_line(site: Site, system: System, outlook: SystemOutlook) -> Text? {
+  if not outlook.has_backup() { return none }
+
+  gap = try outlook.first_long_gap
+  span = "{gap.count.with_noun("night")} from {day(site.date(gap.first_night))}"
+  limit = system.max_gap_nights.with_noun("night")
+  "There is a GAP in the backups of {system.name}: {span}, and the limit is {limit}."
+}
+
+// The search puts such a full off for as long as it can, so the window's date hides the cause.
+fn too_large_line(site: Site, plan: Plan, system: System) -> Text? {
+  night = try site.first_night_too_large(system, plan.horizon)
+  "From {day(site.date(night))}, a full of {system.name} is too large for any window."
+}
+
+// Without this, the CYCLES table would promise fulls that are never made.
+fn skipped_fulls_line(site: Site, plan: Plan, system: Size, leg: Leg) -> Text? {
+  first = try plan.all_fulls_skipped_from(system, leg)
+  subject = "Every full of {site.systems[system].name} that's due on {site.disks[leg.disk].name}"
+  "{subject} is skipped, the first on {day(site.date(first))}."
+}
+
+fn waiting_line(site: Site, plan: Plan) -> Text? {
+  skips = try plan.waiting_skips()
+  backups = skips.count.with_noun("backup")
+  "Waiting for each disk's first fulls skips {backups}, the last on {day(site.date(skips.last_night))}."
+}
+
+fn off_site_line(site: Site, plan: Plan) -> Text? {
+  skips = try plan.off_site_skips(site)
+  backups = skips.count.with_noun("backup")
+  "Disks that are off site skip {backups}, the first on {day(site.date(skips.first_night))}."
 }
 
 fn cycles(site: Site, plan: Plan) -> Text {
