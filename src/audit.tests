@@ -3,14 +3,12 @@
 import random
 import time
 import ./plan
-import ./samples { random_cycles, random_site }
+import ./samples { charity, random_cycles, random_site }
 import ./search
 import ./site { Disk, Site, System }
 import ./site_file
 import ./summary
 import ./timetable
-
-const charity: [u8] = embed "../examples/charity.json"
 
 // `base` is the night of the backup that this one builds on.
 data Stored { system: Text, disk: Text, night: Int, mb: Int, base: Int? }

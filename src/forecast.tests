@@ -1,10 +1,6 @@
 import ./cycle { Leg }
-import ./samples { disk, list, mail, office, weekly_pair }
+import ./samples { disk, fulls_from, list, mail, office, weekly_pair }
 import ./site { System, Trip }
-
-fn weekly_from(first_full: Int) -> Cycle {
-  Cycle { legs: [Leg { disk: 0, first_full, period: 7 }] }
-}
 
 // One system's job on each night, such as "A:F1000" or "B:i10", or "-" if it has none.
 fn diary(site: Site, nights: [Night], system: Size) -> Text {
@@ -35,7 +31,7 @@ test "a disk that comes back catches up with one larger incremental" {
 
 test "early fulls take turns in the room that's left, largest first" {
   site = office([mail(), System { ..mail(), name: "files", size_mb: 1100 }], [disk("A")])
-  nights = follow(site, [weekly_from(5), weekly_from(6)], 3)
+  nights = follow(site, [fulls_from(5), fulls_from(6)], 3)
   expect diary(site, nights, 0) == "- A:F1000 A:i10"
   expect diary(site, nights, 1) == "A:F1100 A:i10 A:i10"
   expect nights[0].waiting == [0] and nights[1].waiting.is_empty()
@@ -44,7 +40,7 @@ test "early fulls take turns in the room that's left, largest first" {
 test "an early full may fill the window exactly" {
   size_mb = each(1200, 1201)
   site = office([System { ..mail(), size_mb }], [disk("A")])
-  expect follow(site, [weekly_from(5)], 1)[0].waiting.is_empty() == (size_mb == 1200)
+  expect follow(site, [fulls_from(5)], 1)[0].waiting.is_empty() == (size_mb == 1200)
 }
 
 test "the system that has gone longest without a backup gets its early full before a larger one" {
@@ -59,12 +55,12 @@ test "the system that has gone longest without a backup gets its early full befo
 
 test "nothing runs on a night with no window" {
   site = Site { ..office([mail()], [disk("A")]), windows: [20, 0, 20, 20, 20, 20, 20] }
-  expect diary(site, follow(site, [weekly_from(0)], 3), 0) == "A:F1000 - A:i20"
+  expect diary(site, follow(site, [fulls_from(0)], 3), 0) == "A:F1000 - A:i20"
 }
 
 test "an expired chain waits for its disk to come back" {
   site = office([mail()], [disk("A", [Trip { first: 12, last: 15, period: none }])])
-  nights = follow(site, [weekly_from(0)], 17)
+  nights = follow(site, [fulls_from(0)], 17)
   expect nights.find_where(night => not night.disks[0].deletions_after.is_empty()) == 16
   expect nights[15].disks[0].peak_mb == 2100
 }
@@ -72,7 +68,7 @@ test "an expired chain waits for its disk to come back" {
 test "a listed chain carries on with no early full, and goes when it has expired" {
   var site = office([mail()], [disk("A")])
   list(edit site, 0, 0, [(-9, :full, 500), (-6, :incremental, 7), (-3, :full, 900)])
-  nights = follow(site, [weekly_from(2)], 3)
+  nights = follow(site, [fulls_from(2)], 3)
   expect diary(site, nights, 0) == "A:i100 A:i10 A:F1000"
   expect nights.map(night => night.disks[0].peak_mb) == [1507, 1517, 2010]
   expect nights[1].disks[0].deletions_after.map(deletion => deletion.span)
@@ -84,6 +80,6 @@ test "a system with no backup is first in the queue, and then the one whose list
   var site = office(systems, [disk("A"), disk("B")])
   list(edit site, 1, 0, [(-90, :full, 1), (-2, :full, 1)])
   list(edit site, 1, 1, [(-50, :full, 1)])
-  nights = follow(site, List.filled(3, weekly_from(5)), 3)
+  nights = follow(site, List.filled(3, fulls_from(5)), 3)
   expect nights.map(night => night.waiting) == [[0, 1], [0], []]
 }

@@ -1,15 +1,12 @@
 import random
-import ./calendar { Calendar }
-import ./cycle { Cycle, Leg }
+import ./cycle { Cycle }
+import ./footprint { footprints_of }
 import ./forecast
-import ./samples { disk, mail, office, random_cycles, random_site }
+import ./samples { disk, fulls_from, mail, office, random_cycles, random_site }
 import ./site { System, Trip }
 
 fn overdue_under(site: Site, cycles: [Cycle], horizon: Size) -> List<Overdue> {
-  calendar = Calendar(site)
-  footprints =
-    List.filled_by(cycles.size, at => { Footprint(site, calendar, at, cycles[at], horizon) })
-
+  footprints = footprints_of(site, cycles, horizon)
   window_mb = List.filled_by(horizon, night => site.window_mb(night))
   play_out(site, footprints, window_mb).map(each => each.overdue)
 }
@@ -17,7 +14,7 @@ fn overdue_under(site: Site, cycles: [Cycle], horizon: Size) -> List<Overdue> {
 test "a wait for a full is avoidable, and a night with no disk isn't" {
   away = Trip { first: 3, last: 4, period: none }
   site = office(List.filled(2, System { ..mail(), max_gap_nights: 0 }), [disk("A", [away])])
-  cycles = [0, 2].map(first_full => Cycle { legs: [Leg { disk: 0, first_full, period: 7 }] })
+  cycles = [0, 2].map(first_full => fulls_from(first_full))
   expect overdue_under(site, cycles, 7) == [
     Overdue { first_night: 3, avoidable_nights: 0 },
     Overdue { first_night: 0, avoidable_nights: 1 },
@@ -25,8 +22,8 @@ test "a wait for a full is avoidable, and a night with no disk isn't" {
 }
 
 test "a given cycle that never finds room for its one full is overdue, whatever its limit" {
-  nightly = Cycle { legs: [Leg { disk: 0, first_full: 0, period: 1 }] }
-  just_one = Cycle { legs: [Leg { disk: 0, first_full: none, period: 1 }] }
+  nightly = fulls_from(0, period: 1)
+  just_one = fulls_from(none, period: 1)
   site = office([mail(), System { ..mail(), given_cycle: just_one }], [disk("A")])
   expect overdue_under(site, [nightly, just_one], 7)[1]
     == Overdue { first_night: 6, avoidable_nights: 1 }
@@ -35,7 +32,7 @@ test "a given cycle that never finds room for its one full is overdue, whatever 
 test "having no backup at all adds one overdue night, and only if the limit allows that gap" {
   // No window has room for the full, and the disk may be away for the whole plan too.
   (limit, is_away) = (each(5, 6, 7), each(false, true))
-  just_one = Cycle { legs: [Leg { disk: 0, first_full: none, period: 1 }] }
+  just_one = fulls_from(none, period: 1)
   system = System { ..mail(), size_mb: 1201, max_gap_nights: limit, given_cycle: just_one }
   site = office(
     [system],

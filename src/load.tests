@@ -1,42 +1,43 @@
 import random
 import ./calendar { Calendar }
-import ./cycle { Cycle, Leg }
+import ./footprint { footprints_of }
 import ./forecast
 import ./plan
-import ./samples { disk, mail, office, random_cycles, random_site }
+import ./samples { disk, fulls_from, mail, office, random_cycles, random_site }
 import ./scoring { Scoring }
 import ./site { Disk, System }
 
-fn weekly(site: Site, first_full: Int) -> Footprint {
-  cycle = Cycle { legs: [Leg { disk: 0, first_full, period: 7 }] }
-  Footprint(site, Calendar(site), 0, cycle, 28)
+// Four weeks of systems that each have a full every week, from these nights.
+fn load_with_fulls_from(site: Site, nights: [Int]) -> Load {
+  Load(site, footprints_of(site, nights.map(night => fulls_from(night)), 28), 28)
 }
 
 test "two fulls on one night overflow, until one is moved" {
   site = office([mail(), mail()], [disk("A")])
-  var load = Load(site, [weekly(site, 3), weekly(site, 3)], 28)
+  var load = load_with_fulls_from(site, [3, 3])
   expect load.score(site).nights_unscheduled == 25 and load.score(site).excess > 0
 
-  expect load.exchange(1, weekly(site, 4)) == weekly(site, 3)
+  expect load.exchange(1, Footprint(site, Calendar(site), 1, fulls_from(4), 28))
+    == Footprint(site, Calendar(site), 1, fulls_from(3), 28)
   expect load.score(site).nights_unmet == 0 and load.score(site).excess == 0
-  expect load == Load(site, [weekly(site, 3), weekly(site, 4)], 28)
+  expect load == load_with_fulls_from(site, [3, 4])
 }
 
 test "staggered fulls score better even where both would fit" {
   site = Site { ..office([mail(), mail()], [disk("A")]), windows: [40; 7] }
-  together = Load(site, [weekly(site, 3), weekly(site, 3)], 28).score(site)
-  apart = Load(site, [weekly(site, 3), weekly(site, 4)], 28).score(site)
+  together = load_with_fulls_from(site, [3, 3]).score(site)
+  apart = load_with_fulls_from(site, [3, 4]).score(site)
   expect together.nights_unmet == 0 and apart.strain < together.strain
 }
 
 test "a full disk stops the schedule" {
   site = office([mail()], [Disk { ..disk("A"), capacity_mb: 2000 }])
-  expect Load(site, [weekly(site, 0)], 28).score(site).nights_unscheduled == 21
+  expect load_with_fulls_from(site, [0]).score(site).nights_unscheduled == 21
 }
 
 test "a missed goal counts without stopping the schedule" {
   site = office([System { ..mail(), restore_goal_minutes: 17 }], [disk("A")])
-  score = Load(site, [weekly(site, 0)], 28).score(site)
+  score = load_with_fulls_from(site, [0]).score(site)
   expect score.goals_missed == 1 and score.nights_unmet == 25 and score.nights_unscheduled == 0
 }
 
@@ -47,8 +48,7 @@ test "the exact score doesn't count an early full that finds no room" {
     windows: [5, 5, 5, 5, 5, 20, 5],
   }
 
-  cycle = Cycle { legs: [Leg { disk: 0, first_full: 5, period: 28 }] }
-  var load = Load(site, [Footprint(site, Calendar(site), 0, cycle, 28)], 28)
+  var load = Load(site, footprints_of(site, [fulls_from(5, period: 28)], 28), 28)
   expect load.score(site).excess > 0
   (score, reworked) = Scoring.exact.score(site, Calendar(site), edit load)
   expect score.excess == 0 and load.footprints[0].usage.waits == [5] and reworked == 1
@@ -59,8 +59,7 @@ test "the exact score goes by just what the forecast does, as cycles change" (se
   site = random_site(edit rng)
   calendar = Calendar(site)
   var cycles = random_cycles(edit rng, site)
-  footprints = List.filled_by(cycles.size, at => Footprint(site, calendar, at, cycles[at], 30))
-  var load = Load(site, footprints, 30)
+  var load = Load(site, footprints_of(site, cycles, 30), 30)
   for system, cycle in random_cycles(edit rng, site) {
     cycles[system] = cycle
     _ = load.exchange(system, Footprint(site, calendar, system, cycle, 30))

@@ -1,9 +1,11 @@
-// Small sites for the other tests to start from.
+// Small sites and cycles for the other tests to start from.
 import random
 import time
 import ./cycle { Cycle, Leg }
 import ./shelf { Backup, Kind, Listed }
 import ./site { Days, Disk, Site, System, Trip }
+
+pub const charity: [u8] = embed "../examples/charity.json"
 
 pub fn mail() -> System {
   System {
@@ -39,6 +41,11 @@ pub fn office(take systems: List<System>, take disks: List<Disk>) -> Site {
     disks,
     systems,
   }
+}
+
+// A cycle that uses just one disk.
+pub fn fulls_from(first_full: Int?, period: Days = 7, on: Size = 0) -> Cycle {
+  Cycle { legs: [Leg { disk: on, first_full, period }] }
 }
 
 // Each backup is a night, a kind and a size.

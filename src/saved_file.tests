@@ -1,11 +1,9 @@
 import random
-import ./samples { random_cycles, random_site }
+import ./samples { charity, random_cycles, random_site }
 import ./search
 import ./site { System }
 import ./site_file { DiskEntry, TripEntry, WindowsEntry }
 import ./timetable
-
-const charity: [u8] = embed "../examples/charity.json"
 
 const sample = `
   {"start": "2027-01-11", "link_mbps": 8.5, "restore_mbps": 80,

@@ -2,11 +2,9 @@ import random
 import ./cycle { Leg }
 import ./forecast
 import ./plan { Plan }
-import ./samples { disk, list, mail, office, weekly_pair }
+import ./samples { charity, disk, fulls_from, list, mail, office, weekly_pair }
 import ./site { Disk, System, Trip }
 import ./site_file
-
-const charity: [u8] = embed "../examples/charity.json"
 
 fn plan_for(site: Site) -> Plan { plan.assess(site, pick_cycles(site, 365, 500), 365) }
 
@@ -72,9 +70,7 @@ test "a given cycle keeps its order of disks, and may pass over the only one on 
 
 test "the search finds the one night of the week that the given cycles leave" {
   var site = one_full_a_night(7, 7)
-  for at, night in [-7, 1, 2, 4, 5, -1] {
-    site.systems[at].given_cycle = given([(0, night)], 7).given_cycle
-  }
+  for at, night in [-7, 1, 2, 4, 5, -1] { site.systems[at].given_cycle = fulls_from(night) }
 
   found = plan_for(site)
   expect found.holds(site) and found.cycles[6].legs == [Leg { disk: 0, first_full: 3, period: 7 }]
@@ -182,9 +178,7 @@ test "a new system can keep step with given cycles, whatever their period" {
 
   // The given cycles leave just one night free in each period.
   var site = one_full_a_night(period, period)
-  for at in 1..period {
-    site.systems[at].given_cycle = given([(0, at)], period).given_cycle
-  }
+  for at in 1..period { site.systems[at].given_cycle = fulls_from(at, period) }
 
   for at in 0..period {
     site.systems[at].change_mb_per_day = 0
@@ -371,10 +365,10 @@ test "finds a plan on roomy sites that need any period from half a year to a yea
   // A shorter period would put a third full on the disk, and a much longer one would miss the goal.
   archive = System { ..mail(), change_mb_per_day: 0, keep_days: period }
   var site = Site { ..office([archive], [disk("A")]), restore_minutes_per_backup: 1 }
-  var cycles: List<Cycle> = [Cycle { legs: [Leg { disk: 0, first_full: 0, period }] }]
+  var cycles: List<Cycle> = [fulls_from(0, period)]
   if rng.chance(0.5) {
     site.systems.push(System { ..mail(), size_mb: 50, change_mb_per_day: 1 })
-    cycles.push(Cycle { legs: [Leg { disk: 0, first_full: 0, period: 7 }] })
+    cycles.push(fulls_from(0))
   }
 
   horizon = 2 * period + 1

@@ -93,12 +93,12 @@ test "any other date of measurement is refused by name" {
     == `"systems[0].measured_on": is over 50 years before the start`
 }
 
-fn with_cycle(legs: Str) -> Text { "90, \"cycle\": [{legs}]" }
+fn cycle_field(legs: Str) -> Text { "90, \"cycle\": [{legs}]" }
 
 test "a cycle keeps the order of its disks" {
   expect parse(sample).systems[0].given_cycle is none
   legs = `{"disk": "B", "fulls_from": "2027-01-05", "every_nights": 3650}, {"disk": "A"}`
-  expect parse(sample.replace("90", with_cycle(legs))).systems[0].given_cycle == Cycle {
+  expect parse(sample.replace("90", cycle_field(legs))).systems[0].given_cycle == Cycle {
     legs: [
       Leg { disk: 1, first_full: -3, period: 3650 },
       Leg { disk: 0, first_full: none, period: 1 },
@@ -119,7 +119,7 @@ test "a bad cycle is refused by name" {
     (`{"disk": "A", "fulls_from": "2027-01-08", "every_nights": 3651}`, period),
   )
 
-  expect complaint("90", with_cycle(legs)) == `"systems[0].` + message
+  expect complaint("90", cycle_field(legs)) == `"systems[0].` + message
 }
 
 // Each backup is a system, a date, a kind and a size.

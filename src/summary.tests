@@ -1,5 +1,5 @@
 import ./cycle { Cycle }
-import ./samples { disk, list, mail, office, weekly_pair }
+import ./samples { disk, fulls_from, list, mail, office, weekly_pair }
 import ./site { Disk, System, Trip }
 
 test "each disk has its own date, and storage runs out on the earliest, even after the plan's end" {
@@ -11,7 +11,7 @@ test "each disk has its own date, and storage runs out on the earliest, even aft
     disk("C"),
   ]
   site = Site { ..office(systems, disks), windows: [40; 7] }
-  nightly = [0, 1].map(at => Cycle { legs: [Leg { disk: at, first_full: 0, period: 1 }] })
+  nightly = [0, 1].map(at => fulls_from(0, period: 1, on: at))
   made = plan.assess(site, nightly, 5)
   expect verdict(site, made) + storage(site, made) == """
     The plan holds from Mon 2027-01-11 to Fri 2027-01-15.
@@ -36,7 +36,7 @@ test "a system's gap comes after its missed goal, and before its full that's too
   }
 
   site = office([system], [disk("A", [Trip { first: 2, last: 3, period: none }])])
-  made = plan.assess(site, [Cycle { legs: [Leg { disk: 0, first_full: 0, period: 7 }] }], 30)
+  made = plan.assess(site, [fulls_from(0)], 30)
   expect verdict(site, made).lines()[3..6] == [
     "The restore goal of mail is MISSED.",
     "There is a GAP in the backups of mail: 2 nights from Wed 2027-01-13, and the limit is 1 night.",
@@ -72,7 +72,7 @@ test "skipped fulls come after a system's other lines, in the order of its cycle
 test "only the scheduled nights count toward skipped fulls, with or without a window" {
   // The full of night 6 has no window, and that of night 9 is made.
   site = Site { ..office([mail()], [disk("A")]), windows: [20, 20, 20, 20, 20, 20, 0] }
-  cycle = Cycle { legs: [Leg { disk: 0, first_full: 6, period: 3 }] }
+  cycle = fulls_from(6, period: 3)
   horizon = each(6, 7, 9, 10)
   expect verdict(site, plan.assess(site, [cycle], horizon)).contains("Every full")
     == (7 <= horizon <= 9)

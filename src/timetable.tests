@@ -1,14 +1,15 @@
-import ./cycle { Cycle, Leg }
-import ./samples { disk, list, mail, office }
+import ./samples { disk, fulls_from, list, mail, office }
 import ./site { System, Trip }
-
-fn cycle_from(first_full: Int) -> Cycle { Cycle { legs: [Leg { disk: 0, first_full, period: 4 }] } }
 
 test "every kind of night, up to one that doesn't fit" {
   systems = [System { ..mail(), keep_days: 1 }, System { ..mail(), name: "wiki", size_mb: 300 }]
   red = Disk { ..disk("red", [Trip { first: 2, last: 2, period: none }]), capacity_mb: 2400 }
   site = Site { ..office(systems, [red]), windows: [20, 20, 20, 0, 20, 20, 0] }
-  expect text(site, plan.assess(site, [cycle_from(0), cycle_from(5)], 365), 28) == """
+  expect text(
+    site,
+    plan.assess(site, [fulls_from(0, period: 4), fulls_from(5, period: 4)], 365),
+    28,
+  ) == """
     SCHEDULE
     Mon 2027-01-11: 0h 17m of 0h 20m
       on red, using 1,000 MB of 2,400 MB
@@ -41,7 +42,7 @@ test "every kind of night, up to one that doesn't fit" {
 
 test "a system whose cycle leaves out the disk that's here is named" {
   site = office([mail()], [disk("red", [Trip { first: 0, last: 0, period: none }]), disk("blue")])
-  expect text(site, plan.assess(site, [cycle_from(1)], 365), 1) == """
+  expect text(site, plan.assess(site, [fulls_from(1, period: 4)], 365), 1) == """
     SCHEDULE
     Mon 2027-01-11: 0h 00m of 0h 20m
       on blue, using 0 MB of 100,000 MB
@@ -52,7 +53,7 @@ test "a system whose cycle leaves out the disk that's here is named" {
 
 test "the schedule only says that it stops if that's within the printed nights" {
   site = office([mail()], [Disk { ..disk("red"), capacity_mb: 1010 }])
-  made = plan.assess(site, [cycle_from(0)], 365)
+  made = plan.assess(site, [fulls_from(0, period: 4)], 365)
   expect text(site, made, 3)
     == text(site, made, 2) + "Wed 2027-01-13: the jobs don't fit, so the schedule stops here\n"
 }
@@ -60,7 +61,7 @@ test "the schedule only says that it stops if that's within the printed nights" 
 test "a disk that deletes first still keeps a system's newest chain until a full has replaced it" {
   var site = office([mail()], [Disk { ..disk("red"), delete_first: true }])
   list(edit site, 0, 0, [(-30, :full, 800), (-20, :full, 900), (-19, :incremental, 5)])
-  expect text(site, plan.assess(site, [cycle_from(0)], 365), 1) == """
+  expect text(site, plan.assess(site, [fulls_from(0, period: 4)], 365), 1) == """
     SCHEDULE
     Mon 2027-01-11: 0h 17m of 0h 20m
       on red, using 1,905 MB of 100,000 MB
