@@ -458,7 +458,7 @@ fn audit_plan(site: Site, made: plan.Plan) -> Bool {
 
 // The search's cycles have no excuse for leaving out a disk that a system needs.
 fn audit_search(site: Site, horizon: plan.Horizon, tries_per_system: Size) -> Bool {
-  made = plan.assess(site, search.pick_cycles(site, horizon, tries_per_system), horizon)
+  made = search.plan_for(site, horizon, tries_per_system)
   expect not timetable.text(site, made, horizon).contains("none of its disks")
   audit_plan(site, made)
 }
@@ -484,7 +484,7 @@ test "the report keeps every rule, and every given cycle, if the search picks th
     if rng.chance(0.5) { site.systems[at].given_cycle = cycle }
   }
 
-  made = plan.assess(site, search.pick_cycles(site, 90, 30), 90)
+  made = search.plan_for(site, horizon: 90, tries: 30)
   _ = audit_plan(site, made)
   for at, system in site.systems {
     if system.given_cycle is some(given) {

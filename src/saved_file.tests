@@ -21,7 +21,7 @@ const sample = `
 
 fn planned(file: Str) -> (Site, Plan) {
   site = site_file.parse(file)
-  (site, plan.assess(site, search.pick_cycles(site, 60, 10), 60))
+  (site, search.plan_for(site, horizon: 60, tries: 10))
 }
 
 fn saved_after(file: Str, nights: Int) -> Text {
@@ -189,7 +189,7 @@ test "the charity holds when it's saved in July: as it is, with no cycles, and w
   set_time_limit(120s)
   original = charity.utf8_lossy()
   site = site_file.parse(original)
-  made = plan.assess(site, search.pick_cycles(site, 365), 365)
+  made = search.plan_for(site, tries: search.usual_tries)
   saved = site_file.parse(text(original, site, made, time.Date { year: 2027, month: 7, day: 5 }))
 
   var open = saved, larger = saved
@@ -204,6 +204,6 @@ test "the charity holds when it's saved in July: as it is, with no cycles, and w
   })
 
   for later in [saved, open, larger] {
-    expect plan.assess(later, search.pick_cycles(later, 365), 365).holds(later)
+    expect search.plan_for(later, tries: search.usual_tries).holds(later)
   }
 }

@@ -20,9 +20,12 @@ const main_seed: u64 = 1
 const restart_seeds: [u64; 3] = [2, 3, 4]
 const exact_seeds: [u64; 4] = [5, 6, 7, 8]
 
+// A whole walk has this many tries for each system whose cycle is open. A dozen then take a second.
+pub const usual_tries = 4000
+
 // Looks for cycles that keep every limit up to the horizon, with the most room to spare. Failing
 // that, it looks for those that keep every limit the longest.
-pub fn pick_cycles(site: Site, horizon: Size, tries_per_system: Size = 4000) -> List<Cycle> {
+pub fn pick_cycles(site: Site, horizon: Size, tries_per_system: Size = usual_tries) -> List<Cycle> {
   claim every at, system in site.systems {
     if system.given_cycle is some(given) { result.get(at) == given }
   }
