@@ -1,5 +1,6 @@
 // These tests run the real main on a simulated machine.
 import server/scenarios { CommandResult, read_file, run_command, start_command, write_file }
+import ./samples { small }
 
 // Only Mondays have room for a full, and the goal allows a week's chain, so there's only one plan.
 const one_system = `
@@ -11,15 +12,27 @@ const one_system = `
      "change_mb_per_day": 9, "keep_days": 1, "restore_goal_minutes": 75}]}
   `
 
-const small: [u8] = embed "../examples/small.json"
+// Runs the scene on a machine that has this site in site.json.
+pub fn with_site(site: Str, scene: fn()) {
+  scenarios.run(main, autostart: false, files: [("site.json", site)], scene)
+}
 
-fn with_site(scene: fn()) {
-  scenarios.run(main, autostart: false, files: [("site", one_system)], scene)
+// A site that starts on Mon 2027-01-11, and has these other fields. Each night's window is
+// `minutes` long, but for the `except` days. The usual link carries 60 MB a minute.
+pub fn site_with(minutes: Int, except: [(Str, Int)] = [], link_mbps: Int = 8, fields: Str) -> Text {
+  windows = ["mon", "tue", "wed", "thu", "fri", "sat", "sun"].map(day => {
+    "\"{day}\": {except.first_where(each => each.0 == day)?.1 else minutes}"
+  })
+
+  """
+    \{"start": "2027-01-11", "link_mbps": {link_mbps}, "window_minutes": \{{windows.join(", ")}},
+     {fields}}
+    """
 }
 
 test "a plan that holds" with scenarios {
-  with_site(() => {
-    run = run_command("site --nights 1")
+  with_site(one_system, () => {
+    run = run_command("site.json --nights 1")
     expect run.exit_code == 0
     expect run.stdout == """
       The plan holds from Mon 2027-01-11 to Mon 2028-01-10.
@@ -51,15 +64,15 @@ test "a plan that holds" with scenarios {
 }
 
 test "a plan that can't last as long as was asked exits with 1" with scenarios {
-  with_site(() => {
-    run = run_command("site --years 2")
+  with_site(one_system, () => {
+    run = run_command("site.json --years 2")
     expect run.exit_code == 1 and run.stdout.starts_with("The plan DOES NOT HOLD")
   })
 }
 
 test "asking for more nights than the years have makes the plan longer" with scenarios {
-  with_site(() => {
-    run = run_command("site --nights 370")
+  with_site(one_system, () => {
+    run = run_command("site.json --nights 370")
     expect run.stdout.starts_with("The plan holds from Mon 2027-01-11 to Sat 2028-01-15.")
     expect run.stdout.contains("\nSat 2028-01-15: ") and not run.stdout.contains("2028-01-16")
   })
@@ -67,37 +80,34 @@ test "asking for more nights than the years have makes the plan longer" with sce
 
 test "a missed goal and a missing backup are both named" with scenarios {
   set_time_limit(120s)
-  with_site(() => {
-    write_file("hasty", one_system.replace("75", "5"))
-    expect run_command("hasty").stdout.contains("The restore goal of mail is MISSED.")
-    write_file("tiny", one_system.replace("3000", "999"))
-    expect run_command("tiny").stdout.contains("There is NO BACKUP of mail.")
-  })
+  (site, line) = each(
+    (one_system.replace("75", "5"), "The restore goal of mail is MISSED."),
+    (one_system.replace("3000", "999"), "There is NO BACKUP of mail."),
+  )
+
+  with_site(site, () => { expect run_command("site.json").stdout.contains(line) })
 }
 
 test "a system that grows too large for every window is named" with scenarios {
-  with_site(() => {
-    write_file("large", one_system.replace("1000", "1798"))
-    run = run_command("large")
+  with_site(one_system.replace("1000", "1798"), () => {
+    run = run_command("site.json")
     expect run.exit_code == 1
     expect run.stdout.contains("From Thu 2027-01-14, a full of mail is too large for any window.")
   })
 }
 
 test "the top of the report says so if the only disk never comes back" with scenarios {
-  with_site(() => {
-    // A week away every 7 days is a slip for every 14.
-    trip = `"off_site": [{"from": "2027-01-18", "to": "2027-01-24", "every_days": 7}]`
-    write_file("gone", one_system.replace(`"off_site_weekdays": ["wed"]`, trip))
-    expect run_command("gone").stdout
+  // A week away every 7 days is a slip for every 14.
+  trip = `"off_site": [{"from": "2027-01-18", "to": "2027-01-24", "every_days": 7}]`
+  with_site(one_system.replace(`"off_site_weekdays": ["wed"]`, trip), () => {
+    expect run_command("site.json").stdout
       .contains("Disks that are off site skip 307 backups, the first on Mon 2027-01-18.")
   })
 }
 
 test "a plan whose backups stop for good doesn't hold" with scenarios {
-  with_site(() => {
-    write_file("slip", small.utf8_lossy().replace(`"every_days": 14`, `"every_days": 7`))
-    run = run_command("slip")
+  with_site(small.utf8_lossy().replace(`"every_days": 14`, `"every_days": 7`), () => {
+    run = run_command("site.json")
     expect run.exit_code == 1 and run.stdout.starts_with("The plan DOES NOT HOLD")
     for name in ["files", "mail"] {
       expect run.stdout.contains(
@@ -108,7 +118,7 @@ test "a plan whose backups stop for good doesn't hold" with scenarios {
 }
 
 // The goal allows only a full every night, so there's one choice of cycles.
-fn nightly_site(trips: [(Str, Str)], limits: [(Str, Int?)], weekend_minutes: Int = 60) -> Text {
+fn gap_site(trips: [(Str, Str)], limits: [(Str, Int?)], weekend_minutes: Int = 60) -> Text {
   off_site = trips.map(((from, to)) => `{"from": "` + from + `", "to": "` + to + `"}`)
   systems = limits.map(((name, limit)) => {
     field = if limit is some(nights) { ", \"max_gap_nights\": {nights}" } else { "" }
@@ -118,88 +128,76 @@ fn nightly_site(trips: [(Str, Str)], limits: [(Str, Int?)], weekend_minutes: Int
       """
   })
 
-  """
-    \{"start": "2027-01-11", "link_mbps": 8, "restore_minutes_per_backup": 60,
-     "window_minutes": \{"mon": 60, "tue": 60, "wed": 60, "thu": 60, "fri": 60,
-       "sat": {weekend_minutes}, "sun": {weekend_minutes}},
-     "disks": [\{"name": "red", "capacity_mb": 10000, "off_site": [{off_site.join(", ")}]}],
-     "systems": [{systems.join(", ")}]}
-    """
+  site_with(60, except: [("sat", weekend_minutes), ("sun", weekend_minutes)], fields: """
+    "restore_minutes_per_backup": 60,
+    "disks": [\{"name": "red", "capacity_mb": 10000, "off_site": [{off_site.join(", ")}]}],
+    "systems": [{systems.join(", ")}]
+    """)
 }
 
 // Checks the verdict, and the lines that follow the dates for storage and the window.
 fn expect_verdict(site: Str, holds: Bool, lines: [Str]) {
-  write_file("case", site)
-  run = run_command("case")
-  expect run.exit_code == if holds { 0 } else { 1 }
-  expect run.stdout.starts_with(if holds { "The plan holds" } else { "The plan DOES NOT HOLD" })
-  expect run.stdout.cut_text("\n\n").0.lines()[3..] == lines
-  expect not run.stdout.contains("the schedule stops here")
+  with_site(site, () => {
+    run = run_command("site.json")
+    expect run.exit_code == if holds { 0 } else { 1 }
+    expect run.stdout.starts_with(if holds { "The plan holds" } else { "The plan DOES NOT HOLD" })
+    expect run.stdout.cut_text("\n\n").0.lines()[3..] == lines
+    expect not run.stdout.contains("the schedule stops here")
+  })
 }
 
 test "a gap of 14 nights is fine, and one of 15 fails the plan" with scenarios {
-  with_site(() => {
-    expect_verdict(nightly_site([("2027-01-14", "2027-01-27")], [("db", none)]), holds: true, [
-      "Disks that are off site skip 14 backups, the first on Thu 2027-01-14.",
-    ])
+  expect_verdict(gap_site([("2027-01-14", "2027-01-27")], [("db", none)]), holds: true, [
+    "Disks that are off site skip 14 backups, the first on Thu 2027-01-14.",
+  ])
 
-    expect_verdict(nightly_site([("2027-01-14", "2027-01-28")], [("db", none)]), holds: false, [
-      "There is a GAP in the backups of db: 15 nights from Thu 2027-01-14, and the limit is 14 nights.",
-      "Disks that are off site skip 15 backups, the first on Thu 2027-01-14.",
-    ])
-  })
+  expect_verdict(gap_site([("2027-01-14", "2027-01-28")], [("db", none)]), holds: false, [
+    "There is a GAP in the backups of db: 15 nights from Thu 2027-01-14, and the limit is 14 nights.",
+    "Disks that are off site skip 15 backups, the first on Thu 2027-01-14.",
+  ])
 }
 
 test "nights with no window count, and each system has its own limit" with scenarios {
-  with_site(() => {
-    site = nightly_site(
-      [("2027-02-01", "2027-02-05")],
-      [("db", 1), ("mail", 9), ("wiki", 8)],
-      weekend_minutes: 0,
-    )
-    expect_verdict(site, holds: false, [
-      "There is a GAP in the backups of db: 2 nights from Sat 2027-01-16, and the limit is 1 night.",
-      "There is a GAP in the backups of wiki: 9 nights from Sat 2027-01-30, and the limit is 8 nights.",
-      "Disks that are off site skip 15 backups, the first on Mon 2027-02-01.",
-    ])
-  })
+  site = gap_site(
+    [("2027-02-01", "2027-02-05")],
+    [("db", 1), ("mail", 9), ("wiki", 8)],
+    weekend_minutes: 0,
+  )
+  expect_verdict(site, holds: false, [
+    "There is a GAP in the backups of db: 2 nights from Sat 2027-01-16, and the limit is 1 night.",
+    "There is a GAP in the backups of wiki: 9 nights from Sat 2027-01-30, and the limit is 8 nights.",
+    "Disks that are off site skip 15 backups, the first on Mon 2027-02-01.",
+  ])
 }
 
 test "a gap ends where the schedule does" with scenarios {
-  with_site(() => {
-    trips: List<(Str, Str)> = [("2027-01-14", "2027-01-14"), ("2027-12-20", "2040-01-01")]
-    expect_verdict(nightly_site(trips, [("db", 0), ("mail", 21), ("wiki", 22)]), holds: false, [
-      "There is a GAP in the backups of db: 1 night from Thu 2027-01-14, and the limit is 0 nights.",
-      "There is a GAP in the backups of mail: 22 nights from Mon 2027-12-20, and the limit is 21 nights.",
-      "Disks that are off site skip 69 backups, the first on Thu 2027-01-14.",
-    ])
-  })
+  trips: List<(Str, Str)> = [("2027-01-14", "2027-01-14"), ("2027-12-20", "2040-01-01")]
+  expect_verdict(gap_site(trips, [("db", 0), ("mail", 21), ("wiki", 22)]), holds: false, [
+    "There is a GAP in the backups of db: 1 night from Thu 2027-01-14, and the limit is 0 nights.",
+    "There is a GAP in the backups of mail: 22 nights from Mon 2027-12-20, and the limit is 21 nights.",
+    "Disks that are off site skip 69 backups, the first on Thu 2027-01-14.",
+  ])
 }
 
 test "nights before the first backup count" with scenarios {
-  with_site(() => {
-    skips = "Disks that are off site skip 20 backups, the first on Mon 2027-01-11."
-    expect_verdict(nightly_site([("2027-01-11", "2027-01-30")], [("db", 20)]), holds: true, [skips])
-    expect_verdict(nightly_site([("2027-01-11", "2027-01-30")], [("db", 19)]), holds: false, [
-      "There is a GAP in the backups of db: 20 nights from Mon 2027-01-11, and the limit is 19 nights.",
-      skips,
-    ])
-  })
+  skips = "Disks that are off site skip 20 backups, the first on Mon 2027-01-11."
+  expect_verdict(gap_site([("2027-01-11", "2027-01-30")], [("db", 20)]), holds: true, [skips])
+  expect_verdict(gap_site([("2027-01-11", "2027-01-30")], [("db", 19)]), holds: false, [
+    "There is a GAP in the backups of db: 20 nights from Mon 2027-01-11, and the limit is 19 nights.",
+    skips,
+  ])
 }
 
 test "a system with no backup at all gets no line on its gap" with scenarios {
-  with_site(() => {
-    expect_verdict(nightly_site([("2027-01-01", "2040-01-01")], [("db", none)]), holds: false, [
-      "There is NO BACKUP of db.",
-      "Disks that are off site skip 365 backups, the first on Mon 2027-01-11.",
-    ])
-  })
+  expect_verdict(gap_site([("2027-01-01", "2040-01-01")], [("db", none)]), holds: false, [
+    "There is NO BACKUP of db.",
+    "Disks that are off site skip 365 backups, the first on Mon 2027-01-11.",
+  ])
 }
 
 test "disks named \"red\" and \"red \" are refused" with scenarios {
-  with_site(() => {
-    write_file("twins", small.utf8_lossy().replace(`"blue"`, `"red "`))
-    expect run_command("twins") == CommandResult {
+  with_site(small.utf8_lossy().replace(`"blue"`, `"red "`), () => {
+    expect run_command("site.json") == CommandResult {
       exit_code: 2,
       stderr: "backup-nights: \"disks\": more than one is named \"red\"\n",
     }
@@ -207,41 +205,32 @@ test "disks named \"red\" and \"red \" are refused" with scenarios {
 }
 
 test "bad input exits with 2" with scenarios {
-  with_site(() => {
+  with_site(one_system, () => {
     expect run_command("x")
       == CommandResult { exit_code: 2, stderr: "backup-nights: \"x\": no such file or folder\n" }
     write_file("empty", `{}`)
     expect run_command("empty")
       == CommandResult { exit_code: 2, stderr: "backup-nights: \"start\": is needed\n" }
-    write_file("negative", nightly_site([], [("db", -1)]))
+    write_file("negative", gap_site([], [("db", -1)]))
     expect run_command("negative") == CommandResult {
       exit_code: 2,
       stderr: "backup-nights: \"systems[0].max_gap_nights\": must be 0 to 3650\n",
     }
 
-    expect run_command("site --years 11").exit_code == 2
+    expect run_command("site.json --years 11").exit_code == 2
   })
 }
 
 test "a reader that goes away ends the tool with 141" with scenarios {
-  with_site(() => {
-    process = start_command("site")
+  with_site(one_system, () => {
+    process = start_command("site.json")
     process.close_output()
     expect process.wait_for_exit(1m) == 141
   })
 }
 
-// A site with these other fields, whose link carries 3,600 MB in each night's hour.
-fn hourly_site(fields: Str) -> Text {
-  """
-    \{"start": "2027-01-11", "link_mbps": 8,
-     "window_minutes": \{"mon": 60, "tue": 60, "wed": 60, "thu": 60, "fri": 60, "sat": 60, "sun": 60},
-     {fields}}
-    """
-}
-
 test "listed chains carry on, and are deleted when they expire" with scenarios {
-  site = hourly_site(`
+  site = site_with(60, fields: `
     "disks": [
       {"name": "red", "capacity_mb": 10000,
        "off_site": [{"from": "2027-01-14", "to": "2027-01-14"}],
@@ -263,8 +252,7 @@ test "listed chains carry on, and are deleted when they expire" with scenarios {
          {"disk": "blue", "fulls_from": "2027-01-15", "every_nights": 7}]}]
     `)
 
-  with_site(() => {
-    write_file("site.json", site)
+  with_site(site, () => {
     run = run_command("site.json --nights 5")
     expect run.exit_code == 0
     expect run.stdout == """
@@ -315,7 +303,7 @@ test "listed chains carry on, and are deleted when they expire" with scenarios {
 }
 
 test "a gap and a missed goal can date from before the start" with scenarios {
-  site = hourly_site(`
+  site = site_with(60, fields: `
     "restore_minutes_per_backup": 30,
     "disks": [
       {"name": "red", "capacity_mb": 20000,
@@ -336,8 +324,7 @@ test "a gap and a missed goal can date from before the start" with scenarios {
        "cycle": [{"disk": "blue", "fulls_from": "2027-01-11", "every_nights": 2}]}]
     `)
 
-  with_site(() => {
-    write_file("site.json", site)
+  with_site(site, () => {
     run = run_command("site.json --nights 2")
     expect run.exit_code == 1
     expect run.stdout == """
@@ -381,7 +368,7 @@ test "a gap and a missed goal can date from before the start" with scenarios {
 }
 
 test "a cycle with no fulls, and sizes that were measured earlier" with scenarios {
-  site = hourly_site(`
+  site = site_with(60, fields: `
     "restore_mbps": 800,
     "disks": [
       {"name": "red", "capacity_mb": 200000,
@@ -395,8 +382,7 @@ test "a cycle with no fulls, and sizes that were measured earlier" with scenario
        "cycle": [{"disk": "red"}]}]
     `)
 
-  with_site(() => {
-    write_file("site.json", site)
+  with_site(site, () => {
     run = run_command("site.json --nights 2")
     expect run.exit_code == 0
     expect run.stdout == """
@@ -436,7 +422,7 @@ test "a cycle with no fulls, and sizes that were measured earlier" with scenario
 }
 
 test "the search picks just the cycle that isn't given" with scenarios {
-  site = hourly_site(`
+  site = site_with(60, fields: `
     "restore_minutes_per_backup": 60,
     "disks": [
       {"name": "red", "capacity_mb": 20000,
@@ -449,8 +435,7 @@ test "the search picks just the cycle that isn't given" with scenarios {
        "cycle": [{"disk": "red", "fulls_from": "2027-01-13", "every_nights": 3}]}]
     `)
 
-  with_site(() => {
-    write_file("site.json", site)
+  with_site(site, () => {
     run = run_command("site.json --nights 3")
     expect run.exit_code == 0
     expect run.stdout == """
@@ -496,7 +481,7 @@ test "the search picks just the cycle that isn't given" with scenarios {
 }
 
 test "an incremental can't build on another disk's full, or on a later one" with scenarios {
-  site = hourly_site(`
+  site = site_with(60, fields: `
     "disks": [
       {"name": "red", "capacity_mb": 10000,
        "backups": [{"system": "db", "date": "2027-01-08", "kind": "full", "size_mb": 600}]},
@@ -509,15 +494,14 @@ test "an incremental can't build on another disk's full, or on a later one" with
        "keep_days": 3, "restore_goal_minutes": 90}]
     `)
 
-  with_site(() => {
-    write_file("site.json", site)
+  with_site(site, () => {
     run = run_command("site.json")
     expect run.exit_code == 2 and run.stdout == "" and run.stderr.contains("disks[1].backups[0]")
   })
 }
 
 fn rotating_site() -> Text {
-  hourly_site(`
+  site_with(60, fields: `
     "disks": [
       {"name": "red", "capacity_mb": 20000,
        "off_site": [{"from": "2027-01-18", "to": "2027-01-24", "every_days": 14}]},
@@ -533,8 +517,7 @@ fn rotating_site() -> Text {
 }
 
 test "a plan is saved, and carries on from the saved file, which is never replaced" with scenarios {
-  with_site(() => {
-    write_file("site.json", rotating_site())
+  with_site(rotating_site(), () => {
     first = run_command("site.json --nights 1 --save next.json --on 2027-01-23")
     expect first.exit_code == 0
     expect first.stdout == """
@@ -616,8 +599,7 @@ test "a plan is saved, and carries on from the saved file, which is never replac
 }
 
 test "last night's job can be struck out by deleting its line" with scenarios {
-  with_site(() => {
-    write_file("site.json", rotating_site())
+  with_site(rotating_site(), () => {
     _ = run_command("site.json --save next.json --on 2027-01-23")
     saved = read_file("next.json") else panic("nothing was saved")
     write_file(
@@ -629,15 +611,14 @@ test "last night's job can be struck out by deleting its line" with scenarios {
 }
 
 test "a plan that doesn't hold is saved too, up to the night that doesn't fit" with scenarios {
-  with_site(() => {
-    write_file("small", rotating_site().replace("20000", "1000"))
-    expect run_command("small --save new --on 2027-01-14") == CommandResult {
+  with_site(rotating_site().replace("20000", "1000"), () => {
+    expect run_command("site.json --save new --on 2027-01-14") == CommandResult {
       exit_code: 2,
       stderr: "backup-nights: --on: must be from 2027-01-11 to 2027-01-13\n",
     }
 
-    run = run_command("small --save new --on 2027-01-13")
-    expect run.exit_code == 1 and run == run_command("small") and read_file("new") is not none
+    run = run_command("site.json --save new --on 2027-01-13")
+    expect run.exit_code == 1 and run == run_command("site.json") and read_file("new") is not none
   })
 }
 
@@ -650,8 +631,7 @@ test "a bad date, or either option alone, writes nothing" with scenarios {
     "--save new --on 2027-02-30",
   )
 
-  with_site(() => {
-    write_file("site.json", rotating_site())
+  with_site(rotating_site(), () => {
     run = run_command("site.json {options}")
     expect run.exit_code == 2 and run.stdout == "" and run.stderr.contains("--on")
     expect read_file("new") is none
@@ -659,8 +639,7 @@ test "a bad date, or either option alone, writes nothing" with scenarios {
 }
 
 test "a file that can't be written exits with 3, and the report is still printed" with scenarios {
-  with_site(() => {
-    write_file("site.json", rotating_site())
+  with_site(rotating_site(), () => {
     scenarios.set_disk_fault(:full)
     run = run_command("site.json --save new --on 2028-01-11")
     expect run.exit_code == 3 and run.stdout.starts_with("The plan holds")
@@ -670,8 +649,7 @@ test "a file that can't be written exits with 3, and the report is still printed
 
 test "of two runs that save to one name at once, only one does" with scenarios {
   set_time_limit(120s)
-  with_site(() => {
-    write_file("site.json", rotating_site())
+  with_site(rotating_site(), () => {
     scenarios.check_concurrent(
       "site.json --save new --on 2027-01-12",
       "site.json --save new --on 2027-01-13",
@@ -679,17 +657,8 @@ test "of two runs that save to one name at once, only one does" with scenarios {
   })
 }
 
-fn eight_hour_site(fields: Str, wednesday_minutes: Int = 480) -> Text {
-  """
-    \{"start": "2027-01-11", "link_mbps": 8,
-     "window_minutes": \{"mon": 480, "tue": 480, "wed": {wednesday_minutes}, "thu": 480,
-       "fri": 480, "sat": 480, "sun": 480},
-     {fields}}
-    """
-}
-
 fn nearly_full_site() -> Text {
-  eight_hour_site(`
+  site_with(480, fields: `
     "disks": [
       {"name": "red", "capacity_mb": 2000, "delete_first": true,
        "backups": [
@@ -712,8 +681,7 @@ fn nearly_full_site() -> Text {
 }
 
 test "the jobs can use the space of what's deleted first" with scenarios {
-  with_site(() => {
-    write_file("site.json", nearly_full_site())
+  with_site(nearly_full_site(), () => {
     run = run_command("site.json --nights 8")
     expect run.exit_code == 0
     expect run.stdout == """
@@ -779,8 +747,7 @@ test "the jobs can use the space of what's deleted first" with scenarios {
 }
 
 test "the same disk runs out at once if it doesn't delete first" with scenarios {
-  with_site(() => {
-    write_file("site.json", nearly_full_site().replace("true", "false"))
+  with_site(nearly_full_site().replace("true", "false"), () => {
     run = run_command("site.json --nights 2")
     expect run.exit_code == 1
     expect run.stdout == """
@@ -812,7 +779,7 @@ test "the same disk runs out at once if it doesn't delete first" with scenarios 
 }
 
 fn mixed_site() -> Text {
-  eight_hour_site(`
+  site_with(480, fields: `
     "disks": [
       {"name": "red", "capacity_mb": 5000, "delete_first": true},
       {"name": "blue", "capacity_mb": 5000}],
@@ -827,8 +794,7 @@ fn mixed_site() -> Text {
 }
 
 test "one disk deletes before its jobs, and another after them" with scenarios {
-  with_site(() => {
-    write_file("site.json", mixed_site())
+  with_site(mixed_site(), () => {
     run = run_command("site.json --nights 6")
     expect run.exit_code == 0
     expect run.stdout == """
@@ -892,8 +858,7 @@ test "one disk deletes before its jobs, and another after them" with scenarios {
 }
 
 test "a saved file keeps delete_first, and what's to be deleted on its first night" with scenarios {
-  with_site(() => {
-    write_file("site.json", mixed_site())
+  with_site(mixed_site(), () => {
     first = run_command("site.json --nights 1 --save later.json --on 2027-01-15")
     expect first.exit_code == 0
     expect first.stdout == """
@@ -977,8 +942,7 @@ test "a saved file keeps delete_first, and what's to be deleted on its first nig
 }
 
 test "a delete_first that isn't true or false exits with 2" with scenarios {
-  with_site(() => {
-    write_file("site.json", mixed_site().replace("true", `"yes"`))
+  with_site(mixed_site().replace("true", `"yes"`), () => {
     expect run_command("site.json") == CommandResult {
       exit_code: 2,
       stderr: "backup-nights: \"disks[0].delete_first\": must be true or false\n",
@@ -1005,8 +969,7 @@ test "deleting first waits for the disk and a window, but needs no job" with sce
        "cycle": [{"disk": "red", "fulls_from": "2027-01-11", "every_nights": 7}]}]
     `
 
-  with_site(() => {
-    write_file("site.json", eight_hour_site(fields, wednesday_minutes: 0))
+  with_site(site_with(480, except: [("wed", 0)], fields: fields), () => {
     run = run_command("site.json --nights 4")
     expect run.exit_code == 0
     expect run.stdout == """
@@ -1048,7 +1011,7 @@ test "deleting first waits for the disk and a window, but needs no job" with sce
 }
 
 test "the search finds a plan that only fits by deleting first" with scenarios {
-  site = eight_hour_site(`
+  site = site_with(480, fields: `
     "restore_minutes_per_backup": 40,
     "disks": [{"name": "red", "capacity_mb": 1800, "delete_first": true}],
     "systems": [
@@ -1056,8 +1019,7 @@ test "the search finds a plan that only fits by deleting first" with scenarios {
        "keep_days": 3, "restore_goal_minutes": 60}]
     `)
 
-  with_site(() => {
-    write_file("site.json", site)
+  with_site(site, () => {
     run = run_command("site.json --nights 5")
     expect run.exit_code == 0
     expect run.stdout == """
@@ -1103,7 +1065,7 @@ test "the search finds a plan that only fits by deleting first" with scenarios {
 }
 
 test "a deletion that would leave only tonight's full says so" with scenarios {
-  site = eight_hour_site(`
+  site = site_with(480, fields: `
     "disks": [
       {"name": "red", "capacity_mb": 5000,
        "backups": [
@@ -1119,8 +1081,7 @@ test "a deletion that would leave only tonight's full says so" with scenarios {
        "cycle": [{"disk": "red", "fulls_from": "2027-01-11", "every_nights": 7}]}]
     `)
 
-  with_site(() => {
-    write_file("site.json", site)
+  with_site(site, () => {
     run = run_command("site.json --nights 1")
     expect run.exit_code == 0
     expect run.stdout == """
@@ -1157,7 +1118,7 @@ test "a deletion that would leave only tonight's full says so" with scenarios {
 }
 
 test "a disk that deletes first leaves such a deletion until after the jobs" with scenarios {
-  site = eight_hour_site(`
+  site = site_with(480, fields: `
     "disks": [
       {"name": "red", "capacity_mb": 5000, "delete_first": true,
        "backups": [
@@ -1170,8 +1131,7 @@ test "a disk that deletes first leaves such a deletion until after the jobs" wit
        "cycle": [{"disk": "red", "fulls_from": "2027-01-11", "every_nights": 7}]}]
     `)
 
-  with_site(() => {
-    write_file("site.json", site)
+  with_site(site, () => {
     run = run_command("site.json --nights 2")
     expect run.exit_code == 0
     expect run.stdout == """
@@ -1207,18 +1167,8 @@ test "a disk that deletes first leaves such a deletion until after the jobs" wit
   })
 }
 
-// A site with these other fields, whose windows are the same on every day but Saturday.
-fn weekend_site(link_mbps: Int, minutes: Int, saturday_minutes: Int, fields: Str) -> Text {
-  """
-    \{"start": "2027-01-11", "link_mbps": {link_mbps},
-     "window_minutes": \{"mon": {minutes}, "tue": {minutes}, "wed": {minutes}, "thu": {minutes},
-       "fri": {minutes}, "sat": {saturday_minutes}, "sun": {minutes}},
-     {fields}}
-    """
-}
-
 fn measured_again_site() -> Text {
-  weekend_site(100, 600, 600, `
+  site_with(600, link_mbps: 100, fields: `
     "disks": [
       {"name": "red", "capacity_mb": 5000000,
        "backups": [{"system": "db", "date": "2027-01-10", "kind": "full", "size_mb": 600}]}],
@@ -1231,8 +1181,7 @@ fn measured_again_site() -> Text {
 
 test "an incremental makes up for all that its chain lacks" with scenarios {
   site = measured_again_site()
-  with_site(() => {
-    write_file("site.json", site)
+  with_site(site, () => {
     run = run_command("site.json --nights 2")
     expect run.exit_code == 0
     expect run.stdout == """
@@ -1268,8 +1217,7 @@ test "an incremental makes up for all that its chain lacks" with scenarios {
 
 test "a saved file carries on the same, before that incremental and after it" with scenarios {
   (date, nights) = each(("2027-01-11", 3), ("2027-01-12", 2))
-  with_site(() => {
-    write_file("site.json", measured_again_site())
+  with_site(measured_again_site(), () => {
     first = run_command("site.json --nights 3 --save next.json --on {date}")
     second = run_command("next.json --nights {nights}")
     expect first.stdout.ends_with(second.stdout.cut_text("SCHEDULE\n").1 else panic("no schedule"))
@@ -1278,7 +1226,7 @@ test "a saved file carries on the same, before that incremental and after it" wi
 }
 
 test "each disk's chain has to catch up, even if that fails the plan" with scenarios {
-  site = weekend_site(8, 60, 240, `
+  site = site_with(60, except: [("sat", 240)], fields: `
     "disks": [
       {"name": "red", "capacity_mb": 100000,
        "off_site": [{"from": "2027-01-13", "to": "2027-01-19", "every_days": 14}],
@@ -1297,8 +1245,7 @@ test "each disk's chain has to catch up, even if that fails the plan" with scena
          {"disk": "blue", "fulls_from": "2027-01-16", "every_nights": 14}]}]
     `)
 
-  with_site(() => {
-    write_file("site.json", site)
+  with_site(site, () => {
     run = run_command("site.json --nights 4")
     expect run.exit_code == 1
     expect run.stdout == """
@@ -1336,7 +1283,7 @@ test "each disk's chain has to catch up, even if that fails the plan" with scena
 }
 
 test "after a missed swap, the report says that every full is skipped" with scenarios {
-  site = eight_hour_site(`
+  site = site_with(480, fields: `
     "disks": [
       {"name": "red", "capacity_mb": 100000,
        "off_site": [{"from": "2027-01-11", "to": "2027-01-17", "every_days": 14}],
@@ -1361,8 +1308,7 @@ test "after a missed swap, the report says that every full is skipped" with scen
          {"disk": "blue", "fulls_from": "2027-01-16", "every_nights": 7}]}]
     `)
 
-  with_site(() => {
-    write_file("site.json", site)
+  with_site(site, () => {
     run = run_command("site.json --nights 1")
     expect run.exit_code == 0
     expect run.stdout == """
@@ -1406,7 +1352,7 @@ fn with_cycle(site: Str, legs: Str) -> Text {
 }
 
 fn spare_site() -> Text {
-  weekend_site(40, 480, 1200, `
+  site_with(480, except: [("sat", 1200)], link_mbps: 40, fields: `
     "disks": [
       {"name": "main", "capacity_mb": 2000000,
        "off_site": [{"from": "2027-03-01", "to": "2027-04-11"}]},
@@ -1418,7 +1364,7 @@ fn spare_site() -> Text {
 }
 
 fn archive_site(minutes: Int, saturday_minutes: Int) -> Text {
-  weekend_site(100, minutes, saturday_minutes, `
+  site_with(minutes, except: [("sat", saturday_minutes)], link_mbps: 100, fields: `
     "disks": [{"name": "a", "capacity_mb": 1000000}],
     "systems": [
       {"name": "archive", "size_mb": 400000, "growth_mb_per_year": 1000, "change_mb_per_day": 10,
@@ -1432,8 +1378,7 @@ test "a spare needs room for just one full, if that waits for Saturday" with sce
     {"disk": "spare", "fulls_from": "2027-03-06", "every_nights": 56}
     `)
 
-  with_site(() => {
-    write_file("site.json", site)
+  with_site(site, () => {
     run = run_command("site.json --nights 1")
     expect run.exit_code == 0
     expect run.stdout == """
@@ -1472,8 +1417,7 @@ test "an archive whose first full waits for Saturday fits for a year" with scena
   leg = `{"disk": "a", "fulls_from": "2027-01-16", "every_nights": 182}`
   site = with_cycle(archive_site(240, 900), leg)
 
-  with_site(() => {
-    write_file("site.json", site)
+  with_site(site, () => {
     run = run_command("site.json --nights 1")
     expect run.exit_code == 0
     expect run.stdout == """
@@ -1508,8 +1452,7 @@ test "an archive whose first full waits for Saturday fits for a year" with scena
 test "the search finds plans whose first fulls wait for Saturday" with scenarios {
   set_time_limit(120s)
   site = each(spare_site(), archive_site(240, 900))
-  with_site(() => {
-    write_file("site.json", site)
+  with_site(site, () => {
     run = run_command("site.json")
     expect run.exit_code == 0 and run.stdout.starts_with("The plan holds")
   })
@@ -1519,8 +1462,7 @@ test "an archive with a yearly full holds" with scenarios {
   leg = `{"disk": "a", "fulls_from": "2027-01-11", "every_nights": 365}`
   site = with_cycle(archive_site(600, 600), leg)
 
-  with_site(() => {
-    write_file("site.json", site)
+  with_site(site, () => {
     run = run_command("site.json --nights 1")
     expect run.exit_code == 0
     expect run.stdout == """
@@ -1553,8 +1495,7 @@ test "an archive with a yearly full holds" with scenarios {
 
 test "the search finds a plan whose fulls are over half a year apart" with scenarios {
   set_time_limit(120s)
-  with_site(() => {
-    write_file("site.json", archive_site(600, 600))
+  with_site(archive_site(600, 600), () => {
     run = run_command("site.json")
     expect run.exit_code == 0 and run.stdout.starts_with("The plan holds")
   })
@@ -1562,8 +1503,7 @@ test "the search finds a plan whose fulls are over half a year apart" with scena
 
 test "the cycles that are picked for two years" with scenarios {
   set_time_limit(120s)
-  with_site(() => {
-    write_file("site.json", small.utf8_lossy())
+  with_site(small.utf8_lossy(), () => {
     run = run_command("site.json --nights 2 --years 2")
     expect run.exit_code == 0
     expect run.stdout == """
@@ -1612,8 +1552,7 @@ test "the cycles that are picked for tight gap limits" with scenarios {
     .replace(`"restore_goal_minutes": 180`, `"restore_goal_minutes": 180, "max_gap_nights": 0`)
     .replace(`"restore_goal_minutes": 60`, `"restore_goal_minutes": 60, "max_gap_nights": 1`)
 
-  with_site(() => {
-    write_file("site.json", site)
+  with_site(site, () => {
     run = run_command("site.json --nights 2")
     expect run.exit_code == 0
     expect run.stdout == """
@@ -1657,8 +1596,7 @@ test "the cycles that are picked for tight gap limits" with scenarios {
 
 test "the cycles that are picked for first fulls that wait" with scenarios {
   set_time_limit(120s)
-  with_site(() => {
-    write_file("site.json", spare_site())
+  with_site(spare_site(), () => {
     run = run_command("site.json --nights 1")
     expect run.exit_code == 0
     expect run.stdout == """
@@ -1695,8 +1633,7 @@ test "the cycles that are picked for first fulls that wait" with scenarios {
 
 test "the cycles that are picked for yearly fulls" with scenarios {
   set_time_limit(120s)
-  with_site(() => {
-    write_file("site.json", archive_site(600, 600))
+  with_site(archive_site(600, 600), () => {
     run = run_command("site.json --nights 1 --years 2")
     expect run.exit_code == 0
     expect run.stdout == """
@@ -1729,8 +1666,7 @@ test "the cycles that are picked for yearly fulls" with scenarios {
 
 test "the cycles that are picked where no plan holds" with scenarios {
   set_time_limit(120s)
-  with_site(() => {
-    write_file("site.json", small.utf8_lossy().replace("250000", "150000"))
+  with_site(small.utf8_lossy().replace("250000", "150000"), () => {
     run = run_command("site.json --nights 1")
     expect run.exit_code == 1
     expect run.stdout == """
@@ -1790,8 +1726,7 @@ const desk_and_safe = `
   `
 
 test "first fulls queue on each disk, as one leaves for the weekend" with scenarios {
-  with_site(() => {
-    write_file("site.json", desk_and_safe)
+  with_site(desk_and_safe, () => {
     run = run_command("site.json --nights 5")
     expect run.exit_code == 0
     expect run.stdout == """
@@ -1849,8 +1784,7 @@ test "first fulls queue on each disk, as one leaves for the weekend" with scenar
 }
 
 test "saving in a folder that's missing exits with 3, after the usual report" with scenarios {
-  with_site(() => {
-    write_file("site.json", desk_and_safe)
+  with_site(desk_and_safe, () => {
     run = run_command("site.json --nights 1 --save missing/new.json --on 2027-01-16")
     expect run.exit_code == 3 and run.stderr.contains("wasn't saved")
     expect run.stdout == run_command("site.json --nights 1").stdout
@@ -1858,8 +1792,7 @@ test "saving in a folder that's missing exits with 3, after the usual report" wi
 }
 
 test "a misspelled field exits with 2, and is named" with scenarios {
-  with_site(() => {
-    write_file("site.json", small.utf8_lossy().replace(`"off_site"`, `"offsite"`))
+  with_site(small.utf8_lossy().replace(`"off_site"`, `"offsite"`), () => {
     run = run_command("site.json")
     expect run.exit_code == 2 and run.stdout == "" and run.stderr.contains("offsite")
   })

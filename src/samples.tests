@@ -6,6 +6,7 @@ import ./shelf { Backup, Kind, Listed }
 import ./site { Days, Disk, Site, System, Trip }
 
 pub const charity: [u8] = embed "../examples/charity.json"
+pub const small: [u8] = embed "../examples/small.json"
 
 pub fn mail() -> System {
   System {
