@@ -1,33 +1,12 @@
-// These tests run the real main on a simulated machine.
+// These tests run the real main on a simulated machine. This file has its options, exit codes and
+// bad input, and command/ has a file for each other subject.
 import server/scenarios { CommandResult, read_file, run_command, start_command, write_file }
+import ./command/sites { archive_site, desk_and_safe, one_system, site_with, spare_site }
 import ./samples { small }
-
-// Only Mondays have room for a full, and the goal allows a week's chain, so there's only one plan.
-const one_system = `
-  {"start": "2027-01-11", "link_mbps": 8,
-   "window_minutes": {"mon": 30, "tue": 2, "wed": 2, "thu": 2, "fri": 2, "sat": 2, "sun": 0},
-   "restore_minutes_per_backup": 10,
-   "disks": [{"name": "red", "capacity_mb": 3000, "off_site_weekdays": ["wed"]}],
-   "systems": [{"name": "mail", "size_mb": 1000, "growth_mb_per_year": 365,
-     "change_mb_per_day": 9, "keep_days": 1, "restore_goal_minutes": 75}]}
-  `
 
 // Runs the scene on a machine that has this site in site.json.
 pub fn with_site(site: Str, scene: fn()) {
   scenarios.run(main, autostart: false, files: [("site.json", site)], scene)
-}
-
-// A site that starts on Mon 2027-01-11, and has these other fields. Each night's window is
-// `minutes` long, but for the `except` days. The usual link carries 60 MB a minute.
-pub fn site_with(minutes: Int, except: [(Str, Int)] = [], link_mbps: Int = 8, fields: Str) -> Text {
-  windows = ["mon", "tue", "wed", "thu", "fri", "sat", "sun"].map(day => {
-    "\"{day}\": {except.first_where(each => each.0 == day)?.1 else minutes}"
-  })
-
-  """
-    \{"start": "2027-01-11", "link_mbps": {link_mbps}, "window_minutes": \{{windows.join(", ")}},
-     {fields}}
-    """
 }
 
 test "a plan that holds" with scenarios {
@@ -78,123 +57,6 @@ test "asking for more nights than the years have makes the plan longer" with sce
   })
 }
 
-test "a missed goal and a missing backup are both named" with scenarios {
-  set_time_limit(120s)
-  (site, line) = each(
-    (one_system.replace("75", "5"), "The restore goal of mail is MISSED."),
-    (one_system.replace("3000", "999"), "There is NO BACKUP of mail."),
-  )
-
-  with_site(site, () => { expect run_command("site.json").stdout.contains(line) })
-}
-
-test "a system that grows too large for every window is named" with scenarios {
-  with_site(one_system.replace("1000", "1798"), () => {
-    run = run_command("site.json")
-    expect run.exit_code == 1
-    expect run.stdout.contains("From Thu 2027-01-14, a full of mail is too large for any window.")
-  })
-}
-
-test "the top of the report says so if the only disk never comes back" with scenarios {
-  // A week away every 7 days is a slip for every 14.
-  trip = `"off_site": [{"from": "2027-01-18", "to": "2027-01-24", "every_days": 7}]`
-  with_site(one_system.replace(`"off_site_weekdays": ["wed"]`, trip), () => {
-    expect run_command("site.json").stdout
-      .contains("Disks that are off site skip 307 backups, the first on Mon 2027-01-18.")
-  })
-}
-
-test "a plan whose backups stop for good doesn't hold" with scenarios {
-  with_site(small.utf8_lossy().replace(`"every_days": 14`, `"every_days": 7`), () => {
-    run = run_command("site.json")
-    expect run.exit_code == 1 and run.stdout.starts_with("The plan DOES NOT HOLD")
-    for name in ["files", "mail"] {
-      expect run.stdout.contains(
-        "There is a GAP in the backups of {name}: 359 nights from Sun 2027-01-17, and the limit is 14 nights."
-      )
-    }
-  })
-}
-
-// The goal allows only a full every night, so there's one choice of cycles.
-fn gap_site(trips: [(Str, Str)], limits: [(Str, Int?)], weekend_minutes: Int = 60) -> Text {
-  off_site = trips.map(((from, to)) => `{"from": "` + from + `", "to": "` + to + `"}`)
-  systems = limits.map(((name, limit)) => {
-    field = if limit is some(nights) { ", \"max_gap_nights\": {nights}" } else { "" }
-    """
-      \{"name": "{name}", "size_mb": 600, "growth_mb_per_year": 0, "change_mb_per_day": 10,
-       "keep_days": 1, "restore_goal_minutes": 90{field}}
-      """
-  })
-
-  site_with(60, except: [("sat", weekend_minutes), ("sun", weekend_minutes)], fields: """
-    "restore_minutes_per_backup": 60,
-    "disks": [\{"name": "red", "capacity_mb": 10000, "off_site": [{off_site.join(", ")}]}],
-    "systems": [{systems.join(", ")}]
-    """)
-}
-
-// Checks the verdict, and the lines that follow the dates for storage and the window.
-fn expect_verdict(site: Str, holds: Bool, lines: [Str]) {
-  with_site(site, () => {
-    run = run_command("site.json")
-    expect run.exit_code == if holds { 0 } else { 1 }
-    expect run.stdout.starts_with(if holds { "The plan holds" } else { "The plan DOES NOT HOLD" })
-    expect run.stdout.cut_text("\n\n").0.lines()[3..] == lines
-    expect not run.stdout.contains("the schedule stops here")
-  })
-}
-
-test "a gap of 14 nights is fine, and one of 15 fails the plan" with scenarios {
-  expect_verdict(gap_site([("2027-01-14", "2027-01-27")], [("db", none)]), holds: true, [
-    "Disks that are off site skip 14 backups, the first on Thu 2027-01-14.",
-  ])
-
-  expect_verdict(gap_site([("2027-01-14", "2027-01-28")], [("db", none)]), holds: false, [
-    "There is a GAP in the backups of db: 15 nights from Thu 2027-01-14, and the limit is 14 nights.",
-    "Disks that are off site skip 15 backups, the first on Thu 2027-01-14.",
-  ])
-}
-
-test "nights with no window count, and each system has its own limit" with scenarios {
-  site = gap_site(
-    [("2027-02-01", "2027-02-05")],
-    [("db", 1), ("mail", 9), ("wiki", 8)],
-    weekend_minutes: 0,
-  )
-  expect_verdict(site, holds: false, [
-    "There is a GAP in the backups of db: 2 nights from Sat 2027-01-16, and the limit is 1 night.",
-    "There is a GAP in the backups of wiki: 9 nights from Sat 2027-01-30, and the limit is 8 nights.",
-    "Disks that are off site skip 15 backups, the first on Mon 2027-02-01.",
-  ])
-}
-
-test "a gap ends where the schedule does" with scenarios {
-  trips: List<(Str, Str)> = [("2027-01-14", "2027-01-14"), ("2027-12-20", "2040-01-01")]
-  expect_verdict(gap_site(trips, [("db", 0), ("mail", 21), ("wiki", 22)]), holds: false, [
-    "There is a GAP in the backups of db: 1 night from Thu 2027-01-14, and the limit is 0 nights.",
-    "There is a GAP in the backups of mail: 22 nights from Mon 2027-12-20, and the limit is 21 nights.",
-    "Disks that are off site skip 69 backups, the first on Thu 2027-01-14.",
-  ])
-}
-
-test "nights before the first backup count" with scenarios {
-  skips = "Disks that are off site skip 20 backups, the first on Mon 2027-01-11."
-  expect_verdict(gap_site([("2027-01-11", "2027-01-30")], [("db", 20)]), holds: true, [skips])
-  expect_verdict(gap_site([("2027-01-11", "2027-01-30")], [("db", 19)]), holds: false, [
-    "There is a GAP in the backups of db: 20 nights from Mon 2027-01-11, and the limit is 19 nights.",
-    skips,
-  ])
-}
-
-test "a system with no backup at all gets no line on its gap" with scenarios {
-  expect_verdict(gap_site([("2027-01-01", "2040-01-01")], [("db", none)]), holds: false, [
-    "There is NO BACKUP of db.",
-    "Disks that are off site skip 365 backups, the first on Mon 2027-01-11.",
-  ])
-}
-
 test "disks named \"red\" and \"red \" are refused" with scenarios {
   with_site(small.utf8_lossy().replace(`"blue"`, `"red "`), () => {
     expect run_command("site.json") == CommandResult {
@@ -211,7 +73,7 @@ test "bad input exits with 2" with scenarios {
     write_file("empty", `{}`)
     expect run_command("empty")
       == CommandResult { exit_code: 2, stderr: "backup-nights: \"start\": is needed\n" }
-    write_file("negative", gap_site([], [("db", -1)]))
+    write_file("negative", one_system.replace(`"keep_days"`, `"max_gap_nights": -1, "keep_days"`))
     expect run_command("negative") == CommandResult {
       exit_code: 2,
       stderr: "backup-nights: \"systems[0].max_gap_nights\": must be 0 to 3650\n",
@@ -1282,94 +1144,8 @@ test "each disk's chain has to catch up, even if that fails the plan" with scena
   })
 }
 
-test "after a missed swap, the report says that every full is skipped" with scenarios {
-  site = site_with(480, fields: `
-    "disks": [
-      {"name": "red", "capacity_mb": 100000,
-       "off_site": [{"from": "2027-01-11", "to": "2027-01-17", "every_days": 14}],
-       "backups": [
-         {"system": "db", "date": "2027-01-09", "kind": "full", "size_mb": 600},
-         {"system": "wiki", "date": "2027-01-09", "kind": "full", "size_mb": 200}]},
-      {"name": "blue", "capacity_mb": 100000,
-       "off_site": [{"from": "2027-01-18", "to": "2027-01-24", "every_days": 14}],
-       "backups": [
-         {"system": "db", "date": "2027-01-02", "kind": "full", "size_mb": 600},
-         {"system": "wiki", "date": "2027-01-02", "kind": "full", "size_mb": 200}]}],
-    "systems": [
-      {"name": "db", "size_mb": 600, "growth_mb_per_year": 0, "change_mb_per_day": 10,
-       "keep_days": 7, "restore_goal_minutes": 1440,
-       "cycle": [
-         {"disk": "red", "fulls_from": "2027-01-16", "every_nights": 14},
-         {"disk": "blue", "fulls_from": "2027-01-23", "every_nights": 14}]},
-      {"name": "wiki", "size_mb": 200, "growth_mb_per_year": 0, "change_mb_per_day": 10,
-       "keep_days": 7, "restore_goal_minutes": 1440,
-       "cycle": [
-         {"disk": "red", "fulls_from": "2027-01-16", "every_nights": 7},
-         {"disk": "blue", "fulls_from": "2027-01-16", "every_nights": 7}]}]
-    `)
-
-  with_site(site, () => {
-    run = run_command("site.json --nights 1")
-    expect run.exit_code == 0
-    expect run.stdout == """
-      The plan holds from Mon 2027-01-11 to Mon 2028-01-10.
-      Storage lasts beyond Wed 2037-01-07.
-      The window lasts beyond Wed 2037-01-07.
-      Every full of db that's due on red is skipped, the first on Sat 2027-01-16.
-      Every full of db that's due on blue is skipped, the first on Sat 2027-01-23.
-
-      CYCLES
-      System  Disk  Fulls
-      db      red   every 14 nights from Sat 2027-01-16
-      db      blue  every 14 nights from Sat 2027-01-23
-      wiki    red   every 7 nights from Sat 2027-01-16
-      wiki    blue  every 7 nights from Sat 2027-01-16
-      A system uses the first of its disks that's on site. It gets a full on that disk's nights
-      above, and an incremental on the others.
-
-      WORST RESTORE TIMES
-      System     Goal   Worst  Backups  Restoring to    Goal first missed  Longest gap
-      db      24h 00m  1h 13m      184  Mon 2028-01-10  -                  0 nights
-      wiki    24h 00m  0h 06m        6  Fri 2027-01-15  -                  0 nights
-
-      STORAGE
-      Disk    Capacity  Peak use  Runs out
-      red   100,000 MB  4,810 MB  -
-      blue  100,000 MB  4,950 MB  -
-
-      SCHEDULE
-      Mon 2027-01-11: 0h 03m of 8h 00m
-        on blue, using 980 MB of 100,000 MB
-          incremental db, 90 MB
-          incremental wiki, 90 MB
-
-      """
-  })
-}
-
 fn with_cycle(site: Str, legs: Str) -> Text {
   site.replace(`"keep_days"`, "\"cycle\": [{legs}], \"keep_days\"")
-}
-
-fn spare_site() -> Text {
-  site_with(480, except: [("sat", 1200)], link_mbps: 40, fields: `
-    "disks": [
-      {"name": "main", "capacity_mb": 2000000,
-       "off_site": [{"from": "2027-03-01", "to": "2027-04-11"}]},
-      {"name": "spare", "capacity_mb": 320000}],
-    "systems": [
-      {"name": "files", "size_mb": 200000, "growth_mb_per_year": 5000, "change_mb_per_day": 200,
-       "keep_days": 30, "restore_goal_minutes": 1440}]
-    `)
-}
-
-fn archive_site(minutes: Int, saturday_minutes: Int) -> Text {
-  site_with(minutes, except: [("sat", saturday_minutes)], link_mbps: 100, fields: `
-    "disks": [{"name": "a", "capacity_mb": 1000000}],
-    "systems": [
-      {"name": "archive", "size_mb": 400000, "growth_mb_per_year": 1000, "change_mb_per_day": 10,
-       "keep_days": 365, "restore_goal_minutes": 1440}]
-    `)
 }
 
 test "a spare needs room for just one full, if that waits for Saturday" with scenarios {
@@ -1704,26 +1480,6 @@ test "the cycles that are picked where no plan holds" with scenarios {
       """
   })
 }
-
-// The desk's disk is away at weekends, and a night has room for only one of the two fulls.
-const desk_and_safe = `
-  {"start": "2027-01-14", "link_mbps": 8, "restore_mbps": 16,
-   "window_minutes": {"mon": 20, "tue": 20, "wed": 20, "thu": 20, "fri": 20, "sat": 20, "sun": 20},
-   "disks": [
-     {"name": "desk", "capacity_mb": 50000, "off_site_weekdays": ["sat", "sun"]},
-     {"name": "safe", "capacity_mb": 50000, "fetch_minutes": 30}],
-   "systems": [
-     {"name": "db", "size_mb": 700, "growth_mb_per_year": 0, "change_mb_per_day": 10,
-      "keep_days": 7, "restore_goal_minutes": 120,
-      "cycle": [
-        {"disk": "desk", "fulls_from": "2027-01-19", "every_nights": 14},
-        {"disk": "safe", "fulls_from": "2027-01-23", "every_nights": 14}]},
-     {"name": "files", "size_mb": 1000, "growth_mb_per_year": 0, "change_mb_per_day": 10,
-      "keep_days": 7, "restore_goal_minutes": 120,
-      "cycle": [
-        {"disk": "desk", "fulls_from": "2027-01-20", "every_nights": 14},
-        {"disk": "safe", "fulls_from": "2027-01-24", "every_nights": 14}]}]}
-  `
 
 test "first fulls queue on each disk, as one leaves for the weekend" with scenarios {
   with_site(desk_and_safe, () => {
