@@ -1,11 +1,43 @@
 # Backup Nights Planner
 
-Staggers full and incremental backups across nights and rotating disks. Given your systems, disks
-and link, it picks a cycle for every system, and prints the nightly schedule, the worst restore times
-and the date that storage runs out. It only plans: it copies and deletes nothing.
+This command is for an administrator who backs up several systems over one slow link, onto disks that
+take turns going off site. You describe your systems, disks and link in a *site file*. It staggers the
+full and incremental backups so that each night's jobs fit the window, the disks don't fill up, and
+every restore meets its goal. Then it prints the nightly schedule, the worst restore times and the date
+that storage runs out. It only plans, so it never copies or deletes a backup.
+
+## Making a plan
+Here is a site file, [examples/small.json](examples/small.json). It has two systems, and two disks that
+swap every week. [The site file](#the-site-file) explains each field.
+
+```json
+{
+  "start": "2027-01-11",
+  "link_mbps": 20,
+  "window_minutes": {"mon": 480, "tue": 480, "wed": 480, "thu": 480, "fri": 480, "sat": 720, "sun": 0},
+  "restore_mbps": 200,
+  "restore_minutes_per_backup": 5,
+  "disks": [
+    {"name": "red", "capacity_mb": 250000,
+     "off_site": [{"from": "2027-01-18", "to": "2027-01-24", "every_days": 14}]},
+    {"name": "blue", "capacity_mb": 250000,
+     "off_site": [{"from": "2027-01-11", "to": "2027-01-17", "every_days": 14}]}
+  ],
+  "systems": [
+    {"name": "files", "size_mb": 60000, "growth_mb_per_year": 9000, "change_mb_per_day": 400,
+     "keep_days": 14, "restore_goal_minutes": 180},
+    {"name": "mail", "size_mb": 20000, "growth_mb_per_year": 4000, "change_mb_per_day": 300,
+     "keep_days": 14, "restore_goal_minutes": 60}
+  ]
+}
+```
+
+From the top of this project, build the command, and ask for the plan with its first two nights:
 
     stet build -o tmp/backup-nights
     tmp/backup-nights examples/small.json --nights 2
+
+It prints this report.
 
 ```text
 The plan holds from Mon 2027-01-11 to Mon 2028-01-10.
@@ -43,35 +75,86 @@ Tue 2027-01-12: 6h 43m of 8h 00m
     incremental mail, 311 MB
 ```
 
-[examples/charity.json](examples/charity.json) has a dozen systems, and takes about a second.
-A ten-year plan that doesn't hold takes a minute or two. If the first cycles found leave a system
-waiting for longer than its gap limit, the gap stage follows, and the run takes about three times
-as long, or more if that stage fails. If no plan holds by then, the shorter exact stage allows for
-just how long each first full has to wait.
+The first lines say whether the plan holds, when its limits will be reached, and what needs your
+attention. CYCLES is what to set in your backup software, and SCHEDULE says what to copy and delete
+each night. [examples/charity.json](examples/charity.json) is a larger site, with a dozen systems.
 
-The search tries a full every 1 to 182 nights, and if that gives no plan, up to every 365. **Longer
-periods need a given `cycle`.** CYCLES can still show a longer one, where the fulls in between would
-fall while the disk is away.
-
+### Options
 - `--nights N` prints N nights of the schedule. The default is 28, and the most is 3,650.
 - `--years N` asks for cycles that hold for N years, from 1 (the default) to 10. If `--nights` is
   longer, it sets the plan's length. A plan of another length may get other cycles.
 - `--save NEW --on DATE` also writes a site file to [plan again](#planning-again) from.
 
+The exit code is 0 if the plan holds, 1 if it doesn't, 2 for bad input, and 3 if output was lost or the
+new file couldn't be written.
+
+## How a plan works
+Each system has a *cycle*, which lists its disks in order of preference, and the nights of its fulls on
+each. A system gets one backup a night, on the first of those disks that's on site.
+
+A *chain* is a full and the incrementals that follow it on the same disk. So each disk restores by
+itself, and needs its own fulls. A system that has nothing on a disk yet gets an *early full* there,
+and may have to wait for a night with room for it. A chain is deleted whole, once all of it has expired
+and its disk has a newer full.
+
+A plan *holds* if every night fits the window and the disks, and every system is backed up within its
+restore goal and its gap limit. The schedule stops before the first night that doesn't fit. A missed
+goal or a long gap fails the plan too, but doesn't stop the schedule.
+
+A *gap* is scheduled nights in a row with no backup of a system, whatever the reason. Nights with no
+window count, and so do those before its first backup. A gap that includes the first night begins the
+night after the system's newest listed backup, if it has one. A gap's length stops at the last
+scheduled night, even if the gap itself would go on. One that's over the limit gets a line like this:
+
+    There is a GAP in the backups of db: 15 nights from Thu 2027-01-14, and the limit is 14 nights.
+
 Worst restores, longest gaps and peak use cover the whole plan, and not just the printed nights.
-Worst restores and goals cover the backups that the file lists too, so those dates can be before the
-start. The dates on which limits are reached look ten years ahead, and suppose that the same cycles
-carry on. Other cycles may last longer, above all on a disk that's hardly used within the plan. To
-look for them, raise `--years`.
+Worst restores and goals cover the backups that the file lists too, so one of those can fail the plan,
+with a date before the start. The dates on which limits are reached look ten years ahead, and suppose
+that the same cycles carry on.
 
 **A plan can hold with no copy off site.** Nothing makes a system use a disk that leaves, so a disk
 that never leaves may get every backup. The CYCLES table shows which disks each system uses.
 
-If the search finds no plan that holds, you normally get the one that lasted longest, and its schedule
-stops before the first night that doesn't fit. The search isn't exhaustive, so it can miss a very tight
-plan.
-The exit code is 0 if the plan holds, 1 if it doesn't, 2 for bad input and 3 if output was lost
-or the new file couldn't be written.
+## The site file
+Sizes are whole megabytes of a million bytes. Fields marked * may be left out.
+
+| Field | Meaning |
+|-|-|
+| `start` | The date of the first night |
+| `link_mbps` | What the link really carries, in megabits a second |
+| `window_minutes` | The window that starts on each day, `mon` to `sun`. 0 means no backups |
+| `restore_mbps`* | The speed of a restore, if it isn't the link's |
+| `restore_minutes_per_backup`* | The handling time for each backup that a restore reads |
+| **`disks`**: `name`, `capacity_mb` | Each disk's name, and how much it holds |
+| `off_site`* | Trips `from` one date `to` another, both included, which may repeat `every_days`* |
+| `off_site_weekdays`* | Days that it's away every week, such as `["sat", "sun"]` |
+| `fetch_minutes`* | The time to get the disk, which is added to every restore from it, on site or not |
+| `delete_first`* | `true` to [delete what has expired](#deleting-first) before each night's jobs. The default is `false` |
+| `backups`* | The backups that are on it before the first night, in any order |
+| **`systems`**: `name`, `size_mb` | Each system's name, and the size of a full |
+| `measured_on`* | The date of that size, up to 50 years before `start`, which is the default |
+| `growth_mb_per_year` | The new data in a year |
+| `change_mb_per_day` | The existing data that changes in a day |
+| `keep_days` | How long each backup has to be kept, at the least. There are no weekly or monthly archives |
+| `restore_goal_minutes` | The longest that restoring any kept backup may take |
+| `max_gap_nights`* | The longest [gap](#how-a-plan-works) that it may have, from 0 to 3,650 nights. The default is 14 |
+| `cycle`* | Its disks, in order of preference, and their fulls. If it's left out, one is picked |
+
+A backup is a `full` or an `incremental`, from up to 50 years before `start`. An incremental builds on
+its system's previous backup on that disk. A system has at most one a day on each disk.
+
+    {"system": "db", "date": "2027-01-09", "kind": "full", "size_mb": 600}
+
+A cycle that you give is followed exactly, even if it fails the plan or passes over the only disk on
+site. `every_nights` is 1 to 3,650. On a disk with neither that nor `fulls_from`, no full is ever
+due, so the system gets just one, or none if the disk lists a backup of it.
+
+    [{"disk": "red", "fulls_from": "2027-01-16", "every_nights": 14}, {"disk": "blue"}]
+
+A night belongs to the date on which its window starts, even if it runs past midnight. So **list a
+disk as off site on each date whose window it would miss any part of.** If it leaves at 6 on Monday
+morning, and Sunday's window runs until 7, list Sunday too.
 
 ## If a job fails
 A deletion that leaves tonight's full as a system's only backup on the disk has a warning:
@@ -110,11 +193,11 @@ allows for it, and so may pick other cycles. To keep yours, turn it on in a save
 ## Planning again
 If a job fails or you get a new server, save where you've got to, edit that file and plan from it:
 
-    tmp/backup-nights examples/charity.json --save july.json --on 2027-07-05
-    # Edit july.json.
-    tmp/backup-nights july.json
+    tmp/backup-nights examples/charity.json --save tmp/july.json --on 2027-07-05
+    # Edit tmp/july.json.
+    tmp/backup-nights tmp/july.json
 
-The first command prints the usual report, and writes july.json as things stand before that date's
+The first command prints the usual report, and writes the new file as things stand before that date's
 jobs and deletions. Give it the same `--years` and `--nights` as the plan that you've been following,
 since a plan of another length may get other cycles. The date may be from `start` to the day after
 the last scheduled night, printed or not. A file that already exists is never replaced.
@@ -141,55 +224,29 @@ Unedited, it carries on with the same jobs, deletions and disk use.
   incrementals outweigh goes unseen. And listed sizes have to be measured as `size_mb` is, so don't
   list a compressed size for a system that you measured uncompressed.
 
-## The site file
-Sizes are whole megabytes of a million bytes. Fields marked * may be left out.
+## How the cycles are picked
+The command searches for a cycle for each system that wasn't given one, and fits them in around those
+that were. The search has three stages, and most sites need only the first.
 
-| Field | Meaning |
-|-|-|
-| `start` | The date of the first night |
-| `link_mbps` | What the link really carries, in megabits a second |
-| `window_minutes` | The window that starts on each day, `mon` to `sun`. 0 means no backups |
-| `restore_mbps`* | The speed of a restore, if it isn't the link's |
-| `restore_minutes_per_backup`* | The handling time for each backup that a restore reads |
-| **`disks`**: `name`, `capacity_mb` | |
-| `off_site`* | Trips `from` one date `to` another, both included, which may repeat `every_days`* |
-| `off_site_weekdays`* | Days that it's away every week, such as `["sat", "sun"]` |
-| `fetch_minutes`* | The time to get the disk, which is added to every restore from it, on site or not |
-| `delete_first`* | `true` to [delete what has expired](#deleting-first) before each night's jobs. The default is `false` |
-| `backups`* | The backups that are on it before the first night, in any order |
-| **`systems`**: `name`, `size_mb` | The size is that of a full |
-| `measured_on`* | The date of that size, up to 50 years before `start`, which is the default |
-| `growth_mb_per_year` | New data |
-| `change_mb_per_day` | Existing data that changes |
-| `keep_days` | How long each backup has to be kept, at the least. There are no weekly or monthly archives |
-| `restore_goal_minutes` | The longest that restoring any kept backup may take |
-| `max_gap_nights`* | The longest gap that it may have, from 0 to 3,650 nights. The default is 14 |
-| `cycle`* | Its disks, in order of preference, and their fulls. If it's left out, one is picked |
+1. **The quick stage** tries periods of up to 182 nights between fulls. For the charity it takes about
+   a second.
+2. **The gap stage** follows if those cycles leave a system waiting for longer than its gap limit. The
+   run then takes about three times as long, or more if this stage fails.
+3. **The exact stage** follows if no plan holds by then. It's shorter, and allows for just how long
+   each first full has to wait. If it still finds no plan, it tries periods of up to 365 nights.
 
-A backup is a `full` or an `incremental`, from up to 50 years before `start`. An incremental builds on
-its system's previous backup on that disk. A system has at most one a day on each disk.
+**Longer periods need a given `cycle`.** CYCLES can still show a longer one, where the fulls in between
+would fall while the disk is away.
 
-    {"system": "db", "date": "2027-01-09", "kind": "full", "size_mb": 600}
+The search looks only at the plan's nights. Other cycles may last longer, above all on a disk that's
+hardly used within the plan. To look for them, raise `--years`.
 
-A cycle that you give is followed exactly, even if it fails the plan or passes over the only disk on
-site. `every_nights` is 1 to 3,650. On a disk with neither that nor `fulls_from`, no full is ever
-due, so the system gets just one, or none if the disk lists a backup of it.
-
-    [{"disk": "red", "fulls_from": "2027-01-16", "every_nights": 14}, {"disk": "blue"}]
-
-A gap is scheduled nights in a row with no backup of a system, whatever the reason. Nights with no
-window count, and so do those before its first backup. A gap that includes the first night begins
-the night after the system's newest listed backup, if it has one. One that's over the limit fails
-the plan:
-
-    There is a GAP in the backups of db: 15 nights from Thu 2027-01-14, and the limit is 14 nights.
-
-A night belongs to the date on which its window starts, even if it runs past midnight. So **list a
-disk as off site on each date whose window it would miss any part of.** If it leaves at 6 on Monday
-morning, and Sunday's window runs until 7, list Sunday too.
+If the search finds no plan that holds, you normally get the one that lasted longest. For ten years,
+that takes a minute or two. The search isn't exhaustive, so it can miss a very tight plan.
 
 ## What's proved
-These hold for any site, whatever cycles it has. "Backups" are both the listed and the planned ones.
+Stet's compiler proves these for any site, whatever cycles it has.
+"Backups" are both those that the site file lists and those that are planned.
 
 - **Deletions.** If the jobs succeed, and you delete by the dates listed, no backup that's left ever
   depends on one that's gone, and every incremental has a backup to build on. Nothing goes before
@@ -231,28 +288,43 @@ Of reading the file, only the step from its decoded dates and weekdays to the wi
 site is proved. The proofs end before the plan is turned into text. They cover runs that finish, and
 don't rule out a crash.
 
-Most of the claims are on `assess` in [src/plan.stet](src/plan.stet), and use the rules in
-[src/rules.stet](src/rules.stet). The last two are on `pick_cycles` in
-[src/search.stet](src/search.stet) and `kept_backups` in [src/saved_file.stet](src/saved_file.stet).
-
 ## What's only tested
-- Decoding the file, refusing a bad one, and passing on its sizes, speeds, times, `keep_days`, gap
-  limits, systems, backups, cycles and `delete_first`.
-- That turning `delete_first` on changes no job and never fails a plan that held, with the same cycles.
-- That a saved file gives the same jobs, deletions and disk use as its original, on generated sites,
-  and that saving refuses a bad date or a file that exists.
-- The printed report, including that it names every system that's over its gap limit, and the exit
-  code. An independent audit carries the report out on generated sites, checks the rules in
-  [NOTES.md](NOTES.md), and compares its tables with its schedule.
-- That a first full only waits if the window has no room for it, and which one goes first.
-- Peak use, the "Longest gap" column, the counts of skipped backups, how long a night's jobs take, and
-  the warnings that a full is too large for any window, and that every due full is skipped.
-- That the search finds a plan on sample sites that have only 5% to spare, need an unusual period,
-  have a disk that's here for just a few nights or have gap limits with no night to spare. Also that it
-  fits a system in around given cycles, finds a plan that only fits by deleting first, and plans the
-  charity again from July.
-- That it finds a plan on roomy sites whose first fulls have to wait, or that need a period of up to a
-  year, and that its exact stage leaves cycles that already hold.
-- That its cycles never leave a system without a disk while one is on site, and that they put first
-  fulls off no further than NOTES.md allows.
-- That the largest numbers and the longest plan don't crash it.
+Tests try these on sample sites and generated ones, but nothing proves them for every site.
+
+- **Reading the file.** Tests check that a good file is read as it's written, with its sizes, speeds,
+  times, limits, backups, cycles and `delete_first`, and that a bad one is refused.
+- **The report.** An independent audit carries out the printed schedule on pretend disks, checks the
+  rules in [NOTES.md](NOTES.md), and compares the tables with the schedule. It also checks that every
+  system that's over its gap limit is named. Other tests check the exact wording and the exit codes.
+- **Some of the figures.** Peak use, the "Longest gap" column, the counts of skipped backups and the time
+  that a night's jobs take are only tested. So are the warnings that a full is too large for any window,
+  and that every due full is skipped.
+- **Early fulls.** Tests check that one only waits if the window has no room for it, and which goes first.
+- **Deleting first.** Tests check that turning `delete_first` on, with the same cycles, changes no job
+  and never fails a plan that held.
+- **Saved files.** Tests check that a saved file gives the same jobs, deletions and disk use as its
+  original, and that saving refuses a bad date or a file that exists.
+- **Finding a plan.** The search is tested on sites that have only 5% to spare, or no night to spare in
+  their gap limits, or a disk that's here for just a few nights. Others need an unusual period, a
+  yearly full, a first full that waits, or a disk that deletes first. Tests also have it fit a system
+  in around given cycles, and plan the charity again from July.
+- **The cycles that are picked.** Tests check that they never leave a system without a disk while one is
+  on site, and that they put first fulls off no further than NOTES.md allows. They also check that the
+  exact stage leaves cycles that already hold, and fix the very cycles that five sample sites get.
+- **The limits.** A test runs the longest plan with the largest numbers, to see that it doesn't crash.
+
+## Working on the program
+To prove the claims and run all the tests, use these commands:
+
+    stet prove --thorough
+    stet test --thorough --scripts
+
+[src/search.stet](src/search.stet) picks the cycles, and has the search's three stages.
+[src/forecast.stet](src/forecast.stet) follows the cycles night by night, and
+[src/plan.stet](src/plan.stet) judges the result. Most of the claims are on its `assess`, and use the
+rules in [src/rules.stet](src/rules.stet). Those on given cycles and saving are on the search's
+`pick_cycles`, and on `kept_backups` in [src/saved_file.stet](src/saved_file.stet).
+
+Each module's tests are beside it. Those that run the whole command are in
+[src/main.tests](src/main.tests) and, by subject, in [src/command](src/command).
+[NOTES.md](NOTES.md) has the rules that must always hold, and the smaller ones that this page leaves out.
