@@ -170,11 +170,6 @@ pub spec fn deletes_first(site: Site, disk: Int) -> Bool {
   site.disks.get(disk) is some(found) and found.delete_first
 }
 
-pub fn Site.disks_that_delete_first(self) -> List<Size> {
-  disks: List<Size> = List.filled_by(@disks.size, disk => disk)
-  disks.filter(disk => @disks[disk].delete_first)
-}
-
 // The systems that weren't given a cycle.
 pub fn Site.open_systems(self) -> List<Size> {
   systems: List<Size> = List.filled_by(@systems.size, system => system)
